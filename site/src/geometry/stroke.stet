@@ -1,0 +1,18 @@
+import ./point { Point, distance }
+
+// A line of the drawing, which runs straight from each of its points to the next.
+pub data Stroke { points: List<Point> } where points.size >= 2
+
+pub fn Stroke.start(self) -> Point { @points[0] }
+pub fn Stroke.end(self) -> Point { @points[@points.size - 1] }
+pub fn Stroke.reversed(self) -> Stroke { Stroke { points: @points.reversed() } }
+
+// The length of each straight part.
+pub fn Stroke.lengths(self) -> List<Size> {
+  claim result.size == @points.size - 1
+  claim every i, length in result { length == distance(@points[i], @points[i + 1]) }
+
+  List.filled_by(@points.size - 1, i => distance(@points[i], @points[i + 1]))
+}
+
+pub fn Stroke.length(self) -> Int { @lengths().sum() }
