@@ -1,0 +1,24 @@
+import ../geometry/helpers { line }
+
+const area = Area { width: 200_000, height: 100_000 }
+
+test "the longer side gets the chosen size, and the design is centered" {
+  design = Design([line([(10, 10), (50, 10)]), line([(20, 30), (50, 10)])], area, 80_000)
+  expect design.strokes
+    == [line([(60_000, 30_000), (140_000, 30_000)]), line([(80_000, 70_000), (140_000, 30_000)])]
+}
+
+test "a design that's too tall or too wide is shrunk without being squashed" {
+  tall = Design([line([(0, 0), (10, 40)])], area, 150_000)
+  expect tall.strokes == [line([(87_500, 0), (112_500, 100_000)])]
+  wide = Design([line([(0, 0), (40, 10)])], area, 900_000)
+  expect wide.strokes == [line([(0, 25_000), (200_000, 75_000)])]
+}
+
+test "a line with no width, a dot and an empty drawing can all be placed" {
+  upright = Design([line([(7, 0), (7, 40)])], area, 50_000)
+  expect upright.strokes == [line([(100_000, 25_000), (100_000, 75_000)])]
+  dot = Design([line([(7, 7), (7, 7)])], area, 50_000)
+  expect dot.strokes == [line([(100_000, 50_000), (100_000, 50_000)])]
+  expect Design([], area, 50_000).strokes.is_empty()
+}
