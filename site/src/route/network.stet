@@ -1,0 +1,75 @@
+// The cleaned strokes as a graph. Its nodes are the points where strokes end.
+import graph
+import ../geometry/point { Point }
+import ../geometry/stroke { Stroke }
+import ../geometry/vector { Vector, heading }
+import ../rules/passes { Pass }
+
+// `direction` is the way that the stroke sets off from this end.
+data End { node: Size, direction: Vector }
+
+pub type Network {
+  pub readonly nodes: List<Point> = [],
+  // The passes that can begin at each node. A stroke that's a loop is there once for each way
+  // round.
+  pub readonly exits: List<List<Pass>> = [],
+  pub readonly lengths: List<Int> = [],
+  ends: List<(End, End)> = [],
+}
+
+pub fn Network.new(strokes: [Stroke]) -> Network {
+  var network = Network {}, numbers = Map<Point, Size>()
+  for i, stroke in strokes {
+    (points, last) = (stroke.points, stroke.points.size - 1)
+    start = network.add_end(edit numbers, points[0], points[1], Pass { stroke: i })
+    back = Pass { stroke: i, is_reversed: true }
+    end = network.add_end(edit numbers, points[last], points[last - 1], back)
+    network.ends.push((start, end))
+    network.lengths.push(stroke.length())
+  }
+
+  network
+}
+
+fn Network.add_end(
+  edit self,
+  edit numbers: Map<Point, Size>,
+  at: Point,
+  next: Point,
+  exit: Pass,
+) -> End {
+  node = copy numbers.get_or_insert(at, @nodes.size)
+  if node == @nodes.size {
+    @nodes.push(at)
+    @exits.push([])
+  }
+
+  @exits[node].push(exit)
+  End { node, direction: heading(at, next) }
+}
+
+fn Network.first_end(self, pass: Pass) -> End {
+  if pass.is_reversed { @ends[pass.stroke].1 } else { @ends[pass.stroke].0 }
+}
+
+pub fn Network.from(self, pass: Pass) -> Size { @first_end(pass).node }
+pub fn Network.to(self, pass: Pass) -> Size { @from(backward(pass)) }
+
+// It's 1 if `next` goes straight on from `last`, and -1 if it doubles back.
+pub fn Network.straightness(self, last: Pass, next: Pass) -> F64 {
+  -@first_end(backward(last)).direction.dot(@first_end(next).direction)
+}
+
+pub fn backward(pass: Pass) -> Pass { Pass { ..pass, is_reversed: not pass.is_reversed } }
+
+// The nodes of each part that touches no other, in an order that keeps neighbors close together.
+pub fn Network.islands(self) -> List<List<Size>> {
+  neighbors = graph.Graph.of(@exits, (edges, exits) => edges.add_all(exits.map(it => @to(it))))
+  parts = neighbors.connected_components()
+  var islands = List.filled(parts.count, List<Size>())
+  for node in neighbors.postorder(List.filled_by(@nodes.size, node => node)) {
+    islands[parts.labels[node]].push(node)
+  }
+
+  islands
+}
