@@ -1,0 +1,159 @@
+// Removes the parts of strokes that run alongside a line that's already there.
+import ../geometry/point { Point }
+import ../geometry/segment { Segment, segments_of }
+import ../geometry/stroke { Stroke }
+import ../geometry/vector { apart }
+import ./grid { Grid }
+
+// The cosine of 18 degrees. Lines that meet at a wider angle are crossing, and not doubled.
+const parallel = 0.95
+
+// A stroke is looked at in pieces of half the tolerance, so these count half tolerances.
+const shortest_double = 16
+const shortest_double_at_an_end = 8
+const longest_corner = 8
+const merging_pieces = 4
+
+pub data Undoubled { kept: List<Stroke> = [], removed: List<Stroke> = [] }
+
+// The longer of two strokes is the one that's kept. What's left of the other is joined to it.
+pub fn remove_doubles(strokes: [Stroke], tolerance: Int) -> Undoubled {
+  if tolerance == 0 { return Undoubled { kept: strokes } }
+  var result = Undoubled {}, drawn = Grid([])
+  for stroke in strokes.sorted_by(it => -it.length()) {
+    pieces = survey(stroke, drawn, tolerance)
+    doubles = doubled_spans(pieces)
+    for span in doubles { result.removed.push(stroke_of(pieces[span.from..span.to])) }
+    for rest in remainders(pieces, doubles) {
+      for segment in segments_of(rest) { drawn.add(segment) }
+      result.kept.push(rest)
+    }
+  }
+
+  result
+}
+
+data Piece {
+  segment: Segment,
+  ends_at_bend: Bool,
+  is_near_line: Bool = false,
+  // The nearest point of a line that this piece runs alongside.
+  twin: Point? = none,
+}
+
+fn survey(stroke: Stroke, drawn: Grid, tolerance: Int) -> List<Piece> {
+  var pieces = List<Piece>()
+  for segment in segments_of(stroke) {
+    parts = segment.pieces(F64(max(tolerance / 2, 100)))
+    for i, part in parts {
+      pieces.push(Piece { segment: part, ends_at_bend: i == parts.size - 1 })
+    }
+  }
+
+  // A stroke can double itself too, but only by coming back to a part that it has left behind.
+  var behind = Grid([]), oldest = 0, lead = 0.0
+  for i in 0..pieces.size {
+    while lead - pieces[oldest].segment.length() > 2.0 * F64(tolerance) {
+      if pieces[oldest].twin is none { behind.add(pieces[oldest].segment) }
+      lead -= pieces[oldest].segment.length()
+      oldest += 1
+    }
+
+    pieces[i].look_around(drawn, tolerance)
+    pieces[i].look_around(behind, tolerance)
+    lead += pieces[i].segment.length()
+  }
+
+  pieces
+}
+
+fn Piece.look_around(edit self, grid: Grid, tolerance: Int) {
+  (middle, direction) = (@segment.at(0.5), @segment.direction())
+  var nearest = if @twin is some(twin) { apart(middle, twin) } else { F64(tolerance) }
+
+  // The corners of two squares, one inside the other, are further apart than their sides.
+  reach = tolerance * 3 / 2
+  for number in grid.near(middle, reach) {
+    other = grid.segments[number]
+    foot = other.nearest_to(middle)
+    distance = apart(middle, foot)
+    if distance <= F64(reach) { @is_near_line = true }
+    if distance > nearest or other.direction().dot(direction).abs() < parallel { continue }
+
+    // A piece that carries on from the end of a line isn't beside it.
+    lengthwise = (vector.of(foot) - vector.of(middle)).dot(direction).abs()
+    if lengthwise <= distance / 3.0 + 2.0 { (@twin, nearest) = (foot, distance) }
+  }
+}
+
+// The pieces from `from` up to, but not including, `to`.
+data Span { from: Size, to: Size }
+
+fn doubled_spans(pieces: [Piece]) -> List<Span> {
+  var spans = List<Span>(), next = 0
+  while pieces[next..].find_where(piece => piece.twin is not none) is some(skipped) {
+    span = span_from(pieces, next + skipped)
+    if is_double(pieces, span) { spans.push(span) }
+    next = span.to
+  }
+
+  spans
+}
+
+// Follows a twin for as long as it lasts, round any corners, and on to an end that's close by.
+fn span_from(pieces: [Piece], first: Size) -> Span {
+  var last = first
+  for i in first..pieces.size {
+    if not pieces[i].is_near_line or i - last > longest_corner { break }
+    if pieces[i].twin is not none { last = i }
+  }
+
+  Span {
+    from: if is_stub(pieces[..first]) { 0 } else { first },
+    to: if is_stub(pieces[last + 1..]) { pieces.size } else { last + 1 },
+  }
+}
+
+fn is_stub(pieces: [Piece]) -> Bool {
+  pieces.size <= merging_pieces and pieces.all(piece => piece.is_near_line)
+}
+
+// Curves that only graze each other are left alone, unless that's all there is to the stroke.
+fn is_double(pieces: [Piece], span: Span) -> Bool {
+  twins = pieces[span.from..span.to].count(piece => piece.twin is not none)
+  match (span.from == 0, span.to == pieces.size) {
+    (true, true) => twins * 2 > pieces.size
+    (false, false) => twins >= shortest_double
+    else => twins >= shortest_double_at_an_end
+  }
+}
+
+fn remainders(pieces: [Piece], doubles: [Span]) -> List<Stroke> {
+  var strokes = List<Stroke>()
+  for i in 0..=doubles.size {
+    before = if i == 0 { none } else { doubles.get(i - 1) }
+    after = doubles.get(i)
+    (from, to) = (before?.to else 0, after?.from else pieces.size)
+    if from >= to { continue }
+    var points = stroke_of(pieces[from..to]).points
+    if before is some(span) {
+      points.insert(0, merge_point(pieces[span.from..span.to].reversed()))
+    }
+
+    if after is some(span) { points.push(merge_point(pieces[span.from..span.to])) }
+    strokes.push(Stroke { points })
+  }
+
+  strokes
+}
+
+// Joining the twin a little way along makes a gentle merge, where the nearest point makes a step.
+fn merge_point(doubled: [Piece]) -> Point {
+  twins = doubled.filter_map(piece => piece.twin)
+  twins[min(merging_pieces, twins.size / 2)]
+}
+
+fn stroke_of(pieces: [Piece]) -> Stroke {
+  bends = pieces[..pieces.size - 1].filter(it => it.ends_at_bend).map(it => it.segment.to)
+  Stroke { points: [pieces[0].segment.from] + bends + [pieces[pieces.size - 1].segment.to] }
+}
