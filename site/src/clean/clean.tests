@@ -1,0 +1,73 @@
+import random
+import ../geometry/helpers { at, line }
+import ../geometry/segment { Segment }
+import ./weave { degrees }
+
+fn cleaned(drawing: [Stroke], gap: Int = 0, doubling: Int = 0) -> List<Stroke> {
+  clean(drawing, gap, doubling)?.strokes else panic("the drawing isn't dense")
+}
+
+test "a stroke is cut at its corners, but not at a gentle bend or a tremor" {
+  expect cleaned([line([(0, 0), (5000, 0), (9000, 1000), (9000, 6000)])]).map(it => it.end())
+    == [at(9000, 1000), at(9000, 6000)]
+  expect cleaned([line([(0, 0), (5000, 0), (5000, 100), (9000, 100)])]).size == 1
+}
+
+test "three lines that cross at nearly the same place cross at one" {
+  star = [
+    line([(0, 5000), (10_000, 5000)]),
+    line([(5000, 0), (5000, 10_000)]),
+    line([(0, 10_150), (10_150, 0)]),
+  ]
+
+  expect degrees(cleaned(star)).values().sorted() == [1, 1, 1, 1, 1, 1, 6]
+}
+
+test "a speck by itself is dropped" {
+  expect cleaned([line([(0, 0), (100, 100)])]).is_empty() and cleaned([]).is_empty()
+}
+
+test "a drawing that's too dense is refused" {
+  var mesh = List<Stroke>()
+  for i in 0..80 {
+    mesh += [line([(0, i * 500), (40_000, i * 500)]), line([(i * 500, 0), (i * 500, 40_000)])]
+  }
+
+  expect clean(mesh, 0, 0) is none and clean(mesh[..60], 0, 0) is not none
+}
+
+fn scribble(edit dice: random.Rng) -> Stroke {
+  var x = 5000 + dice.below(8000), y = 5000 + dice.below(8000), angle = dice.float() * 6.3
+  var points = [(x, y)].map(it => it)
+  for _ in 0..2 + dice.below(15) {
+    angle += dice.float() * 1.6 - 0.8
+    x = max(x + (angle.cos() * 900.0).to_int_clamped(), 0)
+    y = max(y + (angle.sin() * 900.0).to_int_clamped(), 0)
+    points.push((x, y))
+  }
+
+  line(points)
+}
+
+// How far any of the first strokes gets from all of the second.
+fn furthest_stray(strokes: [Stroke], from: [Stroke]) -> F64 {
+  others = from.flat_map(segments_of)
+  var furthest = 0.0
+  for piece in strokes.flat_map(segments_of).flat_map(segment => segment.pieces(300.0)) {
+    nearest = others.map(other => other.distance_to(piece.at(0.5))).min() else F64.infinity()
+    furthest = max(furthest, nearest)
+  }
+
+  furthest
+}
+
+test "cleaning neither loses a line nor invents one, beyond its tolerances" {
+  for seed in 0..200 {
+    var dice = random.new(seed), drawing = List<Stroke>()
+    for _ in 0..1 + dice.below(8) { drawing.push(scribble(edit dice)) }
+    (gap, doubling) = (dice.below(3) * 400, dice.below(3) * 200)
+    result = cleaned(drawing, gap, doubling)
+    allowed = F64(gap + doubling * 3 / 2 + shortest_stroke)
+    expect furthest_stray(result, drawing) <= allowed and furthest_stray(drawing, result) <= allowed
+  }
+}
