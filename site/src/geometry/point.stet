@@ -1,5 +1,6 @@
 // Points and lengths are whole ten-thousandths of an inch. That keeps the rules exact, and any such
 // number can be written out in inches or in millimeters without rounding.
+import json { Json }
 import ./lengths { is_short }
 
 pub const inch = 10_000
@@ -11,6 +12,7 @@ pub type Coordinate = Int where 0 <= it <= farthest
 
 // y points down, as it does on a screen.
 pub data Point { x: Coordinate, y: Coordinate }
+pub Point is Json
 
 pub spec fn is_within(a: Point, b: Point, reach: Int) -> Bool {
   is_short(b.x - a.x, b.y - a.y, reach)

@@ -1,7 +1,9 @@
+import json { Json }
 import ./point { Point, distance }
 
 // A line of the drawing, which runs straight from each of its points to the next.
 pub data Stroke { points: List<Point> } where points.size >= 2
+pub Stroke is Json
 
 pub fn Stroke.start(self) -> Point { @points[0] }
 pub fn Stroke.end(self) -> Point { @points[@points.size - 1] }

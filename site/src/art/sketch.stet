@@ -1,0 +1,135 @@
+// The quilter's drawing, on a sheet of a fixed size. It's scaled for the quilt after it's cleaned.
+import json { Json }
+import vectors { vec2 }
+import ../geometry/point { Point, inch }
+import ../geometry/segment { Segment, segments_of }
+import ../geometry/stroke { Stroke }
+import ../geometry/vector { Vector, nearest_point }
+import ./outline { Outline }
+
+pub const sheet_width = 12 * inch
+pub const sheet_height = 9 * inch
+pub const sheet_size: Vector = vec2(F64(sheet_width), F64(sheet_height))
+pub const sheet_center: Vector = sheet_size / 2.0
+
+// These keep cleaning quick, and the drawing small enough to save.
+const most_points = 20_000
+const most_ink = 2000 * inch
+
+// A point that's this close to the line between its neighbors adds nothing.
+const flatness = 12.0
+
+pub type Sketch { pub readonly strokes: List<Stroke> = [] } where fits_on_sheet(strokes)
+pub Sketch is Json
+
+fn fits_on_sheet(strokes: [Stroke]) -> Bool {
+  strokes.sum(stroke => stroke.points.size) <= most_points
+    and strokes.sum(stroke => stroke.length()) <= most_ink
+    and strokes.all(
+      it => it.points.all(point => point.x <= sheet_width and point.y <= sheet_height)
+    )
+}
+
+pub fn Sketch.blank() -> Sketch { Sketch {} }
+
+// Returns none if the sheet can't hold that much.
+pub fn Sketch.adding(self, strokes: [Stroke]) -> Sketch? {
+  all = @strokes + strokes
+  if fits_on_sheet(all) { Sketch { strokes: all } } else { none }
+}
+
+// Leaves out each stroke that an eraser of this radius touches as it's moved along a path.
+pub fn Sketch.erasing(self, path: Segment, radius: F64) -> Sketch {
+  is_clear = @strokes.map(stroke => segments_of(stroke).all(it => is_clear_of(it, path, radius)))
+  var strokes = List<Stroke>()
+  for i, stroke in @strokes {
+    if is_clear[i] { strokes.push(stroke) }
+  }
+
+  Sketch { strokes }
+}
+
+fn is_clear_of(segment: Segment, path: Segment, radius: F64) -> Bool {
+  segment.crossing(path) is none
+    and min(segment.distance_to(path.from), segment.distance_to(path.to)) > radius
+    and min(path.distance_to(segment.from), path.distance_to(segment.to)) > radius
+}
+
+// Scales line art to fill the sheet, apart from a margin.
+pub fn centered_on_sheet(outlines: [Outline]) -> List<Outline> {
+  usable = outlines.filter(outline => outline.size >= 2 and outline.all(it => it.is_finite()))
+  var low = usable.first()?.first() else return []
+  var high = low
+  for outline in usable {
+    for point in outline { (low, high) = (low.min(point), high.max(point)) }
+  }
+
+  room = sheet_size - F64(inch) / 2.0
+  scale = min(room.x / (high.x - low.x), room.y / (high.y - low.y))
+  if not scale.is_finite() { return [] }
+  usable.map(outline => outline.map(point => (point - low.mix(high, 0.5)) * scale + sheet_center))
+}
+
+// Turns outlines into strokes where they lie. Any part that's off the sheet is cut away.
+pub fn strokes_of(outlines: [Outline]) -> List<Stroke> {
+  var strokes = List<Stroke>()
+  for part in outlines.flat_map(parts_on_sheet) {
+    points = simplified(part.map(nearest_point))
+    if points.any(point => point != points[0]) { strokes.push(Stroke { points }) }
+  }
+
+  strokes
+}
+
+fn parts_on_sheet(outline: Outline) -> List<Outline> {
+  var parts = List<Outline>()
+  for i in 1..outline.size {
+    (from, to) = clipped(outline[i - 1], outline[i]) else continue
+    if parts.last()?.last() != from { parts.push([from]) }
+    parts[parts.size - 1].push(to)
+  }
+
+  parts
+}
+
+// The part of a straight line that's on the sheet, by Liang and Barsky's method.
+fn clipped(from: Vector, to: Vector) -> (Vector, Vector)? {
+  var enters = 0.0, leaves = 1.0
+  for axis in 0..2 {
+    (start, edge) = (from.component(axis), sheet_size.component(axis))
+    change = to.component(axis) - start
+    if change == 0.0 {
+      if start < 0.0 or start > edge { return none }
+    } else {
+      enters = max(enters, min(-start / change, (edge - start) / change))
+      leaves = min(leaves, max(-start / change, (edge - start) / change))
+    }
+  }
+
+  if not (enters <= leaves) { return none }
+  (from.mix(to, enters), if leaves == 1.0 { to } else { from.mix(to, leaves) })
+}
+
+// Douglas and Peucker's method, which keeps the point that's furthest off, and looks on each side.
+pub fn simplified(points: [Point], tolerance: F64 = flatness) -> List<Point> {
+  var kept: List<Point> = [points[0]], start = 0, ends: List<Int> = [points.size - 1]
+  while ends.last() is some(last) {
+    end = copy last
+    chord = Segment { from: points[start], to: points[end] }
+    var furthest = start, off = tolerance
+    for i in start + 1..end {
+      distance = chord.distance_to(points[i])
+      if distance > off { (furthest, off) = (i, distance) }
+    }
+
+    if furthest != start {
+      ends.push(furthest)
+    } else {
+      kept.push(points[end])
+      start = end
+      _ = ends.pop()
+    }
+  }
+
+  kept
+}
