@@ -1,4 +1,5 @@
 // Scaling the cleaned strokes, and placing them in the machine's working area.
+import json { Json }
 import ../geometry/bounds { Bounds }
 import ../geometry/point { Point, farthest, inch }
 import ../geometry/stroke { Stroke }
@@ -7,6 +8,7 @@ pub type Side = Int where inch <= it <= farthest
 
 // What the needle can reach, with (0, 0) at the top left.
 pub data Area { width: Side, height: Side }
+pub Area is Json
 
 pub fn Area.has(self, point: Point) -> Bool { point.x <= @width and point.y <= @height }
 

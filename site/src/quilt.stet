@@ -1,0 +1,58 @@
+// The stages from cleaned strokes to a plan, and the figures that sum a plan up.
+import ./geometry/stroke { Stroke }
+import ./geometry/vector { apart }
+import ./route/network { Network }
+import ./route/order { Order, sewing_order }
+import ./route/savings { Savings }
+import ./rules/design { Area, Design, Side }
+import ./rules/holes { StitchLength }
+import ./rules/plan { Plan }
+
+// That's hours of sewing, and as many as the preview can draw.
+pub const most_stitches = 100_000
+
+// The slow part of planning, which doesn't depend on the allowance, the order or the stitch.
+pub type Layout { pub readonly design: Design, network: Network, savings: Savings }
+
+pub fn Layout.new(cleaned: [Stroke], area: Area, size: Side) -> Layout {
+  design = Design(cleaned, area, size)
+  network = Network(design.strokes)
+  Layout { savings: Savings(network), design, network }
+}
+
+// An allowance of none accepts any length.
+pub fn Layout.cuts(self, allowance: Size?) -> Int { @savings.cuts(allowance else Int.max_value()) }
+
+// Returns none if there would be too many stitches.
+pub fn Layout.plan(self, allowance: Size?, order: Order, stitch: StitchLength) -> Plan? {
+  is_retraced = @savings.retraced(allowance else Int.max_value())
+  passes = sewing_order(@network, is_retraced, order, @design.area)
+  if passes.sum(pass => @network.lengths[pass.stroke]) > most_stitches * stitch { return none }
+  Plan(@design, passes, stitch)
+}
+
+pub data Summary { stitches: Int = 0, cuts: Int = 0, sewn: Int = 0, retraced: Int = 0 }
+
+// The first jump only brings the needle to its start, so it cuts no thread.
+pub fn summarize(plan: Plan) -> Summary {
+  var stitches = 0, cuts = 0, sewn = 0.0, retraced = 0.0
+  for i in 1..plan.steps.size {
+    step = plan.steps[i]
+    if step.move is :jump {
+      cuts += 1
+      continue
+    }
+
+    length = apart(plan.steps[i - 1].to, step.to)
+    stitches += 1
+    sewn += length
+    if step.move is :retrace { retraced += length }
+  }
+
+  Summary {
+    stitches,
+    cuts,
+    sewn: sewn.round().to_int_clamped(),
+    retraced: retraced.round().to_int_clamped(),
+  }
+}

@@ -1,0 +1,28 @@
+// All that the quilter chooses, apart from the drawing.
+import json { Json }
+import ./geometry/point { inch }
+import ./route/order { Order }
+import ./rules/design { Area, Side }
+import ./rules/holes { StitchLength }
+import ./units { Units }
+
+// These two are measured on the sheet, so that resizing a design doesn't change how it's joined up.
+pub const widest_gap = 3000
+pub const widest_doubling = 1500
+
+pub type Gap = Int where 0 <= it <= widest_gap
+pub type Doubling = Int where 0 <= it <= widest_doubling
+
+pub data Settings {
+  units: Units = :inches,
+  gap: Gap = 1200,
+  doubling: Doubling = 600,
+  area: Area = Area { width: 20 * inch, height: 15 * inch },
+  size: Side = 18 * inch,
+  // The most retracing that's accepted to save one thread cut, or none for any length.
+  allowance: Size? = 4 * inch,
+  order: Order = :shortest_jumps,
+  stitch: StitchLength = inch / 10,
+}
+
+pub Settings is Json

@@ -1,0 +1,62 @@
+// Lengths as the quilter reads and types them.
+import json { Json }
+import ./geometry/point { inch }
+
+pub table Units | label: Str    | symbol: Str | to_an_inch: F64 {
+  inches        | "Inches"      | "in"        | 1.0
+  millimeters   | "Millimeters" | "mm"        | 25.4
+}
+
+pub Units is Json
+
+pub fn Units.amount(self, length: Int) -> F64 { F64(length) / F64(inch) * @to_an_inch }
+
+// It's rounded down, so that a limit is never looser than the one that was asked for.
+pub fn Units.length(self, amount: F64) -> Int {
+  (amount / @to_an_inch * F64(inch) + 0.000001).floor().to_int_clamped()
+}
+
+// As it's shown in a field.
+pub fn Units.number(self, length: Int) -> Text {
+  trimmed(@amount(length), if self is :inches { 4 } else { 2 })
+}
+
+// As it's shown in a sentence, to about three figures.
+pub fn Units.show(self, length: Int) -> Text {
+  amount = @amount(length)
+  if self is :millimeters and amount >= 10_000.0 { return "{trimmed(amount / 1000.0, 1)} m" }
+  places = if amount < 1.0 { 3 } else if amount < 10.0 { 2 } else if amount < 100.0 { 1 } else { 0 }
+  "{trimmed(amount, places)} {@symbol}"
+}
+
+fn trimmed(amount: F64, places: Int) -> Text { amount.round_to(places).without_exponent() }
+
+// Reads "12.5", "12,5", "1/8" or "12 1/2", with or without these units' symbol after it.
+pub fn Units.read(self, text: Str) -> Int? {
+  bare = text.trim().strip_suffix(@symbol) else text
+  match bare.replace(",", ".").words().list() {
+    [amount] => @length(try read_amount(amount))
+    [whole, fraction] if fraction.has('/') =>
+      @length(F64(try whole.parse_digits(10)) + try read_amount(fraction))
+    else => none
+  }
+}
+
+fn read_amount(text: Str) -> F64? {
+  (above, below) = text.cut('/')
+  amount = (try above.to_float()) / try (below else "1").to_float()
+  if amount.is_finite() and amount >= 0.0 { amount } else { none }
+}
+
+test "lengths are read as a quilter writes them" {
+  expect ["12.5", " 12,5 in", "12 1/2", "25/2"].all(text => Units.inches.read(text) == 125_000)
+  expect ["", "two", "1/0", "-3", "1 2", "5 mm"].all(text => Units.inches.read(text) is none)
+  expect Units.millimeters.read("25.4") == 10_000 and Units.millimeters.read("2.5") == 984
+}
+
+test "lengths are shown without false precision" {
+  expect [833, 15_000, 123_456, 4_567_890].map(it => Units.inches.show(it))
+    == ["0.083 in", "1.5 in", "12.3 in", "457 in"]
+  expect [984, 200_000, 4_567_890].map(it => Units.millimeters.show(it))
+    == ["2.5 mm", "508 mm", "11.6 m"]
+}
