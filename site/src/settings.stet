@@ -6,12 +6,14 @@ import ./rules/design { Area, Side }
 import ./rules/holes { StitchLength }
 import ./units { Units }
 
-// These two are measured on the sheet, so that resizing a design doesn't change how it's joined up.
+// Gaps and doubles are measured on the sheet, so that resizing a design doesn't change how it's
+// joined up.
+pub const finest = 50
 pub const widest_gap = 3000
 pub const widest_doubling = 1500
 
-pub type Gap = Int where 0 <= it <= widest_gap
-pub type Doubling = Int where 0 <= it <= widest_doubling
+pub type Gap = Int where finest <= it <= widest_gap
+pub type Doubling = Int where finest <= it <= widest_doubling
 
 pub data Settings {
   units: Units = :inches,

@@ -1,4 +1,5 @@
 // Removes the parts of strokes that run alongside a line that's already there.
+import math
 import ../geometry/point { Point }
 import ../geometry/segment { Segment, segments_of }
 import ../geometry/stroke { Stroke }
@@ -8,9 +9,11 @@ import ./grid { Grid }
 // The cosine of 18 degrees. Lines that meet at a wider angle are crossing, and not doubled.
 const parallel = 0.95
 
-// A stroke is looked at in pieces of half the tolerance, so these count half tolerances.
-const shortest_double = 16
-const shortest_double_at_an_end = 8
+// These are multiples of the tolerance.
+const shortest_double = 8.0
+const shortest_double_at_an_end = 5.0
+
+// These count the pieces that a stroke is looked at in, which are up to half the tolerance long.
 const longest_corner = 8
 const merging_pieces = 4
 
@@ -22,7 +25,7 @@ pub fn remove_doubles(strokes: [Stroke], tolerance: Int) -> Undoubled {
   var result = Undoubled {}, drawn = Grid([])
   for stroke in strokes.sorted_by(it => -it.length()) {
     pieces = survey(stroke, drawn, tolerance)
-    doubles = doubled_spans(pieces)
+    doubles = doubled_spans(pieces, tolerance)
     for span in doubles { result.removed.push(stroke_of(pieces[span.from..span.to])) }
     for rest in remainders(pieces, doubles) {
       for segment in segments_of(rest) { drawn.add(segment) }
@@ -89,11 +92,11 @@ fn Piece.look_around(edit self, grid: Grid, tolerance: Int) {
 // The pieces from `from` up to, but not including, `to`.
 data Span { from: Size, to: Size }
 
-fn doubled_spans(pieces: [Piece]) -> List<Span> {
+fn doubled_spans(pieces: [Piece], tolerance: Int) -> List<Span> {
   var spans = List<Span>(), next = 0
   while pieces[next..].find_where(piece => piece.twin is not none) is some(skipped) {
     span = span_from(pieces, next + skipped)
-    if is_double(pieces, span) { spans.push(span) }
+    if is_double(pieces, span, tolerance) { spans.push(span) }
     next = span.to
   }
 
@@ -119,14 +122,16 @@ fn is_stub(pieces: [Piece]) -> Bool {
 }
 
 // Curves that only graze each other are left alone, unless that's all there is to the stroke.
-fn is_double(pieces: [Piece], span: Span) -> Bool {
-  twins = pieces[span.from..span.to].count(piece => piece.twin is not none)
+fn is_double(pieces: [Piece], span: Span, tolerance: Int) -> Bool {
+  doubled = length_of(pieces[span.from..span.to].filter(piece => piece.twin is not none))
   match (span.from == 0, span.to == pieces.size) {
-    (true, true) => twins * 2 > pieces.size
-    (false, false) => twins >= shortest_double
-    else => twins >= shortest_double_at_an_end
+    (true, true) => doubled > length_of(pieces) / 2.0
+    (false, false) => doubled >= shortest_double * F64(tolerance)
+    else => doubled >= shortest_double_at_an_end * F64(tolerance)
   }
 }
+
+fn length_of(pieces: [Piece]) -> F64 { math.sum_of(pieces, piece => piece.segment.length()) }
 
 fn remainders(pieces: [Piece], doubles: [Span]) -> List<Stroke> {
   var strokes = List<Stroke>()

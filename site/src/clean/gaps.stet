@@ -56,6 +56,12 @@ fn Tip.can_reach(self, target: Point, gap: Int) -> Bool {
   apart(@point, target) <= F64(gap) and heading(@point, target).dot(@direction) > -0.3
 }
 
+// A line that ends alongside another, as a leaf's vein does, has to be closer to be joined to it.
+fn Tip.can_reach_line(self, foot: Point, gap: Int) -> Bool {
+  is_ahead = heading(@point, foot).dot(@direction) > 0.4
+  @can_reach(foot, if is_ahead { gap } else { gap / 2 })
+}
+
 fn tips_of(strokes: [Stroke], gap: Int) -> List<Tip> {
   counts = degrees(strokes)
   var tips = List<Tip>(), first = 0
@@ -130,7 +136,7 @@ fn meeting_point(tips: [Tip], lines: Grid, gap: Int) -> Point? {
   on_lines = lines.near(middle, gap)
     .filter(number => not tips.any(tip => tip.tail.has(number)))
     .map(number => lines.segments[number].nearest_to(middle))
-    .filter(foot => tips.all(tip => tip.can_reach(foot, gap)))
+    .filter(foot => tips.all(tip => tip.can_reach_line(foot, gap)))
   if on_lines.min_by(foot => apart(foot, middle)) is some(foot) { return foot }
   if tips.size > 1 { middle } else { none }
 }

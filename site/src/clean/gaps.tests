@@ -45,3 +45,9 @@ test "two closed shapes that nearly touch get one bridge, where they're closest"
   expect mend([left, right], 500).bridges == [[line([(5200, 3000), (5000, 3000)])]]
   expect mend([left, right], 199).bridges.is_empty()
 }
+
+test "an end that's alongside a line is joined to it only if it's within half the gap" {
+  beside = [line(bar), line([(4000, 0), (4000, 4700), (6000, 4700)])]
+  expect mend(beside, 599).bridges == [[line([(4000, 4700), (4000, 5000)])]]
+  expect mend(beside, 600).bridges == [[line([(6000, 4700), (6000, 5000)])]]
+}

@@ -5,8 +5,9 @@ import ../geometry/stroke { Stroke }
 import ../geometry/vector { apart }
 import ./grid { Grid }
 
-// Lines that are this close count as touching. It's thinner than a thread.
-pub const touch = 40
+// Lines that are this close count as touching. It only allows for rounding, since any more would
+// merge curves that graze each other.
+const touch = 4
 
 // Cuts the strokes where they cross or touch, and joins them where just two ends meet.
 pub fn weave(strokes: [Stroke]) -> List<Stroke> {
@@ -31,7 +32,7 @@ pub fn weave(strokes: [Stroke]) -> List<Stroke> {
 type Welder { squares: Map<(Int, Int), List<Point>> = Map() }
 
 fn Welder.weld(edit self, point: Point) -> Point {
-  size = 8 * touch
+  size = 64 * touch
   for column in (point.x - touch) / size..=(point.x + touch) / size {
     for row in (point.y - touch) / size..=(point.y + touch) / size {
       known = @squares.get((column, row)) else continue

@@ -11,12 +11,12 @@ test "strokes that cross are cut where they do" {
 
 test "a stroke that all but touches another meets it, and one that's further off doesn't" {
   bar = line([(0, 500), (4000, 500)])
-  expect degrees(weave([bar, line([(1000, 540), (1000, 900)])])).get(at(1000, 540)) == 3
-  expect weave([bar, line([(1000, 541), (1000, 900)])]).size == 2
+  expect degrees(weave([bar, line([(1000, 504), (1000, 900)])])).get(at(1000, 504)) == 3
+  expect weave([bar, line([(1000, 505), (1000, 900)])]).size == 2
 }
 
 test "strokes that meet end to end become one, whichever way they were drawn" {
-  woven = weave([line([(0, 0), (900, 0)]), line([(900, 900), (910, 10)])])
+  woven = weave([line([(0, 0), (900, 0)]), line([(900, 900), (902, 2)])])
   expect woven == [line([(0, 0), (900, 0), (900, 900)])]
 }
 
