@@ -22,7 +22,7 @@ pub data Settings {
   area: Area = Area { width: 20 * inch, height: 15 * inch },
   size: Side = 18 * inch,
   // The most retracing that's accepted to save one thread cut, or none for any length.
-  allowance: Size? = 4 * inch,
+  allowance: Size? = none,
   order: Order = :shortest_jumps,
   stitch: StitchLength = inch / 10,
 }

@@ -1,0 +1,38 @@
+// Helpers for the page tests.
+import json
+import test_tabs { BrowserTab, css, open_blank_tab }
+import ../art/sketch { Sketch }
+import ../geometry/helpers { line }
+import ../geometry/stroke { Stroke }
+import ../rules/design { Area }
+import ../settings { Settings }
+
+// A T, with a bar of 8 inches and a stem of 2.
+pub fn tee() -> List<Stroke> {
+  [line([(20_000, 30_000), (100_000, 30_000)]), line([(60_000, 30_000), (60_000, 50_000)])]
+}
+
+// With these the T keeps its size. Its bar runs from (1, 2) to (9, 2) inches, with 14 stitches in
+// each half, and its stem has 7.
+pub const for_tee = Settings {
+  area: Area { width: 100_000, height: 60_000 },
+  size: 80_000,
+  stitch: 3000,
+}
+
+pub fn open_with(strokes: [Stroke], settings: Settings = for_tee) -> BrowserTab {
+  tab = open_blank_tab()
+  tab.visit("/")
+  sketch = Sketch.blank().adding(strokes) else panic("the strokes fit on the sheet")
+  tab.store(:local, "onethread.sketch", json.encode(sketch))
+  tab.store(:local, "onethread.settings", json.encode(settings))
+  tab.reload()
+  tab
+}
+
+// Cuts, stitches, length sewn, length retraced and size.
+pub fn figures(tab: BrowserTab) -> List<Text> { tab.texts(css(".figures dd")) }
+
+pub fn path_of(tab: BrowserTab, selector: Str) -> Text {
+  tab.attribute(css(selector), "d") else panic("there's no such path")
+}
