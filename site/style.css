@@ -15,6 +15,41 @@
   --jump: #ff8aa1;
 }
 
+/* The frame */
+
+.app { --board-height: calc(100dvh - 14.5rem); min-height: 100dvh; display: grid; grid-template-rows: auto 1fr }
+.app > header { display: flex; align-items: center; justify-content: space-between; gap: 0.5rem 1.5rem; padding: 0.6rem 1.5rem; border-bottom: 1px solid var(--border) }
+.app h1 { display: flex; align-items: center; gap: 0.5rem; margin: 0; font-size: 1.45rem }
+.app h1 svg { color: var(--primary-text) }
+
+header [role=tablist] { border: 0; box-shadow: none }
+header [role=tab] { gap: 0.45rem; font-size: 0.95rem }
+header [role=tab] b { display: grid; place-content: center; width: 1.4rem; height: 1.4rem; border: 1px dashed; border-radius: 50%; font-size: 0.75rem }
+header [role=tab][aria-selected=true] b { border: 0; background: var(--primary); color: var(--primary-foreground) }
+
+.app > main { display: grid }
+.stage { display: grid; grid-template-columns: 22rem minmax(0, 1fr); margin: 0; padding: 0 }
+.next { margin-top: auto }
+.panel { order: -1; display: flex; flex-direction: column; gap: 1.25rem; padding: 1.25rem 1.5rem; border-right: 1px solid var(--border) }
+.panel h2 { font: 700 1.4rem/1.3 var(--font-heading) }
+.work { display: grid; grid-template-columns: minmax(0, max(26rem, var(--board-height) * 4 / 3)); place-content: start center; gap: 0.65rem; padding: 0.9rem 1.5rem 0.5rem; background: var(--muted) }
+.board { position: relative; overflow: hidden; border-radius: var(--radius); box-shadow: 0 1px 2px #0002, 0 6px 24px #0002 }
+
+/* Sliders, and the bars over the one for retracing */
+
+.slider { display: grid; gap: 0.3rem }
+.slider > div:first-child { display: flex; justify-content: space-between; gap: 1rem }
+.slider output { color: var(--primary-text); font-weight: 600; white-space: nowrap }
+.slider small { color: var(--muted-foreground) }
+.slider input { width: 100%; margin: 0 }
+
+.bars { display: flex; gap: 2px; height: 5.5rem; cursor: pointer }
+.bars div { flex: 1; display: flex; flex-direction: column; justify-content: end; align-items: center; min-width: 0 }
+.bars span { color: var(--muted-foreground); font-size: 0.7rem }
+.bars i { width: 100%; min-height: 2px; border-radius: 3px 3px 0 0; background: color-mix(in srgb, var(--primary) 25%, transparent); transition: height 0.2s }
+.bars .chosen span { color: var(--primary-text); font-weight: 700 }
+.bars .chosen i { background: var(--primary) }
+
 /* The figures */
 
 .figures { display: flex; flex-wrap: wrap; align-items: center; gap: 0.25rem 2.25rem; min-height: 3.25rem; margin: 0 }
@@ -22,6 +57,33 @@
 .figures dd { margin: 0; font: 1.4rem/1.2 var(--font-heading); font-variant-numeric: lining-nums tabular-nums }
 .figures .lead dd { color: var(--primary-text); font-weight: 700 }
 .obstacle { color: var(--muted-foreground) }
+
+/* Drawing */
+
+.paper { display: block; width: 100%; background: var(--paper); fill: none; stroke: var(--pencil); stroke-width: 330; stroke-linecap: round; stroke-linejoin: round }
+.drawable { cursor: crosshair; touch-action: none; user-select: none }
+.guides { stroke: #c9d6e8; stroke-width: 150 }
+.pencil-0 { stroke: #33508f }
+.pencil-1 { stroke: #b8482e }
+.pencil-2 { stroke: #2f7a62 }
+.pencil-3 { stroke: #b07d12 }
+.pencil-4 { stroke: #8a4a8f }
+.pencil-5 { stroke: #3b3733 }
+.invitation { position: absolute; inset: 0; display: grid; place-content: center; margin: 0; color: #7d756a; font: italic 1.4rem var(--font-heading); pointer-events: none }
+
+.toolbar { display: flex; flex-wrap: wrap; align-items: center; gap: 0.5rem 1rem }
+.toolbar .row { --gap: 0.25rem; margin-inline-start: auto }
+.inline { display: flex; align-items: center; gap: 0.5rem }
+.inline select { width: auto }
+
+.glimpse { position: relative; display: block; width: 100%; padding: 0; overflow: hidden; border-radius: var(--radius) }
+.glimpse span { position: absolute; inset: auto 0 0.6rem; display: flex; align-items: center; gap: 0.4rem; width: max-content; margin: auto; padding: 0.35rem 0.9rem; border-radius: 2rem; background: var(--retrace); color: #2b1d00; font-weight: 600; box-shadow: 0 2px 8px #0005; transition: scale 0.15s }
+.glimpse:hover span { scale: 1.06 }
+
+.samples { display: grid; grid-template-columns: repeat(3, minmax(0, 1fr)); gap: 0.5rem }
+.samples button { display: grid; gap: 0.2rem; padding: 0; background: none; font-size: 0.75rem; text-align: center }
+.samples .paper { width: 100%; height: auto; border: 1px solid var(--border); border-radius: 0.4rem; stroke-width: 1000 }
+.samples button:hover .paper, .samples [aria-pressed=true] .paper { outline: 2px solid var(--primary); outline-offset: -1px }
 
 /* Thread on cloth */
 
@@ -31,3 +93,18 @@
 .cloth .retraces { stroke: var(--retrace) }
 .cloth .holes { stroke: #1a2b4d }
 .cloth .jumps, .cloth .starts { stroke: var(--jump) }
+.cloth .unsewn { stroke: var(--thread); stroke-opacity: 0.3 }
+.cloth .needle { stroke: white; fill: #fff3 }
+
+.transport { display: flex; align-items: center; gap: 1rem }
+.transport input { flex: 1; min-width: 0 }
+.progress { min-width: 10.5rem; text-align: right; font-variant-numeric: tabular-nums }
+
+.legend { display: flex; flex-wrap: wrap; gap: 0.25rem 1.25rem; margin: 0; padding: 0; list-style: none; color: var(--muted-foreground); font-size: 0.8rem }
+.legend li { display: flex; align-items: center; gap: 0.4rem; margin: 0 }
+.legend li::before { content: ""; width: 1.75rem; height: 0.9rem; border-radius: 3px; background: var(--mark) center / var(--mark-size, 70% 2px) no-repeat, var(--ground) }
+.legend.on-cloth { --ground: var(--cloth) }
+.legend .stitches { --mark: linear-gradient(var(--thread) 0 0) }
+.legend .retraces { --mark: linear-gradient(var(--retrace) 0 0); --mark-size: 70% 3px }
+.legend .jumps { --mark: repeating-linear-gradient(90deg, var(--jump) 0 4px, transparent 0 8px) }
+.legend .starts { --mark: radial-gradient(circle, var(--jump) 4px, transparent 4.5px); --mark-size: 100% 100% }

@@ -1,19 +1,116 @@
+import icons { Icon }
 import site
-import ./ui/fabric { Cloth, Thread, frame_round }
+import widgets/shortcuts { Command }
+import widgets/tabs
+import widgets/toasts
+import widgets/tooltips
+import ./art/tools { Tool }
+import ./settings { Settings }
+import ./ui/drawing { DrawingPanel }
 import ./ui/figures { Figures }
+import ./ui/paper { Paper }
+import ./ui/player { Preview }
+import ./ui/sewing { SewingPanel }
 import ./ui/studio
+import ./units { Units }
 
 const config = site.Config { base: "./" }
 
-view Page() {
-  live frame = frame_round(studio.extent)
+table Stage | label: Str {
+  draw      | "Draw"
+  sew       | "Sew"
+}
 
-  <main>
-    <Figures/>
-    <Cloth frame={@frame} label="The stitching">
-      if studio.plan is some(plan) {
-        <Thread plan={plan} done={plan.steps.size} hair={@frame.hair()}/>
-      }
-    </Cloth>
-  </main>
+type Shortcut = undo | redo | pick_up(Tool)
+
+var stage = Stage.draw
+var keys = shortcuts.Listener()
+
+// The drawing can only be changed while it's in sight.
+live commands = if @stage is :draw { drawing_commands() } else { [] }
+
+fn drawing_commands() -> List<Command<Shortcut>> {
+  Tool.all.map(tool => Command { id: Shortcut.pick_up(tool), label: tool.label, keys: tool.key })
+    + [
+      Command { id: Shortcut.undo, label: "Undo", keys: "mod+z" },
+      Command { id: Shortcut.redo, label: "Redo", keys: "mod+shift+z" },
+    ]
+}
+
+fn press(event: KeyEvent) {
+  shortcut = @keys.press(event, @commands) else return
+  match shortcut {
+    :undo => studio.undo_drawing()
+    :redo => studio.redo_drawing()
+    :pick_up(tool) => paper.pick_up(tool)
+  }
+}
+
+fn go_to(next: Stage) {
+  @stage = next
+  player.show_all()
+}
+
+fn watch() {
+  go_to(:sew)
+  player.play_from_start()
+}
+
+view Page() {
+  <div class="app" on.keydown={press(event)}>
+    <header>
+      <h1><Icon name={icons.spool}/>"Onethread"</h1>
+      <tabs.Tabs
+        id="stages"
+        aria-label="Stages"
+        items={Stage.all}
+        selected={@stage}
+        on.select={go_to(value)}
+      >
+        view label(stage) { <b aria-hidden="true">"{Int(stage) + 1}"</b>{stage.label} }
+      </tabs.Tabs>
+      <UnitSwitch/>
+    </header>
+    <main>
+      <tabs.Panel id="stages" class="stage">
+        <section class="work"><Figures/><Board/></section>
+        <section class="panel"><Controls/></section>
+      </tabs.Panel>
+    </main>
+    <toasts.ToastList/>
+    <tooltips.Tooltips/>
+  </div>
+}
+
+view Board() {
+  match @stage {
+    :draw => <Paper/>
+    :sew => <Preview/>
+  }
+}
+
+view Controls() {
+  match @stage {
+    :draw => <DrawingPanel on.watch={watch()}/>
+    :sew => <SewingPanel/>
+  }
+  if Stage.all.get(Int(@stage) + 1) is some(next) {
+    <button class="next" on.click={go_to(next)}>
+      "Next: {next.label}"<Icon name={icons.arrow_right}/>
+    </button>
+  }
+}
+
+view UnitSwitch() {
+  <div class="segmented" role="group" aria-label="Units">
+    for units in Units.all {
+      <button
+        aria-label={units.label}
+        aria-pressed={units == studio.units}
+        on.click={studio.choose(Settings { ..studio.chosen, units })}
+      >
+        {units.symbol}
+      </button>
+    }
+  </div>
 }

@@ -23,7 +23,7 @@ pub data Settings {
   size: Side = 18 * inch,
   // The most retracing that's accepted to save one thread cut, or none for any length.
   allowance: Size? = none,
-  order: Order = :shortest_jumps,
+  order: Order = :nearest_next,
   stitch: StitchLength = inch / 10,
 }
 

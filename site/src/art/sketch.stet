@@ -93,7 +93,7 @@ fn parts_on_sheet(outline: Outline) -> List<Outline> {
 }
 
 // The part of a straight line that's on the sheet, by Liang and Barsky's method.
-fn clipped(from: Vector, to: Vector) -> (Vector, Vector)? {
+pub fn clipped(from: Vector, to: Vector) -> (Vector, Vector)? {
   var enters = 0.0, leaves = 1.0
   for axis in 0..2 {
     (start, edge) = (from.component(axis), sheet_size.component(axis))

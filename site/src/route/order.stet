@@ -7,11 +7,11 @@ import ../rules/passes { Pass }
 import ./network { Network, backward }
 import ./trails { Trail, trails }
 
-pub table Order  | label: Str {
-  shortest_jumps | "Shortest jumps"
-  left_to_right  | "Left to right"
-  top_to_bottom  | "Top to bottom"
-  center_out     | "From the center out"
+pub table Order | label: Str {
+  nearest_next  | "Nearest next"
+  left_to_right | "Left to right"
+  top_to_bottom | "Top to bottom"
+  center_out    | "From the center out"
 }
 
 pub Order is Json
@@ -39,7 +39,7 @@ pub fn sewing_order(network: Network, is_retraced: [Bool], order: Order, area: A
 // The lowest rank goes next.
 fn rank(order: Order, point: Point, needle: Point, center: Point) -> (F64, F64) {
   first = match order {
-    :shortest_jumps => 0.0
+    :nearest_next => 0.0
     :left_to_right => F64(point.x)
     :top_to_bottom => F64(point.y)
     :center_out => apart(point, center)

@@ -23,7 +23,7 @@ test "each order begins each thread where it says" {
   expect starts(strokes, :left_to_right) == [at(100, 9000), at(1000, 1000), at(8000, 100)]
   expect starts(strokes, :top_to_bottom) == [at(8000, 100), at(1000, 1000), at(100, 9000)]
   expect starts(strokes, :center_out) == [at(4000, 5000), at(8000, 100), at(100, 9000)]
-  expect starts(strokes, :shortest_jumps) == [at(1000, 1000), at(100, 9000), at(8000, 100)]
+  expect starts(strokes, :nearest_next) == [at(1000, 1000), at(100, 9000), at(8000, 100)]
 }
 
 test "a ring is begun at whichever of its corners suits the order" {
@@ -41,7 +41,7 @@ test "the needle goes straight on at a crossing" {
     line([(0, 9), (0, 0)]),
   ]
 
-  expect starts(figure_of_eight, :shortest_jumps)
+  expect starts(figure_of_eight, :nearest_next)
     == [at(0, 0), at(5, 5), at(9, 9), at(9, 0), at(5, 5), at(0, 9)]
 }
 

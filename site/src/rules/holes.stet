@@ -2,8 +2,11 @@
 import ../geometry/point { Point, between, inch, is_on_line, is_part_way, is_within }
 import ../geometry/stroke { Stroke }
 
-// From about 50 stitches to the inch, up to a basting stitch.
-pub type StitchLength = Int where inch / 50 <= it <= inch
+// From 50 stitches to the inch, up to a basting stitch.
+pub const shortest_stitch = inch / 50
+pub const longest_stitch = inch
+
+pub type StitchLength = Int where shortest_stitch <= it <= longest_stitch
 
 // Holes are at whole units, which can stretch a stitch by this much. It's a hundredth of a
 // millimeter.

@@ -1,6 +1,6 @@
 // Helpers for the page tests.
 import json
-import test_tabs { BrowserTab, css, open_blank_tab }
+import test_tabs { BrowserTab, css, open_blank_tab, role }
 import ../art/sketch { Sketch }
 import ../geometry/helpers { line }
 import ../geometry/stroke { Stroke }
@@ -29,6 +29,14 @@ pub fn open_with(strokes: [Stroke], settings: Settings = for_tee) -> BrowserTab 
   tab.reload()
   tab
 }
+
+pub fn open_at(stage: Str, strokes: [Stroke], settings: Settings = for_tee) -> BrowserTab {
+  tab = open_with(strokes, settings)
+  go_to(tab, stage)
+  tab
+}
+
+pub fn go_to(tab: BrowserTab, stage: Str) { tab.click(role(:tab, stage)) }
 
 // Cuts, stitches, length sewn, length retraced and size.
 pub fn figures(tab: BrowserTab) -> List<Text> { tab.texts(css(".figures dd")) }

@@ -1,16 +1,25 @@
 // The drawing and the settings, and all that's worked out from them. Each stage is a live value of
 // its own, so that a change only repeats the stages after it.
 import storage
+import extra/undo
 import ../art/samples { Sample }
+import ../art/sketch { Sketch }
 import ../clean/clean { clean }
 import ../geometry/bounds
 import ../quilt { Layout, Summary, summarize }
 import ../settings { Settings }
 
-live saved_sketch = storage.slot("onethread.sketch", Sample.dahlia.sketch())
+var history = undo.History<Sketch>.new(max_steps: 100)
+
+// Undo mustn't erase what was drawn in another tab.
+live saved_sketch =
+  storage.slot("onethread.sketch", Sample.dahlia.sketch(), on.outside_change: @history.clear())
+
 live saved_settings = storage.slot("onethread.settings", Settings {})
 
-pub live sketch = @saved_sketch.value
+pub live can_undo = @history.can_undo()
+pub live can_redo = @history.can_redo()
+pub live drawing = @saved_sketch.value
 pub live chosen = @saved_settings.value
 pub live units = @chosen.units
 
@@ -18,7 +27,7 @@ live tolerances = (@chosen.gap, @chosen.doubling)
 live fit = (@chosen.area, @chosen.size)
 live sewing = (@chosen.allowance, @chosen.order, @chosen.stitch)
 
-pub live cleaned = clean(@sketch.strokes, @tolerances.0, @tolerances.1)
+pub live cleaned = clean(@drawing.strokes, @tolerances.0, @tolerances.1)
 pub live layout = Layout(@cleaned?.strokes else [], @fit.0, @fit.1)
 pub live extent = bounds.of(@layout.design.strokes)
 
@@ -41,3 +50,19 @@ pub live obstacle: Str = if @cleaned is none {
 }
 
 pub fn choose(settings: Settings) { @saved_settings.set(settings) }
+
+pub fn set_drawing(changed: Sketch) {
+  if changed == @drawing { return }
+  @history.record(@drawing)
+  @saved_sketch.set(changed)
+}
+
+pub fn undo_drawing() {
+  var earlier = copy @drawing
+  if @history.undo(edit earlier) { @saved_sketch.set(earlier) }
+}
+
+pub fn redo_drawing() {
+  var later = copy @drawing
+  if @history.redo(edit later) { @saved_sketch.set(later) }
+}

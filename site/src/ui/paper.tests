@@ -1,0 +1,126 @@
+import json
+import test_tabs { BrowserTab, css, open_tab }
+import ../geometry/bounds
+import ../geometry/helpers { line }
+import ./pages { figures, go_to, open_with, tee }
+
+with test_tabs
+
+const sheet = css(".drawable")
+const an_inch = 10_000.0
+
+// Places are given in inches on the sheet.
+fn point_at(tab: BrowserTab, x: F64, y: F64) { tab.point_at(sheet, x * an_inch, y * an_inch) }
+
+fn begin(tab: BrowserTab, places: [(F64, F64)]) {
+  point_at(tab, places[0].0, places[0].1)
+  tab.pointer_down()
+  for (x, y) in places[1..] { point_at(tab, x, y) }
+}
+
+fn draw(tab: BrowserTab, places: [(F64, F64)]) {
+  begin(tab, places)
+  tab.pointer_up()
+}
+
+// The box round each saved stroke, to the nearest inch, as left, top, right and bottom.
+fn saved(tab: BrowserTab) -> List<List<Int>> {
+  drawing = json.try_decode<Sketch>(tab.stored(:local, "onethread.sketch") else "")
+  (drawing?.strokes else []).map(stroke => {
+    box = bounds.of([stroke])
+    [box.left, box.top, box.right, box.bottom].map(it => (it + 5000) / 10_000)
+  })
+}
+
+test "each tool draws its shape, and the figures follow" {
+  tab = open_with([])
+  expect tab.is_visible("Draw here, or paste a picture")
+  draw(tab, [(1.0, 1.0), (2.0, 1.0), (3.0, 2.0)])
+  expect figures(tab)[0] == "0" and not tab.is_visible("Draw here, or paste a picture")
+  tab.click("Line")
+  draw(tab, [(1.0, 4.0), (11.0, 1.0), (3.0, 5.0)])
+  tab.press("c")
+  draw(tab, [(8.0, 5.0), (10.0, 5.0)])
+  expect saved(tab) == [[1, 1, 3, 2], [1, 4, 3, 5], [6, 3, 10, 7]] and figures(tab)[0] == "2"
+}
+
+test "a click draws nothing, and leaves nothing to undo" {
+  tab = open_with([])
+  for tool in ["Pen", "Line", "Circle", "Eraser"] {
+    tab.click(tool)
+    draw(tab, [(5.0, 5.0)])
+  }
+
+  expect saved(tab).is_empty() and tab.is_disabled("Undo")
+}
+
+test "a mirrored stroke is drawn, undone and erased along with its reflection" {
+  tab = open_with([])
+  tab.type("Symmetry", "Mirror")
+  draw(tab, [(1.0, 1.0), (2.0, 3.0)])
+  expect saved(tab) == [[1, 1, 2, 3], [10, 1, 11, 3]]
+  tab.click("Undo")
+  expect saved(tab).is_empty()
+  tab.click("Redo")
+  tab.click("Eraser")
+  expect saved(tab).size == 2
+  draw(tab, [(0.5, 2.0), (3.0, 2.0)])
+  expect saved(tab).is_empty()
+}
+
+test "Escape gives up a stroke, and an undo gives up an erasure" {
+  tab = open_with(tee())
+  begin(tab, [(1.0, 7.0), (5.0, 7.0)])
+  expect tab.count(css(".wet")) == 1
+  tab.press("escape")
+  tab.pointer_up()
+  expect saved(tab).size == 2 and tab.count(css(".wet")) == 0
+
+  draw(tab, [(1.0, 7.0), (5.0, 7.0)])
+  tab.click("Eraser")
+  begin(tab, [(5.0, 4.0), (7.0, 4.0)])
+  tab.press("ctrl+z")
+  tab.pointer_up()
+  expect saved(tab) == [[2, 3, 10, 3], [6, 3, 6, 5]]
+}
+
+test "a second finger doesn't draw, and a touch that's taken away leaves nothing" {
+  tab = open_with([])
+  tab.finger_down(sheet, an_inch, an_inch)
+  tab.finger_down(sheet, 9.0 * an_inch, 8.0 * an_inch, finger: 2)
+  tab.finger_move(sheet, 8.0 * an_inch, 7.0 * an_inch, finger: 2)
+  tab.finger_up(finger: 2)
+  tab.finger_move(sheet, 3.0 * an_inch, 2.0 * an_inch)
+  tab.finger_up()
+  expect saved(tab) == [[1, 1, 3, 2]]
+
+  tab.finger_down(sheet, an_inch, 5.0 * an_inch)
+  tab.finger_move(sheet, 3.0 * an_inch, 5.0 * an_inch)
+  tab.cancel_touch()
+  expect saved(tab).size == 1 and tab.count(css(".wet")) == 0
+}
+
+test "a full sheet says so" {
+  tab = open_with(List.filled(200, line([(0, 0), (100_000, 0)])))
+  draw(tab, [(1.0, 7.0), (5.0, 7.0)])
+  expect tab.is_visible("The sheet is full. Erase something to make room.")
+    and saved(tab).size == 200
+}
+
+test "a sample or a blank sheet replaces the drawing, and can be undone" {
+  tab = open_with(tee())
+  tab.click("Night sky")
+  expect figures(tab)[0] == "6"
+  tab.click("Blank sheet")
+  expect figures(tab).is_empty() and tab.is_disabled("Blank sheet")
+  tab.click("Undo")
+  tab.click("Undo")
+  expect figures(tab)[1] == "42" and tab.is_disabled("Undo")
+}
+
+test "undo can't take back what another tab drew" {
+  first = open_with(tee())
+  first.click("Fern")
+  open_tab("/").click("Night sky")
+  expect figures(first)[0] == "6" and first.is_disabled("Undo")
+}

@@ -1,0 +1,84 @@
+// The Sew stage's controls: how much to retrace, in what order, and with what stitch.
+import ../allowances
+import ../geometry/point { inch }
+import ../route/order { Order }
+import ../rules/holes { longest_stitch, shortest_stitch }
+import ../settings { Settings }
+import ./fields { LengthField }
+import ./studio
+
+pub view SewingPanel() {
+  <hgroup>
+    <h2>"Plan the sewing"</h2>
+    <p>"Going back over a line lets the needle carry on where it would have had to stop."</p>
+  </hgroup>
+  <Allowance/>
+  <label>
+    "Sewing order"
+    <select
+      value={studio.chosen.order}
+      on.change={studio.choose(Settings { ..studio.chosen, order: value })}
+    >
+      for order in Order.all { <option value={order.name}>{order.label}</option> }
+    </select>
+  </label>
+  <LengthField
+    label="Longest stitch"
+    length={studio.chosen.stitch}
+    least={shortest_stitch}
+    most={longest_stitch}
+    hint="That's at least {inch / studio.chosen.stitch} to the inch."
+    on.set={studio.choose(Settings { ..studio.chosen, stitch: value })}
+  />
+}
+
+// The bars over the slider show the cuts that each of its positions would leave.
+view Allowance() {
+  live offered = allowances.offered(studio.units, studio.chosen.allowance)
+  live position: Int = @offered.find(studio.chosen.allowance) else 0
+  live cuts = @offered.map(allowance => studio.layout.cuts(allowance))
+  live wording = match studio.chosen.allowance {
+    none => "Any length"
+    some(0) => "Never"
+    some(length) => "Up to {studio.units.show(length)}"
+  }
+
+  fn slide_to(position: Int) {
+    studio.choose(Settings { ..studio.chosen, allowance: @offered[position] })
+  }
+
+  <div class="slider">
+    <div><label for="allowance">"Retrace to save a cut"</label><output>{@wording}</output></div>
+    <div class="bars" aria-hidden="true">
+      for i, count in @cuts key i {
+        <div role="presentation" class.chosen={i == @position} on.click={slide_to(i)}>
+          <span>
+            if i == 0 or count != @cuts[i - 1] or i == @position { "{count}" }
+          </span>
+          <i style.height="{count * 100 / max(@cuts[0], 1) * 3 / 4}%"></i>
+        </div>
+      }
+    </div>
+    <input
+      id="allowance"
+      type="range"
+      min="0"
+      max={@offered.size - 1}
+      aria-valuetext={@wording}
+      value={@position}
+      on.input={slide_to(value)}
+    />
+    <small class="trade">{trade(@cuts[0], @cuts[@position], studio.layout.cuts(none))}</small>
+  </div>
+}
+
+fn trade(without: Int, left: Int, fewest: Int) -> Text {
+  saved = if without == fewest {
+    "Retracing can't save any cuts here."
+  } else {
+    "This saves {without - left} of {without.with_noun("cut", "cuts")}."
+  }
+
+  if fewest == 0 { return saved }
+  "{saved} The drawing has {fewest + 1} parts that don't touch, so join them to save more."
+}

@@ -1,0 +1,54 @@
+import test_tabs { BrowserTab, css, role, wait }
+import ../geometry/helpers { line }
+import ./pages { figures, go_to, open_at, path_of, tee }
+
+with test_tabs
+
+const slider = "Retrace to save a cut"
+
+test "the T's cut is saved from an allowance of 2 inches, as the bars foretell" {
+  tab = open_at("Sew", tee())
+  expect tab.texts(css(".bars span")).join(",") == "1,,,,,,0,,,,,,,,,0"
+  tab.type(slider, "5")
+  expect tab.is_visible("Up to 1.5 in") and tab.is_visible("This saves 0 of 1 cut.")
+  expect figures(tab)[..4] == ["1", "35", "10 in", "0 in"]
+  tab.type(slider, "6")
+  expect tab.is_visible("Up to 2 in") and tab.is_visible("This saves 1 of 1 cut.")
+  expect figures(tab)[..4] == ["0", "42", "12 in", "2 in"]
+}
+
+test "it explains cuts that no retracing can save, and the order decides where to begin" {
+  tab = open_at("Sew", [line([(0, 20_000), (30_000, 20_000)]), line([(50_000, 0), (80_000, 0)])])
+  expect tab.has_text(css(".trade"), "can't save any cuts here. The drawing has 2 parts")
+  tab.type("Sewing order", "Left to right")
+  expect path_of(tab, ".cloth .jumps") == "M40000 40000L60000 20000"
+  tab.type("Sewing order", "Top to bottom")
+  expect path_of(tab, ".cloth .jumps") == "M90000 20000L40000 40000"
+}
+
+fn enter(tab: BrowserTab, text: Str) {
+  tab.type("Longest stitch", text)
+  tab.press("enter")
+}
+
+test "a stitch length that makes no sense is refused, and the old one stands" {
+  tab = open_at("Sew", tee())
+  for mistake in ["0", "5", "fine", ""] {
+    enter(tab, mistake)
+    expect tab.texts(css("small.danger")) == ["“{mistake}” wasn't used. Enter 0.02 in to 1 in."]
+    expect tab.value("Longest stitch") == "0.3" and figures(tab)[1] == "42"
+  }
+
+  enter(tab, "3/4")
+  expect figures(tab)[1] == "18" and tab.count(css("small.danger")) == 0
+}
+
+test "changing units changes no length, and is remembered" {
+  tab = open_at("Sew", tee())
+  tab.type(slider, "6")
+  tab.click("Millimeters")
+  tab.reload()
+  go_to(tab, "Sew")
+  expect figures(tab) == ["0", "42", "305 mm", "50.8 mm", "203 mm × 50.8 mm"]
+  expect tab.value("Longest stitch") == "7.62" and tab.is_visible("Up to 50.8 mm")
+}
