@@ -1,0 +1,145 @@
+// Finds the lines in a picture, such as a photograph of a pencil drawing. It gives one line down
+// the middle of each, where most tracers give one along each edge.
+import ../clean/weave { chains }
+import ../geometry/point { Point }
+import ../geometry/segment { Segment }
+import ../geometry/stroke { Stroke }
+import ./outline { Outline, smoothed }
+import ../geometry/vector
+
+// Ink is this many hundredths as bright as what's round it, or darker.
+const ink_brightness = 80
+
+// Marks that are shorter than this many pixels, and touch nothing, are dust.
+const dust = 8
+
+// Whether each pixel is ink, in rows. The pixels round the edge never are.
+type Bitmap { width: Int, height: Int, is_ink: List<Bool> }
+
+// There are four bytes for each pixel, which are red, green, blue and alpha.
+pub fn trace_picture(pixels: [u8], width: Int, height: Int) -> List<Outline> {
+  var bitmap = find_ink(brightness_of(pixels), width, height)
+  bitmap.thin()
+  lines = chains(bitmap.links())
+  ends = weave.degrees(lines)
+  lines
+    .filter(
+      line => line.points.size > dust
+        or [line.start(), line.end()].any(it => (ends.get(it) else 0) > 2)
+    )
+    .map(outline_of)
+}
+
+fn outline_of(line: Stroke) -> Outline {
+  var outline = line.points.map(vector.of)
+  for _ in 0..6 { outline = smoothed(outline) }
+  outline
+}
+
+// What's transparent counts as white. A picture that's mostly dark is taken to have light lines.
+fn brightness_of(pixels: [u8]) -> List<Int> {
+  levels = List.filled_by(pixels.size / 4, i => {
+    gray = (Int(pixels[4 * i]) + 2 * Int(pixels[4 * i + 1]) + Int(pixels[4 * i + 2])) / 4
+    255 - (255 - gray) * Int(pixels[4 * i + 3]) / 255
+  })
+
+  if levels.sum() < levels.size * 90 { levels.map(level => 255 - level) } else { levels }
+}
+
+// Each pixel is compared with its surroundings, since a photograph is seldom lit evenly.
+fn find_ink(levels: [Int], width: Int, height: Int) -> Bitmap {
+  sums = running_sums(levels, width, height)
+  reach = max(max(width, height) / 16, 4)
+  var is_ink = List.filled((width + 2) * (height + 2), false)
+  for y in 0..height {
+    (top, bottom) = (max(y - reach, 0), min(y + reach + 1, height))
+    for x in 0..width {
+      (left, right) = (max(x - reach, 0), min(x + reach + 1, width))
+      total = sums[bottom][right] - sums[bottom][left] - sums[top][right] + sums[top][left]
+      count = (right - left) * (bottom - top)
+      is_ink[(y + 1) * (width + 2) + x + 1] =
+        levels[y * width + x] * count * 100 < total * ink_brightness
+    }
+  }
+
+  Bitmap { width: width + 2, height: height + 2, is_ink }
+}
+
+// The total of all that's above and to the left of each pixel's corner.
+fn running_sums(levels: [Int], width: Int, height: Int) -> List<List<Int>> {
+  var sums = List.filled(height + 1, List.filled(width + 1, 0))
+  for y in 0..height {
+    for x in 0..width {
+      sums[y + 1][x + 1] = levels[y * width + x] + sums[y][x + 1] + sums[y + 1][x] - sums[y][x]
+    }
+  }
+
+  sums
+}
+
+fn Bitmap.inked(self) -> List<Int> {
+  var pixels = List<Int>()
+  for pixel, is_ink in @is_ink {
+    if is_ink { pixels.push(pixel) }
+  }
+
+  pixels
+}
+
+// Peels ink away from each side in turn until the lines are one pixel wide, by Guo and Hall's
+// method.
+fn Bitmap.thin(edit self) {
+  var left = @inked()
+  loop {
+    before = left.size
+    for side in [1, -1] {
+      for pixel in left.filter(it => @can_peel(it, side)) { @is_ink[pixel] = false }
+      left.retain(pixel => @is_ink[pixel])
+    }
+
+    if left.size == before { return }
+  }
+}
+
+// A pixel can go if that neither breaks a line nor shortens one. With a `side` of -1, the picture
+// is looked at upside down.
+fn Bitmap.can_peel(self, pixel: Int, side: Int) -> Bool {
+  row = @width
+  ring =
+    [-row, 1 - row, 1, row + 1, row, row - 1, -1, -row - 1].map(it => @is_ink[pixel + it * side])
+  var branches = 0, pairs_after = 0, pairs_before = 0
+  for i in 0..8 by 2 {
+    if not ring[i] and (ring[i + 1] or ring[(i + 2) % 8]) { branches += 1 }
+    if ring[i] or ring[i + 1] { pairs_after += 1 }
+    if ring[i] or ring[(i + 7) % 8] { pairs_before += 1 }
+  }
+
+  is_sheltered = (ring[4] or ring[5] or not ring[7]) and ring[6]
+  branches == 1 and 2 <= min(pairs_after, pairs_before) <= 3 and not is_sheltered
+}
+
+// Joins each pixel to its neighbors. A diagonal is left out if there's a way round by a corner.
+fn Bitmap.links(self) -> List<Segment> {
+  var links = List<Segment>()
+  for pixel in @inked() {
+    below = pixel + @width
+    for next in [pixel + 1, below] {
+      if @is_ink[next] { links.push(@link(pixel, next)) }
+    }
+
+    for across in [-1, 1] {
+      if @is_ink[below + across] and not @is_ink[below] and not @is_ink[pixel + across] {
+        links.push(@link(pixel, below + across))
+      }
+    }
+  }
+
+  links
+}
+
+fn Bitmap.link(self, from: Int, to: Int) -> Segment {
+  Segment {
+    from: Point { x: from % @width, y: from / @width },
+    to: Point { x: to % @width, y: to / @width },
+  }
+}

@@ -1,0 +1,54 @@
+const size = 120
+
+fn painted(level_at: fn(Int, Int) -> Int) -> List<u8> {
+  var pixels = List<u8>()
+  for y in 0..size {
+    for x in 0..size {
+      level = u8(level_at(x, y))
+      pixels.extend([level, level, level, 255])
+    }
+  }
+
+  pixels
+}
+
+fn is_on_ring(x: Int, y: Int) -> Bool { (F64(x - 60).hypot(F64(y - 60)) - 40.0).abs() <= 3.0 }
+
+// The bitmap has a border, which moves everything by a pixel.
+fn is_the_ring(outlines: [Outline]) -> Bool {
+  [ring] = outlines else return false
+  ring[0] == ring[ring.size - 1] and ring.all(it => (it - 61.0).length().is_near(40.0, 1.5))
+}
+
+test "a thick ring is one closed line down its middle, in dark ink or light" {
+  expect is_the_ring(
+    trace_picture(painted((x, y) => if is_on_ring(x, y) { 20 } else { 250 }), size, size)
+  )
+  expect is_the_ring(
+    trace_picture(painted((x, y) => if is_on_ring(x, y) { 250 } else { 20 }), size, size)
+  )
+}
+
+test "neither a shadow nor dust is taken for a line" {
+  pixels = painted((x, y) => {
+    paper = 250 - x * 5 / 4
+    if is_on_ring(x, y) or (x / 3 == 20 and y / 3 == 20) { paper / 2 } else { paper }
+  })
+
+  expect is_the_ring(trace_picture(pixels, size, size))
+}
+
+test "a T is three lines that meet" {
+  pixels = painted((x, y) => {
+    if (20 <= y < 25 and 10 <= x < 110) or (58 <= x < 63 and 20 <= y < 100) { 0 } else { 255 }
+  })
+
+  lines = trace_picture(pixels, size, size)
+  ends = lines.flat_map(line => [line[0], line[line.size - 1]])
+  expect lines.size == 3 and ends.count(end => end.x.is_near(61.0, 2.0) and end.y < 26.0) == 3
+}
+
+test "a blank or transparent picture has no lines" {
+  expect trace_picture(painted((_, _) => 255), size, size).is_empty()
+  expect trace_picture(List.filled(size * size * 4, u8(0)), size, size).is_empty()
+}
