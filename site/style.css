@@ -18,6 +18,8 @@
 /* The frame */
 
 .app { --board-height: calc(100dvh - 14.5rem); min-height: 100dvh; display: grid; grid-template-rows: auto 1fr }
+.app.drop-zone { gap: 0; padding: 0; border: 0; border-radius: 0 }
+.app.dropping .board { outline: 3px dashed var(--primary); outline-offset: 4px }
 .app > header { display: flex; align-items: center; justify-content: space-between; gap: 0.5rem 1.5rem; padding: 0.6rem 1.5rem; border-bottom: 1px solid var(--border) }
 .app h1 { display: flex; align-items: center; gap: 0.5rem; margin: 0; font-size: 1.45rem }
 .app h1 svg { color: var(--primary-text) }
@@ -79,6 +81,9 @@ header [role=tab][aria-selected=true] b { border: 0; background: var(--primary);
 .glimpse { position: relative; display: block; width: 100%; padding: 0; overflow: hidden; border-radius: var(--radius) }
 .glimpse span { position: absolute; inset: auto 0 0.6rem; display: flex; align-items: center; gap: 0.4rem; width: max-content; margin: auto; padding: 0.35rem 0.9rem; border-radius: 2rem; background: var(--retrace); color: #2b1d00; font-weight: 600; box-shadow: 0 2px 8px #0005; transition: scale 0.15s }
 .glimpse:hover span { scale: 1.06 }
+
+.opener { display: grid; gap: 0.3rem; text-align: center }
+.opener small { color: var(--muted-foreground) }
 
 .samples { display: grid; grid-template-columns: repeat(3, minmax(0, 1fr)); gap: 0.5rem }
 .samples button { display: grid; gap: 0.2rem; padding: 0; background: none; font-size: 0.75rem; text-align: center }

@@ -1,5 +1,6 @@
 import icons { Icon }
 import site
+import uploads
 import widgets/shortcuts { Command }
 import widgets/tabs
 import widgets/toasts
@@ -8,6 +9,7 @@ import ./art/tools { Tool }
 import ./settings { Settings }
 import ./ui/drawing { DrawingPanel }
 import ./ui/figures { Figures }
+import ./ui/importing
 import ./ui/paper { Paper }
 import ./ui/player { Preview }
 import ./ui/sewing { SewingPanel }
@@ -56,8 +58,24 @@ fn watch() {
   player.play_from_start()
 }
 
+// Line art is taken at any stage, and shown on the sheet, where it can be undone.
+fn receive(files: [File]) {
+  importing.open_file(files.first() else return)
+  go_to(:draw)
+}
+
+fn paste(event: TextEvent) {
+  if event.in_text_field or not event.files.is_empty() { return }
+  if importing.paste_text(event.text) { go_to(:draw) }
+}
+
 view Page() {
-  <div class="app" on.keydown={press(event)}>
+  <uploads.DropZone
+    class="app"
+    on.files={receive(value)}
+    on.paste={paste(event)}
+    on.keydown={press(event)}
+  >
     <header>
       <h1><Icon name={icons.spool}/>"Onethread"</h1>
       <tabs.Tabs
@@ -79,7 +97,7 @@ view Page() {
     </main>
     <toasts.ToastList/>
     <tooltips.Tooltips/>
-  </div>
+  </uploads.DropZone>
 }
 
 view Board() {

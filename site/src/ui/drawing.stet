@@ -1,9 +1,11 @@
 // The Draw stage's panel: ways to start, and a glimpse of the result.
 import icons { Icon }
+import uploads
 import ../art/samples { Sample }
 import ../art/sketch { sheet_height, sheet_width }
 import ../output/paths
 import ./fabric { Cloth, Thread, frame_round }
+import ./importing
 import ./studio
 
 pub view DrawingPanel(on.watch) {
@@ -20,6 +22,17 @@ pub view DrawingPanel(on.watch) {
       <span><Icon name={icons.play}/>"Watch it sewn"</span>
     </button>
   }
+  <div class="opener">
+    <uploads.FileButton
+      accept="image/*,.svg"
+      multiple={false}
+      aria-busy={importing.open_file.running}
+      on.files={for file in value { importing.open_file(file) }}
+    >
+      <Icon name={icons.image_up}/>"Open line art"
+    </uploads.FileButton>
+    <small>"Or paste or drop an SVG, a scan or a photo."</small>
+  </div>
   <div class="samples" role="group" aria-label="Samples">
     for sample in Sample.all { <SampleButton sample={sample}/> }
   </div>

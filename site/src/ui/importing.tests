@@ -1,0 +1,76 @@
+import test_tabs { css, wait, becomes_true }
+import ./pages { figures, go_to, open_at, open_with, tee }
+
+with test_tabs
+
+// A square, and a line that doesn't touch it.
+const two_shapes = `<svg><rect width="20" height="20"/><path d="M30 0l10 20"/></svg>`
+
+test "pasted SVG replaces the drawing from any stage, and can be undone" {
+  tab = open_at("Sew", tee())
+  tab.paste(css(".app"), two_shapes)
+  expect tab.is_visible("Found 2 strokes. Undo brings your last drawing back.")
+  expect figures(tab) == ["1", "71", "20.5 in", "0 in", "8 in × 4 in"]
+  tab.click("Undo")
+  expect figures(tab)[1] == "42"
+}
+
+test "a file can be opened or dropped" {
+  tab = open_with([])
+  tab.add_file("shapes.svg", "image/svg+xml", two_shapes.bytes)
+  tab.drop_files(css(".app"), ["shapes.svg"])
+  expect figures(tab)[4] == "8 in × 4 in"
+  tab.click("Blank sheet")
+  tab.type(css("input[type=file]"), "shapes.svg")
+  expect figures(tab)[4] == "8 in × 4 in"
+}
+
+test "what can't be used is explained, and the drawing is left alone" {
+  mistakes = [
+    ("Dear Ann", Problem.not_line_art),
+    ("<svg><text>Ann</text></svg>", Problem.no_lines),
+    (`<svg><path d="M0 0` + "h9v1h-9v-1".repeat(200) + `"/></svg>`, Problem.too_detailed),
+  ]
+
+  for (text, problem) in mistakes {
+    tab = open_with(tee())
+    tab.paste(css(".app"), text)
+    expect tab.is_visible(problem.message) and figures(tab)[1] == "42" and tab.is_disabled("Undo")
+    tab.close()
+  }
+}
+
+test "a paste into a field is only that" {
+  tab = open_at("Sew", tee())
+  tab.paste("Longest stitch", "5")
+  expect tab.is_visible("Longest stitch") and tab.count(css(".toast")) == 0
+}
+
+// A bitmap file is the simplest picture to write out. This one has 3 bytes a pixel, bottom row
+// first.
+fn picture_of_tee() -> List<u8> {
+  var file: List<u8> = copy "BM".bytes
+  for word in [54 + 100 * 60 * 3, 0, 54, 40, 100, 60, 1 + (24 << 16), 0, 0, 0, 0, 0, 0] {
+    file.put_le32(u32(word))
+  }
+
+  for y in 0..60 {
+    for x in 0..100 {
+      is_ink = (40 <= y < 42 and 9 <= x < 91) or (49 <= x < 51 and 20 <= y < 42)
+      file.extend(List.filled(3, if is_ink { u8(0) } else { 255 }))
+    }
+  }
+
+  file
+}
+
+test "a picture is traced, and a file that isn't one is refused" {
+  tab = open_with([])
+  tab.add_file("tee.bmp", "image/bmp", picture_of_tee())
+  tab.drop_files(css(".app"), ["tee.bmp"])
+  expect becomes_true(20s, () => figures(tab).size == 5)
+  expect figures(tab)[..2] == ["0", "42"] and figures(tab)[4] == "8 in × 2 in"
+  tab.add_file("notes.txt", "text/plain", "Buy batting".bytes)
+  tab.drop_files(css(".app"), ["notes.txt"])
+  expect becomes_true(20s, () => tab.is_visible(Problem.not_line_art.message))
+}
