@@ -13,6 +13,9 @@
   --thread: #f8f1df;
   --retrace: #ffb938;
   --jump: #ff8aa1;
+  --gap-mark: #a5e3c2;
+  --overshoot-mark: #fbd77d;
+  --double-mark: #fbc9c1;
 }
 
 /* The frame */
@@ -31,6 +34,7 @@ header [role=tab][aria-selected=true] b { border: 0; background: var(--primary);
 
 .app > main { display: grid }
 .stage { display: grid; grid-template-columns: 22rem minmax(0, 1fr); margin: 0; padding: 0 }
+.pair { display: grid; grid-template-columns: repeat(2, minmax(0, 1fr)); align-items: start; gap: 0.75rem }
 .next { margin-top: auto }
 .panel { order: -1; display: flex; flex-direction: column; gap: 1.25rem; padding: 1.25rem 1.5rem; border-right: 1px solid var(--border) }
 .panel h2 { font: 700 1.4rem/1.3 var(--font-heading) }
@@ -90,6 +94,15 @@ header [role=tab][aria-selected=true] b { border: 0; background: var(--primary);
 .samples .paper { width: 100%; height: auto; border: 1px solid var(--border); border-radius: 0.4rem; stroke-width: 1000 }
 .samples button:hover .paper, .samples [aria-pressed=true] .paper { outline: 2px solid var(--primary); outline-offset: -1px }
 
+/* Repairs */
+
+.repairs { stroke-width: 220 }
+.repairs .gaps { stroke: var(--gap-mark); stroke-width: 2800 }
+.repairs .overshoots { stroke: var(--overshoot-mark); stroke-width: 1900 }
+.repairs .doubles { stroke: var(--double-mark); stroke-width: 1700 }
+.repairs .removed { stroke: #d5382a }
+.repairs .added { stroke: #0a7d4f; stroke-width: 300 }
+
 /* Thread on cloth */
 
 .cloth { display: block; width: 100%; background: var(--cloth); fill: none; stroke-linecap: round; stroke-linejoin: round }
@@ -99,6 +112,8 @@ header [role=tab][aria-selected=true] b { border: 0; background: var(--primary);
 .cloth .holes { stroke: #1a2b4d }
 .cloth .jumps, .cloth .starts { stroke: var(--jump) }
 .cloth .unsewn { stroke: var(--thread); stroke-opacity: 0.3 }
+.cloth .reach { fill: #ffffff0f; stroke: #a9bde2 }
+.cloth text { fill: #d5e0f5; text-anchor: middle }
 .cloth .needle { stroke: white; fill: #fff3 }
 
 .transport { display: flex; align-items: center; gap: 1rem }
@@ -113,3 +128,8 @@ header [role=tab][aria-selected=true] b { border: 0; background: var(--primary);
 .legend .retraces { --mark: linear-gradient(var(--retrace) 0 0); --mark-size: 70% 3px }
 .legend .jumps { --mark: repeating-linear-gradient(90deg, var(--jump) 0 4px, transparent 0 8px) }
 .legend .starts { --mark: radial-gradient(circle, var(--jump) 4px, transparent 4.5px); --mark-size: 100% 100% }
+.legend.on-paper { --ground: var(--paper) }
+.legend .kept { --mark: linear-gradient(var(--pencil) 0 0) }
+.legend .gaps { --mark: radial-gradient(circle, var(--gap-mark) 6px, transparent 6.5px); --mark-size: 100% 100% }
+.legend .overshoots { --mark: radial-gradient(circle, var(--overshoot-mark) 5px, transparent 5.5px); --mark-size: 100% 100% }
+.legend .doubles { --mark: linear-gradient(var(--double-mark) 40%, #d5382a 0 60%, var(--double-mark) 0); --mark-size: 80% 10px }

@@ -7,12 +7,14 @@ import widgets/toasts
 import widgets/tooltips
 import ./art/tools { Tool }
 import ./settings { Settings }
+import ./ui/cleaning { CleaningPanel, Repairs }
 import ./ui/drawing { DrawingPanel }
 import ./ui/figures { Figures }
 import ./ui/importing
 import ./ui/paper { Paper }
 import ./ui/player { Preview }
 import ./ui/sewing { SewingPanel }
+import ./ui/sizing { SizingPanel, WorkingArea }
 import ./ui/studio
 import ./units { Units }
 
@@ -20,6 +22,8 @@ const config = site.Config { base: "./" }
 
 table Stage | label: Str {
   draw      | "Draw"
+  clean     | "Clean"
+  size      | "Size"
   sew       | "Sew"
 }
 
@@ -103,6 +107,8 @@ view Page() {
 view Board() {
   match @stage {
     :draw => <Paper/>
+    :clean => <Repairs/>
+    :size => <WorkingArea/>
     :sew => <Preview/>
   }
 }
@@ -110,6 +116,8 @@ view Board() {
 view Controls() {
   match @stage {
     :draw => <DrawingPanel on.watch={watch()}/>
+    :clean => <CleaningPanel/>
+    :size => <SizingPanel/>
     :sew => <SewingPanel/>
   }
   if Stage.all.get(Int(@stage) + 1) is some(next) {

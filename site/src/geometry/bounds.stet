@@ -6,6 +6,7 @@ pub data Bounds { left: Coordinate, top: Coordinate, right: Coordinate, bottom: 
 
 pub fn Bounds.width(self) -> Int { @right - @left }
 pub fn Bounds.height(self) -> Int { @bottom - @top }
+pub fn Bounds.longer_side(self) -> Int { max(@width(), @height()) }
 
 pub fn Bounds.has(self, point: Point) -> Bool {
   @left <= point.x <= @right and @top <= point.y <= @bottom

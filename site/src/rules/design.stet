@@ -37,7 +37,7 @@ spec fn fits(box: Bounds, scale: Scale, area: Area) -> Bool {
 fn scale_for(box: Bounds, area: Area, size: Side) -> Scale {
   claim fits(box, result, area)
 
-  var scale = Scale { times: size, over: max(max(box.width(), box.height()), 1) }
+  var scale = Scale { times: size, over: max(box.longer_side(), 1) }
   if box.width() * scale.times > area.width * scale.over {
     scale = Scale { times: area.width, over: box.width() }
   }

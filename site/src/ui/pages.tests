@@ -38,6 +38,11 @@ pub fn open_at(stage: Str, strokes: [Stroke], settings: Settings = for_tee) -> B
 
 pub fn go_to(tab: BrowserTab, stage: Str) { tab.click(role(:tab, stage)) }
 
+pub fn enter(tab: BrowserTab, field: Str, text: Str) {
+  tab.type(field, text)
+  tab.press("enter")
+}
+
 // Cuts, stitches, length sewn, length retraced and size.
 pub fn figures(tab: BrowserTab) -> List<Text> { tab.texts(css(".figures dd")) }
 

@@ -1,6 +1,6 @@
 import test_tabs { BrowserTab, css, role, wait }
 import ../geometry/helpers { line }
-import ./pages { figures, go_to, open_at, path_of, tee }
+import ./pages { enter, figures, go_to, open_at, path_of, tee }
 
 with test_tabs
 
@@ -26,20 +26,15 @@ test "it explains cuts that no retracing can save, and the order decides where t
   expect path_of(tab, ".cloth .jumps") == "M90000 20000L40000 40000"
 }
 
-fn enter(tab: BrowserTab, text: Str) {
-  tab.type("Longest stitch", text)
-  tab.press("enter")
-}
-
 test "a stitch length that makes no sense is refused, and the old one stands" {
   tab = open_at("Sew", tee())
   for mistake in ["0", "5", "fine", ""] {
-    enter(tab, mistake)
+    enter(tab, "Longest stitch", mistake)
     expect tab.texts(css("small.danger")) == ["“{mistake}” wasn't used. Enter 0.02 in to 1 in."]
     expect tab.value("Longest stitch") == "0.3" and figures(tab)[1] == "42"
   }
 
-  enter(tab, "3/4")
+  enter(tab, "Longest stitch", "3/4")
   expect figures(tab)[1] == "18" and tab.count(css("small.danger")) == 0
 }
 

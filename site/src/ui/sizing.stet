@@ -1,0 +1,101 @@
+// The Size stage: how large to sew the design, and how far the machine can reach.
+import ../geometry/bounds { Bounds }
+import ../geometry/point { farthest, inch }
+import ../rules/design { Area }
+import ../settings { Settings }
+import ./fabric { Cloth, Thread, frame_round }
+import ./fields { LengthField }
+import ./studio
+
+live area = studio.chosen.area
+
+live is_shrunk =
+  not studio.layout.design.strokes.is_empty() and studio.extent.longer_side() < studio.chosen.size
+
+fn set_area(area: Area) { studio.choose(Settings { ..studio.chosen, area }) }
+
+fn set_size(size: Int) { studio.choose(Settings { ..studio.chosen, size }) }
+
+pub view SizingPanel() {
+  <hgroup>
+    <h2>"Fit it to your machine"</h2>
+    <p>"The design is centered in the working area, and never goes outside it."</p>
+  </hgroup>
+  <LengthField
+    label="Design's longer side"
+    length={studio.chosen.size}
+    least={inch}
+    most={farthest}
+    on.set={set_size(value)}
+  />
+  if @is_shrunk {
+    <p class="alert warning" role="status">
+      "That doesn't fit, so it will be sewn at {studio.units.show(studio.extent.longer_side())}."
+    </p>
+  }
+  <fieldset class="pair">
+    <legend>"Working area"</legend>
+    <LengthField
+      label="Width"
+      length={@area.width}
+      least={inch}
+      most={farthest}
+      hint="Along the frame"
+      on.set={set_area(Area { ..@area, width: value })}
+    />
+    <LengthField
+      label="Depth"
+      length={@area.height}
+      least={inch}
+      most={farthest}
+      hint="Front to back"
+      on.set={set_area(Area { ..@area, height: value })}
+    />
+  </fieldset>
+  <p class="muted">
+    "Measure where the needle can really go. That's less than the machine's throat."
+  </p>
+}
+
+pub view WorkingArea() {
+  live frame = frame_round(Bounds { left: 0, top: 0, right: @area.width, bottom: @area.height })
+  live hair = @frame.hair()
+
+  <div class="board">
+    <Cloth frame={@frame} label="The design in the working area">
+      <rect
+        class="reach"
+        width={@area.width}
+        height={@area.height}
+        stroke-width={2 * @hair}
+        stroke-dasharray="{8 * @hair} {8 * @hair}"
+      />
+      <text x={@area.width / 2} y={-12 * @hair} font-size={17 * @hair}>
+        "Working area: {studio.units.show(@area.width)} × {studio.units.show(@area.height)}"
+      </text>
+      if studio.plan is some(plan) {
+        <Thread plan={plan} done={plan.steps.size} hair={@hair} is_marked={false}/>
+      }
+    </Cloth>
+  </div>
+  <SizeSlider/>
+}
+
+// It moves by quarter inches or by 5 millimeters, up to the largest that any design could be.
+view SizeSlider() {
+  live notch = if studio.units is :inches { 0.25 } else { 5.0 }
+
+  fn notches_in(length: Int) -> F64 { studio.units.amount(length).round_to(2) / @notch }
+
+  <label class="transport">
+    "Design size"
+    <input
+      type="range"
+      min={notches_in(inch).ceil()}
+      max={notches_in(max(@area.width, @area.height)).floor()}
+      aria-valuetext={studio.units.show(studio.chosen.size)}
+      value={notches_in(studio.chosen.size).round()}
+      on.input={set_size(studio.units.length(value * @notch).clamp(inch, farthest))}
+    />
+  </label>
+}
