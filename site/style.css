@@ -103,6 +103,28 @@ header [role=tab][aria-selected=true] b { border: 0; background: var(--primary);
 .repairs .removed { stroke: #d5382a }
 .repairs .added { stroke: #0a7d4f; stroke-width: 300 }
 
+/* Exporting */
+
+.exports { display: grid; gap: 0.6rem }
+.exports h3 { margin: 0; font-size: 1rem }
+.exports small { color: var(--muted-foreground) }
+.format { display: grid; grid-template-columns: 5.5rem 1fr; align-items: center; gap: 0.75rem }
+.key { margin: 0; font-size: 0.8rem }
+
+/* The pattern's lengths are ten-thousandths of an inch. Its rules name nothing outside it, so that
+   they also reach its copies on the printed sheets. */
+.pattern { display: block; fill: none; stroke-linecap: round; stroke-linejoin: round; font-family: var(--font-sans); text-anchor: middle }
+.pattern.preview { width: 100%; aspect-ratio: 4 / 3; background: #dcd7cc }
+.tile { fill: white; stroke: #8d8880 }
+.tile-name { fill: #cfcac0; font-size: 5000px; font-weight: 700 }
+#pattern .stitches { stroke: black; stroke-width: 220 }
+#pattern .retraces { stroke: black; stroke-width: 520 }
+#pattern .jumps { stroke: #c22a52; stroke-width: 180; stroke-dasharray: 700 800 }
+#pattern .arrows { stroke: #2459c4; stroke-width: 130 }
+#pattern .sign { fill: #2459c4; font-size: 1200px; dominant-baseline: central }
+#pattern .start, #pattern .stop { fill: #c22a52; stroke: white; stroke-width: 100 }
+#pattern .thread { fill: #c22a52; stroke: white; stroke-width: 400; paint-order: stroke; font-size: 1900px; font-weight: 700 }
+
 /* Thread on cloth */
 
 .cloth { display: block; width: 100%; background: var(--cloth); fill: none; stroke-linecap: round; stroke-linejoin: round }
@@ -133,3 +155,23 @@ header [role=tab][aria-selected=true] b { border: 0; background: var(--primary);
 .legend .gaps { --mark: radial-gradient(circle, var(--gap-mark) 6px, transparent 6.5px); --mark-size: 100% 100% }
 .legend .overshoots { --mark: radial-gradient(circle, var(--overshoot-mark) 5px, transparent 5.5px); --mark-size: 100% 100% }
 .legend .doubles { --mark: linear-gradient(var(--double-mark) 40%, #d5382a 0 60%, var(--double-mark) 0); --mark-size: 80% 10px }
+
+/* On paper */
+
+.sheets { display: none }
+
+@page { margin: 0.4in }
+
+@media print {
+  .app:has(.sheets) { display: block; min-height: 0 }
+  .app:has(.sheets) > :not(.sheets) { display: none }
+  .sheets { display: block; color: black; background: white }
+  .sheets section { width: 7.25in; margin: 0; padding: 0; border: 0; break-inside: avoid }
+  .sheets section + section { break-before: page }
+  .sheets header { display: flex; align-items: center; gap: 0.2in; height: 0.55in; padding: 0 0.125in; font-size: 8pt }
+  .sheets b { font-size: 20pt }
+  .sheets p { flex: 1; margin: 0 }
+  .sheets svg { max-width: none }
+  .ruler { flex: none; width: 1in; border: solid black; border-width: 0 1px 1px; text-align: center }
+  .ruler.metric { width: 25mm }
+}

@@ -9,10 +9,12 @@ import ./art/tools { Tool }
 import ./settings { Settings }
 import ./ui/cleaning { CleaningPanel, Repairs }
 import ./ui/drawing { DrawingPanel }
+import ./ui/exporting { ExportPanel }
 import ./ui/figures { Figures }
 import ./ui/importing
 import ./ui/paper { Paper }
 import ./ui/player { Preview }
+import ./ui/printout { PatternPreview, Sheets }
 import ./ui/sewing { SewingPanel }
 import ./ui/sizing { SizingPanel, WorkingArea }
 import ./ui/studio
@@ -25,6 +27,7 @@ table Stage | label: Str {
   clean     | "Clean"
   size      | "Size"
   sew       | "Sew"
+  finish    | "Export"
 }
 
 type Shortcut = undo | redo | pick_up(Tool)
@@ -99,6 +102,7 @@ view Page() {
         <section class="panel"><Controls/></section>
       </tabs.Panel>
     </main>
+    if @stage is :finish { <Sheets/> }
     <toasts.ToastList/>
     <tooltips.Tooltips/>
   </uploads.DropZone>
@@ -110,6 +114,7 @@ view Board() {
     :clean => <Repairs/>
     :size => <WorkingArea/>
     :sew => <Preview/>
+    :finish => <PatternPreview/>
   }
 }
 
@@ -119,6 +124,7 @@ view Controls() {
     :clean => <CleaningPanel/>
     :size => <SizingPanel/>
     :sew => <SewingPanel/>
+    :finish => <ExportPanel/>
   }
   if Stage.all.get(Int(@stage) + 1) is some(next) {
     <button class="next" on.click={go_to(next)}>

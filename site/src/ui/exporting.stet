@@ -1,0 +1,52 @@
+// The Export stage's panel.
+import browser
+import icons { Icon }
+import ../output/files { Format }
+import ../output/pattern { most_sheets }
+import ./printout
+import ./studio
+
+pub view ExportPanel() {
+  <hgroup>
+    <h2>"Take it to the frame"</h2>
+    <p>"Trace it on your machine with the needle up before you sew it on a quilt."</p>
+  </hgroup>
+  <div class="exports">
+    <h3>"Stitch points"</h3>
+    for format in Format.all {
+      <div class="format">
+        <button
+          aria-label="Download {format.label}"
+          disabled={studio.plan is none}
+          on.click={download(format)}
+        >
+          <Icon name={icons.download}/>{format.label}
+        </button>
+        <small>{format.purpose}</small>
+      </div>
+    }
+  </div>
+  <div class="exports">
+    <h3>"Tracing pattern"</h3>
+    <button class="primary" disabled={not printout.can_print} on.click={Window.print()}>
+      <Icon name={icons.printer}/>"Print the pattern"
+    </button>
+    if printout.can_print {
+      <small>
+        "It takes {printout.tiling.count().with_noun("sheet", "sheets")} of Letter or A4. "
+        "Print at 100%, and check the ruler at the top."
+      </small>
+    } else if studio.plan is not none {
+      <small>
+        "It would take over {most_sheets} sheets. Have the SVG printed on a roll instead."
+      </small>
+    }
+  </div>
+}
+
+fn download(format: Format) {
+  plan = studio.plan else return
+  Files.download(
+    File([format.write(plan, studio.units)], "onethread-{studio.units.symbol}.{format.name}")
+  )
+}

@@ -1,0 +1,63 @@
+import test_tabs { css }
+import ../geometry/helpers { line }
+import ../rules/design { Area }
+import ../settings { Settings }
+import ./pages { for_tee, go_to, open_at, path_of, tee }
+
+with test_tabs
+
+test "a download has the plan that's shown, in the units that are chosen" {
+  tab = open_at("Export", tee())
+  tab.click("Download CSV")
+  go_to(tab, "Sew")
+  tab.type("Retrace to save a cut", "0")
+  tab.click("Millimeters")
+  go_to(tab, "Export")
+  for format in ["CSV", "DXF", "SVG"] { tab.click("Download {format}") }
+  files = tab.downloads()
+  expect files.map(file => copy file.name)
+    == ["onethread-in.csv", "onethread-mm.csv", "onethread-mm.dxf", "onethread-mm.svg"]
+
+  (joined, cut) = (files[0].text().lines(), files[1].text().lines())
+  expect joined.size == 44
+    and joined[1] == "1.0000,4.0000,jump"
+    and joined[43] == "9.0000,4.0000,stitch"
+  expect joined.count(row => row.ends_with("retrace")) == 7
+  expect cut.size == 38 and cut[1] == "25.40000,101.60000,jump"
+  expect cut.count(row => row.ends_with("jump")) == 2
+  expect files[2].text().ends_with("EOF\r\n") and files[3].text().starts_with("<svg")
+}
+
+test "the pattern marks each thread's start, the jumps and the way round" {
+  tab = open_at("Export", tee(), Settings { ..for_tee, allowance: 0, order: :left_to_right })
+  expect tab.texts(css("#pattern .thread")) == ["Start 1", "Start 2"]
+  expect path_of(tab, "#pattern .jumps") == "M90000 20000L50000 20000"
+  expect tab.texts(css("#pattern .sign")) == ["1", "2", "3"]
+  expect tab.texts(css(".tile-name")) == ["A1", "B1"]
+    and tab.has_text(css(".panel"), "takes 2 sheets")
+}
+
+test "on paper there are only the sheets, at their true size" {
+  tab = open_at("Export", tee())
+  expect not tab.is_visible(css(".sheets"))
+  tab.set_printing(true)
+  expect tab.is_visible(css(".sheets"))
+  expect tab.texts(css(".sheets b")) == ["A1", "B1"] and not tab.is_visible("Print the pattern")
+
+  // A browser has 96 pixels to the inch.
+  expect tab.bounding_boxes(css(".sheets svg"))
+    .all(box => (box.width, box.height) == (696.0, 888.0))
+  expect tab.bounding_boxes(css(".ruler")).map(box => box.width) == [96.0, 96.0]
+  expect tab.attribute(css(".sheets section:last-child svg"), "viewBox")
+    == "48750 -16250 72500 92500"
+}
+
+test "there's nothing to export from an empty sheet, and a huge design can't be printed" {
+  empty = open_at("Export", [])
+  expect empty.is_disabled("Download CSV") and empty.is_disabled("Print the pattern")
+  empty.close()
+
+  huge = Settings { size: 1_000_000, area: Area { width: 1_000_000, height: 1_000_000 } }
+  tab = open_at("Export", [line([(0, 0), (9000, 9000)])], huge)
+  expect tab.is_enabled("Download SVG") and tab.is_disabled("Print the pattern")
+}
