@@ -47,14 +47,15 @@ header [role=tab][aria-selected=true] b { border: 0; background: var(--primary);
 .slider > div:first-child { display: flex; justify-content: space-between; gap: 1rem }
 .slider output { color: var(--primary-text); font-weight: 600; white-space: nowrap }
 .slider small { color: var(--muted-foreground) }
+.slider p { margin: 0 }
 .slider input { width: 100%; margin: 0 }
 
 .bars { display: flex; gap: 2px; height: 5.5rem; cursor: pointer }
 .bars div { flex: 1; display: flex; flex-direction: column; justify-content: end; align-items: center; min-width: 0 }
 .bars span { color: var(--muted-foreground); font-size: 0.7rem }
-.bars i { width: 100%; min-height: 2px; border-radius: 3px 3px 0 0; background: color-mix(in srgb, var(--primary) 25%, transparent); transition: height 0.2s }
+.bars i { width: 100%; min-height: 2px; border-radius: 3px 3px 0 0; background: color-mix(in srgb, var(--primary-text) 30%, transparent); transition: height 0.2s }
 .bars .chosen span { color: var(--primary-text); font-weight: 700 }
-.bars .chosen i { background: var(--primary) }
+.bars .chosen i { background: var(--primary-text) }
 
 /* The figures */
 
@@ -174,4 +175,24 @@ header [role=tab][aria-selected=true] b { border: 0; background: var(--primary);
   .sheets svg { max-width: none }
   .ruler { flex: none; width: 1in; border: solid black; border-width: 0 1px 1px; text-align: center }
   .ruler.metric { width: 25mm }
+}
+
+/* On a phone or a tablet that's held upright, the picture goes above its controls. */
+
+@media screen and (width < 56rem) {
+  .app > header { flex-wrap: wrap; padding: 0.6rem 1rem 0 }
+  header [role=tablist] { order: 1; flex-basis: 100%; justify-content: space-between; gap: 0 }
+  .stage { grid-template-columns: minmax(0, 1fr); grid-template-rows: auto 1fr }
+  .work { grid-template-columns: minmax(0, 1fr); padding: 0.75rem 1rem }
+  .panel { order: 0; padding: 1rem; border: 0 }
+  .glimpse { max-width: 24rem; margin-inline: auto }
+}
+
+@media screen and (width < 34rem) {
+  header [role=tab] { flex-direction: column; gap: 0.1rem; height: auto; padding-block: 0.25rem; font-size: 0.8rem }
+  .figures { justify-content: space-between; gap: 0.25rem 0.75rem }
+  .figures dd { font-size: 1.05rem }
+  .figures .total { display: none }
+  .transport { flex-wrap: wrap; gap: 0.25rem 0.75rem }
+  .progress { min-width: 8.75rem; font-size: 0.8rem }
 }

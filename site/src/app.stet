@@ -60,8 +60,14 @@ fn go_to(next: Stage) {
   player.show_all()
 }
 
+// On a phone, the buttons that lead on are below the picture that they change.
+fn lead_on(next: Stage) {
+  go_to(next)
+  Window.scroll_to("top")
+}
+
 fn watch() {
-  go_to(:sew)
+  lead_on(:sew)
   player.play_from_start()
 }
 
@@ -83,7 +89,7 @@ view Page() {
     on.paste={paste(event)}
     on.keydown={press(event)}
   >
-    <header>
+    <header id="top">
       <h1><Icon name={icons.spool}/>"Onethread"</h1>
       <tabs.Tabs
         id="stages"
@@ -127,7 +133,7 @@ view Controls() {
     :finish => <ExportPanel/>
   }
   if Stage.all.get(Int(@stage) + 1) is some(next) {
-    <button class="next" on.click={go_to(next)}>
+    <button class="next" on.click={lead_on(next)}>
       "Next: {next.label}"<Icon name={icons.arrow_right}/>
     </button>
   }

@@ -18,3 +18,30 @@ test "with nothing to sew, it says so in place of the figures" {
   expect open_with([]).texts(css(".figures"))
     == ["There's nothing to sew yet. Draw a line, or choose a sample."]
 }
+
+test "Next leads through the stages, and each fits on a phone" {
+  tab = open_tab("/")
+  tab.resize(360, 740)
+  for stage in ["Clean", "Size", "Sew", "Export"] {
+    expect not tab.overflows_horizontally(css("html"))
+    tab.click("Next: {stage}")
+    expect tab.has_text(css("[role=tab][aria-selected=true]"), stage)
+    expect tab.bounding_box(css(".board")).y > 0.0
+  }
+
+  expect not tab.overflows_horizontally(css("html"))
+}
+
+test "saved work that can't be read gives way to the dahlia and the usual settings" {
+  tab = open_tab("/")
+  usual = figures(tab)
+  tab.store(:local, "onethread.sketch", `{"strokes":[{"points":[]}]}`)
+  tab.store(:local, "onethread.settings", `{"stitch":0}`)
+  tab.reload()
+  expect figures(tab) == usual
+}
+
+test "nothing that's pressed or typed breaks the page" {
+  set_time_limit(120s)
+  open_with(tee()).run_random_steps(150)
+}

@@ -12,7 +12,7 @@ pub view Figures() {
     <dl class="figures">
       <div class="lead"><dt>"Thread cuts"</dt><dd>{@summary.cuts.with_commas()}</dd></div>
       <div><dt>"Stitches"</dt><dd>{@summary.stitches.with_commas()}</dd></div>
-      <div><dt>"Sewn in all"</dt><dd>{studio.units.show(@summary.sewn)}</dd></div>
+      <div class="total"><dt>"Sewn in all"</dt><dd>{studio.units.show(@summary.sewn)}</dd></div>
       <div><dt>"Retraced"</dt><dd>{studio.units.show(@summary.retraced)}</dd></div>
       <div><dt>"Size"</dt><dd>{@size}</dd></div>
     </dl>

@@ -16,11 +16,13 @@ pub view SewingPanel() {
   <label>
     "Sewing order"
     <select
+      aria-label="Sewing order"
       value={studio.chosen.order}
       on.change={studio.choose(Settings { ..studio.chosen, order: value })}
     >
       for order in Order.all { <option value={order.name}>{order.label}</option> }
     </select>
+    <small>"It decides which thread goes next, and where each begins."</small>
   </label>
   <LengthField
     label="Longest stitch"
@@ -68,7 +70,8 @@ view Allowance() {
       value={@position}
       on.input={slide_to(value)}
     />
-    <small class="trade">{trade(@cuts[0], @cuts[@position], studio.layout.cuts(none))}</small>
+    <small>"The bars show the cuts that are left."</small>
+    <p class="trade">{trade(@cuts[0], @cuts[@position], studio.layout.cuts(none))}</p>
   </div>
 }
 
