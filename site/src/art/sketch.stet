@@ -18,6 +18,7 @@ const most_ink = 2000 * inch
 
 // A point that's this close to the line between its neighbors adds nothing.
 const flatness = 12.0
+const longest_stretch = 200
 
 pub type Sketch { pub readonly strokes: List<Stroke> = [] } where fits_on_sheet(strokes)
 pub Sketch is Json
@@ -110,26 +111,26 @@ pub fn clipped(from: Vector, to: Vector) -> (Vector, Vector)? {
   (from.mix(to, enters), if leaves == 1.0 { to } else { from.mix(to, leaves) })
 }
 
-// Douglas and Peucker's method, which keeps the point that's furthest off, and looks on each side.
-pub fn simplified(points: [Point], tolerance: F64 = flatness) -> List<Point> {
-  var kept: List<Point> = [points[0]], start = 0, ends: List<Int> = [points.size - 1]
-  while ends.last() is some(last) {
-    end = copy last
-    chord = Segment { from: points[start], to: points[end] }
-    var furthest = start, off = tolerance
-    for i in start + 1..end {
-      distance = chord.distance_to(points[i])
-      if distance > off { (furthest, off) = (i, distance) }
-    }
-
-    if furthest != start {
-      ends.push(furthest)
-    } else {
-      kept.push(points[end])
-      start = end
-      _ = ends.pop()
-    }
+// A long line is simplified a stretch at a time, since a zigzag takes the square of its size.
+fn simplified(points: [Point]) -> List<Point> {
+  var kept: List<Point> = [points[0]]
+  for start in 0..points.size - 1 by longest_stretch {
+    keep_bends(points[start..min(start + longest_stretch + 1, points.size)], edit kept)
   }
 
   kept
+}
+
+// Douglas and Peucker's method, which keeps the point that's furthest off, and looks on each side.
+fn keep_bends(points: [Point], edit kept: List<Point>) {
+  chord = Segment { from: points[0], to: points[points.size - 1] }
+  var furthest = 0, off = flatness
+  for i in 1..points.size - 1 {
+    distance = chord.distance_to(points[i])
+    if distance > off { (furthest, off) = (i, distance) }
+  }
+
+  if furthest == 0 { return kept.push(chord.to) }
+  keep_bends(points[..furthest + 1], edit kept)
+  keep_bends(points[furthest..], edit kept)
 }

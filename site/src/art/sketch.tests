@@ -35,3 +35,8 @@ test "the sheet refuses more than it can hold, even from storage" {
   expect json.try_decode<Sketch>(`{"strokes":[{"points":[{"x":0,"y":0},{"x":9,"y":90001}]}]}`)
     is none
 }
+
+test "a very long zigzag is found to be too much, without taking minutes over it" {
+  zigzag: Outline = List.filled_by(100_000, i => vec2(F64(i), F64(i % 2) * 90_000.0))
+  expect Sketch.blank().adding(strokes_of([zigzag])) is none
+}
