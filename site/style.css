@@ -32,6 +32,8 @@ header [role=tab] { gap: 0.45rem; font-size: 0.95rem }
 header [role=tab] b { display: grid; place-content: center; width: 1.4rem; height: 1.4rem; border: 1px dashed; border-radius: 50%; font-size: 0.75rem }
 header [role=tab][aria-selected=true] b { border: 0; background: var(--primary); color: var(--primary-foreground) }
 
+.toasts { --toasts-inset: 4.25rem 1rem auto auto }
+
 .app > main { display: grid }
 .stage { display: grid; grid-template-columns: 22rem minmax(0, 1fr); margin: 0; padding: 0 }
 .pair { display: grid; grid-template-columns: repeat(2, minmax(0, 1fr)); align-items: start; gap: 0.75rem }

@@ -43,14 +43,18 @@ pub view Paper() {
     }
   }
 
-  // Escape gives a drag up, and so does a change to the drawing under it, such as an undo.
-  task give_up {
+  task give_up_at_escape {
+    run while @drag is not none
+
+    await Window.wait_for_key("Escape")
+    @drag = none
+  }
+
+  // If the drawing changes under a drag, as at an undo, finishing the drag would change it back.
+  task give_up_at_change {
     restart on studio.drawing
 
-    loop {
-      @drag = none
-      await Window.wait_for_key("Escape")
-    }
+    @drag = none
   }
 
   <div class="board">
