@@ -1,5 +1,5 @@
 // Where the needle goes in along one stroke.
-import ../geometry/point { Point, between, inch, is_on_line, is_part_way, is_within }
+import ../geometry/point { Point, between, distance, inch, is_on_line, is_part_way, is_within }
 import ../geometry/stroke { Stroke }
 
 // From 50 stitches to the inch, up to a basting stitch.
@@ -16,6 +16,29 @@ pub spec fn is_on_stroke(hole: Point, stroke: Stroke) -> Bool {
   any i in 1..stroke.points.size { is_on_line(hole, stroke.points[i - 1], stroke.points[i]) }
 }
 
+// The length of a stroke's first `count` straight parts.
+spec fn length_of_first(stroke: Stroke, count: Int) -> Int {
+  require 0 <= count < stroke.points.size
+
+  if count == 0 { return 0 }
+  length_of_first(stroke, count - 1) + distance(stroke.points[count - 1], stroke.points[count])
+}
+
+// Whether a hole is `position` along a stroke from its start.
+spec fn is_along(hole: Point, stroke: Stroke, position: Int) -> Bool {
+  any i in 0..stroke.points.size - 1 {
+    (from, to, part) =
+      (stroke.points[i], stroke.points[i + 1], position - length_of_first(stroke, i))
+    0 <= part < distance(from, to) and is_part_way(hole, from, to, part, distance(from, to))
+  }
+}
+
+// Whether the holes go along the stroke in order, and divide its length equally.
+spec fn are_evenly_spaced(holes: [Point], stroke: Stroke) -> Bool {
+  (total, stitches) = (length_of_first(stroke, stroke.points.size - 1), holes.size - 1)
+  every i in 1..stitches { is_along(holes[i], stroke, total * i / stitches) }
+}
+
 // Whether stitching from each hole to the next sews this stroke from end to end, and nothing else.
 pub spec fn are_holes_of(holes: [Point], stroke: Stroke, longest: Int) -> Bool {
   holes.size >= 2
@@ -23,6 +46,7 @@ pub spec fn are_holes_of(holes: [Point], stroke: Stroke, longest: Int) -> Bool {
     and holes[holes.size - 1] == stroke.end()
     and (every i in 1..holes.size { is_within(holes[i - 1], holes[i], longest) })
     and (every hole in holes { is_on_stroke(hole, stroke) })
+    and are_evenly_spaced(holes, stroke)
     // No bend of the stroke is passed over.
     and (every bend in stroke.points {
       any hole in holes { is_within(hole, bend, longest) }
@@ -39,7 +63,8 @@ pub fn holes_along(stroke: Stroke, longest: StitchLength) -> List<Point> {
   var walked = 0
   prove is_on_line(stroke.start(), stroke.points[0], stroke.points[1])
   for i, length in lengths {
-    invariant walked == lengths[..i].sum()
+    invariant walked == lengths[..i].sum() == length_of_first(stroke, i)
+    invariant every k in 1..holes.size { is_along(holes[k], stroke, marks[k]) }
     invariant 1 <= holes.size < marks.size and holes[0] == stroke.start()
     invariant marks[holes.size - 1] <= walked <= marks[holes.size]
     invariant is_within(holes[holes.size - 1], stroke.points[i], walked - marks[holes.size - 1] + 2)
@@ -61,6 +86,7 @@ pub fn holes_along(stroke: Stroke, longest: StitchLength) -> List<Point> {
   proof widen(holes[holes.size - 1], stroke.end(), walked - marks[holes.size - 1] + 2, longest)
   prove is_on_line(stroke.end(), stroke.points[stroke.points.size - 2], stroke.end())
   prove is_within(stroke.end(), stroke.end(), longest)
+  prove holes.size == marks.size - 1
   holes.push(stroke.end())
   holes
 }
@@ -84,7 +110,10 @@ fn add_holes(
   claim marks[holes.size - 1] <= walked + length <= marks[holes.size]
   claim is_within(holes[holes.size - 1], to, walked + length - marks[holes.size - 1] + 2)
   claim every k in (old holes).size..holes.size {
-    is_within(holes[k - 1], holes[k], longest) and is_on_line(holes[k], from, to)
+    is_within(holes[k - 1], holes[k], longest)
+      and is_on_line(holes[k], from, to)
+      and 0 <= marks[k] - walked < length
+      and is_part_way(holes[k], from, to, marks[k] - walked, length)
   }
 
   spec first = holes.size
@@ -94,7 +123,10 @@ fn add_holes(
     invariant holes.size == first
       or is_part_way(holes[holes.size - 1], from, to, marks[holes.size - 1] - walked, length)
     invariant every k in first..holes.size {
-      is_within(holes[k - 1], holes[k], longest) and is_on_line(holes[k], from, to)
+      is_within(holes[k - 1], holes[k], longest)
+        and is_on_line(holes[k], from, to)
+        and 0 <= marks[k] - walked < length
+        and is_part_way(holes[k], from, to, marks[k] - walked, length)
     }
 
     part = marks[holes.size] - walked
@@ -135,6 +167,8 @@ proof fn widen(a: Point, b: Point, reach: Int, further: Int) {
 fn even_marks(total: Int, most: Int) -> List<Int> {
   require total >= 0 and most > 0
   claim result.size >= 2 and result[0] == 0 and result[result.size - 1] == total
+  claim every i, mark in result { mark == total * i / (result.size - 1) }
+  claim every i in 1..result.size - 1 { result[i] < total }
   claim every i in 1..result.size { 0 <= result[i] - result[i - 1] <= most }
 
   count = max(total.ceil_div(most), 1)
