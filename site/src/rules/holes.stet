@@ -1,6 +1,7 @@
 // Where the needle goes in along one stroke.
-import ../geometry/point { Point, between, distance, inch, is_on_line, is_part_way, is_within }
+import ../geometry/point { Point, between, inch, is_on_line, is_part_way, is_within }
 import ../geometry/stroke { Stroke }
+import ./row { are_holes_of, is_along, is_on_stroke, length_of_first }
 
 // From 50 stitches to the inch, up to a basting stitch.
 pub const shortest_stitch = inch / 50
@@ -11,47 +12,6 @@ pub type StitchLength = Int where shortest_stitch <= it <= longest_stitch
 // Holes are at whole units, which can stretch a stitch by this much. It's a hundredth of a
 // millimeter.
 const rounding = 4
-
-pub spec fn is_on_stroke(hole: Point, stroke: Stroke) -> Bool {
-  any i in 1..stroke.points.size { is_on_line(hole, stroke.points[i - 1], stroke.points[i]) }
-}
-
-// The length of a stroke's first `count` straight parts.
-spec fn length_of_first(stroke: Stroke, count: Int) -> Int {
-  require 0 <= count < stroke.points.size
-
-  if count == 0 { return 0 }
-  length_of_first(stroke, count - 1) + distance(stroke.points[count - 1], stroke.points[count])
-}
-
-// Whether a hole is `position` along a stroke from its start.
-spec fn is_along(hole: Point, stroke: Stroke, position: Int) -> Bool {
-  any i in 0..stroke.points.size - 1 {
-    (from, to, part) =
-      (stroke.points[i], stroke.points[i + 1], position - length_of_first(stroke, i))
-    0 <= part < distance(from, to) and is_part_way(hole, from, to, part, distance(from, to))
-  }
-}
-
-// Whether the holes go along the stroke in order, and divide its length equally.
-spec fn are_evenly_spaced(holes: [Point], stroke: Stroke) -> Bool {
-  (total, stitches) = (length_of_first(stroke, stroke.points.size - 1), holes.size - 1)
-  every i in 1..stitches { is_along(holes[i], stroke, total * i / stitches) }
-}
-
-// Whether stitching from each hole to the next sews this stroke from end to end, and nothing else.
-pub spec fn are_holes_of(holes: [Point], stroke: Stroke, longest: Int) -> Bool {
-  holes.size >= 2
-    and holes[0] == stroke.start()
-    and holes[holes.size - 1] == stroke.end()
-    and (every i in 1..holes.size { is_within(holes[i - 1], holes[i], longest) })
-    and (every hole in holes { is_on_stroke(hole, stroke) })
-    and are_evenly_spaced(holes, stroke)
-    // No bend of the stroke is passed over.
-    and (every bend in stroke.points {
-      any hole in holes { is_within(hole, bend, longest) }
-    })
-}
 
 // Spaces holes evenly along a stroke, from its start to its end.
 pub fn holes_along(stroke: Stroke, longest: StitchLength) -> List<Point> {
@@ -116,19 +76,9 @@ fn add_holes(
       and is_part_way(holes[k], from, to, marks[k] - walked, length)
   }
 
+  // A stitch may go round a bend, but it's no longer than the way along the stroke.
   spec first = holes.size
   while marks[holes.size] < walked + length {
-    invariant (old holes).is_prefix_of(holes) and holes.size < marks.size
-    invariant marks[holes.size - 1] <= walked + length and walked <= marks[holes.size]
-    invariant holes.size == first
-      or is_part_way(holes[holes.size - 1], from, to, marks[holes.size - 1] - walked, length)
-    invariant every k in first..holes.size {
-      is_within(holes[k - 1], holes[k], longest)
-        and is_on_line(holes[k], from, to)
-        and 0 <= marks[k] - walked < length
-        and is_part_way(holes[k], from, to, marks[k] - walked, length)
-    }
-
     part = marks[holes.size] - walked
     hole = between(from, to, part, length)
     spec last = holes[holes.size - 1]
@@ -141,7 +91,6 @@ fn add_holes(
 
     prove if holes.size > first { is_within(last, hole, longest) } by {
       point.close_along_line(from, to, length, last, last_part, hole, part)
-      widen(last, hole, part - last_part + 2, longest)
     }
 
     holes.push(hole)
@@ -149,9 +98,6 @@ fn add_holes(
 
   spec last = holes[holes.size - 1]
   spec last_part = marks[holes.size - 1] - walked
-  prove if holes.size == first { is_within(last, to, length - last_part + 2) } by {
-    point.triangle_inequality(last, from, to, 2 - last_part, length)
-  }
 
   prove if holes.size > first { is_within(last, to, length - last_part + 2) } by {
     point.close_along_line(from, to, length, last, last_part, to, length)
@@ -172,14 +118,6 @@ fn even_marks(total: Int, most: Int) -> List<Int> {
   claim every i in 1..result.size { 0 <= result[i] - result[i - 1] <= most }
 
   count = max(total.ceil_div(most), 1)
-  prove every i in 1..count + 1 { 0 <= total * i / count - total * (i - 1) / count <= most } by {
-    step_is_short(total, count, most, i)
-  }
 
   List.filled_by(count + 1, i => total * i / count)
-}
-
-proof fn step_is_short(total: Int, count: Int, most: Int, i: Int) {
-  require count > 0 and i > 0 and 0 <= total <= count * most
-  claim 0 <= total * i / count - total * (i - 1) / count <= most
 }

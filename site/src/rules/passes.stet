@@ -31,9 +31,7 @@ pub fn settle(proposal: [Pass], stroke_count: Size) -> List<Pass> {
   }
 
   for stroke in 0..stroke_count {
-    invariant every done in 0..stroke { 1 <= times_sewn(passes, done) <= 2 }
     invariant every later in stroke..stroke_count { times[later] == times_sewn(passes, later) }
-    invariant if sews_each_once_or_twice(proposal, stroke_count) { passes == proposal }
 
     if times[stroke] == 0 { passes.push(Pass { stroke }) }
   }

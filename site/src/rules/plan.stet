@@ -2,8 +2,9 @@
 // claims on that type are the page's rules.
 import ../geometry/point { Point, is_within }
 import ./design { Design }
-import ./holes { StitchLength, are_holes_of, holes_along, is_on_stroke }
+import ./holes { StitchLength, holes_along }
 import ./passes { Pass, settle, sews_each_once_or_twice, times_sewn }
+import ./row { are_holes_of }
 
 // In a jump the needle is up, and a retrace is a stitch over one that's already there.
 pub type Move = jump | stitch | retrace
@@ -83,6 +84,7 @@ fn sew(rows: [List<Point>], order: [Pass]) -> List<Step> {
   var steps = List<Step>()
   var is_sewn = List.filled(rows.size, false)
   for done, pass in order {
+    // The steps so far are those of the passes so far.
     invariant steps == steps_for(rows, order[..done])
     invariant every stroke in 0..rows.size {
       is_sewn[stroke] == (times_sewn(order[..done], stroke) > 0)
