@@ -56,6 +56,9 @@ test "a new plan is shown whole, even if the old one was playing" {
   tab.type("Longest stitch", "0.9")
   tab.press("enter")
   expect caption(tab) == "Stitch 16 of 16" and tab.is_visible("Play")
+  tab.type("Longest stitch", "0.3")
+  tab.press("enter")
+  expect tab.value("Needle position") == "42"
 }
 
 test "Watch it sewn goes to the preview and plays it, and leaving it stops it" {

@@ -10,7 +10,9 @@ test "the design takes the size that's typed or slid to, in either units" {
   expect path_of(tab, ".cloth .stitches").starts_with("M17500 21875L")
   tab.type("Design size", "16")
   expect figures(tab)[4] == "4 in × 1 in" and tab.value("Design's longer side") == "4"
+  tab.type("Design size", "40")
   tab.click("Millimeters")
+  expect tab.value("Design size") == "50"
   tab.type("Design size", "40")
   expect figures(tab)[4] == "200 mm × 50 mm" and tab.value("Design size") == "40"
 }
