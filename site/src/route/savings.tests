@@ -1,5 +1,6 @@
 import random
 import ../geometry/helpers { line }
+import ../geometry/stroke { Stroke }
 import ./tangles { tangle }
 
 test "a comb's cuts are saved shortest tooth first" {
@@ -21,6 +22,17 @@ test "no retracing joins two islands, and a loop needs none" {
   savings = Savings(Network([line([(0, 0), (9, 0)]), line([(0, 5), (9, 5), (9, 9), (0, 5)])]))
   expect savings.cuts(9999) == 1 and savings.retraced(9999) == [false, false]
   expect Savings(Network([])).cuts(0) == 0
+}
+
+// Each burst has an odd number of ends, and all of their nearest offers are from each other.
+test "loose ends are tied across the drawing when there are none left nearby" {
+  var strokes = List<Stroke>()
+  for (x, y) in [(1000, 1000), (99_000, 1000), (1000, 99_000), (99_000, 99_000)] {
+    strokes.push(line([(50_000, 50_000), (x, y)]))
+    for ray in 0..offers + 1 { strokes.push(line([(x, y), (x + ray, y + 100)])) }
+  }
+
+  expect Savings(Network(strokes)).cuts(Int.max_value()) == 0
 }
 
 fn cuts_with(network: Network, is_retraced: [Bool]) -> Int {

@@ -20,6 +20,9 @@ test "each repair is counted, and marked where it was made" {
   expect path_of(tab, ".repairs .gaps") == "M20000 10000h0"
   expect path_of(tab, ".repairs .added") == "M20000 11000L20000 10000"
   expect path_of(tab, ".repairs .removed") == "M22000 9600L38000 9600M40000 10000L40000 9500"
+  expect path_of(tab, ".repairs .overshoots") == "M40000 10000h0"
+  kept = path_of(tab, ".repairs .kept")
+  expect kept.contains("20000 10000") and not kept.contains(" 9500") and not kept.contains(" 9600")
   expect figures(tab) == ["0", "56", "16 in", "4 in", "8 in × 2 in"]
 }
 

@@ -37,6 +37,14 @@ test "the pattern marks each thread's start, the jumps and the way round" {
     and tab.has_text(css(".panel"), "takes 2 sheets")
 }
 
+test "the pattern shows the retraced stem, and where to start and stop" {
+  tab = open_at("Export", tee(), Settings { ..for_tee, stitch: 9000 })
+  expect path_of(tab, "#pattern .retraces") == "M50000 40000L50000 33333L50000 26666L50000 20000"
+  expect path_of(tab, "#pattern .stitches").bytes.count(byte => byte == 'L') == 13
+  expect tab.attribute(css("#pattern .start"), "cx") == "10000"
+  expect tab.attribute(css("#pattern .stop"), "x") == "89300"
+}
+
 test "on paper there are only the sheets, at their true size" {
   tab = open_at("Export", tee())
   expect not tab.is_visible(css(".sheets"))

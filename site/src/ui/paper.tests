@@ -2,7 +2,7 @@ import json
 import test_tabs { BrowserTab, css, open_tab }
 import ../geometry/bounds
 import ../geometry/helpers { line }
-import ./pages { figures, go_to, open_with, tee }
+import ./pages { figures, go_to, open_with, path_of, tee }
 
 with test_tabs
 
@@ -42,6 +42,13 @@ test "each tool draws its shape, and the figures follow" {
   tab.press("c")
   draw(tab, [(8.0, 5.0), (10.0, 5.0)])
   expect saved(tab) == [[1, 1, 3, 2], [1, 4, 3, 5], [6, 3, 10, 7]] and figures(tab)[0] == "2"
+}
+
+test "the sheet shows every stroke, once" {
+  tab = open_with(List.filled_by(8, i => line([(0, i * 5000), (9000, i * 5000)])))
+  drawn = List.filled_by(6, i => path_of(tab, ".pencil-{i}")).join("")
+  expect drawn.split('M').list()[1..].map(it => copy it).sorted()
+    == List.filled_by(8, i => "0 {i * 5000}L9000 {i * 5000}").sorted()
 }
 
 test "a click draws nothing, and leaves nothing to undo" {

@@ -19,6 +19,7 @@ test "scrubbing shows just what has been sewn so far" {
   tab.type("Needle position", "2")
   expect path_of(tab, ".cloth .stitches") == "M10000 20000L18000 20000L26000 20000"
   expect path_of(tab, ".cloth .retraces") == "" and needle(tab) == ["26000", "20000"]
+  expect path_of(tab, ".cloth .holes") == "M10000 20000h0M18000 20000h0M26000 20000h0"
   tab.type("Needle position", "9")
   expect path_of(tab, ".cloth .retraces") == "M50000 40000L50000 33333"
   expect caption(tab) == "Stitch 9 of 16"

@@ -28,6 +28,7 @@ test "it explains cuts that no retracing can save, and the order decides where t
 
 test "a stitch length that makes no sense is refused, and the old one stands" {
   tab = open_at("Sew", tee())
+  expect tab.is_visible("That's at least 3 to the inch.")
   for mistake in ["0", "5", "fine", ""] {
     enter(tab, "Longest stitch", mistake)
     expect tab.texts(css("small.danger")) == ["“{mistake}” wasn't used. Enter 0.02 in to 1 in."]
