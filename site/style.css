@@ -86,6 +86,7 @@ header [role=tab][aria-selected=true] b { border: 0; background: var(--primary);
 .inline select { width: auto }
 
 .glimpse { position: relative; display: block; width: 100%; padding: 0; overflow: hidden; border-radius: var(--radius) }
+.glimpse .cloth { max-height: max(9rem, 100dvh - 34rem) }
 .glimpse span { position: absolute; inset: auto 0 0.6rem; display: flex; align-items: center; gap: 0.4rem; width: max-content; margin: auto; padding: 0.35rem 0.9rem; border-radius: 2rem; background: var(--retrace); color: #2b1d00; font-weight: 600; box-shadow: 0 2px 8px #0005; transition: scale 0.15s }
 .glimpse:hover span { scale: 1.06 }
 

@@ -32,6 +32,13 @@ test "Next leads through the stages, and each fits on a phone" {
   expect not tab.overflows_horizontally(css("html"))
 }
 
+test "the way on is in sight on a small laptop" {
+  tab = open_tab("/")
+  tab.resize(1280, 720)
+  next = tab.bounding_box("Next: Clean")
+  expect next.y + next.height <= 720.0
+}
+
 test "saved work that can't be read gives way to the dahlia and the usual settings" {
   tab = open_tab("/")
   usual = figures(tab)
