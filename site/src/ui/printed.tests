@@ -79,6 +79,12 @@ fn Line.distance_to(self, place: Vector) -> F64 {
   (@from.mix(@to, @part_nearest(place)) - place).length()
 }
 
+// This is only a quick way to pass over most lines. It's true of all within half an inch.
+fn Line.is_around(self, place: Vector) -> Bool {
+  min(@from.x, @to.x) - 5000.0 <= place.x <= max(@from.x, @to.x) + 5000.0
+    and min(@from.y, @to.y) - 5000.0 <= place.y <= max(@from.y, @to.y) + 5000.0
+}
+
 fn Line.divides(self, other: Line) -> Bool {
   (@to - @from).cross(other.from - @from) * (@to - @from).cross(other.to - @from) < 0.0
 }
@@ -92,7 +98,6 @@ fn Line.touches(self, other: Line) -> Bool {
 
 fn Line.enters(self, box: BoundingBox) -> Bool {
   (low, high) = (vec2(box.x, box.y), vec2(box.x + box.width, box.y + box.height))
-  if @distance_to(middle_of(box)) > box.width + box.height + @pen { return false }
   corners = [low, vec2(high.x, low.y), high, vec2(low.x, high.y), low]
   @from.max(low).min(high) == @from
     or [0, 1, 2, 3].any(i => @touches(Line { from: corners[i], to: corners[i + 1] }))
@@ -104,18 +109,21 @@ fn Arrow.touches(self, line: Line) -> Bool { @shaft.touches(line) or @barb.touch
 pub fn Printed.overprints(self) -> List<Text> {
   var found = List<Text>()
   for i, box in @numbers {
-    name = @texts[i]
+    (name, middle) = (@texts[i], middle_of(box))
+    lines = @lines.filter(line => line.is_around(middle))
+    arrows = @arrows.filter(arrow => arrow.shaft.is_around(middle))
     if @numbers.count(other => other.overlaps(box)) > 1 { found.push("{name} is on a number") }
     if @labels.any(label => label.overlaps(box)) { found.push("{name} is on a Start label") }
     if @marks.any(mark => mark.overlaps(box)) { found.push("{name} is on a mark") }
-    if @lines.any(line => line.enters(box)) { found.push("{name} is on a line") }
-    if @arrows.any(arrow => arrow.shaft.enters(box) or arrow.barb.enters(box)) {
+    if lines.any(line => line.enters(box)) { found.push("{name} is on a line") }
+    if arrows.any(arrow => arrow.shaft.enters(box) or arrow.barb.enters(box)) {
       found.push("{name} is on an arrow")
     }
   }
 
   for i, arrow in @arrows {
-    if @arrows[..i].any(other => other.touches(arrow.shaft) or other.touches(arrow.barb)) {
+    others = @arrows[..i].filter(other => other.shaft.is_around(arrow.shaft.from))
+    if others.any(other => other.touches(arrow.shaft) or other.touches(arrow.barb)) {
       found.push("arrow {i + 1} is on another")
     }
   }
@@ -127,6 +135,66 @@ pub fn Printed.overprints(self) -> List<Text> {
   }
 
   found
+}
+
+// A sentence for each number that doesn't lead the way that the machine sews. Each arrow has to be
+// beside a stitch that's further on than the last one's, and nearer to no other line.
+pub fn Printed.wrong_turns(self, sewn: [Line]) -> List<Text> {
+  var found = List<Text>(), reached = -1.0
+  positions = List.filled_by(sewn.size, k => k)
+  for i, arrow in @arrows {
+    (middle, name) = (arrow.shaft.middle(), @texts[i])
+    around = positions.filter(k => sewn[k].is_around(middle))
+    next = around.first_where(k => {
+      sewn[k].distance_to(middle) <= 710.0
+        and sewn[k].direction().dot(arrow.shaft.direction()) > 0.99
+        and F64(k) + sewn[k].part_nearest(middle) > reached
+    })
+
+    match next {
+      some(k) => reached = F64(k) + sewn[k].part_nearest(middle)
+      none => found.push("{name} is off the path, out of turn or pointing the wrong way")
+    }
+
+    if around.any(k => sewn[k].distance_to(middle) < 500.0) {
+      found.push("{name} is nearer to another line")
+    }
+
+    tie = Line { from: middle, to: middle_of(@numbers[i]) }
+    if (tie.to - tie.from).length() > 2600.0 or around.any(k => sewn[k].touches(tie)) {
+      found.push("{name} is parted from its arrow")
+    }
+  }
+
+  found
+}
+
+// The stitches in the order that the machine is given them. Its file has y pointing up.
+pub fn stitches_sewn(tab: BrowserTab, area_height: Int) -> List<Line> {
+  tab.click("Download CSV")
+  var stitches = List<Line>(), needle = Vector.zero()
+  for row in tab.downloads()[0].text().lines()[1..] {
+    (place, move) = row.cut_last(',')
+    inches = numbers_in(place.replace(",", " "))
+    hole = vec2(inches[0] * 10_000.0, F64(area_height) - inches[1] * 10_000.0)
+    if move != "jump" { stitches.push(Line { from: needle, to: hole }) }
+    needle = hole
+  }
+
+  stitches
+}
+
+// The numbers that no printed sheet has the whole of.
+pub fn Printed.cut_off(self, tab: BrowserTab) -> List<BoundingBox> {
+  sheets = List.filled_by(
+    tab.count(css(".tile-name")),
+    i => view_box(tab, ".sheets section:nth-child({i + 1}) svg"),
+  )
+
+  @numbers.filter(box => not sheets.any(sheet => {
+    sheet.x <= box.x <= sheet.x + sheet.width - box.width
+      and sheet.y <= box.y <= sheet.y + sheet.height - box.height
+  }))
 }
 
 // How many numbers the Export stage says were left out, or none if it says nothing.

@@ -1,9 +1,14 @@
+import random
 import test_tabs { BrowserTab, css }
 import vectors { vec2 }
 import ../art/samples { Sample }
+import ../geometry/helpers { line }
+import ../geometry/stroke { Stroke }
+import ../route/order { Order }
+import ../rules/design { Area }
 import ../settings { Settings }
 import ./pages { figures, for_tee, open_at, tee }
-import ./printed { Printed, middle_of, numbers_left_out }
+import ./printed { Printed, numbers_left_out, stitches_sewn }
 
 with test_tabs
 
@@ -11,10 +16,16 @@ fn open_sample(sample: Sample, settings: Settings = Settings {}) -> BrowserTab {
   open_at("Export", sample.sketch().strokes, settings)
 }
 
-fn expect_readable(tab: BrowserTab) -> Printed {
+fn expect_readable(tab: BrowserTab, area: Area = Settings {}.area) -> Printed {
   printed = Printed(tab)
   expect printed.overprints() == []
+  expect printed.wrong_turns(stitches_sewn(tab, area.height)) == []
+  expect printed.cut_off(tab) == []
   expect printed.texts == List.filled_by(printed.arrows.size, i => "{i + 1}")
+
+  // Nothing is shrunk to make it fit.
+  expect printed.numbers.all(box => box.height >= 1200.0)
+  expect printed.arrows.all(arrow => (arrow.shaft.to - arrow.shaft.from).length() >= 1780.0)
   printed
 }
 
@@ -49,11 +60,51 @@ test "each of the dahlia's 35 threads has a Start label that's clear" {
 }
 
 test "a T's numbers lead along the bar, down the stem, back up it and on" {
-  printed = expect_readable(open_at("Export", tee(), Settings { ..for_tee, order: :left_to_right }))
+  tab = open_at("Export", tee(), Settings { ..for_tee, order: :left_to_right })
+  printed = expect_readable(tab, for_tee.area)
   expect printed.arrows.map(arrow => (arrow.shaft.middle(), arrow.shaft.direction())) == [
     (vec2(30_000.0, 20_700.0), vec2(1.0, 0.0)),
     (vec2(49_300.0, 30_000.0), vec2(0.0, 1.0)),
     (vec2(50_700.0, 30_000.0), vec2(0.0, -1.0)),
     (vec2(70_000.0, 20_700.0), vec2(1.0, 0.0)),
   ]
+}
+
+// Lines that bend and cross at random.
+fn scribble(edit dice: random.Rng) -> List<Stroke> {
+  var strokes = List<Stroke>()
+  for _ in 0..2 + dice.below(7) {
+    var points = List<(Int, Int)>(), heading = dice.float() * 6.3
+    var place = vec2(40_000.0 + dice.float() * 40_000.0, 35_000.0 + dice.float() * 20_000.0)
+    bend = dice.float() * 0.6 - 0.3
+    for _ in 0..8 + dice.below(24) {
+      points.push((place.x.to_int_clamped(), place.y.to_int_clamped()))
+      heading += bend + dice.float() * 0.2 - 0.1
+      place += vec2(heading.cos(), heading.sin()) * 1000.0
+    }
+
+    strokes.push(line(points))
+  }
+
+  strokes
+}
+
+test "any drawing's numbers can be read, and lead the way that it's sewn" (seed: u16) {
+  set_time_limit(3m)
+  var dice = random.new(seed)
+  strokes = scribble(edit dice)
+  settings = Settings {
+    size: 20_000 + dice.below(130_000),
+    allowance: [some(0), some(10_000), none][dice.below(3)],
+    order: Order.all[dice.below(Order.all.size)],
+    stitch: [200, 1000, 3000, 10_000][dice.below(4)],
+  }
+
+  tab = open_at("Export", strokes, settings)
+  printed = expect_readable(tab)
+  expect printed.labels.size == printed.marks.size / 2
+}
+
+test "with long stitches, the arrows follow the stitches and not the curve that they cut across" {
+  expect expect_readable(open_sample(:clamshells, Settings { stitch: 10_000 })).numbers.size > 0
 }
