@@ -5,6 +5,7 @@ import ../geometry/segment { segments_of }
 import ../geometry/stroke { Stroke }
 import ../geometry/vector { Vector }
 import ../rules/plan { Plan }
+import ./ink { Blot }
 
 // With its overlap and a heading, a tile fits on both Letter and A4 paper.
 pub const tile_width = 7 * inch
@@ -47,6 +48,18 @@ pub fn Tiling.tiles(self) -> List<Tile> {
       top: @top + row * tile_height,
     }
   })
+}
+
+// Whether some sheet, with its overlap, shows all of a blot.
+pub fn Tiling.has_whole(self, blot: Blot) -> Bool {
+  is_in_one(blot.left() - @left, blot.right() - @left, tile_width, @columns)
+    and is_in_one(blot.top() - @top, blot.bottom() - @top, tile_height, @rows)
+}
+
+// Of the tiles in a line, the last to show `from` has the best chance of showing `to`.
+fn is_in_one(from: Int, to: Int, tile_size: Int, count: Int) -> Bool {
+  tile = min((from + overlap).floor_div(tile_size), count - 1)
+  tile >= 0 and to <= (tile + 1) * tile_size + overlap
 }
 
 // A numbered arrow. It's drawn to the right of the line, so a retraced line has them on both sides.

@@ -1,9 +1,11 @@
 // The tracing pattern, as it's shown on the screen and as it's printed.
 import extra/zoomable { Zoomable }
-import ../geometry/point { inch }
+import ../geometry/point { Point, inch }
 import ../output/files { threads_of }
+import ../output/ink { Ink }
 import ../output/paths
 import ../output/pattern { Tile, Tiling, most_sheets, overlap, tile_height, tile_width }
+import ../output/starts { Label, labels_for }
 import ../rules/plan { Plan }
 import ./studio
 
@@ -50,6 +52,11 @@ pub view PatternPreview() {
   <p class="muted key">{how_to_follow}</p>
 }
 
+fn labels_of(threads: [List<Point>], sheets: Tiling) -> List<Label> {
+  var inked = Ink()
+  labels_for(threads, sheets, edit inked)
+}
+
 view Pattern(plan: Plan) {
   live spacing = max(sign_spacing, studio.summary.sewn / most_spaces)
   live signs = pattern.signs_for(plan, @spacing)
@@ -68,9 +75,9 @@ view Pattern(plan: Plan) {
       (start, end) = (thread[0], thread[thread.size - 1])
       <rect class="stop" x={end.x - 700} y={end.y - 700} width="1400" height="1400"/>
       <circle class="start" cx={start.x} cy={start.y} r="600"/>
-      <text class="thread" x={start.x} y={start.y - 2000}>
-        if @threads.size == 1 { "Start" } else { "Start {i + 1}" }
-      </text>
+    }
+    for label in labels_of(@threads, @tiling) {
+      <text class="thread" x={label.at.x} y={label.at.y}>{label.text}</text>
     }
   </g>
 }
