@@ -45,3 +45,8 @@ pub proof fn rounding_stays_on_line(dx: Int, dy: Int, x: Int, y: Int, part: Int,
   require 0 <= dx * part - x * whole < whole and 0 <= dy * part - y * whole < whole
   claim (x * dy - y * dx).abs() <= dx.abs() + dy.abs()
 }
+
+pub proof fn product_is_within(a: Int, most: Int, b: Int) {
+  require a.abs() <= most
+  claim (a * b).abs() <= most * b.abs()
+}

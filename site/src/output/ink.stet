@@ -1,4 +1,5 @@
 // Keeps track of the paper that's printed on, so that nothing need be printed over anything else.
+import ../geometry/lengths { product_is_within }
 import ../geometry/point { Coordinate, Point, farthest, inch }
 
 type OnPaper = Int where -farthest <= it <= 2 * farthest
@@ -18,6 +19,16 @@ pub fn box(middle: Spot, half_width: Coordinate, half_height: Coordinate) -> Blo
 
 pub fn line(from: Spot, to: Spot, half_pen: Coordinate) -> Blot {
   Blot { from, to, half_width: half_pen, half_height: half_pen }
+}
+
+pub spec fn Blot.surrounds(self, other: Blot) -> Bool {
+  (@from, @to) == (other.from, other.to)
+    and @half_width >= other.half_width
+    and @half_height >= other.half_height
+}
+
+pub fn Blot.spread(self, extra: Coordinate) -> Blot {
+  Blot { ..self, half_width: @half_width + extra, half_height: @half_height + extra }
 }
 
 pub fn Blot.left(self) -> Int { min(@from.x, @to.x) - @half_width }
@@ -94,11 +105,6 @@ proof fn cannot_pass_by(a: Blot, first: Int, b: Blot, second: Int, spot: Spot) {
   product_is_within(x, (a.half_width + b.half_width) * stops, dy)
   product_is_within(y, (a.half_height + b.half_height) * stops, dx)
   mix_is_between(start, end, second)
-}
-
-proof fn product_is_within(a: Int, most: Int, b: Int) {
-  require a.abs() <= most
-  claim (a * b).abs() <= most * b.abs()
 }
 
 proof fn mix_is_between(a: Int, b: Int, stop: Int) {

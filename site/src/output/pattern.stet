@@ -1,10 +1,6 @@
-// Lays out the tracing pattern: the sheets that it's printed on, and the signs that show the way.
+// Lays out the sheets that the tracing pattern is printed on.
 import ../geometry/bounds { Bounds }
 import ../geometry/point { inch }
-import ../geometry/segment { segments_of }
-import ../geometry/stroke { Stroke }
-import ../geometry/vector { Vector }
-import ../rules/plan { Plan }
 import ./ink { Blot }
 
 // With its overlap and a heading, a tile fits on both Letter and A4 paper.
@@ -16,8 +12,6 @@ pub const most_sheets = 60
 
 // This leaves room round the design for its signs.
 const margin = inch / 2
-
-const shortest_signed = inch / 2
 
 // A grid of tiles, with the design in the middle.
 pub data Tiling { left: Int, top: Int, columns: Int, rows: Int }
@@ -60,52 +54,4 @@ pub fn Tiling.has_whole(self, blot: Blot) -> Bool {
 fn is_in_one(from: Int, to: Int, tile_size: Int, count: Int) -> Bool {
   tile = min((from + overlap).floor_div(tile_size), count - 1)
   tile >= 0 and to <= (tile + 1) * tile_size + overlap
-}
-
-// A numbered arrow. It's drawn to the right of the line, so a retraced line has them on both sides.
-pub data Sign { key number: Int, at: Vector, direction: Vector }
-
-// Each pass that has room gets a sign, so that there's one to look for at every junction.
-pub fn signs_for(plan: Plan, spacing: Int) -> List<Sign> {
-  var signs = List<Sign>()
-  for pass in plan.passes {
-    stroke = plan.design.strokes[pass.stroke]
-    if stroke.length() < shortest_signed { continue }
-    add_signs(edit signs, if pass.is_reversed { stroke.reversed() } else { stroke }, spacing)
-  }
-
-  signs
-}
-
-fn add_signs(edit signs: List<Sign>, stroke: Stroke, spacing: Int) {
-  step = F64(stroke.length()) / F64(stroke.length().ceil_div(spacing))
-  var to_go = step / 2.0
-  for segment in segments_of(stroke) {
-    to_go -= segment.length()
-    while to_go <= 0.0 {
-      direction = segment.direction()
-      at = vector.of(segment.to) + direction * to_go
-      signs.push(Sign { number: signs.size + 1, at, direction })
-      to_go += step
-    }
-  }
-}
-
-// The `d` of the signs' arrows.
-pub fn arrows(signs: [Sign]) -> Text {
-  var path = ""
-  for sign in signs {
-    path.add(
-      "M{sign.beside(-900.0, 700.0)}L{sign.beside(900.0, 700.0)}L{sign.beside(300.0, 1100.0)}"
-    )
-  }
-
-  path
-}
-
-pub fn Sign.label_position(self) -> Vector { @at + @direction.perpendicular() * 1900.0 }
-
-fn Sign.beside(self, ahead: F64, right: F64) -> Text {
-  place = @at + @direction * ahead + @direction.perpendicular() * right
-  "{place.x.round()} {place.y.round()}"
 }

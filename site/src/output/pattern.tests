@@ -1,7 +1,3 @@
-import vectors { vec2 }
-import ../geometry/helpers { line }
-import ../quilt { Layout }
-import ../rules/design { Area }
 import ./ink { Spot }
 
 test "a design is centered on the fewest sheets that leave a margin" {
@@ -23,20 +19,4 @@ test "a blot is whole if any one sheet shows all of it" {
   ] {
     expect tiling.has_whole(ink.box(Spot { x, y }, 1500, 700)) == is_whole
   }
-}
-
-test "signs follow the needle, down a retraced stem and back up its other side" {
-  tee = [line([(0, 0), (4, 0)]), line([(4, 0), (7, 0)]), line([(4, 0), (4, 2)])]
-  plan =
-    Layout(tee, Area { width: 70_000, height: 20_000 }, 70_000).plan(none, :left_to_right, 3000)
-  signs = signs_for(plan else panic("it's a small design"), 30_000)
-  expect signs.map(sign => (sign.number, sign.label_position())) == [
-    (1, vec2(10_000.0, 1900.0)),
-    (2, vec2(30_000.0, 1900.0)),
-    (3, vec2(38_100.0, 10_000.0)),
-    (4, vec2(41_900.0, 10_000.0)),
-    (5, vec2(55_000.0, 1900.0)),
-  ]
-
-  expect arrows(signs[..1]) == "M9100 700L10900 700L10300 1100"
 }

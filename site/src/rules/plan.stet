@@ -15,7 +15,7 @@ pub type Plan {
   pub readonly design: Design,
   pub readonly longest: StitchLength,
   // Each stroke has one row of holes, so a retrace lands exactly on the first line of stitches.
-  holes: List<List<Point>>,
+  pub readonly holes: List<List<Point>>,
   pub readonly passes: List<Pass>,
   pub readonly steps: List<Step>,
 }

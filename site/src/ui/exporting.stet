@@ -41,7 +41,17 @@ pub view ExportPanel() {
         "It would take over {most_sheets} sheets. Have the SVG printed on a roll instead."
       </small>
     }
+    if printout.guide is some(guide) {
+      <LeftOut count={guide.signs_left_out} one="number was" many="numbers were"/>
+      <LeftOut count={guide.labels_left_out} one="Start label was" many="Start labels were"/>
+    }
   </div>
+}
+
+view LeftOut(count: Int, one: Str, many: Str) {
+  if count > 0 {
+    <small>"{count.with_noun(one, many)} left out for lack of room."</small>
+  }
 }
 
 fn download(format: Format) {

@@ -1,11 +1,11 @@
 // The tracing pattern, as it's shown on the screen and as it's printed.
 import extra/zoomable { Zoomable }
-import ../geometry/point { Point, inch }
+import ../geometry/point { inch }
 import ../output/files { threads_of }
-import ../output/ink { Ink }
 import ../output/paths
 import ../output/pattern { Tile, Tiling, most_sheets, overlap, tile_height, tile_width }
-import ../output/starts { Label, labels_for }
+import ../output/sign { arrows }
+import ../output/signage { Signage }
 import ../rules/plan { Plan }
 import ./studio
 
@@ -18,6 +18,9 @@ const how_to_follow =
 
 pub live tiling = Tiling(studio.extent)
 pub live can_print = studio.plan is not none and @tiling.count() <= most_sheets
+
+live spacing = max(sign_spacing, studio.summary.sewn / most_spaces)
+pub live guide = studio.plan.map(plan => Signage(plan, @tiling, @spacing))
 
 pub view PatternPreview() {
   live width = @tiling.columns * tile_width
@@ -32,7 +35,7 @@ pub view PatternPreview() {
         role="img"
         aria-label="The tracing pattern"
       >
-        if studio.plan is some(plan) {
+        if studio.plan is some(plan) and @guide is some(shown) {
           for tile in @tiling.tiles() {
             <rect
               class="tile"
@@ -44,7 +47,7 @@ pub view PatternPreview() {
             />
             <text class="tile-name" x={tile.left + 8000} y={tile.top + 7000}>{tile.name}</text>
           }
-          <Pattern plan={plan}/>
+          <Pattern plan={plan} shown={shown}/>
         }
       </svg>
     </Zoomable>
@@ -52,31 +55,23 @@ pub view PatternPreview() {
   <p class="muted key">{how_to_follow}</p>
 }
 
-fn labels_of(threads: [List<Point>], sheets: Tiling) -> List<Label> {
-  var inked = Ink()
-  labels_for(threads, sheets, edit inked)
-}
-
-view Pattern(plan: Plan) {
-  live spacing = max(sign_spacing, studio.summary.sewn / most_spaces)
-  live signs = pattern.signs_for(plan, @spacing)
+view Pattern(plan: Plan, shown: Signage) {
   live threads = threads_of(plan)
 
   <g id="pattern">
     <path class="jumps" d={paths.of_moves(plan.steps, :jump)}/>
     <path class="stitches" d={paths.of_moves(plan.steps, :stitch)}/>
     <path class="retraces" d={paths.of_moves(plan.steps, :retrace)}/>
-    <path class="arrows" d={pattern.arrows(@signs)}/>
-    for sign in @signs {
-      place = sign.label_position()
-      <text class="sign" x={place.x.round()} y={place.y.round()}>"{sign.number}"</text>
+    <path class="arrows" d={arrows(shown.signs)}/>
+    for i, sign in shown.signs key i {
+      <text class="sign" x={sign.number.from.x} y={sign.number.from.y}>"{i + 1}"</text>
     }
     for i, thread in @threads key i {
       (start, end) = (thread[0], thread[thread.size - 1])
       <rect class="stop" x={end.x - 700} y={end.y - 700} width="1400" height="1400"/>
       <circle class="start" cx={start.x} cy={start.y} r="600"/>
     }
-    for label in labels_of(@threads, @tiling) {
+    for label in shown.labels {
       <text class="thread" x={label.at.x} y={label.at.y}>{label.text}</text>
     }
   </g>

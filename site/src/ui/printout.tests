@@ -89,9 +89,8 @@ fn scribble(edit dice: random.Rng) -> List<Stroke> {
   strokes
 }
 
-test "any drawing's numbers can be read, and lead the way that it's sewn" (seed: u16) {
-  set_time_limit(3m)
-  var dice = random.new(seed)
+test "any drawing's numbers can be read, and lead the way that it's sewn" {
+  var dice = random.new(each(0..12))
   strokes = scribble(edit dice)
   settings = Settings {
     size: 20_000 + dice.below(130_000),
@@ -102,9 +101,29 @@ test "any drawing's numbers can be read, and lead the way that it's sewn" (seed:
 
   tab = open_at("Export", strokes, settings)
   printed = expect_readable(tab)
-  expect printed.labels.size == printed.marks.size / 2
+  expect printed.labels.size == printed.marks.size / 2 and not printed.numbers.is_empty()
 }
 
 test "with long stitches, the arrows follow the stitches and not the curve that they cut across" {
   expect expect_readable(open_sample(:clamshells, Settings { stitch: 10_000 })).numbers.size > 0
+}
+
+test "numbers of four digits are wider than the sheets' overlap, and are still whole on one" {
+  set_time_limit(2m)
+  across = List.filled_by(23, i => line([(10_000, 10_000 + i * 3000), (79_000, 10_000 + i * 3000)]))
+  down = List.filled_by(24, i => line([(10_000 + i * 3000, 10_000), (10_000 + i * 3000, 76_000)]))
+  area = Area { width: 300_000, height: 300_000 }
+  tab = open_at("Export", across + down, Settings { area, size: 250_000, stitch: 10_000 })
+  expect expect_readable(tab, area).numbers.size > 1050
+}
+
+test "the Export stage counts what there's no room for" {
+  tab = open_sample(:dahlia, Settings { allowance: 0 })
+  expect tab.is_visible("1 number was left out for lack of room.")
+  expect not tab.has_text(css(".panel"), "Start label")
+  tab.close()
+
+  small = open_sample(:dahlia, Settings { allowance: 0, size: 40_000 })
+  missing = 35 - expect_readable(small).labels.size
+  expect small.is_visible("{missing} Start labels were left out for lack of room.")
 }

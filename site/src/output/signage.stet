@@ -1,0 +1,188 @@
+// Finds room on the tracing pattern for the labels and the numbered arrows that show the way.
+import ../geometry/point { distance, inch }
+import ../geometry/segment { Segment }
+import ../rules/plan { Plan, Step }
+import ./files { threads_of }
+import ./ink { Blot, Ink, Spot, are_apart }
+import ./pattern { Tiling }
+import ./sign { Place, Side, Sign, follows_stitch, sign_at }
+import ./starts { Label, labels_for }
+
+const shortest_signed = inch / 2
+
+// These allow for the lines in style.css. Every stitch is given the room of a retraced one.
+const half_stitch_pen = 260
+const half_jump_pen = 90
+
+// Signs stay this far apart, so that two numbers aren't read as one, or matched with the wrong
+// arrows.
+const elbow_room = 300
+
+// A sign is tried at up to this many places each way from the middle of its stretch.
+const most_nudges = 32
+const least_nudge = 200
+
+// This keeps most of an arrow beside its own pass, and not the next.
+const end_margin = 450
+
+// The first sign is number 1, and so on.
+pub type Signage {
+  pub readonly labels: List<Label>,
+  pub readonly labels_left_out: Int,
+  pub readonly signs: List<Sign>,
+  pub readonly signs_left_out: Int,
+}
+
+spec fn stitch_line(steps: [Step], i: Int) -> Blot {
+  require 1 <= i < steps.size
+
+  ink.line(Spot.of(steps[i - 1].to), Spot.of(steps[i].to), half_stitch_pen)
+}
+
+pub fn Signage.new(plan: Plan, tiling: Tiling, spacing: Int) -> Signage {
+  // No number is printed over another, or over a stitching line.
+  claim every i, sign in result.signs {
+    every earlier in result.signs[..i] { are_apart(sign.number, earlier.number) }
+  }
+
+  claim every sign in result.signs {
+    every i in 1..plan.steps.size {
+      plan.steps[i].move is :jump or are_apart(sign.number, stitch_line(plan.steps, i))
+    }
+  }
+
+  // The numbers lead along the path in the order and the direction that it's sewn.
+  claim every sign in result.signs { follows_stitch(sign, plan.steps) }
+  claim every i in 1..result.signs.size {
+    result.signs[i - 1].place.is_before(result.signs[i].place)
+  }
+
+  // A label may be over a line, so those go down first.
+  var inked = Ink()
+  threads = threads_of(plan)
+  labels = labels_for(threads, tiling, edit inked)
+  add_lines(edit inked, plan.steps)
+
+  reached = distances_reached(plan.steps)
+  stretches = stretches_of(plan, reached, spacing)
+  var signs = List<Sign>()
+  for stretch in stretches {
+    invariant has_stitches(inked, plan.steps)
+    invariant every sign in signs { has_number(inked, sign) }
+    invariant every i, sign in signs {
+      every earlier in signs[..i] { are_apart(sign.number, earlier.number) }
+    }
+
+    sign = next_sign(signs, places_in(stretch, reached), plan.steps, tiling, inked) else continue
+    add_sign(edit inked, sign)
+    signs.push(sign)
+  }
+
+  Signage {
+    labels_left_out: threads.size - labels.size,
+    labels,
+    signs_left_out: stretches.size - signs.size,
+    signs,
+  }
+}
+
+spec fn has_stitches(inked: Ink, steps: [Step]) -> Bool {
+  every i in 1..steps.size {
+    steps[i].move is :jump or inked.blots.has(stitch_line(steps, i))
+  }
+}
+
+fn add_lines(edit inked: Ink, steps: [Step]) {
+  claim has_stitches(inked, steps)
+
+  for i in 1..steps.size {
+    (from, to) = (steps[i - 1].to, steps[i].to)
+    if steps[i].move is :jump {
+      // In one piece, a long jump would be filed under much of the paper.
+      for piece in (Segment { from, to }).pieces(F64(inch)) {
+        inked.add(ink.line(Spot.of(piece.from), Spot.of(piece.to), half_jump_pen))
+      }
+    } else {
+      inked.add(ink.line(Spot.of(from), Spot.of(to), half_stitch_pen))
+    }
+  }
+}
+
+spec fn has_number(inked: Ink, sign: Sign) -> Bool {
+  any blot in inked.blots { blot.surrounds(sign.number) }
+}
+
+fn add_sign(edit inked: Ink, sign: Sign) {
+  claim has_number(inked, sign)
+  claim every blot in old inked.blots { inked.blots.has(blot) }
+
+  for i, blot in sign.blots() {
+    invariant i == 0 or has_number(inked, sign)
+
+    inked.add(blot.spread(elbow_room))
+  }
+}
+
+// It goes on the right if it can, so a retraced line has its signs on both sides.
+fn next_sign(earlier: [Sign], places: [Place], steps: [Step], tiling: Tiling, inked: Ink) -> Sign? {
+  claim if result is some(sign) {
+    follows_stitch(sign, steps)
+      and (earlier.is_empty() or earlier[earlier.size - 1].place.is_before(sign.place))
+      and every blot in inked.blots { are_apart(sign.number, blot) }
+  }
+
+  for side in Side.all {
+    for place in places {
+      if earlier.last() is some(last) and not last.place.is_before(place) { continue }
+      sign = sign_at(steps, place, side, earlier.size + 1) else continue
+      if sign.blots().all(blot => inked.has_room_for(blot)) and tiling.has_whole(sign.number) {
+        return sign
+      }
+    }
+  }
+
+  none
+}
+
+// How far the needle has gone by the end of each step.
+fn distances_reached(steps: [Step]) -> List<Int> {
+  var reached: List<Int> = [0]
+  for i in 1..steps.size {
+    reached.push(reached[i - 1] + distance(steps[i - 1].to, steps[i].to))
+  }
+
+  reached
+}
+
+// The part of a pass that one sign stands for, by how far the needle has gone at each end.
+data Stretch { from: Int, to: Int }
+
+// Each pass that's long enough has a sign, so that there's one to look for at every junction.
+fn stretches_of(plan: Plan, reached: [Int], spacing: Int) -> List<Stretch> {
+  var stretches = List<Stretch>(), step = 0
+  for pass in plan.passes {
+    if plan.steps[step].move is :jump { step += 1 }
+    start = reached[step - 1]
+    step += plan.holes[pass.stroke].size - 1
+    (drawn, sewn) = (plan.design.strokes[pass.stroke].length(), reached[step - 1] - start)
+    if drawn < shortest_signed { continue }
+    count = drawn.ceil_div(spacing)
+    for i in 0..count {
+      stretches.push(Stretch { from: start + sewn * i / count, to: start + sewn * (i + 1) / count })
+    }
+  }
+
+  stretches
+}
+
+// Where its sign may go, from the middle outward.
+fn places_in(stretch: Stretch, reached: [Int]) -> List<Place> {
+  (middle, slack) = ((stretch.from + stretch.to) / 2, (stretch.to - stretch.from) / 2 - end_margin)
+  if slack < 0 { return [] }
+  nudge = max(slack.ceil_div(most_nudges), least_nudge)
+  List.filled_by(2 * (slack / nudge) + 1, i => {
+    along = middle + (i + 1) / 2 * if i % 2 == 0 { nudge } else { -nudge }
+    step = reached.partition_point(it => it <= along)
+    Place { step, part: along - reached[step - 1] }
+  })
+}

@@ -1,0 +1,45 @@
+import ../geometry/bounds
+import ../geometry/helpers { line }
+import ../geometry/stroke { Stroke }
+import ../quilt { Layout }
+import ../rules/design { Area }
+import ./sign { arrows }
+
+// The strokes have to begin at the top left corner, and then keep their size.
+fn signage_for(strokes: [Stroke], spacing: Int = 40_000, stitch: Int = 3000) -> Signage {
+  box = bounds.of(strokes)
+  area = Area { width: max(box.width(), inch), height: max(box.height(), inch) }
+  layout = Layout(strokes, area, box.longer_side())
+  plan = layout.plan(none, :left_to_right, stitch) else panic("it's a small design")
+  Signage(plan, Tiling(box), spacing)
+}
+
+fn numbers_at(signage: Signage) -> List<(Int, Int)> {
+  signage.signs.map(sign => (sign.number.from.x, sign.number.from.y))
+}
+
+test "signs follow the needle, down a retraced stem and back up its other side" {
+  tee = [
+    line([(0, 0), (40_000, 0)]),
+    line([(40_000, 0), (70_000, 0)]),
+    line([(40_000, 0), (40_000, 20_000)]),
+  ]
+
+  signage = signage_for(tee, spacing: 30_000)
+  expect numbers_at(signage)
+    == [(10_000, 1900), (30_000, 1900), (38_415, 10_000), (41_585, 10_000), (55_000, 1900)]
+  expect arrows(signage.signs[..1]) == "M9100 700L10900 700L10300 1100"
+}
+
+test "a line with close neighbors on both sides loses its number, and the rest keep theirs" {
+  rows = [0, 2000, 4000, 10_000].map(y => line([(0, y), (30_000, y)]))
+  signage = signage_for(rows)
+  expect numbers_at(signage).map(place => place.1).sorted() == [-1900, 5900, 11_900]
+  expect signage.signs_left_out == 1
+}
+
+test "a loop that's shorter than one stitch has no direction, so its number is left out" {
+  ring = line([(0, 10_000), (0, 8000), (2000, 8000), (2000, 10_000), (0, 10_000)])
+  signage = signage_for([line([(0, 0), (30_000, 0)]), ring], stitch: inch)
+  expect signage.signs.size == 1 and signage.signs_left_out == 1
+}
