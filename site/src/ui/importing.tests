@@ -1,4 +1,5 @@
-import test_tabs { css, wait, becomes_true }
+import test_tabs { BrowserTab, css, wait, becomes_true }
+import ../settings { Settings }
 import ./pages { figures, go_to, open_at, open_with, tee }
 
 with test_tabs
@@ -73,4 +74,20 @@ test "a picture is traced, and a file that isn't one is refused" {
   tab.add_file("notes.txt", "text/plain", "Buy batting".bytes)
   tab.drop_files(css(".app"), ["notes.txt"])
   expect becomes_true(20s, () => tab.is_visible(Problem.not_line_art.message))
+}
+
+test "the notice after a paste covers none of the figures, and leaves Undo clear" {
+  tab = open_with(tee(), Settings {})
+  tab.resize(1280, 800)
+  tab.paste(css(".app"), `<svg><rect width="20" height="20"/><path d="M30 0l10 23"/></svg>`)
+  wait(1s)
+  expect figures(tab)[4] == "18 in × 10.4 in"
+  expect_notices_clear(tab, 1)
+}
+
+fn expect_notices_clear(tab: BrowserTab, count: Int) {
+  notices = tab.bounding_boxes(css(".toast"))
+  needed = tab.bounding_boxes(css(".figures > div")) + [tab.bounding_box("Undo")]
+  expect notices.size == count and needed.size >= 5
+  expect needed.filter(box => notices.any(notice => notice.overlaps(box))) == []
 }
