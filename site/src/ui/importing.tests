@@ -91,3 +91,13 @@ fn expect_notices_clear(tab: BrowserTab, count: Int) {
   expect notices.size == count and needed.size >= 5
   expect needed.filter(box => notices.any(notice => notice.overlaps(box))) == []
 }
+
+test "so do two notices at once, with long figures, in any window" {
+  (width, height) =
+    each((1920, 1080), (1280, 800), (1280, 600), (900, 700), (820, 1100), (390, 800))
+  tab = open_with(tee(), Settings { units: :millimeters })
+  tab.resize(width, height)
+  tab.paste(css(".app"), `<svg><text>Ann</text><path d="M0 0h20v20h-20zM30 0l10 23"/></svg>`)
+  wait(1s)
+  expect_notices_clear(tab, 2)
+}
