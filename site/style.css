@@ -32,7 +32,8 @@ header [role=tab] { gap: 0.45rem; font-size: 0.95rem }
 header [role=tab] b { display: grid; place-content: center; width: 1.4rem; height: 1.4rem; border: 1px dashed; border-radius: 50%; font-size: 0.75rem }
 header [role=tab][aria-selected=true] b { border: 0; background: var(--primary); color: var(--primary-foreground) }
 
-.toasts { --toasts-inset: 4.25rem 1rem auto auto }
+/* Notices go over the panel, so that they hide neither the figures nor Undo. */
+.toasts { --toasts-inset: 4.25rem auto auto 0.5rem }
 
 .app > main { display: grid }
 .stage { display: grid; grid-template-columns: 22rem minmax(0, 1fr); margin: 0; padding: 0 }
@@ -188,6 +189,7 @@ header [role=tab][aria-selected=true] b { border: 0; background: var(--primary);
   .stage { grid-template-columns: minmax(0, 1fr); grid-template-rows: auto 1fr }
   .work { grid-template-columns: minmax(0, 1fr); padding: 0.75rem 1rem }
   .panel { order: 0; padding: 1rem; border: 0 }
+  .toasts { --toasts-inset: auto auto 0.5rem 0.5rem }
   .glimpse { max-width: 24rem; margin-inline: auto }
 }
 
