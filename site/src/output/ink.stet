@@ -112,7 +112,7 @@ proof fn mix_is_between(a: Int, b: Int, stop: Int) {
   claim min(a, b) * stops <= a * (stops - stop) + b * stop <= max(a, b) * stops
 }
 
-const square_size = inch / 4
+const square_size = inch / 2
 
 // A column and a row.
 type Square = (Int, Int)

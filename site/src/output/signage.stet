@@ -57,11 +57,12 @@ pub fn Signage.new(plan: Plan, tiling: Tiling, spacing: Int) -> Signage {
     result.signs[i - 1].place.is_before(result.signs[i].place)
   }
 
-  // A label may be over a line, so those go down first.
+  // The labels go down before the lines, since they may be over them.
   var inked = Ink()
   threads = threads_of(plan)
   labels = labels_for(threads, tiling, edit inked)
-  add_lines(edit inked, plan.steps)
+  add_stitches(edit inked, plan.steps)
+  jumps = jumps_of(plan.steps)
 
   reached = distances_reached(plan.steps)
   stretches = stretches_of(plan, reached, spacing)
@@ -73,7 +74,11 @@ pub fn Signage.new(plan: Plan, tiling: Tiling, spacing: Int) -> Signage {
       every earlier in signs[..i] { are_apart(sign.number, earlier.number) }
     }
 
-    sign = next_sign(signs, places_in(stretch, reached), plan.steps, tiling, inked) else continue
+    // A number is better off clear of the jumps' dashes, but it isn't left out for their sake.
+    places = places_in(stretch, reached)
+    sign = next_sign(signs, places, plan.steps, tiling, inked, jumps)
+      else next_sign(signs, places, plan.steps, tiling, inked, Ink())
+      else continue
     add_sign(edit inked, sign)
     signs.push(sign)
   }
@@ -92,20 +97,28 @@ spec fn has_stitches(inked: Ink, steps: [Step]) -> Bool {
   }
 }
 
-fn add_lines(edit inked: Ink, steps: [Step]) {
+fn add_stitches(edit inked: Ink, steps: [Step]) {
   claim has_stitches(inked, steps)
 
   for i in 1..steps.size {
-    (from, to) = (steps[i - 1].to, steps[i].to)
-    if steps[i].move is :jump {
-      // In one piece, a long jump would be filed under much of the paper.
-      for piece in (Segment { from, to }).pieces(F64(inch)) {
-        inked.add(ink.line(Spot.of(piece.from), Spot.of(piece.to), half_jump_pen))
-      }
-    } else {
-      inked.add(ink.line(Spot.of(from), Spot.of(to), half_stitch_pen))
+    if steps[i].move is not :jump {
+      inked.add(ink.line(Spot.of(steps[i - 1].to), Spot.of(steps[i].to), half_stitch_pen))
     }
   }
+}
+
+fn jumps_of(steps: [Step]) -> Ink {
+  var jumps = Ink()
+  for i in 1..steps.size {
+    if steps[i].move is not :jump { continue }
+
+    // In one piece, a long jump would be filed under much of the paper.
+    for piece in (Segment { from: steps[i - 1].to, to: steps[i].to }).pieces(F64(inch / 2)) {
+      jumps.add(ink.line(Spot.of(piece.from), Spot.of(piece.to), half_jump_pen))
+    }
+  }
+
+  jumps
 }
 
 spec fn has_number(inked: Ink, sign: Sign) -> Bool {
@@ -124,7 +137,14 @@ fn add_sign(edit inked: Ink, sign: Sign) {
 }
 
 // It goes on the right if it can, so a retraced line has its signs on both sides.
-fn next_sign(earlier: [Sign], places: [Place], steps: [Step], tiling: Tiling, inked: Ink) -> Sign? {
+fn next_sign(
+  earlier: [Sign],
+  places: [Place],
+  steps: [Step],
+  tiling: Tiling,
+  inked: Ink,
+  avoided: Ink,
+) -> Sign? {
   claim if result is some(sign) {
     follows_stitch(sign, steps)
       and (earlier.is_empty() or earlier[earlier.size - 1].place.is_before(sign.place))
@@ -135,9 +155,8 @@ fn next_sign(earlier: [Sign], places: [Place], steps: [Step], tiling: Tiling, in
     for place in places {
       if earlier.last() is some(last) and not last.place.is_before(place) { continue }
       sign = sign_at(steps, place, side, earlier.size + 1) else continue
-      if sign.blots().all(blot => inked.has_room_for(blot)) and tiling.has_whole(sign.number) {
-        return sign
-      }
+      if not tiling.has_whole(sign.number) or not avoided.has_room_for(sign.number) { continue }
+      if sign.blots().all(blot => inked.has_room_for(blot)) { return sign }
     }
   }
 

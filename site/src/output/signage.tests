@@ -43,3 +43,19 @@ test "a loop that's shorter than one stitch has no direction, so its number is l
   signage = signage_for([line([(0, 0), (30_000, 0)]), ring], stitch: inch)
   expect signage.signs.size == 1 and signage.signs_left_out == 1
 }
+
+test "a number keeps off a jump if it can, but isn't left out because of one" {
+  // The jump from the end of the first line to the start of the second goes through the usual
+  // place for number 1, and only passes below it to the left of 10,022.
+  lines = [line([(0, 0), (30_000, 0)]), line([(1000, 4000), (31_000, 14_000)])]
+  (x, y) = numbers_at(signage_for(lines))[0]
+  expect y == 1900 and 9500 < x <= 10_022
+
+  // The middle line has room only below, where the jump runs all along it.
+  crowded = [
+    line([(0, 0), (200_000, 0)]),
+    line([(1000, 1500), (200_000, 1500)]),
+    line([(2000, 5500), (200_000, 30_000)]),
+  ]
+  expect signage_for(crowded).signs_left_out == 0
+}

@@ -28,8 +28,7 @@ pub fn Printed.new(tab: BrowserTab) -> Printed {
     labels: boxes_of(tab, "#pattern .thread"),
     marks: boxes_of(tab, "#pattern .start, #pattern .stop"),
     lines: lines_of(tab, "stitches", 220.0)
-      + lines_of(tab, "retraces", 520.0)
-      + lines_of(tab, "jumps", 180.0),
+      + lines_of(tab, "retraces", 520.0),
   }
 }
 
