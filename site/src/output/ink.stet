@@ -62,6 +62,8 @@ fn Blot.is_clear_of(self, other: Blot) -> Bool {
     }
   } by {
     is_in_bounds(self, first, spot)
+
+    // The spot is within the bounds of both, so those meet.
     is_in_bounds(other, second, spot)
     cannot_pass_by(self, first, other, second, spot)
     cannot_pass_by(other, second, self, first, spot)
@@ -101,6 +103,8 @@ proof fn cannot_pass_by(a: Blot, first: Int, b: Blot, second: Int, spot: Spot) {
   y = (b.from.y - a.from.y) * stops + (b.to.y - b.from.y) * second - dy * first
   start = (b.from.x - a.from.x) * dy - (b.from.y - a.from.y) * dx
   end = (b.to.x - a.from.x) * dy - (b.to.y - a.from.y) * dx
+
+  // Measured across a's line, that's a mix of how far b's two ends are from the line.
   prove x * dy - y * dx == start * (stops - second) + end * second
   product_is_within(x, (a.half_width + b.half_width) * stops, dy)
   product_is_within(y, (a.half_height + b.half_height) * stops, dx)

@@ -93,6 +93,8 @@ proof fn shaft_is_parallel(dx: Int, dy: Int, length: Int) {
   claim dx * -half_shaft / length == -x and dy * -half_shaft / length == -y
 
   (lost_x, lost_y) = (dx * half_shaft - x * length, dy * half_shaft - y * length)
+
+  // It's only out of line by what's lost in rounding.
   prove (x * dy - y * dx) * length == lost_y * dx - lost_x * dy
   lengths.product_is_within(lost_x, length, dy)
   lengths.product_is_within(lost_y, length, dx)

@@ -27,8 +27,7 @@ pub fn Printed.new(tab: BrowserTab) -> Printed {
     arrows: strokes.chunks(2).map(pair => Arrow { shaft: pair[0], barb: pair[1] }),
     labels: boxes_of(tab, "#pattern .thread"),
     marks: boxes_of(tab, "#pattern .start, #pattern .stop"),
-    lines: lines_of(tab, "stitches", 220.0)
-      + lines_of(tab, "retraces", 520.0),
+    lines: lines_of(tab, "stitches", 220.0) + lines_of(tab, "retraces", 520.0),
   }
 }
 
