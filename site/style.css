@@ -117,7 +117,8 @@ header [role=tab][aria-selected=true] b { border: 0; background: var(--primary);
 .key { margin: 0; font-size: 0.8rem }
 
 /* The pattern's lengths are ten-thousandths of an inch. Its rules name nothing outside it, so that
-   they also reach its copies on the printed sheets. */
+   they also reach its copies on the printed sheets. The room that's kept for text, lines and marks is
+   set in src/output, so change that along with any size here. */
 .pattern { display: block; fill: none; stroke-linecap: round; stroke-linejoin: round; font-family: var(--font-sans); text-anchor: middle }
 .pattern.preview { width: 100%; aspect-ratio: 4 / 3; background: #dcd7cc }
 .tile { fill: white; stroke: #8d8880 }
