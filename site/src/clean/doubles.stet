@@ -3,11 +3,19 @@ import math
 import ../geometry/point { Point }
 import ../geometry/segment { Segment, segments_of }
 import ../geometry/stroke { Stroke }
-import ../geometry/vector { apart }
+import ../geometry/vector { apart, heading }
 import ./grid { Grid }
 
 // The cosine of 18 degrees. Lines that meet at a wider angle are crossing, and not doubled.
 const parallel = 0.95
+
+// The cosine of 2 degrees. Curves that graze each other are only this parallel for a moment, so
+// lines that keep it up for `shortest_shared_side` are doubled, as the sides of two tiles are.
+const exactly_parallel = 0.9994
+const shortest_shared_side = 1200.0
+
+// The cosine of 12 degrees. A merge that's any gentler would be a double itself.
+const gentlest_merge = 0.978
 
 // These are multiples of the tolerance.
 const shortest_double = 8.0
@@ -40,9 +48,12 @@ data Piece {
   segment: Segment,
   ends_at_bend: Bool,
   is_near_line: Bool = false,
-  // The nearest point of a line that this piece runs alongside.
-  twin: Point? = none,
+  // The nearest line that this piece runs alongside.
+  twin: Twin? = none,
 }
+
+// `foot` is its nearest point to the middle of the piece.
+data Twin { line: Segment, foot: Point }
 
 fn survey(stroke: Stroke, drawn: Grid, tolerance: Int) -> List<Piece> {
   var pieces = List<Piece>()
@@ -72,7 +83,7 @@ fn survey(stroke: Stroke, drawn: Grid, tolerance: Int) -> List<Piece> {
 
 fn Piece.look_around(edit self, grid: Grid, tolerance: Int) {
   (middle, direction) = (@segment.at(0.5), @segment.direction())
-  var nearest = if @twin is some(twin) { apart(middle, twin) } else { F64(tolerance) }
+  var nearest = if @twin is some(twin) { apart(middle, twin.foot) } else { F64(tolerance) }
 
   // The corners of two squares, one inside the other, are further apart than their sides.
   reach = tolerance * 3 / 2
@@ -85,7 +96,9 @@ fn Piece.look_around(edit self, grid: Grid, tolerance: Int) {
 
     // A piece that carries on from the end of a line isn't beside it.
     lengthwise = (vector.of(foot) - vector.of(middle)).dot(direction).abs()
-    if lengthwise <= distance / 3.0 + 2.0 { (@twin, nearest) = (foot, distance) }
+    if lengthwise <= distance / 3.0 + 2.0 {
+      (@twin, nearest) = (Twin { line: other, foot }, distance)
+    }
   }
 }
 
@@ -123,12 +136,21 @@ fn is_stub(pieces: [Piece]) -> Bool {
 
 // Curves that only graze each other are left alone, unless that's all there is to the stroke.
 fn is_double(pieces: [Piece], span: Span, tolerance: Int) -> Bool {
+  if length_of(pieces[span.from..span.to].filter(is_exactly_parallel)) >= shortest_shared_side {
+    return true
+  }
+
   doubled = length_of(pieces[span.from..span.to].filter(piece => piece.twin is not none))
   match (span.from == 0, span.to == pieces.size) {
     (true, true) => doubled > length_of(pieces) / 2.0
     (false, false) => doubled >= shortest_double * F64(tolerance)
     else => doubled >= shortest_double_at_an_end * F64(tolerance)
   }
+}
+
+fn is_exactly_parallel(piece: Piece) -> Bool {
+  twin = piece.twin else return false
+  twin.line.direction().dot(piece.segment.direction()).abs() >= exactly_parallel
 }
 
 fn length_of(pieces: [Piece]) -> F64 { math.sum_of(pieces, piece => piece.segment.length()) }
@@ -142,10 +164,13 @@ fn remainders(pieces: [Piece], doubles: [Span]) -> List<Stroke> {
     if from >= to { continue }
     var points = stroke_of(pieces[from..to]).points
     if before is some(span) {
-      points.insert(0, merge_point(pieces[span.from..span.to].reversed()))
+      points.insert(0, merge_point(points[0], pieces[span.from..span.to].reversed()))
     }
 
-    if after is some(span) { points.push(merge_point(pieces[span.from..span.to])) }
+    if after is some(span) {
+      points.push(merge_point(points[points.size - 1], pieces[span.from..span.to]))
+    }
+
     strokes.push(Stroke { points })
   }
 
@@ -153,9 +178,13 @@ fn remainders(pieces: [Piece], doubles: [Span]) -> List<Stroke> {
 }
 
 // Joining the twin a little way along makes a gentle merge, where the nearest point makes a step.
-fn merge_point(doubled: [Piece]) -> Point {
+fn merge_point(from: Point, doubled: [Piece]) -> Point {
   twins = doubled.filter_map(piece => piece.twin)
-  twins[min(merging_pieces, twins.size / 2)]
+  gentle = twins[..=min(merging_pieces, twins.size / 2)].last_where(twin => {
+    heading(from, twin.foot).dot(twin.line.direction()).abs() <= gentlest_merge
+  })
+
+  gentle?.foot else twins[0].line.nearest_to(from)
 }
 
 fn stroke_of(pieces: [Piece]) -> Stroke {

@@ -40,3 +40,15 @@ test "a stroke that goes back over itself is kept one way" {
   expect result.kept.size == 1 and result.kept[0].start() == at(0, 5000)
   expect 20_000 <= result.kept[0].length() <= 22_000
 }
+
+test "a branch from right beside a line joins it at once, and doesn't run along it" {
+  kept = remove_doubles([line(bar), line([(1000, 5020), (9000, 5020), (9000, 9000)])], 400).kept
+  expect kept == [line(bar), line([(9000, 5000), (9000, 5020), (9000, 9000)])]
+}
+
+test "a short side that two shapes share is a double, if it's parallel" {
+  for (tilt, doubles) in [(0, 1), (200, 0)] {
+    cup = line([(4000, 9000), (4000, 5020), (6000, 5020 + tilt), (6000, 9000)])
+    expect remove_doubles([line(bar), cup], 400).removed.size == doubles
+  }
+}

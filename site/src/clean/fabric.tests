@@ -1,0 +1,90 @@
+// The claims count the passes over each cleaned stroke. They'd still hold if cleaning left two
+// strokes on one line, so these tests count the rows of thread on the fabric.
+import math { tau }
+import random
+import vectors { vec2 }
+import ../art/outline { Outline, turn_of }
+import ../art/sketch { centered_on_sheet, strokes_of }
+import ../art/svg { read_svg }
+import ../geometry/helpers { line }
+import ../geometry/stroke { Stroke }
+import ../geometry/vector { Vector }
+import ../quilt { Layout }
+import ../rules/plan { Plan }
+import ../settings { Settings }
+import ./clean { clean }
+import ./overlaps { longest_overlap, sewn_three_times }
+
+const usual = Settings {}
+
+fn cleaned(drawing: [Stroke], doubling: Int = usual.doubling) -> List<Stroke> {
+  clean(drawing, usual.gap, doubling)?.strokes else panic("the drawing isn't dense")
+}
+
+fn plan_for(strokes: [Stroke], settings: Settings = usual) -> Plan {
+  layout = Layout(strokes, settings.area, settings.size)
+  layout.plan(settings.allowance, settings.order, settings.stitch) else panic("it's a small design")
+}
+
+type Tiles = honeycomb | bricks | triangles
+
+fn shapes_at(tiles: Tiles, column: Int, row: Int) -> List<Outline> {
+  (x, y) = (F64(column), F64(row))
+  match tiles {
+    :honeycomb => {
+      center = vec2(15.0 * x, 300.0.sqrt() * (y + F64(column % 2) / 2.0))
+      [List.filled_by(6, i => center + turn_of(tau * F64(i) / 6.0) * 10.0)]
+    }
+    :bricks => [corners_of(vec2(20.0 * x + 10.0 * F64(row % 2), 10.0 * y), 20.0, 10.0)]
+    :triangles => {
+      square = corners_of(vec2(x, y) * 15.0, 15.0, 15.0)
+      [[square[0], square[1], square[2]], [square[0], square[3], square[2]]]
+    }
+  }
+}
+
+fn corners_of(first: Vector, width: F64, height: F64) -> Outline {
+  [first, first + vec2(width, 0.0), first + vec2(width, height), first + vec2(0.0, height)]
+}
+
+// Each tile is a polygon of its own, and is moved at random by up to `slip` each way.
+fn pasted(tiles: Tiles, columns: Int, rows: Int, slip: F64, seed: Int) -> List<Stroke> {
+  var dice = random.new(seed), svg = "<svg>"
+  for i in 0..columns * rows {
+    for shape in shapes_at(tiles, i % columns, i / columns) {
+      moved = vec2(dice.float() * 2.0 - 1.0, dice.float() * 2.0 - 1.0) * slip
+      points = shape.map(corner => "{corner.x + moved.x},{corner.y + moved.y}")
+      svg.add("<polygon points='{points.join(" ")}'/>")
+    }
+  }
+
+  strokes_of(centered_on_sheet(read_svg(svg + "</svg>").outlines))
+}
+
+test "the measures find a double, and pass over lines that only meet or cross" {
+  (bar, twin) = (line([(0, 0), (90_000, 0)]), line([(60_000, 30), (30_000, 30)]))
+  others = [line([(90_000, 0), (99_000, 0)]), line([(0, 0), (9000, 2000)])]
+  expect longest_overlap([bar] + others, 600.0) == 0.0
+  expect longest_overlap([bar, twin], 31.0).is_near(30_000.0, 1.0)
+  expect longest_overlap([bar, twin], 29.0) == 0.0
+
+  // The twin is 3 inches long, and is sewn at twice that.
+  expect sewn_three_times(plan_for([bar, twin])) == 0.0
+  expect sewn_three_times(plan_for([bar, twin, twin])).is_near(60_000.0, 1000.0)
+}
+
+test "a honeycomb of separate hexagons has each of its 211 sides once, and none gets three rows" {
+  strokes = cleaned(pasted(:honeycomb, 10, 6, 0.03, each(0..5)))
+  expect strokes.size == 211
+  expect sewn_three_times(plan_for(strokes)) == 0.0
+}
+
+test "tiles of any shape and size share their sides" (tiles: Tiles) {
+  for (columns, rows, slip) in [(4, 3, 0.1), (10, 6, 0.1), (20, 4, 0.03), (30, 3, 0.3)] {
+    strokes = cleaned(pasted(tiles, columns, rows, slip, 1))
+    exact = cleaned(pasted(tiles, columns, rows, 0.0, 1), doubling: 0)
+    expect longest_overlap(strokes, 300.0) <= 600.0
+    expect F64(strokes.sum(it => it.length()) * 100 / exact.sum(it => it.length()))
+      .is_near(100.0, 3.0)
+  }
+}
