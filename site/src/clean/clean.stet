@@ -6,6 +6,7 @@ import ./corners { split_at_corners }
 import ./doubles { remove_doubles }
 import ./gaps { close_gaps }
 import ./grid { Grid }
+import ./slivers { remove_slivers }
 import ./weave { chains, weave }
 
 // Junctions that are closer than this become one, since a stitch between them would be a knot.
@@ -31,9 +32,10 @@ pub fn clean(drawing: [Stroke], gap: Int, doubling: Int) -> Cleaned? {
   woven = weave(undoubled.kept)
   if woven.size > most_strokes { return none }
   mended = close_gaps(woven, gap)
+  finished = remove_slivers(without_specks(mended.strokes).flat_map(split_at_corners), doubling)
   Cleaned {
-    strokes: without_specks(mended.strokes).flat_map(split_at_corners),
-    doubles: undoubled.removed,
+    strokes: finished.kept,
+    doubles: undoubled.removed + finished.removed,
     bridges: mended.bridges,
     overshoots: mended.overshoots,
   }

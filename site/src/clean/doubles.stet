@@ -19,7 +19,7 @@ const gentlest_merge = 0.978
 
 // These are multiples of the tolerance.
 const shortest_double = 8.0
-const shortest_double_at_an_end = 5.0
+pub const shortest_double_at_an_end = 5.0
 
 // These count the pieces that a stroke is looked at in, which are up to half the tolerance long.
 const longest_corner = 8

@@ -4,6 +4,7 @@ import math { tau }
 import random
 import vectors { vec2 }
 import ../art/outline { Outline, turn_of }
+import ../art/samples { Sample }
 import ../art/sketch { centered_on_sheet, strokes_of }
 import ../art/svg { read_svg }
 import ../geometry/helpers { line }
@@ -86,5 +87,49 @@ test "tiles of any shape and size share their sides" (tiles: Tiles) {
     expect longest_overlap(strokes, 300.0) <= 600.0
     expect F64(strokes.sum(it => it.length()) * 100 / exact.sum(it => it.length()))
       .is_near(100.0, 3.0)
+  }
+}
+
+test "a honeycomb that's further out of true gets no third row either" {
+  expect sewn_three_times(plan_for(cleaned(pasted(:honeycomb, 10, 6, each(0.1, 0.3), 1)))) == 0.0
+}
+
+test "no sample gets a third row, whatever may be retraced" (sample: Sample) {
+  strokes = cleaned(sample.sketch().strokes)
+  for allowance in [some(2500), some(10_000), none] {
+    expect sewn_three_times(plan_for(strokes, Settings { allowance })) == 0.0
+  }
+}
+
+// Lines that wander and turn sharply. Parts of them are gone over again, and may then branch off.
+fn gone_over(edit dice: random.Rng) -> List<Stroke> {
+  var outlines = List<Outline>()
+  for _ in 0..1 + dice.below(6) {
+    var points: Outline = [vec2(2.0 + dice.float(), 2.0 + dice.float()) * 15_000.0]
+    var angle = dice.float() * tau
+    for i in 0..4 + dice.below(25) {
+      angle += (dice.float() - 0.5) * if dice.below(6) == 0 { 4.0 } else { 0.5 }
+      points.push(points[i] + turn_of(angle) * 900.0)
+    }
+
+    outlines.push(points)
+    for _ in 0..dice.below(3) {
+      slip = turn_of(dice.float() * tau) * dice.float() * [30.0, 200.0, 500.0][dice.below(3)]
+      from = dice.below(points.size - 2)
+      again = points[from..from + 2 + dice.below(points.size - from - 1)].map(it => it + slip)
+      branch = turn_of(dice.float() * tau) * F64(dice.below(2)) * 6000.0
+      outlines.push(again + [again[again.size - 1] + branch])
+    }
+  }
+
+  strokes_of(outlines)
+}
+
+// Lines that graze, or meet at a narrow angle, are left together for a short way on purpose.
+test "no lines are left together for long, in a drawing that's full of doubles" {
+  (doubling, longest) = each((50, 1200.0), (200, 2000.0), (600, 3000.0), (1500, 6000.0))
+  for seed in 0..100 {
+    var dice = random.new(seed)
+    expect longest_overlap(cleaned(gone_over(edit dice), doubling), F64(doubling / 2)) <= longest
   }
 }

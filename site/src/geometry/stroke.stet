@@ -18,3 +18,9 @@ pub fn Stroke.lengths(self) -> List<Size> {
 }
 
 pub fn Stroke.length(self) -> Int { @lengths().sum() }
+
+// These are the same whichever way it was drawn.
+pub fn Stroke.ends(self) -> (Point, Point) {
+  (start, end) = (@start(), @end())
+  if (start.x, start.y) <= (end.x, end.y) { (start, end) } else { (end, start) }
+}
