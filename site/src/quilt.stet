@@ -15,6 +15,8 @@ pub const most_stitches = 100_000
 pub type Layout { pub readonly design: Design, network: Network, savings: Savings }
 
 pub fn Layout.new(cleaned: [Stroke], area: Area, size: Side) -> Layout {
+  claim result.design == Design(cleaned, area, size)
+
   design = Design(cleaned, area, size)
   network = Network(design.strokes)
   Layout { savings: Savings(network), design, network }
@@ -25,6 +27,8 @@ pub fn Layout.cuts(self, allowance: Size?) -> Int { @savings.cuts(allowance else
 
 // Returns none if there would be too many stitches.
 pub fn Layout.plan(self, allowance: Size?, order: Order, stitch: StitchLength) -> Plan? {
+  claim if result is some(plan) { plan.design == @design and plan.longest == stitch }
+
   is_retraced = @savings.retraced(allowance else Int.max_value())
   passes = sewing_order(@network, is_retraced, order, @design.area)
   if passes.sum(pass => @network.lengths[pass.stroke]) > most_stitches * stitch { return none }

@@ -18,10 +18,20 @@ pub fn of(strokes: [Stroke]) -> Bounds {
     every point in stroke.points { result.has(point) }
   }
 
+  claim strokes.is_empty() or is_touched(result, strokes.flat_map(stroke => stroke.points))
+
   first = strokes.first()?.start() else Point { x: 0, y: 0 }
   var box = Bounds { left: first.x, top: first.y, right: first.x, bottom: first.y }
   for stroke in strokes { box = box.around(stroke.points) }
   box
+}
+
+// Whether each side has one of the points on it.
+spec fn is_touched(box: Bounds, points: [Point]) -> Bool {
+  (any point in points { point.x == box.left })
+    and (any point in points { point.y == box.top })
+    and (any point in points { point.x == box.right })
+    and (any point in points { point.y == box.bottom })
 }
 
 fn Bounds.around(self, points: [Point]) -> Bounds {

@@ -18,16 +18,55 @@ pub type Design { pub readonly area: Area, pub readonly strokes: List<Stroke> }
     every point in stroke.points { @area.has(point) }
   }
 
+pub fn Design.new(cleaned: [Stroke], area: Area, size: Side) -> Design {
+  claim result.area == area and result.strokes == scaled(cleaned, area, size)
+
+  Design { area, strokes: scaled(cleaned, area, size) }
+}
+
 // Centers the strokes in the area, with their longer side `size` long, or as near to that as fits.
-pub fn Design.new(strokes: [Stroke], area: Area, size: Side) -> Design {
-  claim result.area == area and result.strokes.size == strokes.size
+fn scaled(strokes: [Stroke], area: Area, size: Side) -> List<Stroke> {
+  // Each stroke has just the points that it had, and one scale takes them all to their places.
+  claim result.size == strokes.size
+  claim every i, stroke in strokes {
+    is_copy(result[i], stroke, bounds.of(strokes), scale_for(bounds.of(strokes), area, size), area)
+  }
+
+  // Rounding doesn't part strokes that met.
+  claim every i, first in strokes {
+    every j, second in strokes { keeps_meetings(result[i], result[j], first, second) }
+  }
+
+  claim every stroke in result {
+    every point in stroke.points { area.has(point) }
+  }
 
   box = bounds.of(strokes)
   scale = scale_for(box, area, size)
-  Design { area, strokes: strokes.map(stroke => placed(stroke, box, scale, area)) }
+  strokes.map(stroke => placed(stroke, box, scale, area))
 }
 
 data Scale { times: Int, over: Int } where times > 0 and over > 0
+
+spec fn is_copy(sewn: Stroke, drawn: Stroke, box: Bounds, scale: Scale, area: Area) -> Bool {
+  sewn.points.size == drawn.points.size and every i, point in drawn.points {
+    is_scaled(2 * sewn.points[i].x - area.width, 2 * point.x - box.left - box.right, scale)
+      and is_scaled(2 * sewn.points[i].y - area.height, 2 * point.y - box.top - box.bottom, scale)
+  }
+}
+
+// Both are measured from the middle, in half units. Rounding is out by less than three of those.
+spec fn is_scaled(sewn: Int, drawn: Int, scale: Scale) -> Bool {
+  (sewn * scale.over - drawn * scale.times).abs() < 3 * scale.over
+}
+
+spec fn keeps_meetings(a: Stroke, b: Stroke, drawn_a: Stroke, drawn_b: Stroke) -> Bool {
+  every i, point in a.points {
+    every j, other in b.points {
+      drawn_a.points.get(i) != drawn_b.points.get(j) or point == other
+    }
+  }
+}
 
 spec fn fits(box: Bounds, scale: Scale, area: Area) -> Bool {
   box.width() * scale.times <= area.width * scale.over
@@ -36,6 +75,15 @@ spec fn fits(box: Bounds, scale: Scale, area: Area) -> Bool {
 
 fn scale_for(box: Bounds, area: Area, size: Side) -> Scale {
   claim fits(box, result, area)
+
+  // It's never larger than was chosen, and only smaller if it then spans the area one way.
+  spec width = box.right - box.left
+  spec height = box.bottom - box.top
+  claim max(width, height) * result.times <= size * result.over
+  claim max(width, height) * result.times == size * result.over
+    or width * result.times == area.width * result.over
+    or height * result.times == area.height * result.over
+    or width == height == 0
 
   var scale = Scale { times: size, over: max(box.longer_side(), 1) }
   if box.width() * scale.times > area.width * scale.over {
@@ -52,19 +100,25 @@ fn scale_for(box: Bounds, area: Area, size: Side) -> Scale {
 fn placed(stroke: Stroke, box: Bounds, scale: Scale, area: Area) -> Stroke {
   proved require fits(box, scale, area) and every point in stroke.points { box.has(point) }
   claim every point in result.points { area.has(point) }
+  claim is_copy(result, stroke, box, scale, area)
+  claim every i, point in stroke.points { result.points[i] == place_of(point, box, scale, area) }
 
-  Stroke {
-    points: stroke.points.map(point => Point {
-      x: centered(point.x - box.left, box.width(), scale, area.width),
-      y: centered(point.y - box.top, box.height(), scale, area.height),
-    }),
+  Stroke { points: stroke.points.map(point => place_of(point, box, scale, area)) }
+}
+
+fn place_of(point: Point, box: Bounds, scale: Scale, area: Area) -> Point {
+  proved require fits(box, scale, area) and box.has(point)
+
+  Point {
+    x: centered(point.x - box.left, box.width(), scale, area.width),
+    y: centered(point.y - box.top, box.height(), scale, area.height),
   }
 }
 
 // Where `offset` goes when a design that's `extent` across is scaled, and centered in `room`.
 fn centered(offset: Int, extent: Int, scale: Scale, room: Int) -> Int {
   proved require 0 <= offset <= extent and extent * scale.times <= room * scale.over
-  claim 0 <= result <= room
+  claim 0 <= result <= room and is_scaled(2 * result - room, 2 * offset - extent, scale)
 
   margin = (room - extent * scale.times / scale.over) / 2
   margin + offset * scale.times / scale.over
