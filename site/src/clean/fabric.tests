@@ -3,11 +3,11 @@
 import math { tau }
 import random
 import vectors { vec2 }
-import ../art/outline { Outline, turn_of }
+import ../art/outline { Outline, ellipse, turn_of }
 import ../art/samples { Sample }
 import ../art/sketch { centered_on_sheet, strokes_of }
 import ../art/svg { read_svg }
-import ../geometry/helpers { line }
+import ../geometry/helpers { apart, line }
 import ../geometry/stroke { Stroke }
 import ../geometry/vector { Vector }
 import ../quilt { Layout }
@@ -131,5 +131,16 @@ test "no lines are left together for long, in a drawing that's full of doubles" 
   for seed in 0..100 {
     var dice = random.new(seed)
     expect longest_overlap(cleaned(gone_over(edit dice), doubling), F64(doubling / 2)) <= longest
+  }
+}
+
+test "a ring that's shorter than a stitch is sewn round, and isn't one stitch in place" {
+  ring = ellipse(vec2(60_000.0, 60_000.0), vec2(1500.0, 1500.0))
+  drawing = [line([(10_000, 30_000), (110_000, 30_000)])] + strokes_of([ring])
+  steps = plan_for(cleaned(drawing), Settings { size: 100_000, stitch: 10_000 }).steps
+  round_ring = steps[steps.find_last_where(step => step.move is :jump) else 0..].map(it => it.to)
+  expect round_ring.size == 5 and round_ring[0] == round_ring[4]
+  for i in 1..5 {
+    expect apart(round_ring[i - 1], round_ring[i]).is_near(2121.0, 20.0)
   }
 }

@@ -19,6 +19,17 @@ pub fn Stroke.lengths(self) -> List<Size> {
 
 pub fn Stroke.length(self) -> Int { @lengths().sum() }
 
+// How far it gets from its start.
+pub fn Stroke.reach(self) -> Size {
+  claim every point in @points { distance(@start(), point) <= result }
+  claim any point in @points { distance(@start(), point) == result }
+
+  @points.map(point => distance(@start(), point)).max() else panic("a stroke has points")
+}
+
+// A loop that stays within half a thousandth of an inch has no room for a stitch.
+pub fn Stroke.is_dot(self) -> Bool { @start() == @end() and @reach() <= 5 }
+
 // These are the same whichever way it was drawn.
 pub fn Stroke.ends(self) -> (Point, Point) {
   (start, end) = (@start(), @end())

@@ -38,9 +38,15 @@ test "a line with close neighbors on both sides loses its number, and the rest k
   expect signage.signs_left_out == 1
 }
 
-test "a loop that's shorter than one stitch has no direction, so its number is left out" {
+test "a loop that's shorter than one stitch is sewn round, so it has a number too" {
   ring = line([(0, 10_000), (0, 8000), (2000, 8000), (2000, 10_000), (0, 10_000)])
   signage = signage_for([line([(0, 0), (30_000, 0)]), ring], stitch: inch)
+  expect signage.signs.size == 2 and signage.signs_left_out == 0
+}
+
+test "a knot of tiny stitches has no direction, so its number is left out" {
+  knot = line(List.filled_by(61, i => (100 * (i % 2), 8000 + 100 * (i / 2 % 2))))
+  signage = signage_for([line([(0, 0), (30_000, 0)]), knot], stitch: inch)
   expect signage.signs.size == 1 and signage.signs_left_out == 1
 }
 

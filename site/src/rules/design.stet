@@ -17,11 +17,16 @@ pub type Design { pub readonly area: Area, pub readonly strokes: List<Stroke> }
   claim every stroke in @strokes {
     every point in stroke.points { @area.has(point) }
   }
+  claim every stroke in @strokes { not stroke.is_dot() }
 
+// A stroke that shrinks to a dot is left out. It ends where it starts, so no other is cut off.
 pub fn Design.new(cleaned: [Stroke], area: Area, size: Side) -> Design {
-  claim result.area == area and result.strokes == scaled(cleaned, area, size)
+  claim result.area == area
+  claim result.strokes == scaled(cleaned, area, size).filter(stroke => not stroke.is_dot())
 
-  Design { area, strokes: scaled(cleaned, area, size) }
+  var strokes = scaled(cleaned, area, size)
+  strokes.retain(stroke => not stroke.is_dot())
+  Design { area, strokes }
 }
 
 // Centers the strokes in the area, with their longer side `size` long, or as near to that as fits.

@@ -1,7 +1,9 @@
 // Where the needle goes in along one stroke.
-import ../geometry/point { Point, between, inch, is_on_line, is_part_way, is_within }
+import ../geometry/point { Point, between, distance, inch, is_on_line, is_part_way, is_within }
 import ../geometry/stroke { Stroke }
-import ./row { are_holes_of, is_along, is_on_stroke, length_of_first }
+import ./row {
+  are_evenly_spaced, are_holes_of, follows, is_along, is_on_stroke, length_of_first, once_each,
+}
 
 // From 50 stitches to the inch, up to a basting stitch.
 pub const shortest_stitch = inch / 50
@@ -13,9 +15,84 @@ pub type StitchLength = Int where shortest_stitch <= it <= longest_stitch
 // millimeter.
 const rounding = 4
 
+// A small stroke may need shorter stitches than any that can be chosen.
+type Limit = Int where rounding < it <= longest_stitch
+
 // Spaces holes evenly along a stroke, from its start to its end.
 pub fn holes_along(stroke: Stroke, longest: StitchLength) -> List<Point> {
+  proved require not stroke.is_dot()
   claim are_holes_of(result, stroke, longest)
+
+  // It has no more stitches than it needs, unless it curls back.
+  claim curls_back(stroke)
+    or result.size - 1 <= max(stroke.length().ceil_div(longest - rounding), 1)
+
+  // Stitches as long as a loop would never leave its start.
+  var limit: Limit = longest
+  if curls_back(stroke) { limit = (stroke.reach() - 1).clamp(rounding + 1, longest) }
+  places = places_along(stroke, limit)
+  proof leaves_start(places, stroke, limit)
+  holes = without_repeats(places)
+  proof still_follows(holes, places, stroke, limit, longest)
+  holes
+}
+
+// Some hole is near the loop's furthest point, and its start isn't.
+proof fn leaves_start(places: [Point], stroke: Stroke, limit: Limit) {
+  require follows(places, stroke, limit)
+  require stroke.start() != stroke.end() or limit < stroke.reach()
+  claim any place in places { place != stroke.start() }
+
+  prove every bend in stroke.points {
+    if is_within(stroke.start(), bend, limit) { distance(stroke.start(), bend) <= limit }
+  }
+}
+
+proof fn still_follows(holes: [Point], places: [Point], stroke: Stroke, limit: Int, longest: Int) {
+  require follows(places, stroke, limit) and limit <= longest
+  require is_thinned(holes, places) and any place in places { place != stroke.start() }
+  claim follows(holes, stroke, longest)
+
+  prove every a: Point, b: Point {
+    if is_within(a, b, limit) { is_within(a, b, longest) }
+  } by {
+    widen(a, b, limit, longest)
+  }
+}
+
+fn curls_back(stroke: Stroke) -> Bool {
+  2 * distance(stroke.start(), stroke.end()) < stroke.reach()
+}
+
+// Whether the holes are the same places, reached by the same stitches, and each stitch moves.
+spec fn is_thinned(holes: [Point], places: [Point]) -> Bool {
+  holes.first() == places.first()
+    and holes.last() == places.last()
+    and (every place in places { holes.has(place) })
+    and (every hole in holes { places.has(hole) })
+    and every i in 1..holes.size {
+      holes[i - 1] != holes[i]
+        and any k in 1..places.size { places[k - 1] == holes[i - 1] and places[k] == holes[i] }
+    }
+}
+
+fn without_repeats(places: [Point]) -> List<Point> {
+  claim result == once_each(places) and result.size <= places.size
+  claim is_thinned(result, places)
+
+  var holes = List<Point>()
+  for done, place in places {
+    invariant holes == once_each(places[..done]) and holes.last() == places[..done].last()
+
+    if holes.last() != place { holes.push(place) }
+  }
+
+  holes
+}
+
+fn places_along(stroke: Stroke, longest: Limit) -> List<Point> {
+  claim follows(result, stroke, longest) and are_evenly_spaced(result, stroke)
+  claim result.size - 1 == max(stroke.length().ceil_div(longest - rounding), 1)
 
   lengths = stroke.lengths()
   marks = even_marks(lengths.sum(), longest - rounding)
@@ -59,7 +136,7 @@ fn add_holes(
   length: Int,
   marks: [Int],
   walked: Int,
-  longest: StitchLength,
+  longest: Limit,
 ) {
   proved require is_within(from, to, length)
   proved require 1 <= holes.size < marks.size and walked + length <= marks[marks.size - 1]
@@ -112,6 +189,7 @@ proof fn widen(a: Point, b: Point, reach: Int, further: Int) {
 // Divides a length into the fewest equal steps that are no longer than `most`.
 fn even_marks(total: Int, most: Int) -> List<Int> {
   require total >= 0 and most > 0
+  claim result.size - 1 == max(total.ceil_div(most), 1)
   claim result.size >= 2 and result[0] == 0 and result[result.size - 1] == total
   claim every i, mark in result { mark == total * i / (result.size - 1) }
   claim every i in 1..result.size - 1 { result[i] < total }

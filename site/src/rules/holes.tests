@@ -12,7 +12,18 @@ test "stitches are spaced along the stroke, whatever points it's drawn through" 
 
 test "a stroke that's shorter than a stitch is one stitch" {
   expect holes_along(line([(0, 0), (30, 40)]), 900) == [at(0, 0), at(30, 40)]
-  expect holes_along(line([(5, 5), (5, 5)]), 900) == [at(5, 5), at(5, 5)]
+  expect holes_along(line([(5, 5), (5, 6)]), 900) == [at(5, 5), at(5, 6)]
+}
+
+test "a loop that's shorter than a stitch is still gone round, and so is one that's nearly closed" {
+  square = [(0, 0), (100, 0), (100, 100), (0, 100)]
+  expect holes_along(line(square + [(0, 0)]), 900) == [at(0, 0), at(100, 33), at(34, 100), at(0, 0)]
+  expect holes_along(line(square + [(0, 10)]), 900)
+    == [at(0, 0), at(100, 30), at(40, 100), at(0, 10)]
+}
+
+test "where a stroke doubles back to the hole that it has just made, there's no stitch in place" {
+  expect holes_along(line([(0, 0), (1200, 0), (0, 0)]), 900) == [at(0, 0), at(800, 0), at(0, 0)]
 }
 
 test "the stitches of a slanting line are all but equal" (x: u16, y: u16, longest: StitchLength) {

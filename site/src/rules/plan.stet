@@ -33,6 +33,8 @@ pub type Plan {
   claim every i in 1..@steps.size {
     @steps[i].move is :jump or is_within(@steps[i - 1].to, @steps[i].to, @longest)
   }
+  // Every step moves the needle. A row has at least two holes, so every pass does too.
+  claim every i in 1..@steps.size { @steps[i - 1].to != @steps[i].to }
   // The needle never leaves the working area, even in a jump.
   claim every step in @steps { @design.area.has(step.to) }
 
@@ -71,8 +73,13 @@ pub fn Plan.new(take design: Design, proposal: [Pass], longest: StitchLength) ->
 
 fn sew(rows: [List<Point>], order: [Pass]) -> List<Step> {
   proved require every row in rows { row.size >= 2 }
+  proved require every row in rows {
+    every i in 1..row.size { row[i - 1] != row[i] }
+  }
+
   proved require every pass in order { pass.stroke < rows.size }
   claim result == steps_for(rows, order)
+  claim every i in 1..result.size { result[i - 1].to != result[i].to }
   claim every i, step in result {
     step.move is :jump or (i > 0 and are_next_holes(result[i - 1].to, step.to, rows))
   }
