@@ -144,3 +144,37 @@ test "a ring that's shorter than a stitch is sewn round, and isn't one stitch in
     expect apart(round_ring[i - 1], round_ring[i]).is_near(2121.0, 20.0)
   }
 }
+
+// The most times that the needle goes between any two holes, either way.
+fn most_rows(plan: Plan) -> Int {
+  var rows = Map<List<(Int, Int)>, Int>()
+  for i in 1..plan.steps.size {
+    if plan.steps[i].move is :jump { continue }
+    holes = plan.steps[i - 1..=i].map(step => (Int(step.to.x), Int(step.to.y)))
+    rows.get_or_insert(holes.sorted(), 0) += 1
+  }
+
+  rows.values().max() else 0
+}
+
+test "a leaf that's shorter than a stitch isn't sewn three times along its vein" {
+  outlines = read_svg(`<svg><path d="M0 0h105M100 0q2.5 3 5 0q-2.5-3-5 0"/></svg>`).outlines
+  strokes = cleaned(strokes_of(centered_on_sheet(outlines)))
+  expect strokes.size == 4
+  expect most_rows(plan_for(strokes, Settings { size: 100_000, stitch: 10_000 })) == 1
+}
+
+test "no stitch is made more than twice, however small the design and long the stitch" {
+  settings = Settings { size: each(10_000, 40_000, 180_000), stitch: each(1000, 10_000) }
+  for seed in 0..40 {
+    var dice = random.new(seed)
+    expect most_rows(plan_for(cleaned(gone_over(edit dice)), settings)) <= 2
+  }
+}
+
+test "nor is one of any sample's" (sample: Sample) {
+  strokes = cleaned(sample.sketch().strokes)
+  for size in [10_000, 40_000, 180_000] {
+    expect most_rows(plan_for(strokes, Settings { size, stitch: 10_000 })) <= 2
+  }
+}

@@ -18,23 +18,33 @@ const rounding = 4
 // A small stroke may need shorter stitches than any that can be chosen.
 type Limit = Int where rounding < it <= longest_stitch
 
-// Spaces holes evenly along a stroke, from its start to its end.
-pub fn holes_along(stroke: Stroke, longest: StitchLength) -> List<Point> {
+// Spaces holes evenly along a stroke, from its start to its end. `shares_ends` says that another
+// stroke joins the same two points.
+pub fn holes_along(
+  stroke: Stroke,
+  longest: StitchLength,
+  shares_ends: Bool = false,
+) -> List<Point> {
   proved require not stroke.is_dot()
   claim are_holes_of(result, stroke, longest)
 
-  // It has no more stitches than it needs, unless it curls back.
-  claim curls_back(stroke)
-    or result.size - 1 <= max(stroke.length().ceil_div(longest - rounding), 1)
+  // It has no more stitches than it needs, unless it curls back or shares its ends.
+  claim curls_back(stroke) or shares_ends or result.size - 1 <= stitches_needed(stroke, longest)
 
-  // Stitches as long as a loop would never leave its start.
+  // Stitches as long as a loop would never leave its start, and strokes with the same ends would
+  // all be the same stitch if each had only one.
   var limit: Limit = longest
+  if shares_ends { limit = stroke.length().clamp(rounding + 1, longest) }
   if curls_back(stroke) { limit = (stroke.reach() - 1).clamp(rounding + 1, longest) }
   places = places_along(stroke, limit)
   proof leaves_start(places, stroke, limit)
   holes = without_repeats(places)
   proof still_follows(holes, places, stroke, limit, longest)
   holes
+}
+
+spec fn stitches_needed(stroke: Stroke, longest: Limit) -> Int {
+  max(length_of_first(stroke, stroke.points.size - 1).ceil_div(longest - rounding), 1)
 }
 
 // Some hole is near the loop's furthest point, and its start isn't.
@@ -92,7 +102,7 @@ fn without_repeats(places: [Point]) -> List<Point> {
 
 fn places_along(stroke: Stroke, longest: Limit) -> List<Point> {
   claim follows(result, stroke, longest) and are_evenly_spaced(result, stroke)
-  claim result.size - 1 == max(stroke.length().ceil_div(longest - rounding), 1)
+  claim result.size - 1 == stitches_needed(stroke, longest)
 
   lengths = stroke.lengths()
   marks = even_marks(lengths.sum(), longest - rounding)

@@ -1,6 +1,7 @@
 // Everything that the needle does. The preview and every export are made from a Plan, and the
 // claims on that type are the page's rules.
 import ../geometry/point { Point, is_within }
+import ../geometry/stroke { Stroke }
 import ./design { Design }
 import ./holes { StitchLength, holes_along }
 import ./passes { Pass, settle, sews_each_once_or_twice, times_sewn }
@@ -65,10 +66,23 @@ pub fn Plan.new(take design: Design, proposal: [Pass], longest: StitchLength) ->
   claim result.design == design and result.longest == longest
   claim if sews_each_once_or_twice(proposal, design.strokes.size) { result.passes == proposal }
 
-  rows = design.strokes.map(stroke => holes_along(stroke, longest))
+  shared = shared_ends(design.strokes)
+  rows = design.strokes.map(
+    stroke => holes_along(stroke, longest, shares_ends: shared.has(stroke.ends()))
+  )
   order = settle(proposal, design.strokes.size)
   steps = sew(rows, order)
   Plan { design, longest, holes: rows, passes: order, steps }
+}
+
+// The pairs of points that more than one stroke joins.
+fn shared_ends(strokes: [Stroke]) -> Set<(Point, Point)> {
+  var seen = Set<(Point, Point)>(), shared = Set<(Point, Point)>()
+  for stroke in strokes {
+    if seen.has(stroke.ends()) { shared.add(stroke.ends()) } else { seen.add(stroke.ends()) }
+  }
+
+  shared
 }
 
 fn sew(rows: [List<Point>], order: [Pass]) -> List<Step> {
