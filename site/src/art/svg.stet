@@ -1,8 +1,10 @@
 // Takes the lines out of an SVG file. Every shape gives its outline, whatever it's painted with.
 import html { Tag }
 import vectors { vec2 }
+import ../geometry/vector { Vector }
 import ./outline { Outline, ellipse }
 import ./path_data { numbers_in, read_path }
+import ./style { Style, hides_all }
 import ./transform { Transform, read_transform, shift }
 
 // A small file can ask for a great deal, since <use> elements can repeat each other.
@@ -14,6 +16,8 @@ pub data LineArt {
   outlines: List<Outline> = [],
   // Whether it also has text or photographs, which aren't lines.
   has_more: Bool = false,
+  // Whether a rectangle was left out because it only colors the page.
+  has_backdrop: Bool = false,
 }
 
 data Element { tag: Tag, children: List<Size> = [] }
@@ -23,7 +27,12 @@ type Document {
   ids: Map<Text, Size> = Map(),
   // This is the outermost <svg>.
   root: Size? = none,
+  // Whether a style sheet gives outlines to some shapes, though we can't tell which.
+  has_stroke_rules: Bool = false,
 }
+
+// What an element has from those that it's in.
+data Context { place: Transform = Transform {}, style: Style = Style {} }
 
 type Tracer { art: LineArt = LineArt {}, work: Int = 0 }
 
@@ -31,7 +40,7 @@ pub fn read_svg(source: Str) -> LineArt fails TooDetailed {
   document = parse(source)
   root = document.root else return LineArt {}
   var tracer = Tracer {}
-  tracer.trace(document, root, Transform {}) catch TooDeep { .. } { fail TooDetailed {} }
+  tracer.trace(document, root, Context {}) catch TooDeep { .. } { fail TooDetailed {} }
   tracer.art
 }
 
@@ -42,13 +51,16 @@ fn parse(source: Str) -> Document {
       :start(tag) => {
         number = document.elements.size
         if open.last() is some(parent) { document.elements[parent].children.push(number) }
-        if tag.get("id") is some(id) { document.ids[id] = number }
+        if tag.get("id") is some(id) and not document.ids.has(id) { document.ids[id] = number }
         if tag.name == "svg" and document.root is none { document.root = number }
         if not tag.is_self_closing { open.push(number) }
         document.elements.push(Element { tag })
       }
       :end(name) => if open.last() is some(last) and document.elements[last].tag.name == name {
         _ = open.pop()
+      }
+      :text(text) => if open.last() is some(last) and document.elements[last].tag.name == "style" {
+        if text.contains("stroke") { document.has_stroke_rules = true }
       }
       else => {}
     }
@@ -57,24 +69,40 @@ fn parse(source: Str) -> Document {
   document
 }
 
-fn Tracer.trace(edit self, document: Document, number: Size, outer: Transform)
+fn Tracer.trace(edit self, document: Document, number: Size, outer: Context)
     fails TooDetailed | TooDeep {
   max_depth 100
 
   Element { tag, children } = document.elements[number]
   @spend(1)
-  if is_hidden(tag) or is_backdrop(tag, document) { return }
-  place = outer.after(read_transform(tag.get("transform") else ""))
+  if hides_all(tag) { return }
+  place = outer.place.after(read_transform(tag.get("transform") else ""))
+  inner = Context { place, style: outer.style.within(tag) }
   match tag.name {
-    "svg" | "g" | "a" | "switch" => for child in children { @trace(document, child, place) }
+    "svg" | "g" | "a" => for child in children { @trace(document, child, inner) }
+    "switch" => if children.first_where(it => can_show(document.elements[it].tag)) is some(child) {
+      @trace(document, child, inner)
+    }
     "use" => for used in document.used_by(tag) {
-      @trace(document, used, place.after(shift(size(tag, "x"), size(tag, "y"))))
+      @trace(document, used, Context {
+        ..inner,
+        place: place.after(shift(size(tag, "x"), size(tag, "y"))),
+      })
     }
-    "text" | "image" => @art.has_more = true
-    else => for outline in shape(tag) {
-      @spend(outline.size)
-      @art.outlines.push(outline.map(point => place.apply(point)))
-    }
+    else => if inner.style.is_visible { @draw(document, tag, inner) }
+  }
+}
+
+fn Tracer.draw(edit self, document: Document, tag: Tag, context: Context) {
+  if tag.name is "text" | "image" { @art.has_more = true }
+  if is_backdrop(tag, context, document) {
+    @art.has_backdrop = true
+    return
+  }
+
+  for outline in shape(tag) {
+    @spend(outline.size)
+    @art.outlines.push(outline.map(point => context.place.apply(point)))
   }
 }
 
@@ -89,21 +117,28 @@ fn Document.used_by(self, tag: Tag) -> List<Size> {
   if @elements[number].tag.name == "symbol" { @elements[number].children } else { [number] }
 }
 
-fn is_hidden(tag: Tag) -> Bool {
-  style = (tag.get("style") else "").replace(" ", "")
-  tag.get("display") == "none" or style.contains("display:none")
+// A <switch> shows the first of its children that asks for nothing special.
+fn can_show(tag: Tag) -> Bool {
+  tag.name is not ("title" | "desc" | "metadata")
+    and tag.get("requiredextensions") is none
+    and tag.get("systemlanguage") is none
 }
 
 // Many programs put a rectangle with no outline behind a drawing, to color the page.
-fn is_backdrop(tag: Tag, document: Document) -> Bool {
-  if tag.name != "rect" or (tag.get("stroke") else "none") != "none" { return false }
-  root = document.elements[document.root else return false]
-  page = match numbers_in(root.tag.get("viewbox") else "") {
-    [_, _, width, height] => (width, height)
-    else => (size(root.tag, "width"), size(root.tag, "height"))
+fn is_backdrop(tag: Tag, context: Context, document: Document) -> Bool {
+  if tag.name != "rect" or context.style.is_stroked or document.has_stroke_rules { return false }
+  root = document.elements[document.root else return false].tag
+  if tag.get("width") == "100%" and tag.get("height") == "100%" { return true }
+  (page_corner, page) = match numbers_in(root.get("viewbox") else "") {
+    [x, y, width, height] => (vec2(x, y), vec2(width, height))
+    else => (Vector.zero(), vec2(size(root, "width"), size(root, "height")))
   }
 
-  tag.get("width") == "100%" or (size(tag, "width"), size(tag, "height")) == page
+  corner = vec2(size(tag, "x"), size(tag, "y"))
+  opposite = corner + vec2(size(tag, "width"), size(tag, "height"))
+  (a, b) = (context.place.apply(corner), context.place.apply(opposite))
+  (a.min(b) - page_corner).length() + (a.max(b) - page_corner - page).length()
+    < page.length() / 50.0
 }
 
 fn size(tag: Tag, name: Str) -> F64 { numbers_in(tag.get(name) else "").first() else 0.0 }

@@ -37,6 +37,40 @@ test "hidden layers and the page's background are left out, but a frame isn't" {
   expect boxes(`<rect width="100" height="80" stroke="red"/>`) == [[0, 0, 100, 80]]
 }
 
+test "a frame is kept however it gets its outline" {
+  frame = `width="100" height="80"`
+  for body in [
+    "<g fill='none' stroke='black'><rect {frame}/></g>",
+    "<g style='fill: none; stroke: #000'><g><rect {frame} stroke='inherit'/></g></g>",
+    "<rect {frame} stroke='none' style='STROKE:red !important'/>",
+    "<defs><rect id='a' {frame}/></defs><use href='#a' stroke='red'/>",
+    "<style>.a \{ stroke: red }</style><rect class='a' {frame}/>",
+    "<style><![CDATA[ rect \{ stroke: red } ]]></style><rect {frame}/>",
+  ] {
+    expect boxes(body) == [[0, 0, 100, 80]]
+  }
+
+  expect boxes("<g stroke='red'><rect {frame} style='stroke-width: 2; stroke: none'/></g>") == []
+}
+
+test "a rectangle is only the background if it's where the page is" {
+  expect boxes(`<rect x="30" width="100" height="80"/>`) == [[30, 0, 130, 80]]
+  expect boxes(`<rect transform="scale(.5)" width="100" height="80"/>`) == [[0, 0, 50, 40]]
+  expect boxes(`<rect transform="scale(2 -2)" y="-40" width="50" height="40"/>`) == []
+  expect boxes(`<rect width="100%" height="10"/>`) == [[0, 0, 100, 10]]
+  expect boxes(`<rect width="100%" height="100%"/>`) == []
+}
+
+test "what can't be seen is left out, though a shape may show itself in a hidden group" {
+  (bar, shown) = (`<path d="M0 0h9"/>`, `<path d="M0 0v5" visibility="visible"/>`)
+  expect boxes(`<path d="M0 0h9" visibility="hidden"/><path d="M0 0h9" opacity="0.0"/>`) == []
+  expect boxes("<g style='visibility: collapse'><g>{bar}{shown}</g></g>") == [[0, 0, 0, 5]]
+  expect boxes("<g display='none'>{shown}</g>") == []
+  expect boxes("<g display='none' opacity='.5' style='display: inline'>{bar}</g>") == [[0, 0, 9, 0]]
+  expect boxes("<switch><g requiredExtensions='x'>{bar}</g>{shown}{bar}</switch>") == [[0, 0, 0, 5]]
+  expect read_svg("<svg visibility='hidden'><text>Hello</text></svg>") == LineArt {}
+}
+
 test "text is noticed, though it can't be sewn" {
   expect read_svg("<svg><text>Hello</text></svg>") == LineArt { has_more: true }
   expect read_svg("Hello") == LineArt {}

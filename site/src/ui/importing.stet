@@ -51,6 +51,10 @@ fn use_svg(source: Str) {
   if art.has_more {
     toasts.show("Its text and embedded pictures were left out.", kind: :warning)
   }
+
+  if art.has_backdrop {
+    toasts.show("A rectangle that only colors the page was left out.", kind: :warning)
+  }
 }
 
 fn trace(bytes: [u8]) -> List<Outline> {

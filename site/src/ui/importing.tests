@@ -16,6 +16,17 @@ test "pasted SVG replaces the drawing from any stage, and can be undone" {
   expect figures(tab)[1] == "42"
 }
 
+test "a square that fills the page is kept if it's drawn, and is said to be left out if it isn't" {
+  (paint, found, notices) =
+    each(("fill='none' stroke='black'", "2 strokes", 1), ("", "1 stroke", 2))
+  tab = open_with([])
+  shapes = `<rect width="100" height="100"/><circle cx="50" cy="50" r="30"/>`
+  tab.paste(css(".app"), "<svg viewBox='0 0 100 100'><g {paint}>{shapes}</g></svg>")
+  expect tab.is_visible("Found {found}. Undo brings your last drawing back.")
+  expect tab.count(css(".toast")) == notices
+  expect tab.is_visible("A rectangle that only colors the page was left out.") == (notices == 2)
+}
+
 test "a file can be opened or dropped" {
   tab = open_with([])
   tab.add_file("shapes.svg", "image/svg+xml", two_shapes.bytes)
