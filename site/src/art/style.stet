@@ -5,9 +5,10 @@ import html { Tag }
 pub data Style { is_stroked: Bool = false, is_visible: Bool = true }
 
 pub fn Style.within(self, tag: Tag) -> Style {
+  (stroke, visibility) = (property(tag, "stroke"), property(tag, "visibility"))
   Style {
-    is_stroked: property(tag, "stroke").map(paint => paint != "none") else @is_stroked,
-    is_visible: property(tag, "visibility").map(it => it != "hidden" and it != "collapse") else @is_visible,
+    is_stroked: stroke.map(paint => paint != "none") else @is_stroked,
+    is_visible: visibility.map(it => it != "hidden" and it != "collapse") else @is_visible,
   }
 }
 

@@ -2,10 +2,14 @@
 import html { Tag }
 import vectors { vec2 }
 import ../geometry/vector { Vector }
-import ./outline { Outline, ellipse }
-import ./path_data { numbers_in, read_path }
+import ./outline { Outline }
+import ./shapes { frame_of, outlines_of }
 import ./style { Style, hides_all }
 import ./transform { Transform, read_transform, shift }
+import ./viewport { Frame, fitting, pair, view_of }
+
+// A browser gives this much room to a file that doesn't say how large it is.
+const usual_room: Vector = vec2(300.0, 150.0)
 
 // A small file can ask for a great deal, since <use> elements can repeat each other.
 const most_work = 400_000
@@ -31,16 +35,32 @@ type Document {
   has_stroke_rules: Bool = false,
 }
 
-// What an element has from those that it's in.
-data Context { place: Transform = Transform {}, style: Style = Style {} }
+// What an element has from those that it's in. Its percentages are of `room`.
+data Context { place: Transform, room: Vector, style: Style = Style {} }
 
-type Tracer { art: LineArt = LineArt {}, work: Int = 0 }
+// `page` is all that the file shows.
+type Tracer { page: Frame, art: LineArt = LineArt {}, work: Int = 0 }
 
+// The outlines are in the units of the file's own viewBox.
 pub fn read_svg(source: Str) -> LineArt fails TooDetailed {
   document = parse(source)
   root = document.root else return LineArt {}
-  var tracer = Tracer {}
-  tracer.trace(document, root, Context {}) catch TooDeep { .. } { fail TooDetailed {} }
+  tag = document.elements[root].tag
+  shown = view_of(tag, pair(tag, "width", "height", usual_room, missing: usual_room))
+  size = pair(tag, "width", "height", shown.size, missing: shown.size)
+
+  // The art will be scaled and centered anyway, so all that matters of its size is any stretching.
+  fit = fitting(tag, Frame { corner: Vector.zero(), size })
+  stretch = if fit.down.y > 0.0 and fit.across.x > 0.0 { fit.down.y / fit.across.x } else { 1.0 }
+  place = Transform { down: vec2(0.0, stretch) }
+  var tracer = Tracer {
+    page: Frame { corner: place.apply(shown.corner), size: place.apply(shown.size) },
+  }
+
+  tracer.trace(document, root, Context { place, room: shown.size }) catch TooDeep { .. } {
+    fail TooDetailed {}
+  }
+
   tracer.art
 }
 
@@ -69,41 +89,64 @@ fn parse(source: Str) -> Document {
   document
 }
 
-fn Tracer.trace(edit self, document: Document, number: Size, outer: Context)
+// `user` is the <use> that's drawing this element, if any.
+fn Tracer.trace(edit self, document: Document, number: Size, outer: Context, user: read Tag? = none)
     fails TooDetailed | TooDeep {
   max_depth 100
 
   Element { tag, children } = document.elements[number]
   @spend(1)
-  if hides_all(tag) { return }
+  if hides_all(tag) or (tag.name == "symbol" and user is none) { return }
   place = outer.place.after(read_transform(tag.get("transform") else ""))
-  inner = Context { place, style: outer.style.within(tag) }
+  inner = Context { place, room: outer.room, style: outer.style.within(tag) }
   match tag.name {
+    "svg" | "symbol" if number != document.root => {
+      inside = inner.inside(tag, user) else return
+      for child in children { @trace(document, child, inside) }
+    }
     "svg" | "g" | "a" => for child in children { @trace(document, child, inner) }
     "switch" => if children.first_where(it => can_show(document.elements[it].tag)) is some(child) {
       @trace(document, child, inner)
     }
-    "use" => for used in document.used_by(tag) {
-      @trace(document, used, Context {
-        ..inner,
-        place: place.after(shift(size(tag, "x"), size(tag, "y"))),
-      })
+    "use" => if document.used_by(tag) is some(used) {
+      at = pair(tag, "x", "y", inner.room)
+      @trace(document, used, Context { ..inner, place: place.after(shift(at.x, at.y)) }, user: tag)
     }
     else => if inner.style.is_visible { @draw(document, tag, inner) }
   }
 }
 
+// For the contents of a nested <svg> or a <symbol>. It's none if they're given no room.
+fn Context.inside(self, tag: Tag, user: read Tag?) -> Context? {
+  var size = pair(tag, "width", "height", @room, missing: @room)
+  if user is some(use) { size = pair(use, "width", "height", @room, missing: size) }
+  frame = Frame { corner: pair(tag, "x", "y", @room), size }
+  if frame.is_empty() { return none }
+  Context { place: @place.after(fitting(tag, frame)), room: view_of(tag, size).size, style: @style }
+}
+
 fn Tracer.draw(edit self, document: Document, tag: Tag, context: Context) {
   if tag.name is "text" | "image" { @art.has_more = true }
-  if is_backdrop(tag, context, document) {
+
+  // Many programs put a rectangle with no outline behind a drawing, to color the page.
+  may_be_stroked = context.style.is_stroked or document.has_stroke_rules
+  if tag.name == "rect"
+      and not may_be_stroked
+      and @is_page(frame_of(tag, context.room), context.place) {
     @art.has_backdrop = true
     return
   }
 
-  for outline in shape(tag) {
+  for outline in outlines_of(tag, context.room) {
     @spend(outline.size)
     @art.outlines.push(outline.map(point => context.place.apply(point)))
   }
+}
+
+fn Tracer.is_page(self, frame: Frame, place: Transform) -> Bool {
+  (a, b) = (place.apply(frame.corner), place.apply(frame.corner + frame.size))
+  off = (a.min(b) - @page.corner).length() + (a.max(b) - @page.corner - @page.size).length()
+  off < @page.size.length() / 50.0
 }
 
 fn Tracer.spend(edit self, work: Int) {
@@ -111,10 +154,9 @@ fn Tracer.spend(edit self, work: Int) {
   if @work > most_work { fail TooDetailed {} }
 }
 
-fn Document.used_by(self, tag: Tag) -> List<Size> {
-  link = tag.get("href") else tag.get("xlink:href") else ""
-  number = @ids.get(link.strip_prefix("#") else return []) else return []
-  if @elements[number].tag.name == "symbol" { @elements[number].children } else { [number] }
+fn Document.used_by(self, tag: Tag) -> Size? {
+  link = try (tag.get("href") else tag.get("xlink:href"))
+  @ids.get(try link.strip_prefix("#"))
 }
 
 // A <switch> shows the first of its children that asks for nothing special.
@@ -122,49 +164,4 @@ fn can_show(tag: Tag) -> Bool {
   tag.name is not ("title" | "desc" | "metadata")
     and tag.get("requiredextensions") is none
     and tag.get("systemlanguage") is none
-}
-
-// Many programs put a rectangle with no outline behind a drawing, to color the page.
-fn is_backdrop(tag: Tag, context: Context, document: Document) -> Bool {
-  if tag.name != "rect" or context.style.is_stroked or document.has_stroke_rules { return false }
-  root = document.elements[document.root else return false].tag
-  if tag.get("width") == "100%" and tag.get("height") == "100%" { return true }
-  (page_corner, page) = match numbers_in(root.get("viewbox") else "") {
-    [x, y, width, height] => (vec2(x, y), vec2(width, height))
-    else => (Vector.zero(), vec2(size(root, "width"), size(root, "height")))
-  }
-
-  corner = vec2(size(tag, "x"), size(tag, "y"))
-  opposite = corner + vec2(size(tag, "width"), size(tag, "height"))
-  (a, b) = (context.place.apply(corner), context.place.apply(opposite))
-  (a.min(b) - page_corner).length() + (a.max(b) - page_corner - page).length()
-    < page.length() / 50.0
-}
-
-fn size(tag: Tag, name: Str) -> F64 { numbers_in(tag.get(name) else "").first() else 0.0 }
-
-fn shape(tag: Tag) -> List<Outline> {
-  center = vec2(size(tag, "cx"), size(tag, "cy"))
-  match tag.name {
-    "path" => read_path(tag.get("d") else "")
-    "polyline" => read_path("M{tag.get("points") else ""}")
-    "polygon" => read_path("M{tag.get("points") else ""}z")
-    "line" => [[vec2(size(tag, "x1"), size(tag, "y1")), vec2(size(tag, "x2"), size(tag, "y2"))]]
-    "circle" => [ellipse(center, vec2(size(tag, "r"), size(tag, "r")))]
-    "ellipse" => [ellipse(center, vec2(size(tag, "rx"), size(tag, "ry")))]
-    "rect" => rectangle(tag)
-    else => []
-  }
-}
-
-fn rectangle(tag: Tag) -> List<Outline> {
-  (width, height) = (size(tag, "width"), size(tag, "height"))
-
-  // A corner that's given one radius is round.
-  rx = min(size(tag, if tag.get("rx") is none { "ry" } else { "rx" }), width / 2.0)
-  ry = min(size(tag, if tag.get("ry") is none { "rx" } else { "ry" }), height / 2.0)
-  (across, down, corner) = (width - 2.0 * rx, height - 2.0 * ry, "a{rx} {ry} 0 0 1")
-  top_and_right = "h{across} {corner} {rx} {ry} v{down} {corner} {-rx} {ry}"
-  bottom_and_left = "h{-across} {corner} {-rx} {-ry} v{-down} {corner} {rx} {-ry}"
-  read_path("M{size(tag, "x") + rx} {size(tag, "y")} {top_and_right} {bottom_and_left}")
 }

@@ -71,6 +71,106 @@ test "what can't be seen is left out, though a shape may show itself in a hidden
   expect read_svg("<svg visibility='hidden'><text>Hello</text></svg>") == LineArt {}
 }
 
+// The boxes in these two tests are the ones that Chromium gives.
+test "lengths are read in their units" {
+  (body, box) = each(
+    ("<rect x='1in' y='2.54cm' width='25.4mm' height='36pt'/>", [96, 96, 192, 144]),
+    ("<line x1='2pc' y1='1.5em' x2='1e1px' y2='4IN'/>", [10, 24, 32, 384]),
+    ("<ellipse cx='50%' cy='50%' rx='10%' ry='25%'/>", [40, 20, 60, 60]),
+    ("<circle cx='50' cy='40' r='20%'/>", [32, 22, 68, 58]),
+    ("<ellipse cx='50' cy='40' ry='7'/>", [43, 33, 57, 47]),
+  )
+
+  expect boxes(body) == [box]
+}
+
+test "a nested svg or a symbol is fitted into its place" {
+  (bar, shown, fit) = (`<path d="M0 0L10 20"/>`, `viewBox="0 0 10 20"`, "preserveAspectRatio")
+  for (body, box) in [
+    ("<svg x='30' y='10%'>{bar}</svg>", [30, 8, 40, 28]),
+    ("<svg x='30' width='60' height='40' {shown}>{bar}</svg>", [50, 0, 70, 40]),
+    (
+      "<svg width='60' height='40' viewBox='-10 5 10 20' {fit}='xMaxYMin'>{bar}</svg>",
+      [60, -10, 80, 30],
+    ),
+    ("<svg width='60' height='40' {shown} {fit}='xMinYMax slice'>{bar}</svg>", [0, -80, 60, 40]),
+    ("<svg width='60' height='40' {shown} {fit}='none'>{bar}</svg>", [0, 0, 60, 40]),
+    (
+      "<g transform='scale(2)'><svg x='5' width='20' height='10'><line x2='50%' y2='100%'/></svg></g>",
+      [10, 0, 30, 20],
+    ),
+    (
+      "<symbol id='a' {shown}>{bar}</symbol><use href='#a' x='5' width='20' height='60'/>",
+      [5, 10, 25, 50],
+    ),
+    ("<symbol id='a' {shown}>{bar}</symbol><use href='#a'/>", [30, 0, 70, 80]),
+    (
+      "<symbol id='a' {shown} width='5' height='10'>{bar}</symbol><use href='#a' y='1in'/>",
+      [0, 96, 5, 106],
+    ),
+    ("<symbol id='a'>{bar}</symbol><use href='#a' x='7' width='50' height='50'/>", [7, 0, 17, 20]),
+    (
+      "<defs><svg id='a' x='3' width='10' height='9' {shown}>{bar}</svg></defs><use href='#a' height='20'/>",
+      [3, 0, 13, 20],
+    ),
+  ] {
+    expect boxes(body) == [box]
+  }
+}
+
+test "a file may stretch itself" {
+  size = `width="1in" height="2in" viewBox="0 0 9 9"`
+  for (rule, end) in [("none", vec2(9.0, 18.0)), ("xMidYMid", vec2(9.0, 9.0))] {
+    art = read_svg("<svg {size} preserveAspectRatio='{rule}'><path d='M0 0L9 9'/></svg>")
+    expect (art.outlines[0][1] - end).length() < 0.001
+  }
+}
+
+test "what has no size isn't drawn, and nor is a symbol that isn't used" {
+  expect boxes(`<rect width="9"/><rect width="-9" height="9"/><circle r="9 furlongs"/>`) == []
+  expect boxes(`<svg width="0"><path d="M0 0h9"/></svg><symbol><path d="M0 0h9"/></symbol>`) == []
+}
+
+// Each goes round the box from (0, 0) to (100, 80), which is the whole page.
+table Shape | markup: Str {
+  rect      | `<rect width="100%" height="60pt"/>`
+  oval      | `<ellipse cx="50" cy="40" rx="50%" ry="40"/>`
+  line      | `<line x2="100" y2="5pc"/>`
+  polygon   | `<polygon points="0,0 100,0 50,80"/>`
+  polyline  | `<polyline points="0,80 50,0 100,80"/>`
+  path      | `<path d="M0 0H100v80"/>`
+}
+
+// Each moves what's in it 8 to the right, and leaves its size and its percentages as they are.
+table Wrapper | before: Str                                 | after: Str {
+  group       | `<g transform="translate(8)">`              | "</g>"
+  link        | `<a transform="matrix(1 0 0 1 8 0)">`       | "</a>"
+  nested      | `<svg x="6pt">`                             | "</svg>"
+  panned      | `<svg viewBox="-8 0 100 80">`               | "</svg>"
+  used        | `<use href="#ID" x="8%"/><defs><g id="ID">` | "</g></defs>"
+  symbol      | `<symbol id="ID" viewBox="-8 0 100 80">`    | `</symbol><use href="#ID"/>`
+}
+
+type Wrappers = List<Wrapper> where it.size <= 5
+
+test "each shape that's drawn gives its outline, whatever it's inside" (
+  drawn: [(Shape, Wrappers)],
+) {
+  var body = ""
+  for i, (shape, wrappers) in drawn {
+    var markup: Text = shape.markup
+    for depth, wrapper in wrappers {
+      markup = "{wrapper.before}{markup}{wrapper.after}".replace("ID", "n{i}-{depth}")
+    }
+
+    body.add(markup)
+  }
+
+  expect boxes("<g stroke='black'>{body}</g>") == drawn.map(
+    ((_, wrappers)) => [8 * wrappers.size, 0, 100 + 8 * wrappers.size, 80].map(it => it)
+  )
+}
+
 test "text is noticed, though it can't be sewn" {
   expect read_svg("<svg><text>Hello</text></svg>") == LineArt { has_more: true }
   expect read_svg("Hello") == LineArt {}
