@@ -6,7 +6,7 @@ import ./files { threads_of }
 import ./ink { Blot, Ink, Spot, are_apart }
 import ./pattern { Tiling }
 import ./sign { Place, Side, Sign, follows_stitch, sign_at }
-import ./starts { Label, labels_for }
+import ./starts { Label, are_legible, labels_for, marks_of }
 
 const shortest_signed = inch / 2
 
@@ -56,6 +56,8 @@ pub fn Signage.new(plan: Plan, tiling: Tiling, spacing: Int) -> Signage {
   claim every i in 1..result.signs.size {
     result.signs[i - 1].place.is_before(result.signs[i].place)
   }
+
+  claim are_legible(result.labels, marks_of(threads_of(plan)), tiling)
 
   // The labels go down before the lines, since they may be over them.
   var inked = Ink()

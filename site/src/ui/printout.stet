@@ -72,7 +72,7 @@ view Pattern(plan: Plan, shown: Signage) {
       <circle class="start" cx={start.x} cy={start.y} r="600"/>
     }
     for label in shown.labels {
-      <text class="thread" x={label.at.x} y={label.at.y}>{label.text}</text>
+      <text class="thread" x={label.at().x} y={label.at().y}>{label.text}</text>
     }
   </g>
 }
