@@ -2,7 +2,7 @@
 import ../geometry/lengths { is_short }
 import ../geometry/point { Point, between, distance, is_part_way }
 import ../rules/plan { Step }
-import ./ink { Blot, Spot }
+import ./ink { Blot, Spot, are_apart }
 
 // These allow for the sizes in style.css, with a wide font.
 const half_digit = 385
@@ -28,6 +28,9 @@ pub type Side = right | left
 
 pub data Arrow { tail: Spot, tip: Spot, barb: Spot }
 
+pub fn Arrow.shaft(self) -> Blot { ink.line(@tail, @tip, half_arrow_pen) }
+pub fn Arrow.head(self) -> Blot { ink.line(@tip, @barb, half_arrow_pen) }
+
 // `tie` isn't printed. It runs from just off the stitch to the number, and nothing may cross it, or
 // the sign would seem to belong to another line.
 pub data Sign { place: Place, arrow: Arrow, number: Blot, tie: Blot }
@@ -50,10 +53,31 @@ pub spec fn follows_stitch(sign: Sign, steps: [Step]) -> Bool {
     }
 }
 
+// Whether no part of it that's printed is on the blot.
+pub spec fn is_off(sign: Sign, blot: Blot) -> Bool {
+  are_apart(sign.number, blot)
+    and are_apart(sign.arrow.shaft(), blot)
+    and are_apart(sign.arrow.head(), blot)
+}
+
+// Whether it has room for the number's digits, which is next to its arrow and not on it.
+pub spec fn is_numbered(sign: Sign, number: Int) -> Bool {
+  (room, tail, tip) = (sign.number, sign.arrow.tail, sign.arrow.tip)
+  reach = room.half_width + room.half_height + number_aside + shaft_aside
+  room.from == room.to
+    and room.half_width >= "{number}".size * half_digit
+    and room.half_height >= half_number_height
+    and are_apart(room, sign.arrow.shaft())
+    and are_apart(room, sign.arrow.head())
+    and (tail.x + tip.x - 2 * room.from.x).abs() <= 2 * reach
+    and (tail.y + tip.y - 2 * room.from.y).abs() <= 2 * reach
+}
+
 // Returns none if there's no stitch there to follow.
 pub fn sign_at(steps: [Step], place: Place, side: Side, number: Int) -> Sign? {
   require 1 <= place.step < steps.size
   claim if result is some(sign) { sign.place == place and follows_stitch(sign, steps) }
+  claim if result is some(sign) { is_numbered(sign, number) }
 
   (from, to) = (steps[place.step - 1].to, steps[place.step].to)
   length = distance(from, to)
@@ -71,9 +95,12 @@ pub fn sign_at(steps: [Step], place: Place, side: Side, number: Int) -> Sign? {
   overhang = (half_width * aside.x.abs() + half_number_height * aside.y.abs()) / length
   (shaft, middle) = (aside.go(foot, shaft_aside), aside.go(foot, number_aside + overhang))
   proof shaft_is_parallel(ahead.x, ahead.y, length)
-  proof share_is_within(aside.x, length)
-  proof share_is_within(aside.y, length)
-  Sign {
+  proof share_is_within(aside.x, length, shaft_aside)
+  proof share_is_within(aside.y, length, shaft_aside)
+  proof overhang_is_within(aside.x, aside.y, length, half_width)
+  proof share_is_within(aside.x, length, number_aside + overhang)
+  proof share_is_within(aside.y, length, number_aside + overhang)
+  sign = Sign {
     place,
     arrow: Arrow {
       tail: ahead.go(shaft, -half_shaft),
@@ -83,6 +110,10 @@ pub fn sign_at(steps: [Step], place: Place, side: Side, number: Int) -> Sign? {
     number: ink.box(middle, half_width, half_number_height),
     tie: ink.line(aside.go(foot, tie_aside), middle, 0),
   }
+
+  is_clear =
+    sign.number.is_clear_of(sign.arrow.shaft()) and sign.number.is_clear_of(sign.arrow.head())
+  if is_clear { sign } else { none }
 }
 
 proof fn shaft_is_parallel(dx: Int, dy: Int, length: Int) {
@@ -100,9 +131,24 @@ proof fn shaft_is_parallel(dx: Int, dy: Int, length: Int) {
   lengths.product_is_within(lost_y, length, dx)
 }
 
-proof fn share_is_within(x: Int, length: Int) {
-  require length > 0 and x * x <= length * length
-  claim (x * shaft_aside / length).abs() <= shaft_aside
+proof fn share_is_within(x: Int, length: Int, way: Int) {
+  require length > 0 and x * x <= length * length and way >= 0
+  claim (x * way / length).abs() <= way
+
+  prove x.abs() <= length
+
+  lengths.product_is_within(x, length, way)
+}
+
+proof fn overhang_is_within(x: Int, y: Int, length: Int, half_width: Int) {
+  require length > 0 and is_short(x, y, length) and half_width >= 0
+  claim 0
+    <= (half_width * x.abs() + half_number_height * y.abs()) / length
+    <= half_width + half_number_height
+
+  prove x.abs() <= length and y.abs() <= length
+
+  lengths.product_is_within(x, length, half_width)
 }
 
 data Heading { x: Int, y: Int, length: Int }
@@ -112,14 +158,7 @@ fn Heading.go(self, from: Spot, way: Int) -> Spot {
 }
 
 // All the paper that it needs.
-pub fn Sign.blots(self) -> List<Blot> {
-  [
-    @number,
-    @tie,
-    ink.line(@arrow.tail, @arrow.tip, half_arrow_pen),
-    ink.line(@arrow.tip, @arrow.barb, half_arrow_pen),
-  ]
-}
+pub fn Sign.blots(self) -> List<Blot> { [@number, @tie, @arrow.shaft(), @arrow.head()] }
 
 // The `d` of the signs' arrows.
 pub fn arrows(signs: [Sign]) -> Text {

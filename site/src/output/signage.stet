@@ -4,8 +4,8 @@ import ../geometry/segment { Segment }
 import ../rules/plan { Plan, Step }
 import ./files { threads_of }
 import ./ink { Blot, Ink, Spot, are_apart }
-import ./pattern { Tiling }
-import ./sign { Place, Side, Sign, follows_stitch, sign_at }
+import ./pattern { Tiling, is_whole }
+import ./sign { Place, Side, Sign, follows_stitch, is_numbered, is_off, sign_at }
 import ./starts { Label, are_legible, labels_for, marks_of }
 
 const shortest_signed = inch / 2
@@ -39,17 +39,34 @@ spec fn stitch_line(steps: [Step], i: Int) -> Blot {
   ink.line(Spot.of(steps[i - 1].to), Spot.of(steps[i].to), half_stitch_pen)
 }
 
+spec fn is_off_sign(sign: Sign, other: Sign) -> Bool {
+  is_off(sign, other.number)
+    and is_off(sign, other.arrow.shaft())
+    and is_off(sign, other.arrow.head())
+}
+
+spec fn are_off_each_other(signs: [Sign]) -> Bool {
+  every i, sign in signs {
+    every earlier in signs[..i] { is_off_sign(sign, earlier) }
+  }
+}
+
 pub fn Signage.new(plan: Plan, tiling: Tiling, spacing: Int) -> Signage {
-  // No number is printed over another, or over a stitching line.
-  claim every i, sign in result.signs {
-    every earlier in result.signs[..i] { are_apart(sign.number, earlier.number) }
+  // No number or arrow is printed over another, a stitching line, a label or a mark.
+  claim are_off_each_other(result.signs)
+  claim every sign in result.signs {
+    every i in 1..plan.steps.size {
+      plan.steps[i].move is :jump or is_off(sign, stitch_line(plan.steps, i))
+    }
   }
 
   claim every sign in result.signs {
-    every i in 1..plan.steps.size {
-      plan.steps[i].move is :jump or are_apart(sign.number, stitch_line(plan.steps, i))
-    }
+    (every label in result.labels { is_off(sign, label.room) })
+      and (every mark in marks_of(threads_of(plan)) { is_off(sign, mark) })
   }
+
+  // Each number has room for its digits, next to its own arrow, and is whole on a sheet.
+  claim every i, sign in result.signs { is_numbered(sign, i + 1) and is_whole(sign.number, tiling) }
 
   // The numbers lead along the path in the order and the direction that it's sewn.
   claim every sign in result.signs { follows_stitch(sign, plan.steps) }
@@ -68,19 +85,27 @@ pub fn Signage.new(plan: Plan, tiling: Tiling, spacing: Int) -> Signage {
 
   reached = distances_reached(plan.steps)
   stretches = stretches_of(plan, reached, spacing)
+  spec under = inked.blots
   var signs = List<Sign>()
   for stretch in stretches {
-    invariant has_stitches(inked, plan.steps)
-    invariant every sign in signs { has_number(inked, sign) }
-    invariant every i, sign in signs {
-      every earlier in signs[..i] { are_apart(sign.number, earlier.number) }
+    invariant every blot in under { inked.blots.has(blot) }
+    invariant every sign in signs { has_sign(inked, sign) }
+    invariant every sign in signs {
+      every blot in under { is_off(sign, blot) }
     }
+
+    invariant are_off_each_other(signs)
+    invariant every i, sign in signs { is_numbered(sign, i + 1) and is_whole(sign.number, tiling) }
 
     // A number is better off clear of the jumps' dashes, but it isn't left out for their sake.
     places = places_in(stretch, reached)
     sign = next_sign(signs, places, plan.steps, tiling, inked, jumps)
       else next_sign(signs, places, plan.steps, tiling, inked, Ink())
       else continue
+    prove every earlier in signs { is_off_sign(sign, earlier) } by {
+      keeps_off(sign, earlier, inked)
+    }
+
     add_sign(edit inked, sign)
     signs.push(sign)
   }
@@ -101,6 +126,7 @@ spec fn has_stitches(inked: Ink, steps: [Step]) -> Bool {
 
 fn add_stitches(edit inked: Ink, steps: [Step]) {
   claim has_stitches(inked, steps)
+  claim every blot in old inked.blots { inked.blots.has(blot) }
 
   for i in 1..steps.size {
     if steps[i].move is not :jump {
@@ -123,16 +149,37 @@ fn jumps_of(steps: [Step]) -> Ink {
   jumps
 }
 
-spec fn has_number(inked: Ink, sign: Sign) -> Bool {
-  any blot in inked.blots { blot.surrounds(sign.number) }
+spec fn has_part(inked: Ink, part: Blot) -> Bool {
+  any blot in inked.blots { blot.surrounds(part) }
+}
+
+spec fn has_sign(inked: Ink, sign: Sign) -> Bool {
+  has_part(inked, sign.number)
+    and has_part(inked, sign.arrow.shaft())
+    and has_part(inked, sign.arrow.head())
+}
+
+// What's off all the ink is off each sign that has been inked.
+proof fn keeps_off(sign: Sign, earlier: Sign, inked: Ink) {
+  require has_sign(inked, earlier) and every blot in inked.blots { is_off(sign, blot) }
+  claim is_off_sign(sign, earlier)
+
+  prove every part: Blot, blot: Blot {
+    if is_off(sign, blot) and blot.surrounds(part) { is_off(sign, part) }
+  } by {
+    ink.inside_is_apart(sign.number, blot, part)
+    ink.inside_is_apart(sign.arrow.shaft(), blot, part)
+    ink.inside_is_apart(sign.arrow.head(), blot, part)
+  }
 }
 
 fn add_sign(edit inked: Ink, sign: Sign) {
-  claim has_number(inked, sign)
+  claim has_sign(inked, sign)
   claim every blot in old inked.blots { inked.blots.has(blot) }
 
-  for i, blot in sign.blots() {
-    invariant i == 0 or has_number(inked, sign)
+  parts = sign.blots()
+  for i, blot in parts {
+    invariant every part in parts[..i] { has_part(inked, part) }
 
     inked.add(blot.spread(elbow_room))
   }
@@ -150,7 +197,9 @@ fn next_sign(
   claim if result is some(sign) {
     follows_stitch(sign, steps)
       and (earlier.is_empty() or earlier[earlier.size - 1].place.is_before(sign.place))
-      and every blot in inked.blots { are_apart(sign.number, blot) }
+      and is_numbered(sign, earlier.size + 1)
+      and is_whole(sign.number, tiling)
+      and every blot in inked.blots { is_off(sign, blot) }
   }
 
   for side in Side.all {

@@ -1,5 +1,5 @@
 import ../geometry/bounds
-import ../geometry/helpers { line }
+import ../geometry/helpers { apart, at, line }
 import ../geometry/stroke { Stroke }
 import ../quilt { Layout }
 import ../rules/design { Area }
@@ -64,4 +64,11 @@ test "a number keeps off a jump if it can, but isn't left out because of one" {
     line([(2000, 5500), (200_000, 30_000)]),
   ]
   expect signage_for(crowded).signs_left_out == 0
+}
+
+test "a sign fits beside a stitch of any slope" (x: u16, y: u16, side: Side, number: u16) {
+  start = Step { move: :jump, to: at(30_000, 30_000) }
+  steps = [start, Step { move: :stitch, to: at(x, y) }]
+  sign = sign_at(steps, Place { step: 1, part: 0 }, side, number)
+  expect (sign is none) == (apart(start.to, at(x, y)) <= 149.0)
 }
