@@ -21,13 +21,34 @@ pub fn Format.write(self, plan: Plan, units: Units) -> Text {
 
 // The points of each unbroken thread.
 pub fn threads_of(plan: Plan) -> List<List<Point>> {
+  // They're all the plan's points in order, and each jump begins a thread.
+  claim result.flat_map(thread => thread) == plan.steps.map(step => step.to)
+  claim result.size == plan.steps.count(step => step.move is :jump)
+
+  // A machine sews along a thread's line, so that never spans a jump.
+  claim every thread in result { thread.size > 0 and is_stitched(thread, plan) }
+
   var threads = List<List<Point>>()
-  for step in plan.steps {
+  for done, step in plan.steps {
+    invariant threads.flat_map(thread => thread) == plan.steps[..done].map(it => it.to)
+    invariant threads.size == plan.steps[..done].count(it => it.move is :jump)
+    invariant every thread in threads { thread.size > 0 and is_stitched(thread, plan) }
+    invariant done == 0 or threads.last()?.last() == plan.steps[done - 1].to
+
     if step.move is :jump { threads.push([]) }
     threads[threads.size - 1].push(step.to)
   }
 
   threads
+}
+
+spec fn is_stitched(thread: [Point], plan: Plan) -> Bool {
+  every k in 1..thread.size {
+    any i in 1..plan.steps.size {
+      plan.steps[i].move is not :jump
+        and (plan.steps[i - 1].to, plan.steps[i].to) == (thread[k - 1], thread[k])
+    }
+  }
 }
 
 // A ten-thousandth of an inch is 0.00254 millimeters.

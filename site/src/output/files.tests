@@ -10,6 +10,7 @@ import ../quilt { Layout }
 import ../route/order { Order }
 import ../route/tangles { tangle }
 import ../rules/design { Area }
+import ../rules/plan { Move, Step }
 
 // A line of an inch and one of half an inch below it, in an area of 2 by 3 inches.
 // The second is begun at its right end, which is nearer to the needle.
@@ -80,13 +81,45 @@ fn expect_rules_in_file(plan: Plan, units: Units) {
   }
 }
 
+fn hole_at(x: Str, y: Str, plan: Plan, units: Units) -> Point {
+  place = vec2(x.to_float() else -1.0, y.to_float() else -1.0) / units.to_an_inch * 10_000.0
+  vector.nearest_point(vec2(place.x, F64(plan.design.area.height) - place.y))
+}
+
+// Each format has every step, in order, and marks just the jumps as jumps.
+fn expect_plan_in_files(plan: Plan, units: Units) {
+  rows = Format.csv.write(plan, units).lines()[1..].map(row => {
+    [x, y, move] = row.split(',').list() else panic("a row has three columns")
+    Step { move: Move.from_name(move) else panic("it's a move"), to: hole_at(x, y, plan, units) }
+  })
+
+  expect rows == plan.steps
+
+  var in_dxf = List<(Bool, Point)>(), in_svg = List<(Bool, Point)>()
+  words = Format.dxf.write(plan, units).split_text("\r\n").list()
+  for i, word in words {
+    if word != "VERTEX" { continue }
+    expect words[i + 3] == "10" and words[i + 5] == "20"
+    in_dxf.push((words[i - 10] != "VERTEX", hole_at(words[i + 4], words[i + 6], plan, units)))
+  }
+
+  for outline in read_svg(Format.svg.write(plan, units)).outlines {
+    for i, place in outline { in_svg.push((i == 0, vector.nearest_point(place))) }
+  }
+
+  planned = plan.steps.map(step => (step.move is :jump, step.to))
+  expect in_dxf == planned and in_svg == planned
+}
+
 test "the exported file of any tangle keeps the rules" {
   for seed in 0..60 {
     var dice = random.new(seed)
     area = Area { width: 10_000 + dice.below(40_000), height: 10_000 + dice.below(40_000) }
     layout = Layout(tangle(edit dice, 1 + dice.below(12), 5), area, 10_000 + dice.below(60_000))
     plan = layout.plan(dice.below(50_000), Order.all[seed % 4], 500 + dice.below(3000))
-    expect_rules_in_file(plan else panic("it's a small design"), Units.all[seed % 2])
+      else panic("it's a small design")
+    expect_rules_in_file(plan, Units.all[seed % 2])
+    expect_plan_in_files(plan, Units.all[seed % 2])
   }
 }
 
