@@ -125,7 +125,8 @@ fn gone_over(edit dice: random.Rng) -> List<Stroke> {
   strokes_of(outlines)
 }
 
-// Lines that graze, or meet at a narrow angle, are left together for a short way on purpose.
+// Lines that graze, or meet at a narrow angle, are left together for a short way on purpose. These
+// lengths are what's reached on these drawings. Others could reach 8 tolerances, or a gap's length.
 test "no lines are left together for long, in a drawing that's full of doubles" {
   (doubling, longest) = each((50, 1200.0), (200, 2000.0), (600, 3000.0), (1500, 6000.0))
   for seed in 0..100 {
