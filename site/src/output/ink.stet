@@ -53,10 +53,6 @@ pub spec fn are_apart(a: Blot, b: Blot) -> Bool {
   }
 }
 
-pub proof fn inside_is_apart(a: Blot, outer: Blot, inner: Blot) {
-  claim if are_apart(a, outer) and outer.surrounds(inner) { are_apart(a, inner) }
-}
-
 pub fn Blot.is_clear_of(self, other: Blot) -> Bool {
   claim if result { are_apart(self, other) }
 

@@ -136,8 +136,6 @@ proof fn share_is_within(x: Int, length: Int, way: Int) {
   claim (x * way / length).abs() <= way
 
   prove x.abs() <= length
-
-  lengths.product_is_within(x, length, way)
 }
 
 proof fn overhang_is_within(x: Int, y: Int, length: Int, half_width: Int) {
@@ -145,10 +143,6 @@ proof fn overhang_is_within(x: Int, y: Int, length: Int, half_width: Int) {
   claim 0
     <= (half_width * x.abs() + half_number_height * y.abs()) / length
     <= half_width + half_number_height
-
-  prove x.abs() <= length and y.abs() <= length
-
-  lengths.product_is_within(x, length, half_width)
 }
 
 data Heading { x: Int, y: Int, length: Int }

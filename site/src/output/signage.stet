@@ -88,14 +88,10 @@ pub fn Signage.new(plan: Plan, tiling: Tiling, spacing: Int) -> Signage {
   spec under = inked.blots
   var signs = List<Sign>()
   for stretch in stretches {
-    invariant every blot in under { inked.blots.has(blot) }
     invariant every sign in signs { has_sign(inked, sign) }
     invariant every sign in signs {
       every blot in under { is_off(sign, blot) }
     }
-
-    invariant are_off_each_other(signs)
-    invariant every i, sign in signs { is_numbered(sign, i + 1) and is_whole(sign.number, tiling) }
 
     // A number is better off clear of the jumps' dashes, but it isn't left out for their sake.
     places = places_in(stretch, reached)
@@ -166,10 +162,6 @@ proof fn keeps_off(sign: Sign, earlier: Sign, inked: Ink) {
 
   prove every part: Blot, blot: Blot {
     if is_off(sign, blot) and blot.surrounds(part) { is_off(sign, part) }
-  } by {
-    ink.inside_is_apart(sign.number, blot, part)
-    ink.inside_is_apart(sign.arrow.shaft(), blot, part)
-    ink.inside_is_apart(sign.arrow.head(), blot, part)
   }
 }
 

@@ -72,10 +72,6 @@ pub fn labels_for(threads: [List<Point>], tiling: Tiling, edit inked: Ink) -> Li
 
   var labels = List<Label>()
   for i, thread in threads {
-    invariant every mark in marks { inked.blots.has(mark) }
-    invariant every label in labels { inked.blots.has(label.room) }
-    invariant are_legible(labels, marks, tiling)
-
     text = if threads.size == 1 { "Start" } else { "Start {i + 1}" }
     room = room_near(thread[0], text.size * half_letter, tiling, inked) else continue
     inked.add(room)

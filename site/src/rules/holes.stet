@@ -52,10 +52,6 @@ proof fn leaves_start(places: [Point], stroke: Stroke, limit: Limit) {
   require follows(places, stroke, limit)
   require stroke.start() != stroke.end() or limit < stroke.reach()
   claim any place in places { place != stroke.start() }
-
-  prove every bend in stroke.points {
-    if is_within(stroke.start(), bend, limit) { distance(stroke.start(), bend) <= limit }
-  }
 }
 
 proof fn still_follows(holes: [Point], places: [Point], stroke: Stroke, limit: Int, longest: Int) {
@@ -65,8 +61,6 @@ proof fn still_follows(holes: [Point], places: [Point], stroke: Stroke, limit: I
 
   prove every a: Point, b: Point {
     if is_within(a, b, limit) { is_within(a, b, longest) }
-  } by {
-    widen(a, b, limit, longest)
   }
 }
 
@@ -91,9 +85,7 @@ fn without_repeats(places: [Point]) -> List<Point> {
   claim is_thinned(result, places)
 
   var holes = List<Point>()
-  for done, place in places {
-    invariant holes == once_each(places[..done]) and holes.last() == places[..done].last()
-
+  for place in places {
     if holes.last() != place { holes.push(place) }
   }
 

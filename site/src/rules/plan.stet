@@ -5,7 +5,7 @@ import ../geometry/stroke { Stroke }
 import ./design { Design }
 import ./holes { StitchLength, holes_along }
 import ./passes { Pass, settle, sews_each_once_or_twice, times_sewn }
-import ./row { are_holes_of }
+import ./row { are_holes_of, is_on_stroke }
 
 // In a jump the needle is up, and a retrace is a stitch over one that's already there.
 pub type Move = jump | stitch | retrace
@@ -72,6 +72,17 @@ pub fn Plan.new(take design: Design, proposal: [Pass], longest: StitchLength) ->
   )
   order = settle(proposal, design.strokes.size)
   steps = sew(rows, order)
+
+  // Each hole is on its stroke, and so in the area.
+  prove every i, stroke in design.strokes {
+    every hole in rows[i] { is_on_stroke(hole, stroke) and design.area.has(hole) }
+  }
+
+  // A stitch goes between neighboring holes, and those are never too far apart.
+  prove every a: Point, b: Point {
+    if are_next_holes(a, b, rows) { is_within(a, b, longest) }
+  }
+
   Plan { design, longest, holes: rows, passes: order, steps }
 }
 
