@@ -52,3 +52,10 @@ test "a short side that two shapes share is a double, if it's parallel" {
     expect remove_doubles([line(bar), cup], 400).removed.size == doubles
   }
 }
+
+test "a box between two lines keeps both its ends, which double nothing" {
+  rails = [line(bar), line([(0, 6500), (20_000, 6500)])]
+  box = line([(5000, 5000), (9000, 5000), (9000, 6500), (5000, 6500), (5000, 5000)])
+  ends = remove_doubles(rails + [box], 600).kept[2..].map(it => it.ends())
+  expect ends == [(at(9000, 5000), at(9000, 6500)), (at(5000, 5000), at(5000, 6500))]
+}
