@@ -1,6 +1,5 @@
 import random
-import ../geometry/helpers { at, line }
-import ../geometry/segment { Segment }
+import ../geometry/helpers { at, furthest_stray, line }
 import ./weave { degrees }
 
 fn cleaned(drawing: [Stroke], gap: Int = 0, doubling: Int = 0) -> List<Stroke> {
@@ -47,18 +46,6 @@ fn scribble(edit dice: random.Rng) -> Stroke {
   }
 
   line(points)
-}
-
-// How far any of the first strokes gets from all of the second.
-fn furthest_stray(strokes: [Stroke], from: [Stroke]) -> F64 {
-  others = from.flat_map(segments_of)
-  var furthest = 0.0
-  for piece in strokes.flat_map(segments_of).flat_map(segment => segment.pieces(300.0)) {
-    nearest = others.map(other => other.distance_to(piece.at(0.5))).min() else F64.infinity()
-    furthest = max(furthest, nearest)
-  }
-
-  furthest
 }
 
 test "cleaning neither loses a line nor invents one, beyond its tolerances" {

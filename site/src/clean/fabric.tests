@@ -7,14 +7,16 @@ import ../art/outline { Outline, ellipse, turn_of }
 import ../art/samples { Sample }
 import ../art/sketch { centered_on_sheet, strokes_of }
 import ../art/svg { read_svg }
-import ../geometry/helpers { apart, line }
+import ../geometry/helpers { apart, furthest_stray, line }
 import ../geometry/stroke { Stroke }
 import ../geometry/vector { Vector }
 import ../quilt { Layout }
+import ../route/network { Network }
 import ../rules/plan { Plan }
 import ../settings { Settings }
 import ./clean { clean }
 import ./overlaps { longest_overlap, sewn_three_times }
+import ./weave { weave }
 
 const usual = Settings {}
 
@@ -94,6 +96,31 @@ test "a honeycomb that's further out of true gets no third row either" {
   expect sewn_three_times(plan_for(cleaned(pasted(:honeycomb, 10, 6, each(0.1, 0.3), 1)))) == 0.0
 }
 
+// Tiles that fit exactly, in any order and from any corner. Their short sides are from one and a
+// half to six times the tolerance, so the only doubles are the sides that they share.
+fn fitted(tiles: Tiles, doubling: Int, edit dice: random.Rng) -> List<Stroke> {
+  scale = F64(doubling) * (1.5 + 4.5 * dice.float()) / 10.0
+  var outlines = List<Outline>()
+  for i in 0..12 {
+    for shape in shapes_at(tiles, i % 4, i / 4) {
+      first = dice.below(shape.size)
+      outlines.push((shape[first..] + shape[..=first]).map(corner => (corner + 12.0) * scale))
+    }
+  }
+
+  dice.shuffle(edit outlines)
+  strokes_of(outlines)
+}
+
+test "tiles that fit exactly keep every side" (tiles: Tiles) {
+  doubling = each(300, 600, 1500)
+  for seed in 0..30 {
+    var dice = random.new(seed)
+    drawing = fitted(tiles, doubling, edit dice)
+    expect furthest_stray(drawing, cleaned(drawing, doubling)) <= 5.0
+  }
+}
+
 test "no sample gets a third row, whatever may be retraced" (sample: Sample) {
   strokes = cleaned(sample.sketch().strokes)
   for allowance in [some(2500), some(10_000), none] {
@@ -132,6 +159,14 @@ test "no lines are left together for long, in a drawing that's full of doubles" 
   for seed in 0..100 {
     var dice = random.new(seed)
     expect longest_overlap(cleaned(gone_over(edit dice), doubling), F64(doubling / 2)) <= longest
+  }
+}
+
+test "removing doubles doesn't break a drawing into more parts, which would each cost a cut" {
+  for seed in 0..300 {
+    var dice = random.new(seed)
+    drawing = gone_over(edit dice)
+    expect Network(cleaned(drawing)).islands().size <= Network(weave(drawing)).islands().size
   }
 }
 
