@@ -47,7 +47,8 @@ pub fn remove_doubles(strokes: [Stroke], tolerance: Int) -> Undoubled {
 data Piece {
   segment: Segment,
   ends_at_bend: Bool,
-  is_near_line: Bool = false,
+  // The nearest point of any line that's close by, whichever way that runs.
+  nearest: Point? = none,
   // The nearest line that this piece runs alongside.
   twin: Twin? = none,
 }
@@ -55,10 +56,12 @@ data Piece {
 // `foot` is its nearest point to the middle of the piece.
 data Twin { line: Segment, foot: Point }
 
+fn piece_length(tolerance: Int) -> F64 { F64(max(tolerance / 2, 100)) }
+
 fn survey(stroke: Stroke, drawn: Grid, tolerance: Int) -> List<Piece> {
   var pieces = List<Piece>()
   for segment in segments_of(stroke) {
-    parts = segment.pieces(F64(max(tolerance / 2, 100)))
+    parts = segment.pieces(piece_length(tolerance))
     for i, part in parts {
       pieces.push(Piece { segment: part, ends_at_bend: i == parts.size - 1 })
     }
@@ -83,21 +86,22 @@ fn survey(stroke: Stroke, drawn: Grid, tolerance: Int) -> List<Piece> {
 
 fn Piece.look_around(edit self, grid: Grid, tolerance: Int) {
   (middle, direction) = (@segment.at(0.5), @segment.direction())
-  var nearest = if @twin is some(twin) { apart(middle, twin.foot) } else { F64(tolerance) }
+  var to_twin = if @twin is some(twin) { apart(middle, twin.foot) } else { F64(tolerance) }
 
   // The corners of two squares, one inside the other, are further apart than their sides.
   reach = tolerance * 3 / 2
+  var to_nearest = if @nearest is some(point) { apart(middle, point) } else { F64(reach) }
   for number in grid.near(middle, reach) {
     other = grid.segments[number]
     foot = other.nearest_to(middle)
     distance = apart(middle, foot)
-    if distance <= F64(reach) { @is_near_line = true }
-    if distance > nearest or other.direction().dot(direction).abs() < parallel { continue }
+    if distance <= to_nearest { (@nearest, to_nearest) = (foot, distance) }
+    if distance > to_twin or other.direction().dot(direction).abs() < parallel { continue }
 
     // A piece that carries on from the end of a line isn't beside it.
     lengthwise = (vector.of(foot) - vector.of(middle)).dot(direction).abs()
     if lengthwise <= distance / 3.0 + 2.0 {
-      (@twin, nearest) = (Twin { line: other, foot }, distance)
+      (@twin, to_twin) = (Twin { line: other, foot }, distance)
     }
   }
 }
@@ -106,10 +110,11 @@ fn Piece.look_around(edit self, grid: Grid, tolerance: Int) {
 data Span { from: Size, to: Size }
 
 fn doubled_spans(pieces: [Piece], tolerance: Int) -> List<Span> {
+  can_trim = can_trim_ends(pieces, tolerance)
   var spans = List<Span>(), next = 0
   while pieces[next..].find_where(piece => piece.twin is not none) is some(skipped) {
-    span = span_from(pieces, next + skipped)
-    if is_double(pieces, span, tolerance) { spans.push(span) }
+    span = span_from(pieces, next + skipped, can_trim)
+    if is_double(pieces, span, tolerance) { spans.append(between_rungs(pieces, span, tolerance)) }
     next = span.to
   }
 
@@ -117,21 +122,31 @@ fn doubled_spans(pieces: [Piece], tolerance: Int) -> List<Span> {
 }
 
 // Follows a twin for as long as it lasts, round any corners, and on to an end that's close by.
-fn span_from(pieces: [Piece], first: Size) -> Span {
+fn span_from(pieces: [Piece], first: Size, can_trim: Bool) -> Span {
   var last = first
   for i in first..pieces.size {
-    if not pieces[i].is_near_line or i - last > longest_corner { break }
+    if pieces[i].nearest is none or i - last > longest_corner { break }
     if pieces[i].twin is not none { last = i }
   }
 
   Span {
-    from: if is_stub(pieces[..first]) { 0 } else { first },
-    to: if is_stub(pieces[last + 1..]) { pieces.size } else { last + 1 },
+    from: if can_trim and is_stub(pieces[..first]) { 0 } else { first },
+    to: if can_trim and is_stub(pieces[last + 1..]) { pieces.size } else { last + 1 },
   }
 }
 
+// A ring's ends go together or not at all, since trimming just one would open it.
+fn can_trim_ends(pieces: [Piece], tolerance: Int) -> Bool {
+  if pieces[0].segment.from != pieces[pieces.size - 1].segment.to { return true }
+  first = pieces.find_where(piece => piece.twin is not none) else return false
+  last = pieces.find_last_where(piece => piece.twin is not none) else return false
+  is_stub(pieces[..first])
+    and is_stub(pieces[last + 1..])
+    and not leaps(pieces[last..] + pieces[..=first], tolerance)
+}
+
 fn is_stub(pieces: [Piece]) -> Bool {
-  pieces.size <= merging_pieces and pieces.all(piece => piece.is_near_line)
+  pieces.size <= merging_pieces and pieces.all(piece => piece.nearest is not none)
 }
 
 // Curves that only graze each other are left alone, unless that's all there is to the stroke.
@@ -154,6 +169,34 @@ fn is_exactly_parallel(piece: Piece) -> Bool {
 }
 
 fn length_of(pieces: [Piece]) -> F64 { math.sum_of(pieces, piece => piece.segment.length()) }
+
+// A span may go along one line, across, and along another, as a tile's outline does. The part that
+// goes across is near one or the other all the way, but like a ladder's rung it doubles neither.
+fn between_rungs(pieces: [Piece], span: Span, tolerance: Int) -> List<Span> {
+  var spans = List<Span>(), from = span.from, next = span.from
+  while pieces[next..span.to].find_where(piece => piece.twin is none) is some(skipped) {
+    start = next + skipped
+    next = start
+    while next < span.to and pieces[next].twin is none { next += 1 }
+    if leaps(pieces[max(start - 1, span.from)..min(next + 1, span.to)], tolerance) {
+      spans.push(Span { from, to: start })
+      from = next
+    }
+  }
+
+  spans.push(Span { from, to: span.to })
+  spans.filter(it => it.from < it.to)
+}
+
+// Whether what's beside these pieces has a break in it. Round a corner, it keeps pace with them.
+fn leaps(pieces: [Piece], tolerance: Int) -> Bool {
+  feet = pieces.filter_map(piece => piece.twin?.foot else piece.nearest)
+  for i in 1..feet.size {
+    if apart(feet[i - 1], feet[i]) > 2.0 * piece_length(tolerance) { return true }
+  }
+
+  false
+}
 
 fn remainders(pieces: [Piece], doubles: [Span]) -> List<Stroke> {
   var strokes = List<Stroke>()
