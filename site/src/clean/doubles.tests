@@ -59,3 +59,9 @@ test "a box between two lines keeps both its ends, which double nothing" {
   ends = remove_doubles(rails + [box], 600).kept[2..].map(it => it.ends())
   expect ends == [(at(9000, 5000), at(9000, 6500)), (at(5000, 5000), at(5000, 6500))]
 }
+
+test "a merge doesn't cut across the corner that its twin turns" {
+  bent = line([(0, 5000), (20_000, 5000), (20_000, 25_000)])
+  branch = line([(19_100, 0), (19_100, 5000), (20_000, 5000), (20_000, 15_000)])
+  expect remove_doubles([bent, branch], 600).kept[1].end() == at(19_100, 5000)
+}
