@@ -112,12 +112,14 @@ fn fitted(tiles: Tiles, doubling: Int, edit dice: random.Rng) -> List<Stroke> {
   strokes_of(outlines)
 }
 
-test "tiles that fit exactly keep every side" (tiles: Tiles) {
+test "tiles that fit exactly keep every side, and get no new line" (tiles: Tiles) {
   doubling = each(300, 600, 1500)
   for seed in 0..30 {
     var dice = random.new(seed)
     drawing = fitted(tiles, doubling, edit dice)
-    expect furthest_stray(drawing, cleaned(drawing, doubling)) <= 5.0
+    strokes = cleaned(drawing, doubling)
+    expect furthest_stray(strokes, drawing) <= 5.0
+    expect furthest_stray(drawing, strokes) <= 5.0
   }
 }
 
