@@ -221,10 +221,13 @@ fn remainders(pieces: [Piece], doubles: [Span]) -> List<Stroke> {
 }
 
 // Joining the twin a little way along makes a gentle merge, where the nearest point makes a step.
+// It's joined before it turns, or the merge would be a new line across its corner.
 fn merge_point(from: Point, doubled: [Piece]) -> Point {
   twins = doubled.filter_map(piece => piece.twin)
   gentle = twins[..=min(merging_pieces, twins.size / 2)].last_where(twin => {
-    heading(from, twin.foot).dot(twin.line.direction()).abs() <= gentlest_merge
+    along = twin.line.direction()
+    along.dot(twins[0].line.direction()).abs() >= parallel
+      and heading(from, twin.foot).dot(along).abs() <= gentlest_merge
   })
 
   gentle?.foot else twins[0].line.nearest_to(from)
