@@ -58,3 +58,15 @@ test "cleaning neither loses a line nor invents one, beyond its tolerances" {
     expect furthest_stray(result, drawing) <= allowed and furthest_stray(drawing, result) <= allowed
   }
 }
+
+test "a square whose sides stop short is sewn into all four of its corners" {
+  sides = [
+    line([(10_600, 10_000), (50_000, 10_000)]),
+    line([(50_000, 10_600), (50_000, 50_000)]),
+    line([(49_400, 50_000), (10_000, 50_000)]),
+    line([(10_000, 49_400), (10_000, 10_000)]),
+  ]
+
+  expect cleaned(sides, gap: 1200).map(it => it.start()).sorted_by(it => (it.x, it.y))
+    == [at(10_000, 10_000), at(10_000, 50_000), at(50_000, 10_000), at(50_000, 50_000)]
+}
