@@ -1,5 +1,9 @@
+import math { tau }
 import random
+import ../art/outline { turn_of }
 import ../geometry/helpers { at, furthest_stray, line }
+import ../geometry/segment { Segment }
+import ../geometry/vector { nearest_point }
 import ./weave { degrees }
 
 fn cleaned(drawing: [Stroke], gap: Int = 0, doubling: Int = 0) -> List<Stroke> {
@@ -69,4 +73,18 @@ test "a square whose sides stop short is sewn into all four of its corners" {
 
   expect cleaned(sides, gap: 1200).map(it => it.start()).sorted_by(it => (it.x, it.y))
     == [at(10_000, 10_000), at(10_000, 50_000), at(50_000, 10_000), at(50_000, 50_000)]
+}
+
+test "a closed shape is cut at just its corners, wherever it was begun and whichever way" {
+  (count, way) = (each(3..9), each(1.0, -1.0))
+  corners = List.filled_by(
+    count,
+    i => nearest_point(turn_of(way * tau * F64(i) / F64(count)) * 9000.0 + 10_000.0),
+  )
+  side = Segment { from: corners[0], to: corners[1] }
+  for share in 0..100 {
+    start = side.at(F64(share) / 100.0)
+    strokes = cleaned([Stroke { points: [start] + corners[1..] + [corners[0], start] }])
+    expect strokes.size == count and corners.all(corner => strokes.any(it => it.start() == corner))
+  }
 }
