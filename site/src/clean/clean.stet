@@ -32,7 +32,7 @@ pub fn clean(drawing: [Stroke], gap: Int, doubling: Int) -> Cleaned? {
   woven = weave(undoubled.kept)
   if woven.size > most_strokes { return none }
   mended = close_gaps(woven, gap)
-  finished = remove_slivers(without_specks(mended.strokes).flat_map(split_at_corners), doubling)
+  finished = remove_slivers(split_at_corners(without_specks(mended.strokes)), doubling)
   Cleaned {
     strokes: finished.kept,
     doubles: undoubled.removed + finished.removed,
