@@ -216,3 +216,7 @@ test "nor is one of any sample's" (sample: Sample) {
     expect most_rows(plan_for(strokes, Settings { size, stitch: 10_000 })) <= 2
   }
 }
+
+test "a honeycomb keeps no speck where its junctions almost meet" {
+  expect cleaned(pasted(:honeycomb, 10, 6, 0.03, each(24, 25))).size == 211
+}
