@@ -220,3 +220,14 @@ test "nor is one of any sample's" (sample: Sample) {
 test "a honeycomb keeps no speck where its junctions almost meet" {
   expect cleaned(pasted(:honeycomb, 10, 6, 0.03, each(24, 25))).size == 211
 }
+
+// README.md gives this length, which is 1/400 of the sheet's width.
+test "no cleaned stroke is a speck, in tiles that are out of true or in scribbles" (tiles: Tiles) {
+  for seed in 0..60 {
+    var dice = random.new(seed)
+    doubling = [50, 600, 1500][seed % 3]
+    for drawing in [pasted(tiles, 5, 4, dice.float() / 4.0, seed), gone_over(edit dice)] {
+      expect cleaned(drawing, doubling).filter(stroke => stroke.length() < 300) == []
+    }
+  }
+}
