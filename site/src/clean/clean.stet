@@ -41,11 +41,20 @@ pub fn clean(drawing: [Stroke], gap: Int, doubling: Int) -> Cleaned? {
   }
 }
 
-// Shrinks each very short stroke to a point. A point that has been moved, or has had another moved
-// to it, stays where it is, so that a row of short strokes can't drag a junction far.
+fn is_speck(stroke: Stroke) -> Bool { stroke.length() < shortest_stroke }
+
+// Each round removes at least the first speck, but it may leave one between two points that stayed.
 fn without_specks(strokes: [Stroke]) -> List<Stroke> {
+  var left = shrink_specks(strokes)
+  while left.any(is_speck) { left = shrink_specks(left) }
+  left
+}
+
+// Shrinks very short strokes to points. A point that has been moved, or has had another moved to
+// it, stays where it is, so that a row of short strokes can't drag a junction far.
+fn shrink_specks(strokes: [Stroke]) -> List<Stroke> {
   var moves = Map<Point, Point>()
-  for speck in strokes.filter(it => it.length() < shortest_stroke) {
+  for speck in strokes.filter(is_speck) {
     (a, b) = (speck.start(), speck.end())
     (stays, goes) = if moves.has(b) { (b, a) } else { (a, b) }
     if moves.has(goes) or (moves.get(stays) else stays) != stays { continue }
