@@ -71,6 +71,17 @@ test "what can't be seen is left out, though a shape may show itself in a hidden
   expect read_svg("<svg visibility='hidden'><text>Hello</text></svg>") == LineArt {}
 }
 
+test "a layer that's hidden by its class is left out, as Illustrator writes it" {
+  sheet = `<style type="text/css">.st0{display:none;} .st1{fill:none;stroke:#000000;}</style>`
+  layers = `<g class="st0"><path class="st1" d="M0 0v5"/></g><path class="st1" d="M0 0h9"/>`
+  expect boxes(sheet + layers) == [[0, 0, 9, 0]]
+}
+
+test "an icon's unpainted box is left out, and so is a background that's written as a path" {
+  box = each(`<path d="M4 4h24v24H4z" fill="none"/>`, `<path fill="#fff" d="M0 0h100v80H0z"/>`)
+  expect boxes(box + `<path d="M0 0h9" stroke="red"/>`) == [[0, 0, 9, 0]]
+}
+
 // The boxes in these two tests are the ones that Chromium gives.
 test "lengths are read in their units" {
   (body, box) = each(
