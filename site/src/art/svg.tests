@@ -82,6 +82,61 @@ test "an icon's unpainted box is left out, and so is a background that's written
   expect boxes(box + `<path d="M0 0h9" stroke="red"/>`) == [[0, 0, 9, 0]]
 }
 
+// With `off`, a black square with no stroke can't be seen, and with `on` it can.
+table Hiding  | property: Str  | off: Str      | on: Str {
+  undisplayed | "display"      | "none"        | "inline"
+  invisible   | "visibility"   | "hidden"      | "visible"
+  faded       | "opacity"      | "0%"          | ".5"
+  unfilled    | "fill"         | "none"        | "red"
+  clear       | "fill"         | "transparent" | "#000"
+  thinned     | "fill-opacity" | "0.0"         | "1"
+}
+
+// The ways to set a property, with the weakest first. SET is the property and its value.
+table Setter | rule: Str                  | style: Str {
+  attribute  | ""                         | ""
+  everything | `*{SET}`                   | ""
+  element    | `rect, path { SET; }`      | ""
+  class      | `/* .b{} */ .a{SET}`       | ""
+  both       | `rect.b{SET}`              | ""
+  id         | `#c{font: 9px 'a;}'; SET}` | ""
+  inline     | ""                         | "SET"
+  insistent  | `.b{SET !important}`       | ""
+}
+
+// Chromium draws the square in just the same cases.
+test "a shape is left out just when the strongest of its styles hides it" {
+  (hiding, hider, shower) = (each(Hiding.all), each(Setter.all), each(Setter.all))
+  var attribute = "", sheet = "", style = ""
+  for (setter, value) in [(hider, hiding.off), (shower, hiding.on)] {
+    if setter is :attribute { attribute = "{hiding.property}='{value}'" }
+    sheet.add(setter.rule.replace("SET", "{hiding.property}: {value}"))
+    style.add(setter.style.replace("SET", "{hiding.property}: {value};"))
+  }
+
+  // The file itself has to be shown, whatever is said of everything in it.
+  styles = "<style>svg \{ display: block; opacity: 1 } {sheet}</style>"
+  square = "<rect id='c' class='a b' width='9' height='9' {attribute} style='{style}'/>"
+  expect boxes(styles + square).size == if Int(hider) > Int(shower) { 0 } else { 1 }
+}
+
+test "a shape that covers the page and has no stroke is a background, whatever its tag" {
+  stroke = each("none", "red")
+  for shape in [
+    `rect width="100" height="80" rx="20"`,
+    `polygon points="0,80 0,0 50,0 100,0 100,80"`,
+    `path d="m0 0l100 0l0 80l-100 0z"`,
+    `path d="M0 0h80v100H0z" transform="matrix(0 1 1 0 0 0)"`,
+  ] {
+    expect boxes("<{shape} stroke='{stroke}'/>").size == if stroke == "none" { 0 } else { 1 }
+  }
+
+  // These only span the page.
+  for data in ["M0 0h100L0 80h100z", "M0 0h100v80z", "M0 0h100v80H0zM1 1v78h98V1z"] {
+    expect boxes("<path d='{data}' stroke='{stroke}'/>")[0] == [0, 0, 100, 80]
+  }
+}
+
 // The boxes in these two tests are the ones that Chromium gives.
 test "lengths are read in their units" {
   (body, box) = each(
