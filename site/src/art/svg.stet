@@ -2,6 +2,7 @@
 import html { Tag }
 import vectors { vec2 }
 import ../geometry/vector { Vector }
+import ./cascade { Properties, Sheet }
 import ./outline { Outline }
 import ./shapes { frame_of, outlines_of }
 import ./style { Style, hides_all }
@@ -24,15 +25,15 @@ pub data LineArt {
   has_backdrop: Bool = false,
 }
 
-data Element { tag: Tag, children: List<Size> = [] }
+data Element { tag: Tag, children: List<Size> = [], own: Properties = Map() }
 
 type Document {
   elements: List<Element> = [],
   ids: Map<Text, Size> = Map(),
   // This is the outermost <svg>.
   root: Size? = none,
-  // Whether a style sheet gives outlines to some shapes, though we can't tell which.
-  has_stroke_rules: Bool = false,
+  // Whether a style sheet may paint some shapes, though we can't tell which.
+  has_unread_rules: Bool = false,
 }
 
 // What an element has from those that it's in. Its percentages are of `room`.
@@ -65,7 +66,7 @@ pub fn read_svg(source: Str) -> LineArt fails TooDetailed {
 }
 
 fn parse(source: Str) -> Document {
-  var document = Document {}, open = List<Size>()
+  var document = Document {}, open = List<Size>(), css = ""
   for token in html.tokens(source) {
     match token {
       :start(tag) => {
@@ -80,12 +81,15 @@ fn parse(source: Str) -> Document {
         _ = open.pop()
       }
       :text(text) => if open.last() is some(last) and document.elements[last].tag.name == "style" {
-        if text.contains("stroke") { document.has_stroke_rules = true }
+        css.add(text)
       }
       else => {}
     }
   }
 
+  sheet = Sheet(css)
+  for edit element in document.elements { element.own = sheet.properties_of(element.tag) }
+  document.has_unread_rules = sheet.has_unread_rules
   document
 }
 
@@ -94,11 +98,11 @@ fn Tracer.trace(edit self, document: Document, number: Size, outer: Context, use
     fails TooDetailed | TooDeep {
   max_depth 100
 
-  Element { tag, children } = document.elements[number]
+  Element { tag, children, own } = document.elements[number]
   @spend(1)
-  if hides_all(tag) or (tag.name == "symbol" and user is none) { return }
+  if hides_all(own) or (tag.name == "symbol" and user is none) { return }
   place = outer.place.after(read_transform(tag.get("transform") else ""))
-  inner = Context { place, room: outer.room, style: outer.style.within(tag) }
+  inner = Context { place, room: outer.room, style: outer.style.within(own) }
   match tag.name {
     "svg" | "symbol" if number != document.root => {
       inside = inner.inside(tag, user) else return
@@ -129,7 +133,7 @@ fn Tracer.draw(edit self, document: Document, tag: Tag, context: Context) {
   if tag.name is "text" | "image" { @art.has_more = true }
 
   // Many programs put a rectangle with no outline behind a drawing, to color the page.
-  may_be_stroked = context.style.is_stroked or document.has_stroke_rules
+  may_be_stroked = context.style.is_stroked or document.has_unread_rules
   if tag.name == "rect"
       and not may_be_stroked
       and @is_page(frame_of(tag, context.room), context.place) {

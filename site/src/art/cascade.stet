@@ -1,0 +1,102 @@
+// Works out an SVG element's own properties from its attributes, its style and the style sheets.
+import html { Tag }
+import html/css_syntax { cut_outside, name_size, split_outside, strip_comments }
+import html/specificity
+
+// Only these bear on which lines there are.
+const wanted: List<Text> =
+  ["display", "visibility", "opacity", "fill", "fill-opacity", "stroke", "stroke-opacity"]
+
+// Each value is in lower case, under its property's name.
+pub type Properties = Map<Text, Text>
+
+// The highest wins. It's whether it's important, how specific it is, and how late it comes.
+type Rank = (Bool, Int, Int)
+
+data Declaration { name: Text, value: Text, rank: Rank }
+
+// The strongest declaration so far of each property.
+type Winners = Map<Text, Declaration>
+
+// A selector is read if it's `*`, a tag, a class or an id, or a tag with one class or id. That's
+// what drawing programs write.
+pub type Sheet {
+  by_selector: Map<Text, Winners> = Map(),
+  // Whether some other rule sets a wanted property, so that any shape may have more than it seems.
+  pub readonly has_unread_rules: Bool = false,
+}
+
+pub fn Sheet.new(source: Str) -> Sheet {
+  css = strip_comments(source)
+  var sheet = Sheet {}, rest: Str = css
+  while cut_outside(rest, "\{") is (head, some(opened)) {
+    (body, after) = cut_outside(opened, "}")
+
+    // A statement such as @charset ends with a semicolon, and has no body.
+    selectors = split_outside(head, ";").last() else ""
+    for selector in split_outside(selectors, ",") { sheet.add(selector, body, css.size - rest.size) }
+    rest = after else break
+  }
+
+  sheet
+}
+
+fn Sheet.add(edit self, selector: Str, body: Str, position: Int) {
+  key = simple(selector) else {
+    if wanted.any(name => body.contains(name)) { @has_unread_rules = true }
+    return
+  }
+
+  edit winners = @by_selector.get_or_insert(key, Map())
+  for found in declarations_in(body, specificity.of(selector), position) { offer(edit winners, found) }
+}
+
+// The selector with its tag in lower case, as the file's are, or none if it's not one that's read.
+fn simple(selector: Str) -> Text? {
+  if selector == "*" { return selector }
+  (tag, rest) = (selector[..name_size(selector)], selector[name_size(selector)..])
+  name = rest.strip_prefix(".") else rest.strip_prefix("#") else rest
+  if name_size(name) == name.size { tag.lower_ascii() + rest } else { none }
+}
+
+pub fn Sheet.properties_of(self, tag: Tag) -> Properties {
+  var winners: Winners = Map()
+  for (name, value) in tag.attributes {
+    if wanted.has(name) {
+      offer(edit winners, Declaration { name, value: value.lower_ascii(), rank: (false, -1, 0) })
+    }
+  }
+
+  for selector in selectors_for(tag) {
+    matched = @by_selector.get(selector) else continue
+    for _, found in matched { offer(edit winners, found) }
+  }
+
+  inline = strip_comments(tag.get("style") else "")
+  for found in declarations_in(inline, Int.max_value(), 0) { offer(edit winners, found) }
+  Map.of(winners.values(), found => (copy found.name, Text(found.value.trim())))
+}
+
+fn selectors_for(tag: Tag) -> List<Text> {
+  var marks: List<Text> = (tag.get("class") else "").words().list().map(name => ".{name}")
+  if tag.get("id") is some(id) { marks.push("#{id}") }
+  ["*", copy tag.name] + marks + marks.map(mark => tag.name + mark)
+}
+
+fn declarations_in(body: Str, specificity_of_rule: Int, position: Int) -> List<Declaration> {
+  var found = List<Declaration>()
+  for declaration in split_outside(body.lower_ascii(), ";") {
+    (name, some(rest)) = declaration.cut(':') else continue
+    (value, flag) = rest.cut('!')
+    rank = (flag is not none, specificity_of_rule, position)
+    if wanted.has(name.trim()) { found.push(Declaration { name: name.trim(), value, rank }) }
+  }
+
+  found
+}
+
+// Of two with the same rank, the later wins.
+fn offer(edit winners: Winners, found: Declaration) {
+  if winners.get(found.name) is some(best) and best.rank > found.rank { return }
+  winners[found.name] = found
+}
