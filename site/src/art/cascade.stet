@@ -4,8 +4,9 @@ import html/css_syntax { cut_outside, name_size, split_outside, strip_comments }
 import html/specificity
 
 // Only these bear on which lines there are.
-const wanted: List<Text> =
-  ["display", "visibility", "opacity", "fill", "fill-opacity", "stroke", "stroke-opacity"]
+const wanted: List<Text> = [
+  "display", "visibility", "opacity", "fill", "fill-opacity", "stroke", "stroke-opacity",
+]
 
 // Each value is in lower case, under its property's name.
 pub type Properties = Map<Text, Text>
@@ -34,7 +35,10 @@ pub fn Sheet.new(source: Str) -> Sheet {
 
     // A statement such as @charset ends with a semicolon, and has no body.
     selectors = split_outside(head, ";").last() else ""
-    for selector in split_outside(selectors, ",") { sheet.add(selector, body, css.size - rest.size) }
+    for selector in split_outside(selectors, ",") {
+      sheet.add(selector, body, css.size - rest.size)
+    }
+
     rest = after else break
   }
 
@@ -48,7 +52,9 @@ fn Sheet.add(edit self, selector: Str, body: Str, position: Int) {
   }
 
   edit winners = @by_selector.get_or_insert(key, Map())
-  for found in declarations_in(body, specificity.of(selector), position) { offer(edit winners, found) }
+  for found in declarations_in(body, specificity.of(selector), position) {
+    offer(edit winners, found)
+  }
 }
 
 // The selector with its tag in lower case, as the file's are, or none if it's not one that's read.

@@ -23,7 +23,7 @@ pub fn outlines_of(tag: Tag, room: Vector) -> List<Outline> {
   }
 }
 
-pub fn frame_of(tag: Tag, room: Vector) -> Frame {
+fn frame_of(tag: Tag, room: Vector) -> Frame {
   Frame { corner: pair(tag, "x", "y", room), size: pair(tag, "width", "height", room) }
 }
 

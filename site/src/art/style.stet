@@ -1,21 +1,40 @@
 // The properties of an SVG element that say whether it's seen.
 import ./cascade { Properties }
 
+// A fill or a stroke. It takes both a color and some opacity to be seen.
+pub data Paint { has_color: Bool, has_opacity: Bool = true }
+
+pub fn Paint.is_seen(self) -> Bool { @has_color and @has_opacity }
+
+fn Paint.within(self, own: Properties, name: Str) -> Paint {
+  Paint {
+    has_color: property(own, name).map(it => it != "none" and it != "transparent") else @has_color,
+    has_opacity: property(own, "{name}-opacity").map(it => not is_zero(it)) else @has_opacity,
+  }
+}
+
 // What an element takes from the one that it's in, or that uses it, unless it says otherwise.
-pub data Style { is_stroked: Bool = false, is_visible: Bool = true }
+pub data Style {
+  fill: Paint = Paint { has_color: true },
+  stroke: Paint = Paint { has_color: false },
+  is_visible: Bool = true,
+}
 
 pub fn Style.within(self, own: Properties) -> Style {
-  (stroke, visibility) = (property(own, "stroke"), property(own, "visibility"))
+  visibility = property(own, "visibility")
   Style {
-    is_stroked: stroke.map(paint => paint != "none") else @is_stroked,
+    fill: @fill.within(own, "fill"),
+    stroke: @stroke.within(own, "stroke"),
     is_visible: visibility.map(it => it != "hidden" and it != "collapse") else @is_visible,
   }
 }
 
 // Unlike `visibility`, these can't be undone by anything inside.
 pub fn hides_all(own: Properties) -> Bool {
-  property(own, "display") == "none" or property(own, "opacity")?.to_float() == 0.0
+  property(own, "display") == "none" or is_zero(property(own, "opacity") else "1")
 }
+
+fn is_zero(opacity: Str) -> Bool { (opacity.strip_suffix("%") else opacity).to_float() == 0.0 }
 
 fn property(own: Properties, name: Str) -> Text? {
   value = try own.get(name)

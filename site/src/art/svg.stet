@@ -1,10 +1,10 @@
-// Takes the lines out of an SVG file. Every shape gives its outline, whatever it's painted with.
+// Takes the lines out of an SVG file. Every shape that's painted gives its outline.
 import html { Tag }
 import vectors { vec2 }
 import ../geometry/vector { Vector }
 import ./cascade { Properties, Sheet }
 import ./outline { Outline }
-import ./shapes { frame_of, outlines_of }
+import ./shapes { outlines_of }
 import ./style { Style, hides_all }
 import ./transform { Transform, read_transform, shift }
 import ./viewport { Frame, fitting, pair, view_of }
@@ -132,25 +132,30 @@ fn Context.inside(self, tag: Tag, user: read Tag?) -> Context? {
 fn Tracer.draw(edit self, document: Document, tag: Tag, context: Context) {
   if tag.name is "text" | "image" { @art.has_more = true }
 
-  // Many programs put a rectangle with no outline behind a drawing, to color the page.
-  may_be_stroked = context.style.is_stroked or document.has_unread_rules
-  if tag.name == "rect"
-      and not may_be_stroked
-      and @is_page(frame_of(tag, context.room), context.place) {
-    @art.has_backdrop = true
-    return
-  }
+  may_be_stroked = context.style.stroke.is_seen() or document.has_unread_rules
+  if not may_be_stroked and not context.style.fill.is_seen() { return }
+  outlines = outlines_of(tag, context.room).map(it => it.map(point => context.place.apply(point)))
+  @spend(outlines.sum(outline => outline.size))
 
-  for outline in outlines_of(tag, context.room) {
-    @spend(outline.size)
-    @art.outlines.push(outline.map(point => context.place.apply(point)))
+  // Many programs put a rectangle with no outline behind a drawing, to color the page.
+  if not may_be_stroked and outlines is [only] and @is_page(only, is_rect: tag.name == "rect") {
+    @art.has_backdrop = true
+  } else {
+    @art.outlines.append(outlines)
   }
 }
 
-fn Tracer.is_page(self, frame: Frame, place: Transform) -> Bool {
-  (a, b) = (place.apply(frame.corner), place.apply(frame.corner + frame.size))
-  off = (a.min(b) - @page.corner).length() + (a.max(b) - @page.corner - @page.size).length()
-  off < @page.size.length() / 50.0
+// A <rect> may have round corners, but any other shape has to fill the page.
+fn Tracer.is_page(self, outline: Outline, is_rect: Bool) -> Bool {
+  var low = outline[0], high = outline[0], area = 0.0
+  for i in 1..outline.size {
+    (low, high) = (low.min(outline[i]), high.max(outline[i]))
+    area += (outline[i - 1] - outline[0]).cross(outline[i] - outline[0]) / 2.0
+  }
+
+  off = (low - @page.corner).length() + (high - @page.corner - @page.size).length()
+  is_filled = is_rect or area.abs() >= 0.999 * (high.x - low.x) * (high.y - low.y)
+  is_filled and off < @page.size.length() / 50.0
 }
 
 fn Tracer.spend(edit self, work: Int) {
