@@ -27,6 +27,26 @@ test "a square that fills the page is kept if it's drawn, and is said to be left
   expect tab.is_visible("A rectangle that only colors the page was left out.") == (notices == 2)
 }
 
+test "a notice says when the lines may not be what the file shows" {
+  (before, attribute, is_warned) = each(
+    ("<clipPath id='a'><rect width='5' height='5'/></clipPath>", "clip-path='url(#a)'", true),
+    ("", "style='mask: url(#a)'", true),
+    ("<style>path \{ marker-end: url(#a) }</style>", "", true),
+    ("", "style='transform: rotate(45deg)'", true),
+    ("", "transform='rotate(45)' transform-origin='5 5'", true),
+    ("<style>svg > path \{ display: none }</style>", "", true),
+    ("<style>@media print \{ path \{ display: none } }</style>", "", true),
+    ("", "transform='rotate(45)' style='marker: none'", false),
+    ("<style>g text \{ font-size: 9px }</style><defs><g mask='url(#a)'/></defs>", "", false),
+  )
+
+  tab = open_with([])
+  tab.paste(css(".app"), "<svg>{before}<path d='M0 0h20v20' {attribute}/></svg>")
+  expect tab.is_visible("Found 1 stroke. Undo brings your last drawing back.")
+  expect tab.is_visible("Its clipping, markers or some styles were ignored, so check the lines.")
+    == is_warned
+}
+
 test "a file can be opened or dropped" {
   tab = open_with([])
   tab.add_file("shapes.svg", "image/svg+xml", two_shapes.bytes)
