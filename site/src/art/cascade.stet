@@ -3,10 +3,18 @@ import html { Tag }
 import html/css_syntax { cut_outside, name_size, split_outside, strip_comments }
 import html/specificity
 
-// Only these bear on which lines there are.
-const wanted: List<Text> = [
+// These say whether a shape is seen.
+const followed: List<Text> = [
   "display", "visibility", "opacity", "fill", "fill-opacity", "stroke", "stroke-opacity",
 ]
+
+// These change the lines too, but are only noticed.
+pub const unfollowed: List<Text> = [
+  "clip-path", "mask", "marker", "marker-start", "marker-mid", "marker-end", "transform",
+  "transform-origin",
+]
+
+const wanted: List<Text> = followed + unfollowed
 
 // Each value is in lower case, under its property's name.
 pub type Properties = Map<Text, Text>
@@ -68,7 +76,8 @@ fn simple(selector: Str) -> Text? {
 pub fn Sheet.properties_of(self, tag: Tag) -> Properties {
   var winners: Winners = Map()
   for (name, value) in tag.attributes {
-    if wanted.has(name) {
+    // As an attribute, a transform is written another way, which transform.stet reads.
+    if wanted.has(name) and name != "transform" {
       offer(edit winners, Declaration { name, value: value.lower_ascii(), rank: (false, -1, 0) })
     }
   }

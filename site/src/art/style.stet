@@ -1,5 +1,5 @@
 // The properties of an SVG element that say whether it's seen.
-import ./cascade { Properties }
+import ./cascade { Properties, unfollowed }
 
 // A fill or a stroke. It takes both a color and some opacity to be seen.
 pub data Paint { has_color: Bool, has_opacity: Bool = true }
@@ -32,6 +32,10 @@ pub fn Style.within(self, own: Properties) -> Style {
 // Unlike `visibility`, these can't be undone by anything inside.
 pub fn hides_all(own: Properties) -> Bool {
   property(own, "display") == "none" or is_zero(property(own, "opacity") else "1")
+}
+
+pub fn has_unfollowed(own: Properties) -> Bool {
+  unfollowed.any(name => (property(own, name) else "none") != "none")
 }
 
 fn is_zero(opacity: Str) -> Bool { (opacity.strip_suffix("%") else opacity).to_float() == 0.0 }

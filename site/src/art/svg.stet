@@ -5,7 +5,7 @@ import ../geometry/vector { Vector }
 import ./cascade { Properties, Sheet }
 import ./outline { Outline }
 import ./shapes { outlines_of }
-import ./style { Style, hides_all }
+import ./style { Style, has_unfollowed, hides_all }
 import ./transform { Transform, read_transform, shift }
 import ./viewport { Frame, fitting, pair, view_of }
 
@@ -23,6 +23,8 @@ pub data LineArt {
   has_more: Bool = false,
   // Whether a rectangle was left out because it only colors the page.
   has_backdrop: Bool = false,
+  // Whether it has clipping, markers or styles that were ignored.
+  is_approximate: Bool = false,
 }
 
 data Element { tag: Tag, children: List<Size> = [], own: Properties = Map() }
@@ -40,7 +42,7 @@ type Document {
 data Context { place: Transform, room: Vector, style: Style = Style {} }
 
 // `page` is all that the file shows.
-type Tracer { page: Frame, art: LineArt = LineArt {}, work: Int = 0 }
+type Tracer { page: Frame, art: LineArt, work: Int = 0 }
 
 // The outlines are in the units of the file's own viewBox.
 pub fn read_svg(source: Str) -> LineArt fails TooDetailed {
@@ -56,6 +58,7 @@ pub fn read_svg(source: Str) -> LineArt fails TooDetailed {
   place = Transform { down: vec2(0.0, stretch) }
   var tracer = Tracer {
     page: Frame { corner: place.apply(shown.corner), size: place.apply(shown.size) },
+    art: LineArt { is_approximate: document.has_unread_rules },
   }
 
   tracer.trace(document, root, Context { place, room: shown.size }) catch TooDeep { .. } {
@@ -101,6 +104,7 @@ fn Tracer.trace(edit self, document: Document, number: Size, outer: Context, use
   Element { tag, children, own } = document.elements[number]
   @spend(1)
   if hides_all(own) or (tag.name == "symbol" and user is none) { return }
+  if has_unfollowed(own) { @art.is_approximate = true }
   place = outer.place.after(read_transform(tag.get("transform") else ""))
   inner = Context { place, room: outer.room, style: outer.style.within(own) }
   match tag.name {

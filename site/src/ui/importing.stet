@@ -55,6 +55,13 @@ fn use_svg(source: Str) {
   if art.has_backdrop {
     toasts.show("A rectangle that only colors the page was left out.", kind: :warning)
   }
+
+  if art.is_approximate {
+    toasts.show(
+      "Its clipping, markers or some styles were ignored, so check the lines.",
+      kind: :warning,
+    )
+  }
 }
 
 fn trace(bytes: [u8]) -> List<Outline> {
