@@ -52,3 +52,19 @@ test "a blank or transparent picture has no lines" {
   expect trace_picture(painted((_, _) => 255), size, size).is_empty()
   expect trace_picture(List.filled(size * size * 4, u8(0)), size, size).is_empty()
 }
+
+fn has_the_ring(outlines: [Outline]) -> Bool { outlines.any(it => is_the_ring([copy it])) }
+
+test "a drawing that's photographed in dim light is traced" {
+  pixels = painted((x, y) => if is_on_ring(x, y) { 17 } else { 85 })
+  expect is_the_ring(trace_picture(pixels, size, size))
+}
+
+test "so is one on a dark table, which has more of the picture than the paper has" {
+  pixels = painted((x, y) => {
+    is_on_paper = 12 <= min(x, y) and max(x, y) < 108
+    if is_on_paper and not is_on_ring(x, y) { 150 } else { 10 }
+  })
+
+  expect has_the_ring(trace_picture(pixels, size, size))
+}
