@@ -1,3 +1,5 @@
+import random
+
 const size = 120
 
 fn painted(level_at: fn(Int, Int) -> Int) -> List<u8> {
@@ -12,7 +14,9 @@ fn painted(level_at: fn(Int, Int) -> Int) -> List<u8> {
   pixels
 }
 
-fn is_on_ring(x: Int, y: Int) -> Bool { (F64(x - 60).hypot(F64(y - 60)) - 40.0).abs() <= 3.0 }
+fn is_on_ring(x: Int, y: Int, half_width: F64 = 3.0) -> Bool {
+  (F64(x - 60).hypot(F64(y - 60)) - 40.0).abs() <= half_width
+}
 
 // The bitmap has a border, which moves everything by a pixel.
 fn is_the_ring(outlines: [Outline]) -> Bool {
@@ -67,4 +71,30 @@ test "so is one on a dark table, which has more of the picture than the paper ha
   })
 
   expect has_the_ring(trace_picture(pixels, size, size))
+}
+
+// Shades that are much closer than these are too faint to be told from a shadow.
+test "a line is found in any shade on any other, lighter or darker, and through grain" {
+  (paper, ink) = (each(5, 85, 165, 250), each(5, 85, 165, 250))
+  var dice = random.new(paper + ink)
+  specks = List.filled_by(size * size, _ => dice.below(11) - 5)
+  pixels = painted(
+    (x, y) => (if is_on_ring(x, y, half_width: 1.5) { ink } else { paper }) + specks[y * size + x]
+  )
+  lines = trace_picture(pixels, size, size)
+  expect if ink == paper { lines.is_empty() } else { is_the_ring(lines) }
+}
+
+test "a crosshatch is traced along its lines and not between them, however far apart they are" {
+  (spacing, paper) = (each(6..30), each(10, 245))
+  var dice = random.new(spacing)
+  specks = List.filled_by(size * size, _ => dice.below(11) - 5)
+  pixels = painted((x, y) => {
+    (if x % spacing == 3 or y % spacing == 3 { 255 - paper } else { paper }) + specks[y * size + x]
+  })
+
+  points = trace_picture(pixels, size, size).flat_map(line => line)
+  is_on_line =
+    points.map(it => [it.x, it.y].any(at => at.floor_mod(F64(spacing)).is_near(4.0, 1.0)))
+  expect points.size > 4 * size and not is_on_line.has(false)
 }
