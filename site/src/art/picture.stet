@@ -10,6 +10,10 @@ import ../geometry/vector
 // Ink is this many hundredths as bright as what's round it, or darker.
 const ink_brightness = 80
 
+// Where it's dark, a photograph's grain is as strong as that, so ink is also this many levels
+// darker.
+const grain = 10
+
 // Marks that are shorter than this many pixels, and touch nothing, are dust.
 const dust = 8
 
@@ -18,7 +22,9 @@ type Bitmap { width: Int, height: Int, is_ink: List<Bool> }
 
 // There are four bytes for each pixel, which are red, green, blue and alpha.
 pub fn trace_picture(pixels: [u8], width: Int, height: Int) -> List<Outline> {
-  var bitmap = find_ink(brightness_of(pixels), width, height)
+  var levels = brightness_of(pixels)
+  if has_light_lines(levels, width, height) { levels = levels.map(level => 255 - level) }
+  var bitmap = find_ink(levels, width, height)
   bitmap.thin()
   lines = chains(bitmap.links())
   ends = weave.degrees(lines)
@@ -36,20 +42,47 @@ fn outline_of(line: Stroke) -> Outline {
   outline
 }
 
-// What's transparent counts as white. A picture that's mostly dark is taken to have light lines.
+// What's transparent counts as white.
 fn brightness_of(pixels: [u8]) -> List<Int> {
-  levels = List.filled_by(pixels.size / 4, i => {
+  List.filled_by(pixels.size / 4, i => {
     gray = (Int(pixels[4 * i]) + 2 * Int(pixels[4 * i + 1]) + Int(pixels[4 * i + 2])) / 4
     255 - (255 - gray) * Int(pixels[4 * i + 3]) / 255
   })
+}
 
-  if levels.sum() < levels.size * 90 { levels.map(level => 255 - level) } else { levels }
+// How far round a pixel its surroundings go.
+fn reach_in(width: Int, height: Int) -> Int { max(max(width, height) / 16, 4) }
+
+// A line differs from what's on both sides of it, which a shadow or a table's edge doesn't.
+// It's looked for at three widths, since evenly spaced lines can hide from one.
+fn has_light_lines(levels: [Int], width: Int, height: Int) -> Bool {
+  reach = reach_in(width, height)
+  var lightness = 0
+  for step in [reach, reach * 3 / 7, reach / 6] {
+    for y in 0..height {
+      for x in 0..width {
+        at = y * width + x
+        if step <= x < width - step { lightness += prominence(levels, at, step) }
+        if step <= y < height - step { lightness += prominence(levels, at, step * width) }
+      }
+    }
+  }
+
+  lightness > 0
+}
+
+// It's above 0 for a pixel that's lighter than both of those that are `step` away, and below 0 for
+// one that's darker. It's squared, so that lines count for much more than grain.
+fn prominence(levels: [Int], at: Int, step: Int) -> Int {
+  (before, after) = (levels[at - step], levels[at + step])
+  difference = levels[at] - levels[at].clamp(min(before, after), max(before, after))
+  difference * difference.abs()
 }
 
 // Each pixel is compared with its surroundings, since a photograph is seldom lit evenly.
 fn find_ink(levels: [Int], width: Int, height: Int) -> Bitmap {
   sums = running_sums(levels, width, height)
-  reach = max(max(width, height) / 16, 4)
+  reach = reach_in(width, height)
   var is_ink = List.filled((width + 2) * (height + 2), false)
   for y in 0..height {
     (top, bottom) = (max(y - reach, 0), min(y + reach + 1, height))
@@ -57,8 +90,9 @@ fn find_ink(levels: [Int], width: Int, height: Int) -> Bitmap {
       (left, right) = (max(x - reach, 0), min(x + reach + 1, width))
       total = sums[bottom][right] - sums[bottom][left] - sums[top][right] + sums[top][left]
       count = (right - left) * (bottom - top)
+      level = levels[y * width + x]
       is_ink[(y + 1) * (width + 2) + x + 1] =
-        levels[y * width + x] * count * 100 < total * ink_brightness
+        level * count * 100 < total * ink_brightness and (level + grain) * count < total
     }
   }
 
