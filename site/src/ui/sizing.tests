@@ -37,3 +37,11 @@ test "an area that no machine has is refused" {
   enter(tab, "Width", "201")
   expect tab.is_visible("“201” wasn't used. Enter 1 in to 200 in.") and tab.value("Width") == "10"
 }
+
+test "a refusal goes once the units or the length have changed" {
+  tab = open_at("Size", tee())
+  enter(tab, "Design's longer side", "400")
+  expect tab.texts(css("small.danger")) == ["“400” wasn't used. Enter 1 in to 200 in."]
+  if each(true, false) { tab.click("Millimeters") } else { tab.type("Design size", "16") }
+  expect tab.texts(css("small.danger")) == []
+}
