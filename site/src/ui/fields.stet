@@ -14,6 +14,12 @@ pub view LengthField(label: Str, length: Int, least: Int, most: Int, on.set: Int
     }
   }
 
+  task forget_refusal {
+    restart on length, studio.units
+
+    @refused = none
+  }
+
   <label>
     {label}
     <span class="input">
