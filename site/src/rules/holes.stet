@@ -30,6 +30,7 @@ pub fn holes_along(
 
   // It has no more stitches than it needs, unless it curls back or shares its ends.
   claim curls_back(stroke) or shares_ends or result.size - 1 <= stitches_needed(stroke, longest)
+  claim has_no_spare_holes(result, stroke, longest)
 
   // Stitches as long as a loop would never leave its start, and strokes with the same ends would
   // all be the same stitch if each had only one.
@@ -41,6 +42,12 @@ pub fn holes_along(
   holes = without_repeats(places)
   proof still_follows(holes, places, stroke, limit, longest)
   holes
+}
+
+// Only a stroke that stays within one stitch of its start may have more stitches than it needs.
+pub spec fn has_no_spare_holes(holes: [Point], stroke: Stroke, longest: StitchLength) -> Bool {
+  min(stroke.reach(), length_of_first(stroke, stroke.points.size - 1)) <= longest
+    or holes.size - 1 <= stitches_needed(stroke, longest)
 }
 
 spec fn stitches_needed(stroke: Stroke, longest: Limit) -> Int {

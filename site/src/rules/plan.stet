@@ -3,7 +3,7 @@
 import ../geometry/point { Point, is_within }
 import ../geometry/stroke { Stroke }
 import ./design { Design }
-import ./holes { StitchLength, holes_along }
+import ./holes { StitchLength, has_no_spare_holes, holes_along }
 import ./passes { Pass, settle, sews_each_once_or_twice, times_sewn }
 import ./row { are_holes_of, is_on_stroke }
 
@@ -34,6 +34,8 @@ pub type Plan {
   claim every i in 1..@steps.size {
     @steps[i].move is :jump or is_within(@steps[i - 1].to, @steps[i].to, @longest)
   }
+  // Nor are they shorter than they need be.
+  claim every i, stroke in @design.strokes { has_no_spare_holes(@holes[i], stroke, @longest) }
   // Every step moves the needle. A row has at least two holes, so every pass does too.
   claim every i in 1..@steps.size { @steps[i - 1].to != @steps[i].to }
   // The needle never leaves the working area, even in a jump.
