@@ -20,6 +20,11 @@ pub const for_tee = Settings {
   stitch: 3000,
 }
 
+pub const circle =
+  `<svg viewBox="0 0 100 100"><circle cx="50" cy="50" r="40" fill="none" stroke="black"/></svg>`
+
+pub const bring_back = "Bring back my last drawing"
+
 pub fn open_with(strokes: [Stroke], settings: Settings = for_tee) -> BrowserTab {
   tab = open_blank_tab()
   tab.visit("/")
@@ -48,4 +53,9 @@ pub fn figures(tab: BrowserTab) -> List<Text> { tab.texts(css(".figures dd")) }
 
 pub fn path_of(tab: BrowserTab, selector: Str) -> Text {
   tab.attribute(css(selector), "d") else panic("there's no such path")
+}
+
+// Every point of every stroke that the Draw stage shows.
+pub fn on_sheet(tab: BrowserTab) -> List<Text> {
+  List.filled_by(6, i => path_of(tab, ".pencil-{i}"))
 }

@@ -2,7 +2,7 @@ import json
 import test_tabs { BrowserTab, css, open_tab }
 import ../geometry/bounds
 import ../geometry/helpers { line }
-import ./pages { figures, go_to, open_with, path_of, tee }
+import ./pages { bring_back, circle, figures, go_to, on_sheet, open_with, path_of, tee }
 
 with test_tabs
 
@@ -130,4 +130,50 @@ test "undo can't take back what another tab drew" {
   first.click("Fern")
   open_tab("/").click("Night sky")
   expect figures(first)[0] == "6" and first.is_disabled("Undo")
+}
+
+fn draw_tee(tab: BrowserTab) -> List<Text> {
+  draw(tab, [(2.0, 3.0), (10.0, 3.0)])
+  draw(tab, [(6.0, 3.0), (6.0, 5.0)])
+  on_sheet(tab)
+}
+
+test "a drawing can be brought back after samples, a blank sheet and a reload" {
+  tab = open_tab("/")
+  for button in ["Fern", "Blank sheet"] { tab.click(button) }
+  expect not tab.is_visible(bring_back)
+  mine = draw_tee(tab)
+  for button in ["Fern", "Clamshells", "Blank sheet"] { tab.click(button) }
+  tab.reload()
+  tab.click(bring_back)
+  expect on_sheet(tab) == mine and saved(tab).size == 2 and not tab.is_visible(bring_back)
+  tab.click("Undo")
+  expect saved(tab).is_empty() and tab.is_visible(bring_back)
+}
+
+test "two drawings of mine change places, and a paste that's refused changes neither" {
+  tab = open_with([])
+  drawn = draw_tee(tab)
+  tab.paste(css(".app"), circle)
+  pasted = on_sheet(tab)
+  tab.reload()
+  tab.click(bring_back)
+  expect on_sheet(tab) == drawn and drawn != pasted
+  tab.reload()
+  tab.click(bring_back)
+  expect on_sheet(tab) == pasted
+  tab.paste(css(".app"), "hello")
+  tab.click(bring_back)
+  expect on_sheet(tab) == drawn
+}
+
+test "a sample becomes mine once I draw on it, and drawing replaces nothing" {
+  tab = open_with(tee())
+  first = on_sheet(tab)
+  tab.click("Night sky")
+  changed = draw_tee(tab)
+  tab.click(bring_back)
+  expect on_sheet(tab) == first
+  tab.click(bring_back)
+  expect on_sheet(tab) == changed
 }
