@@ -85,6 +85,7 @@ header [role=tab][aria-selected=true] b { border: 0; background: var(--primary);
 .toolbar .row { --gap: 0.25rem; margin-inline-start: auto }
 .inline { display: flex; align-items: center; gap: 0.5rem }
 .inline select { width: auto }
+.bring-back { justify-self: end }
 
 .glimpse { position: relative; display: block; width: 100%; padding: 0; overflow: hidden; border-radius: var(--radius) }
 .glimpse .cloth { max-height: max(9rem, 100dvh - 34rem) }

@@ -1,6 +1,6 @@
 import test_tabs { css, open_tab }
 import ./settings { Settings }
-import ./ui/pages { figures, for_tee, open_with, tee }
+import ./ui/pages { bring_back, figures, for_tee, open_with, tee }
 
 with test_tabs
 
@@ -37,6 +37,15 @@ test "the way on is in sight on a small laptop" {
   tab.resize(1280, 720)
   next = tab.bounding_box("Next: Clean")
   expect next.y + next.height <= 720.0
+}
+
+test "so is the way back to my last drawing, which doesn't crowd it out" {
+  tab = open_with(tee())
+  tab.resize(1280, 720)
+  tab.click("Fern")
+  for box in [bring_back, "Next: Clean"].map(it => tab.bounding_box(it)) {
+    expect box.y + box.height <= 720.0
+  }
 }
 
 test "saved work that can't be read gives way to the dahlia and the usual settings" {

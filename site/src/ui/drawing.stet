@@ -44,7 +44,7 @@ view SampleButton(sample: Sample) {
   <button
     class="plain"
     aria-pressed={@drawing == studio.drawing}
-    on.click={studio.set_drawing(@drawing)}
+    on.click={studio.replace_drawing(@drawing)}
   >
     <svg class="paper" viewBox="0 0 {sheet_width} {sheet_height}" aria-hidden="true">
       <path d={paths.of_strokes(@drawing.strokes)}/>

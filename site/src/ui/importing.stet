@@ -78,7 +78,7 @@ fn trace(bytes: [u8]) -> List<Outline> {
 fn use_outlines(outlines: [Outline]) {
   strokes = strokes_of(centered_on_sheet(outlines))
   if strokes.is_empty() { fail Problem.no_lines }
-  studio.set_drawing(Sketch.blank().adding(strokes) else fail Problem.too_detailed)
+  studio.replace_drawing(Sketch.blank().adding(strokes) else fail Problem.too_detailed)
   toasts.show(
     "Found {strokes.size.with_noun("stroke", "strokes")}. Undo brings your last drawing back."
   )

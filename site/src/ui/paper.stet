@@ -38,7 +38,7 @@ pub view Paper() {
     move(event)
     finished = @drag.take() else return
     match finished.outcome() {
-      some(changed) => studio.set_drawing(changed)
+      some(changed) => studio.revise_drawing(changed)
       none => toasts.show("The sheet is full. Erase something to make room.", kind: :warning)
     }
   }
@@ -77,6 +77,11 @@ pub view Paper() {
     }
   </div>
   <Toolbar/>
+  if studio.can_bring_back {
+    <button class="bring-back" on.click={studio.bring_back_drawing()}>
+      <Icon name={icons.history}/>"Bring back my last drawing"
+    </button>
+  }
 }
 
 fn place_of(event: PointerEvent) -> Vector {
@@ -144,7 +149,7 @@ view Toolbar() {
       </button>
       <button
         disabled={studio.drawing.strokes.is_empty()}
-        on.click={studio.set_drawing(Sketch.blank())}
+        on.click={studio.replace_drawing(Sketch.blank())}
       >
         <Icon name={icons.file}/>"Blank sheet"
       </button>

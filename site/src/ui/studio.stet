@@ -2,6 +2,7 @@
 // its own, so that a change only repeats the stages after it.
 import storage
 import extra/undo
+import ../art/desk { Desk }
 import ../art/samples { Sample }
 import ../art/sketch { Sketch }
 import ../clean/clean { clean }
@@ -9,17 +10,21 @@ import ../geometry/bounds
 import ../quilt { Layout, Summary, summarize }
 import ../settings { Settings }
 
-var history = undo.History<Sketch>.new(max_steps: 100)
+var history = undo.History<Desk>.new(max_steps: 100)
 
 // Undo mustn't erase what was drawn in another tab.
-live saved_sketch =
-  storage.slot("onethread.sketch", Sample.dahlia.sketch(), on.outside_change: @history.clear())
+live saved_desk = storage.slot(
+  "onethread.sketch",
+  Desk(Sample.dahlia.sketch()),
+  on.outside_change: @history.clear(),
+)
 
 live saved_settings = storage.slot("onethread.settings", Settings {})
 
 pub live can_undo = @history.can_undo()
 pub live can_redo = @history.can_redo()
-pub live drawing = @saved_sketch.value
+pub live drawing = @saved_desk.value.drawing()
+pub live can_bring_back = @saved_desk.value.can_bring_back()
 pub live chosen = @saved_settings.value
 pub live units = @chosen.units
 
@@ -51,18 +56,27 @@ pub live obstacle: Str = if @cleaned is none {
 
 pub fn choose(settings: Settings) { @saved_settings.set(settings) }
 
-pub fn set_drawing(changed: Sketch) {
-  if changed == @drawing { return }
-  @history.record(@drawing)
-  @saved_sketch.set(changed)
+pub fn revise_drawing(changed: Sketch) { take_step(it => it.revise(changed)) }
+pub fn replace_drawing(other: Sketch) { take_step(it => it.replace(other)) }
+pub fn bring_back_drawing() { take_step(it => it.bring_back()) }
+
+// It starts from the newest save, which may be another tab's.
+fn take_step(step: pure fn(edit Desk)) {
+  before = @saved_desk.change(it => {
+    found = copy it
+    step(edit it)
+    found
+  })
+
+  if before != @saved_desk.value { @history.record(before) }
 }
 
 pub fn undo_drawing() {
-  var earlier = copy @drawing
-  if @history.undo(edit earlier) { @saved_sketch.set(earlier) }
+  var earlier = copy @saved_desk.value
+  if @history.undo(edit earlier) { @saved_desk.change(it => it.return_to(earlier)) }
 }
 
 pub fn redo_drawing() {
-  var later = copy @drawing
-  if @history.redo(edit later) { @saved_sketch.set(later) }
+  var later = copy @saved_desk.value
+  if @history.redo(edit later) { @saved_desk.change(it => it.return_to(later)) }
 }

@@ -1,3 +1,4 @@
+import random
 import test_tabs { BrowserTab, css, open_tab }
 import ./pages { bring_back, circle, on_sheet, open_with, tee }
 
@@ -13,7 +14,6 @@ table Art   | button: Str   | is_mine: Bool {
 }
 
 type Step = put(Art) | recall | undo | redo | reload | refused_paste
-type Steps = List<Step> where it.size <= 12
 
 // What the page should have, by the ticket's words.
 data Model { sheet: Art = :drawn_tee, kept: Art? = none }
@@ -80,10 +80,13 @@ fn expect_to_follow(steps: [Step]) {
   }
 }
 
-test "the last drawing of mine that was replaced comes back, whatever was done since" (
-  steps: Steps,
-) {
+// Opening the page is slow, so these are a few long runs.
+test "the last drawing of mine that was replaced comes back, whatever was done since" {
   set_time_limit(120s)
+  choices: List<Step> = Art.all.map(art => Step.put(art))
+    + [:recall, :recall, :undo, :undo, :undo, :redo, :redo, :reload, :refused_paste]
+  var dice = random.new(each(0..4))
+  steps = List.filled_by(50, _ => choices[dice.below(choices.size)])
   expect_to_follow(steps + [:put(:sky), :reload, :put(:blank), :recall])
 }
 
@@ -94,4 +97,28 @@ test "undoing a change of places loses neither drawing, and nor does redoing it"
 
 test "undoing a look at a sample keeps the drawing that was kept before it" {
   expect_to_follow([:put(:ring), :put(:sky), :undo, :reload, :recall])
+}
+
+test "a drawing that another tab has just saved is the one that's kept" {
+  tab = open_with(tee())
+  (drawn, saved) = (on_sheet(tab), tab.stored(:local, "onethread.sketch"))
+  put(tab, :ring)
+  tab.store(:local, "onethread.sketch", saved, is_heard: false)
+  put(tab, :sky)
+  other = open_tab("/")
+  other.click(bring_back)
+  expect on_sheet(other) == drawn and on_sheet(tab) == drawn and not tab.is_visible(bring_back)
+}
+
+test "if the browser can't save, the page goes on, and what it had saved is left whole" {
+  tab = open_with(tee())
+  drawn = on_sheet(tab)
+  tab.set_storage_full(true)
+  put(tab, :ring)
+  pasted = on_sheet(tab)
+  put(tab, :blank)
+  tab.click(bring_back)
+  expect on_sheet(tab) == pasted and pasted != drawn
+  tab.reload()
+  expect on_sheet(tab) == drawn
 }
