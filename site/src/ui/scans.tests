@@ -1,4 +1,5 @@
 // Pictures at their real sizes, which the browser decodes and the page traces.
+import random
 import test_tabs { BrowserTab, becomes_true, css }
 import ../settings { Settings }
 import ./pages { figures, open_with }
@@ -52,4 +53,70 @@ test "a pencil circle on a Letter page is traced whole, and the paper's ruling i
   shown = figures(open_picture(picture))
   expect shown[0] == "0" and inches_in(shown[2])[0].is_near(47.1, 0.25)
   expect inches_in(shown[4]).map(side => side.is_near(15.0, 0.1)) == [true, true]
+}
+
+// A long loop with round ends, in a picture that's six times as wide as it's high. It's a little
+// tilted, so it crosses the pixels at every angle and every offset.
+fn distance_from_loop(x: F64, y: F64, width: F64) -> F64 {
+  (along, across) = (x - width / 2.0, y - width / 12.0 - (x - width / 2.0) / 100.0)
+  (max(along.abs() - 0.4 * width, 0.0).hypot(across) - 0.05 * width).abs()
+}
+
+// How much of a pixel is covered by a line, when their middles are this far apart.
+fn cover(distance: F64, thickness: F64) -> F64 {
+  (thickness / 2.0 + 0.5 - distance).clamp(0.0, 1.0)
+}
+
+// The loop is sewn 18 inches wide, which makes it 38.3 inches round.
+fn expect_the_loop(tab: BrowserTab) {
+  shown = figures(tab)
+  expect tab.is_visible("Found 1 stroke. Undo brings your last drawing back.")
+  expect shown[0] == "0" and inches_in(shown[2])[0].is_near(38.3, 0.2)
+}
+
+test "a line that differs by a third is whole, and one under a fifth is left out, at any size" {
+  set_time_limit(120s)
+  width = each(480, 906, 1350, 1800, 2556, 3600)
+  (paper, ink, ruling, thickness) = each(
+    (255.0, 170.0, 205.0, 2.0),
+    (120.0, 80.0, 97.0, 2.0),
+    (0.0, 85.0, 50.0, 2.0),
+    (240.0, 160.0, 193.0, 7.0),
+  )
+
+  picture = gray_picture(width, width / 6, (x, y) => {
+    ground = if y.floor_mod(50.0) < 4.0 or x.floor_mod(170.0) < 2.0 { ruling } else { paper }
+    ground + (ink - ground) * cover(distance_from_loop(x, y, F64(width)), thickness)
+  })
+
+  expect_the_loop(open_picture(picture))
+}
+
+test "a faint line is whole beside heavy black ones, and across a shadow" {
+  set_time_limit(120s)
+  (width, thickness) = (each(900, 3600), each(2.0, 9.0))
+  picture = gray_picture(width, width / 6, (x, y) => {
+    (across, down) = (x / F64(width), y / F64(width))
+    paper = 250.0 - 60.0 * ((across - 0.7) * 50.0).clamp(0.0, 1.0)
+    is_on_bar = 0.2 < across < 0.6 and 0.045 < down < 0.075
+    faint = cover(distance_from_loop(x, y, F64(width)), thickness)
+    if is_on_bar { 0.0 } else { paper * (1.0 - faint / 3.0) }
+  })
+
+  tab = open_picture(picture)
+  expect tab.is_visible("Found 2 strokes. Undo brings your last drawing back.")
+  expect figures(tab)[0] == "1" and inches_in(figures(tab)[2])[0].is_near(38.3 + 7.4, 0.3)
+}
+
+test "the grain of a large photograph isn't traced, on the paper or on a dark table" {
+  set_time_limit(120s)
+  paper = each(40.0, 200.0)
+  var dice = random.new(1)
+  specks = List.filled_by(100_003, _ => F64(dice.below(21) - 10))
+  picture = gray_picture(3600, 600, (x, y) => {
+    speck = specks[(y * 3600.0 + x).to_int_clamped() % specks.size]
+    speck + paper * (1.0 - 0.7 * cover(distance_from_loop(x, y, 3600.0), 6.0))
+  })
+
+  expect_the_loop(open_picture(picture))
 }
