@@ -4,15 +4,13 @@ import ../clean/weave { chains }
 import ../geometry/point { Point }
 import ../geometry/segment { Segment }
 import ../geometry/stroke { Stroke }
+import ./faint { faint_cells }
 import ./outline { Outline, smoothed }
+import ./shades { Shades, grain }
 import ../geometry/vector
 
 // Ink is this many hundredths as bright as what's round it, or darker.
 const ink_brightness = 80
-
-// Where it's dark, a photograph's grain is as strong as that, so ink is also this many levels
-// darker.
-const grain = 10
 
 // Marks that are shorter than this many pixels, and touch nothing, are dust.
 const dust = 8
@@ -20,11 +18,16 @@ const dust = 8
 // Whether each pixel is ink, in rows. The pixels round the edge never are.
 type Bitmap { width: Int, height: Int, is_ink: List<Bool> }
 
-// There are four bytes for each pixel, which are red, green, blue and alpha.
-pub fn trace_picture(pixels: [u8], width: Int, height: Int) -> List<Outline> {
-  var levels = brightness_of(pixels)
-  if has_light_lines(levels, width, height) { levels = levels.map(level => 255 - level) }
-  var bitmap = find_ink(levels, width, height)
+// The lines are traced in `small`. `full` is the same picture, at up to four times the size.
+pub fn trace_picture(take small: Shades, take full: Shades) -> List<Outline> {
+  if has_light_lines(small) {
+    small.invert()
+    full.invert()
+  }
+
+  var bitmap = find_ink(small)
+  for cell in faint_cells(small, full) { bitmap.ink(cell % small.width, cell / small.width) }
+  bitmap.fill_pinholes()
   bitmap.thin()
   lines = chains(bitmap.links())
   ends = weave.degrees(lines)
@@ -42,20 +45,13 @@ fn outline_of(line: Stroke) -> Outline {
   outline
 }
 
-// What's transparent counts as white.
-fn brightness_of(pixels: [u8]) -> List<Int> {
-  List.filled_by(pixels.size / 4, i => {
-    gray = (Int(pixels[4 * i]) + 2 * Int(pixels[4 * i + 1]) + Int(pixels[4 * i + 2])) / 4
-    255 - (255 - gray) * Int(pixels[4 * i + 3]) / 255
-  })
-}
-
 // How far round a pixel its surroundings go.
 fn reach_in(width: Int, height: Int) -> Int { max(max(width, height) / 16, 4) }
 
 // A line differs from what's on both sides of it, which a shadow or a table's edge doesn't.
 // It's looked for at three widths, since evenly spaced lines can hide from one.
-fn has_light_lines(levels: [Int], width: Int, height: Int) -> Bool {
+fn has_light_lines(picture: Shades) -> Bool {
+  Shades { width, height, levels } = picture
   reach = reach_in(width, height)
   var lightness = 0
   for step in [reach, reach * 3 / 7, reach / 6] {
@@ -73,34 +69,36 @@ fn has_light_lines(levels: [Int], width: Int, height: Int) -> Bool {
 
 // It's above 0 for a pixel that's lighter than both of those that are `step` away, and below 0 for
 // one that's darker. It's squared, so that lines count for much more than grain.
-fn prominence(levels: [Int], at: Int, step: Int) -> Int {
+fn prominence(levels: [u8], at: Int, step: Int) -> Int {
   (before, after) = (levels[at - step], levels[at + step])
-  difference = levels[at] - levels[at].clamp(min(before, after), max(before, after))
+  difference = Int(levels[at]) - levels[at].clamp(min(before, after), max(before, after))
   difference * difference.abs()
 }
 
 // Each pixel is compared with its surroundings, since a photograph is seldom lit evenly.
-fn find_ink(levels: [Int], width: Int, height: Int) -> Bitmap {
+fn find_ink(picture: Shades) -> Bitmap {
+  Shades { width, height, levels } = picture
   sums = running_sums(levels, width, height)
   reach = reach_in(width, height)
-  var is_ink = List.filled((width + 2) * (height + 2), false)
+  var bitmap = Bitmap(width, height)
   for y in 0..height {
     (top, bottom) = (max(y - reach, 0), min(y + reach + 1, height))
     for x in 0..width {
       (left, right) = (max(x - reach, 0), min(x + reach + 1, width))
       total = sums[bottom][right] - sums[bottom][left] - sums[top][right] + sums[top][left]
       count = (right - left) * (bottom - top)
-      level = levels[y * width + x]
-      is_ink[(y + 1) * (width + 2) + x + 1] =
-        level * count * 100 < total * ink_brightness and (level + grain) * count < total
+      level = picture.at(x, y)
+      if level * count * 100 < total * ink_brightness and (level + grain) * count < total {
+        bitmap.ink(x, y)
+      }
     }
   }
 
-  Bitmap { width: width + 2, height: height + 2, is_ink }
+  bitmap
 }
 
 // The total of all that's above and to the left of each pixel's corner.
-fn running_sums(levels: [Int], width: Int, height: Int) -> List<List<Int>> {
+fn running_sums(levels: [u8], width: Int, height: Int) -> List<List<Int>> {
   var sums = List.filled(height + 1, List.filled(width + 1, 0))
   for y in 0..height {
     for x in 0..width {
@@ -111,6 +109,17 @@ fn running_sums(levels: [Int], width: Int, height: Int) -> List<List<Int>> {
   sums
 }
 
+// It has room for a picture of this size, and a border.
+fn Bitmap.new(width: Int, height: Int) -> Bitmap {
+  Bitmap {
+    width: width + 2,
+    height: height + 2,
+    is_ink: List.filled((width + 2) * (height + 2), false),
+  }
+}
+
+fn Bitmap.ink(edit self, x: Int, y: Int) { @is_ink[(y + 1) * @width + x + 1] = true }
+
 fn Bitmap.inked(self) -> List<Int> {
   var pixels = List<Int>()
   for pixel, is_ink in @is_ink {
@@ -118,6 +127,18 @@ fn Bitmap.inked(self) -> List<Int> {
   }
 
   pixels
+}
+
+// The two kinds of ink can close round a pixel at a line's edge, which would be traced as a loop.
+fn Bitmap.fill_pinholes(edit self) {
+  for pixel in @width..@is_ink.size - @width {
+    if @is_ink[pixel - 1]
+        and @is_ink[pixel + 1]
+        and @is_ink[pixel - @width]
+        and @is_ink[pixel + @width] {
+      @is_ink[pixel] = true
+    }
+  }
 }
 
 // Peels ink away from each side in turn until the lines are one pixel wide, by Guo and Hall's

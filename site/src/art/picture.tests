@@ -14,6 +14,10 @@ fn painted(level_at: fn(Int, Int) -> Int) -> List<u8> {
   pixels
 }
 
+fn traced(pixels: [u8]) -> List<Outline> {
+  trace_picture(Shades(pixels, size, size), Shades(pixels, size, size))
+}
+
 fn is_on_ring(x: Int, y: Int, half_width: F64 = 3.0) -> Bool {
   (F64(x - 60).hypot(F64(y - 60)) - 40.0).abs() <= half_width
 }
@@ -25,12 +29,8 @@ fn is_the_ring(outlines: [Outline]) -> Bool {
 }
 
 test "a thick ring is one closed line down its middle, in dark ink or light" {
-  expect is_the_ring(
-    trace_picture(painted((x, y) => if is_on_ring(x, y) { 20 } else { 250 }), size, size)
-  )
-  expect is_the_ring(
-    trace_picture(painted((x, y) => if is_on_ring(x, y) { 250 } else { 20 }), size, size)
-  )
+  expect is_the_ring(traced(painted((x, y) => if is_on_ring(x, y) { 20 } else { 250 })))
+  expect is_the_ring(traced(painted((x, y) => if is_on_ring(x, y) { 250 } else { 20 })))
 }
 
 test "neither a shadow nor dust is taken for a line" {
@@ -39,7 +39,7 @@ test "neither a shadow nor dust is taken for a line" {
     if is_on_ring(x, y) or (x / 3 == 20 and y / 3 == 20) { paper / 2 } else { paper }
   })
 
-  expect is_the_ring(trace_picture(pixels, size, size))
+  expect is_the_ring(traced(pixels))
 }
 
 test "a T is three lines that meet" {
@@ -47,21 +47,21 @@ test "a T is three lines that meet" {
     if (20 <= y < 25 and 10 <= x < 110) or (58 <= x < 63 and 20 <= y < 100) { 0 } else { 255 }
   })
 
-  lines = trace_picture(pixels, size, size)
+  lines = traced(pixels)
   ends = lines.flat_map(line => [line[0], line[line.size - 1]])
   expect lines.size == 3 and ends.count(end => end.x.is_near(61.0, 2.0) and end.y < 26.0) == 3
 }
 
 test "a blank or transparent picture has no lines" {
-  expect trace_picture(painted((_, _) => 255), size, size).is_empty()
-  expect trace_picture(List.filled(size * size * 4, u8(0)), size, size).is_empty()
+  expect traced(painted((_, _) => 255)).is_empty()
+  expect traced(List.filled(size * size * 4, u8(0))).is_empty()
 }
 
 fn has_the_ring(outlines: [Outline]) -> Bool { outlines.any(it => is_the_ring([copy it])) }
 
 test "a drawing that's photographed in dim light is traced" {
   pixels = painted((x, y) => if is_on_ring(x, y) { 17 } else { 85 })
-  expect is_the_ring(trace_picture(pixels, size, size))
+  expect is_the_ring(traced(pixels))
 }
 
 test "so is one on a dark table, which has more of the picture than the paper has" {
@@ -70,7 +70,7 @@ test "so is one on a dark table, which has more of the picture than the paper ha
     if is_on_paper and not is_on_ring(x, y) { 150 } else { 10 }
   })
 
-  expect has_the_ring(trace_picture(pixels, size, size))
+  expect has_the_ring(traced(pixels))
 }
 
 // Shades that are much closer than these are too faint to be told from a shadow.
@@ -81,7 +81,7 @@ test "a line is found in any shade on any other, lighter or darker, and through 
   pixels = painted(
     (x, y) => (if is_on_ring(x, y, half_width: 1.5) { ink } else { paper }) + specks[y * size + x]
   )
-  lines = trace_picture(pixels, size, size)
+  lines = traced(pixels)
   expect if ink == paper { lines.is_empty() } else { is_the_ring(lines) }
 }
 
@@ -93,7 +93,7 @@ test "a crosshatch is traced along its lines and not between them, however far a
     (if x % spacing == 3 or y % spacing == 3 { 255 - paper } else { paper }) + specks[y * size + x]
   })
 
-  points = trace_picture(pixels, size, size).flat_map(line => line)
+  points = traced(pixels).flat_map(line => line)
   is_on_line =
     points.map(it => [it.x, it.y].any(at => at.floor_mod(F64(spacing)).is_near(4.0, 1.0)))
   expect points.size > 4 * size and not is_on_line.has(false)

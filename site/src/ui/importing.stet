@@ -3,14 +3,17 @@ import browser
 import widgets/toasts
 import ../art/outline { Outline }
 import ../art/picture { trace_picture }
+import ../art/shades { Shades }
 import ../art/sketch { Sketch, centered_on_sheet, strokes_of }
 import ../art/svg { read_svg }
 import ./studio
 
 const largest_svg = 5_000_000
 
-// A picture is traced at this many pixels along its longer side.
-const tracing_size = 900.0
+// A picture is traced at this many pixels along its longer side, and searched for faint lines at up
+// to four times as many.
+const tracing_size = 900
+const searching_size = 4 * tracing_size
 
 table Problem  | message: Str {
   not_line_art | "That isn't line art. Paste or open a picture, or an SVG file or its text."
@@ -66,13 +69,17 @@ fn use_svg(source: Str) {
 
 fn trace(bytes: [u8]) -> List<Outline> {
   bitmap = await window.create_image_bitmap(Blob([Uint8Array(bytes)]))
-  scale = tracing_size / F64(max(bitmap.width, bitmap.height))
-  width = (F64(bitmap.width) * scale).to_int_clamped(1)
-  height = (F64(bitmap.height) * scale).to_int_clamped(1)
+  full_size = max(bitmap.width, bitmap.height).clamp(tracing_size, searching_size)
+  trace_picture(shades_of(bitmap, tracing_size), shades_of(bitmap, full_size))
+}
+
+fn shades_of(bitmap: ImageBitmap, size: Int) -> Shades {
+  longer = max(bitmap.width, bitmap.height)
+  (width, height) = (max(bitmap.width * size / longer, 1), max(bitmap.height * size / longer, 1))
   pen = OffscreenCanvas(width, height).get_context("2d") else panic("a new canvas has a 2D context")
   pen.image_smoothing_quality = :high
   pen.draw_image(bitmap, 0, 0, F64(width), F64(height))
-  trace_picture(pen.get_image_data(0, 0, width, height).data.list(), width, height)
+  Shades(pen.get_image_data(0, 0, width, height).data.list(), width, height)
 }
 
 fn use_outlines(outlines: [Outline]) {

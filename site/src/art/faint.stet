@@ -1,0 +1,89 @@
+// Finds the thin, faint lines that blend into the paper when a picture is shrunk for tracing. The
+// small picture says how bright the paper is, and the full one says whether a line is on it. A cell
+// is a pixel of the small one, and a spot is two pixels each way of the full one, which is as thin
+// as a line gets.
+import ./shades { Shades, grain }
+
+// A spot on a line is this many hundredths as bright as its ground, or darker. That's more than a
+// fifth, and less than the quarter that's left of a third when a line straddles the pixels.
+const line_brightness = 78
+
+// Grain is measured apart for each band of this many levels, since it varies with the light.
+const band = 32
+
+// Returns the cells that have a line in them, each as its place in the small picture's levels.
+pub fn faint_cells(small: Shades, full: Shades) -> List<Int> {
+  grounds = grounds_of(small)
+  depths = least_depths(small, full, grounds)
+  var counts = List.filled(grounds.size, 0), cells = List<Int>()
+  for cell, ground in grounds {
+    limit = min(4 * ground * line_brightness / 100, 4 * ground - depths[ground / band])
+    (column, row) = (cell % small.width, cell / small.width)
+    (left, right) = (column * full.width / small.width, (column + 1) * full.width / small.width)
+    (top, bottom) = (row * full.height / small.height, (row + 1) * full.height / small.height)
+    for y in max(top, 1)..min(bottom, full.height - 1) {
+      for x in max(left, 1)..min(right, full.width - 1) {
+        if 4 * full.at(x, y) >= limit { continue }
+        if min(spot_at(full, x, y), spot_at(full, x - 1, y - 1)) < limit { counts[cell] += 1 }
+      }
+    }
+
+    if counts[cell] > 0 { cells.push(cell) }
+  }
+
+  // A line runs on into the next cells, and a speck doesn't.
+  least = 2 * max(full.width, full.height) / max(small.width, small.height)
+  cells.filter(cell => total_round(counts, cell, small.width) >= least)
+}
+
+// The total of a spot's four levels.
+fn spot_at(full: Shades, x: Int, y: Int) -> Int {
+  full.at(x, y) + full.at(x + 1, y) + full.at(x, y + 1) + full.at(x + 1, y + 1)
+}
+
+// The brightest that it is on both sides of each cell, whichever way a line might run. Unlike an
+// average, that isn't dimmed by other lines nearby.
+fn grounds_of(small: Shades) -> List<Int> {
+  var grounds = List<Int>()
+  for y in 0..small.height {
+    for x in 0..small.width {
+      var ground = 0
+      for step in [2, 4, 8, 16] {
+        dx = min(step, min(x, small.width - 1 - x))
+        dy = min(step, min(y, small.height - 1 - y))
+        ground = max(ground, min(small.at(x - dx, y), small.at(x + dx, y)))
+        ground = max(ground, min(small.at(x, y - dy), small.at(x, y + dy)))
+        ground = max(ground, min(small.at(x - dx, y - dy), small.at(x + dx, y + dy)))
+        ground = max(ground, min(small.at(x - dx, y + dy), small.at(x + dx, y - dy)))
+      }
+
+      grounds.push(ground)
+    }
+  }
+
+  grounds
+}
+
+// How much darker than its ground a spot has to be, in each band, not to be grain. Shrinking hasn't
+// smoothed it here, so it's five times the usual difference between one spot and the next.
+fn least_depths(small: Shades, full: Shades, grounds: [Int]) -> List<Int> {
+  var differences = List.filled(256 / band, List<Int>())
+  for cell in 0..grounds.size by 7 {
+    x = cell % small.width * full.width / small.width
+    y = cell / small.width * full.height / small.height
+    if x + 3 < full.width and y + 1 < full.height {
+      differences[grounds[cell] / band].push((spot_at(full, x, y) - spot_at(full, x + 2, y)).abs())
+    }
+  }
+
+  differences.map(all => max(4 * grain, 5 * (all.sorted().get(all.size / 2) else 0)))
+}
+
+fn total_round(counts: [Int], cell: Int, width: Int) -> Int {
+  var total = 0
+  for middle in [cell - width, cell, cell + width] {
+    for at in max(middle - 1, 0)..min(middle + 2, counts.size) { total += counts[at] }
+  }
+
+  total
+}
