@@ -98,3 +98,22 @@ test "a crosshatch is traced along its lines and not between them, however far a
     points.map(it => [it.x, it.y].any(at => at.floor_mod(F64(spacing)).is_near(4.0, 1.0)))
   expect points.size > 4 * size and not is_on_line.has(false)
 }
+
+// The paper's corners are light between two darks, as a light line is.
+test "a faint line is found on paper that lies askew on a table, whichever is the darker" {
+  tilt = each(0.03, 0.2, 0.8)
+  (table_top, paper, ink) = each((20, 210, 140), (0, 255, 170), (240, 30, 105))
+  var levels = List<u8>()
+  for y in -240..240 {
+    for x in -240..240 {
+      along = F64(x) * tilt.cos() + F64(y) * tilt.sin()
+      across = F64(y) * tilt.cos() - F64(x) * tilt.sin()
+      is_ink = (along.hypot(across) - 40.0).abs() <= 1.0
+      is_paper = max(along.abs(), across.abs()) < 150.0
+      levels.push(u8(if is_ink { ink } else if is_paper { paper } else { table_top }))
+    }
+  }
+
+  picture = Shades { width: 480, height: 480, levels }
+  expect has_the_ring(trace_picture(picture, picture).map(line => line.map(it => it - 180.0)))
+}
