@@ -12,6 +12,9 @@ import ../geometry/vector
 // Ink is this many hundredths as bright as what's round it, or darker.
 const ink_brightness = 80
 
+// A line that differs by this many levels is plain to see, and a stronger one is no more a line.
+const plain_difference = 48
+
 // Marks that are shorter than this many pixels, and touch nothing, are dust.
 const dust = 8
 
@@ -56,22 +59,34 @@ fn has_light_lines(picture: Shades) -> Bool {
   var lightness = 0
   for step in [reach, reach * 3 / 7, reach / 6] {
     for y in 0..height {
-      for x in 0..width {
-        at = y * width + x
-        if step <= x < width - step { lightness += prominence(levels, at, step) }
-        if step <= y < height - step { lightness += prominence(levels, at, step * width) }
-      }
+      lightness += lightness_along(levels, y * width, 1, width, step)
     }
+
+    for x in 0..width { lightness += lightness_along(levels, x, width, height, step) }
   }
 
   lightness > 0
+}
+
+// Each light line that a row or a column crosses counts for, and each dark one against. Only its
+// rise and fall are counted, so that the broad corner of a sheet can't outweigh a pencil line.
+fn lightness_along(levels: [u8], start: Int, stride: Int, count: Int, step: Int) -> Int {
+  var lightness = 0, last = 0
+  for i in step..count - step {
+    next = prominence(levels, start + i * stride, step * stride)
+    lightness += (max(next, 0) - max(last, 0)).abs() - (min(next, 0) - min(last, 0)).abs()
+    last = next
+  }
+
+  lightness
 }
 
 // It's above 0 for a pixel that's lighter than both of those that are `step` away, and below 0 for
 // one that's darker. It's squared, so that lines count for much more than grain.
 fn prominence(levels: [u8], at: Int, step: Int) -> Int {
   (before, after) = (levels[at - step], levels[at + step])
-  difference = Int(levels[at]) - levels[at].clamp(min(before, after), max(before, after))
+  excess = Int(levels[at]) - levels[at].clamp(min(before, after), max(before, after))
+  difference = excess.clamp(-plain_difference, plain_difference)
   difference * difference.abs()
 }
 
