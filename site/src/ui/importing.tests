@@ -1,6 +1,6 @@
 import test_tabs { BrowserTab, css, wait, becomes_true }
 import ../settings { Settings }
-import ./pages { figures, go_to, open_at, open_with, tee }
+import ./pages { circle, figures, go_to, open_at, open_with, tee }
 
 with test_tabs
 
@@ -45,6 +45,32 @@ test "a notice says when the lines may not be what the file shows" {
   expect tab.is_visible("Found 1 stroke. Undo brings your last drawing back.")
   expect tab.is_visible("Its clipping, markers or some styles were ignored, so check the lines.")
     == is_warned
+}
+
+const circle_figures: List<Text> = ["0", "474", "47.1 in", "0 in", "15 in × 15 in"]
+const off_page_notice = "Something off the page was left out."
+
+test "a scrap beside an SVG's page is left out with a notice, unless the file has no page" {
+  scrap = `<circle cx="400" cy="50" r="10" fill="none" stroke="black"/>`
+  both = circle.replace("</svg>", scrap + "</svg>")
+  tab = open_with([], Settings {})
+  tab.paste(css(".app"), both)
+  expect figures(tab) == circle_figures and tab.is_visible(off_page_notice)
+  tab.reload()
+  tab.paste(css(".app"), both.replace(` viewBox="0 0 100 100"`, ""))
+  expect figures(tab)[0] == "1" and figures(tab)[4] == "18 in × 3.6 in"
+  expect not tab.is_visible(off_page_notice)
+}
+
+test "a circle that's half off its page is sewn whole, and one that's wholly off gives no lines" {
+  tab = open_with([], Settings {})
+  tab.paste(css(".app"), circle.replace(`cx="50"`, `cx="100"`))
+  expect figures(tab) == circle_figures and not tab.is_visible(off_page_notice)
+  tab.click("Night sky")
+  sky = figures(tab)
+  tab.paste(css(".app"), circle.replace(`cx="50"`, `cx="400"`))
+  expect figures(tab) == sky
+  expect tab.is_visible(Problem.no_lines.message) and tab.is_visible(off_page_notice)
 }
 
 test "a file can be opened or dropped" {
