@@ -33,6 +33,8 @@ pub type Sheet {
   by_selector: Map<Text, Winners> = Map(),
   // Whether some other rule sets a wanted property, so that any shape may have more than it seems.
   pub readonly has_unread_rules: Bool = false,
+  // Whether such a rule sets a transform, so that any shape may not be where it seems.
+  pub readonly has_unread_moves: Bool = false,
 }
 
 pub fn Sheet.new(source: Str) -> Sheet {
@@ -56,6 +58,7 @@ pub fn Sheet.new(source: Str) -> Sheet {
 fn Sheet.add(edit self, selector: Str, body: Str, position: Int) {
   key = simple(selector) else {
     if wanted.any(name => body.contains(name)) { @has_unread_rules = true }
+    if body.contains("transform") { @has_unread_moves = true }
     return
   }
 

@@ -5,6 +5,9 @@ import ../geometry/vector { Vector }
 
 pub type Outline = List<Vector>
 
+// A curve is kept as straight parts, and the true one is no more than `bulge` from them.
+pub data Figure { outlines: List<Outline> = [], bulge: F64 = 0.0 }
+
 // A straight part is never more than three degrees of an arc.
 const arc_step = tau / 120.0
 
@@ -12,6 +15,10 @@ const arc_step = tau / 120.0
 pub fn arc(radii: Vector, from: F64, sweep: F64) -> Outline {
   count = (sweep.abs() / arc_step).ceil().to_int_clamped(1, 120)
   List.filled_by(count + 1, i => turn_of(from + sweep * F64(i) / F64(count)).times(radii))
+}
+
+pub fn bulge_of_arc(radii: Vector, sweep: F64) -> F64 {
+  max(radii.x, radii.y) * (1.0 - (min(sweep.abs(), arc_step) / 2.0).cos())
 }
 
 pub fn ellipse(center: Vector, radii: Vector) -> Outline {

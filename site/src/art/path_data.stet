@@ -3,7 +3,7 @@
 import math { tau }
 import vectors { vec2 }
 import ../geometry/vector { Vector }
-import ./outline { Outline, arc, turn_of }
+import ./outline { Figure, Outline, arc, bulge_of_arc, turn_of }
 
 const parts_to_a_curve = 32
 const separators = ascii_set(" ,\t\r\n")
@@ -53,9 +53,16 @@ pub fn numbers_in(text: Str) -> List<F64> {
 // The last control point of the curve before, which a smooth curve of the same kind mirrors.
 type Control = nothing | cubic(Vector) | quadratic(Vector)
 
-type Pen { outlines: List<Outline> = [], at: Vector = Vector.zero(), control: Control = :nothing }
+type Pen {
+  outlines: List<Outline> = [],
+  at: Vector = Vector.zero(),
+  control: Control = :nothing,
+  bulge: F64 = 0.0,
+}
 
-pub fn read_path(data: Str) -> List<Outline> {
+pub fn read_path(data: Str) -> List<Outline> { read_figure(data).outlines }
+
+pub fn read_figure(data: Str) -> Figure {
   var reader = Reader { text: data.bytes }, pen = Pen {}, command: u8 = ' '
   while reader.peek() is some(next) {
     if next is 'a'..='z' | 'A'..='Z' {
@@ -73,7 +80,7 @@ pub fn read_path(data: Str) -> List<Outline> {
     if command == 'm' { command = 'l' }
   }
 
-  pen.outlines.filter(outline => outline.size >= 2)
+  Figure { outlines: pen.outlines.filter(outline => outline.size >= 2), bulge: pen.bulge }
 }
 
 // Returns none if the command or its numbers can't be read.
@@ -133,6 +140,10 @@ fn Pen.close(edit self) {
 
 fn Pen.curve_to(edit self, first: Vector, second: Vector, end: Vector) {
   start = copy @at
+
+  // It bends most at an end, by 6 times this, and a part bulges by an eighth of its own bend.
+  bend = max((start - first * 2.0 + second).length(), (first - second * 2.0 + end).length())
+  @bulge = max(@bulge, bend * 6.0 / 8.0 / F64(parts_to_a_curve * parts_to_a_curve))
   for i in 1..parts_to_a_curve {
     t = F64(i) / F64(parts_to_a_curve)
     (a, b, c) = (start.mix(first, t), first.mix(second, t), second.mix(end, t))
@@ -164,6 +175,7 @@ fn Pen.arc_to(
   clockwise = first.cross(last).atan2(first.dot(last)).floor_mod(tau)
   sweep = if is_clockwise { clockwise } else { clockwise - tau }
   points = arc(radii * growth, first.y.atan2(first.x), sweep)
+  @bulge = max(@bulge, bulge_of_arc(radii * growth, sweep))
   start = copy @at
   for point in points[1..points.size - 1] {
     @line_to(start + (point - points[0]).rotate(turn_of(tilt)))

@@ -1,25 +1,26 @@
 // The outline of each kind of shape in an SVG file.
 import html { Tag }
+import math { tau }
 import vectors { vec2 }
 import ../geometry/vector { Vector }
-import ./outline { Outline, ellipse }
-import ./path_data { read_path }
+import ./outline { Figure, bulge_of_arc, ellipse }
+import ./path_data { read_figure }
 import ./viewport { Frame, length, pair }
 
 // Percentages are of `room`. As in a browser, a shape with no width or height isn't drawn.
-pub fn outlines_of(tag: Tag, room: Vector) -> List<Outline> {
+pub fn figure_of(tag: Tag, room: Vector) -> Figure {
   match tag.name {
-    "path" => read_path(tag.get("d") else "")
-    "polyline" => read_path("M{tag.get("points") else ""}")
-    "polygon" => read_path("M{tag.get("points") else ""}z")
-    "line" => [[pair(tag, "x1", "y1", room), pair(tag, "x2", "y2", room)]]
+    "path" => read_figure(tag.get("d") else "")
+    "polyline" => read_figure("M{tag.get("points") else ""}")
+    "polygon" => read_figure("M{tag.get("points") else ""}z")
+    "line" => Figure { outlines: [[pair(tag, "x1", "y1", room), pair(tag, "x2", "y2", room)]] }
     "circle" => {
       radius = length(tag, "r", room.length() / 2.0.sqrt()) else 0.0
       oval(pair(tag, "cx", "cy", room), vec2(radius, radius))
     }
     "ellipse" => oval(pair(tag, "cx", "cy", room), radii_of(tag, room))
     "rect" => rectangle(frame_of(tag, room), radii_of(tag, room))
-    else => []
+    else => Figure {}
   }
 }
 
@@ -33,15 +34,16 @@ fn radii_of(tag: Tag, room: Vector) -> Vector {
   vec2(x else y else 0.0, y else x else 0.0).max(Vector.zero())
 }
 
-fn oval(center: Vector, radii: Vector) -> List<Outline> {
-  if radii.x > 0.0 and radii.y > 0.0 { [ellipse(center, radii)] } else { [] }
+fn oval(center: Vector, radii: Vector) -> Figure {
+  if not (radii.x > 0.0 and radii.y > 0.0) { return Figure {} }
+  Figure { outlines: [ellipse(center, radii)], bulge: bulge_of_arc(radii, tau) }
 }
 
-fn rectangle(frame: Frame, radii: Vector) -> List<Outline> {
-  if frame.is_empty() { return [] }
+fn rectangle(frame: Frame, radii: Vector) -> Figure {
+  if frame.is_empty() { return Figure {} }
   (rx, ry) = (min(radii.x, frame.size.x / 2.0), min(radii.y, frame.size.y / 2.0))
   (across, down, corner) = (frame.size.x - 2.0 * rx, frame.size.y - 2.0 * ry, "a{rx} {ry} 0 0 1")
   top_and_right = "h{across} {corner} {rx} {ry} v{down} {corner} {-rx} {ry}"
   bottom_and_left = "h{-across} {corner} {-rx} {-ry} v{-down} {corner} {rx} {-ry}"
-  read_path("M{frame.corner.x + rx} {frame.corner.y} {top_and_right} {bottom_and_left}")
+  read_figure("M{frame.corner.x + rx} {frame.corner.y} {top_and_right} {bottom_and_left}")
 }

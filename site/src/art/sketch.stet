@@ -93,11 +93,11 @@ fn parts_on_sheet(outline: Outline) -> List<Outline> {
   parts
 }
 
-// The part of a straight line that's on the sheet, by Liang and Barsky's method.
-pub fn clipped(from: Vector, to: Vector) -> (Vector, Vector)? {
+// The part of a straight line that's on a sheet, by Liang and Barsky's method.
+pub fn clipped(from: Vector, to: Vector, size: Vector = sheet_size) -> (Vector, Vector)? {
   var enters = 0.0, leaves = 1.0
   for axis in 0..2 {
-    (start, edge) = (from.component(axis), sheet_size.component(axis))
+    (start, edge) = (from.component(axis), size.component(axis))
     change = to.component(axis) - start
     if change == 0.0 {
       if start < 0.0 or start > edge { return none }

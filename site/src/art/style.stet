@@ -1,4 +1,4 @@
-// The properties of an SVG element that say whether it's seen.
+// The properties of an SVG element that say whether it's seen, and where.
 import ./cascade { Properties, unfollowed }
 
 // A fill or a stroke. It takes both a color and some opacity to be seen.
@@ -18,6 +18,8 @@ pub data Style {
   fill: Paint = Paint { has_color: true },
   stroke: Paint = Paint { has_color: false },
   is_visible: Bool = true,
+  // Whether a style that's ignored may have put it somewhere else.
+  may_be_moved: Bool = false,
 }
 
 pub fn Style.within(self, own: Properties) -> Style {
@@ -26,6 +28,7 @@ pub fn Style.within(self, own: Properties) -> Style {
     fill: @fill.within(own, "fill"),
     stroke: @stroke.within(own, "stroke"),
     is_visible: visibility.map(it => it != "hidden" and it != "collapse") else @is_visible,
+    may_be_moved: @may_be_moved or own.has("transform") or own.has("transform-origin"),
   }
 }
 

@@ -1,10 +1,12 @@
-// Takes the lines out of an SVG file. Every shape that's painted gives its outline.
+// Takes the lines out of an SVG file. Every shape that's painted, and isn't off the page, gives its
+// outline.
 import html { Tag }
 import vectors { vec2 }
 import ../geometry/vector { Vector }
 import ./cascade { Properties, Sheet }
 import ./outline { Outline }
-import ./shapes { outlines_of }
+import ./page { meets_page, page_of }
+import ./shapes { figure_of }
 import ./style { Style, has_unfollowed, hides_all }
 import ./transform { Transform, read_transform, shift }
 import ./viewport { Frame, fitting, pair, view_of }
@@ -23,6 +25,8 @@ pub data LineArt {
   has_more: Bool = false,
   // Whether a rectangle was left out because it only colors the page.
   has_backdrop: Bool = false,
+  // Whether a shape was left out because it's off the page.
+  has_scraps: Bool = false,
   // Whether it has clipping, markers or styles that were ignored.
   is_approximate: Bool = false,
 }
@@ -36,13 +40,15 @@ type Document {
   root: Size? = none,
   // Whether a style sheet may paint some shapes, though we can't tell which.
   has_unread_rules: Bool = false,
+  // Whether it may move some, in the same way.
+  has_unread_moves: Bool = false,
 }
 
 // What an element has from those that it's in. Its percentages are of `room`.
 data Context { place: Transform, room: Vector, style: Style = Style {} }
 
-// `page` is all that the file shows.
-type Tracer { page: Frame, art: LineArt, work: Int = 0 }
+// A background would fill `shown`. There's no `page` if the file doesn't say how large it is.
+type Tracer { shown: Frame, page: Frame?, art: LineArt, work: Int = 0 }
 
 // The outlines are in the units of the file's own viewBox.
 pub fn read_svg(source: Str) -> LineArt fails TooDetailed {
@@ -55,17 +61,25 @@ pub fn read_svg(source: Str) -> LineArt fails TooDetailed {
   // The art will be scaled and centered anyway, so all that matters of its size is any stretching.
   fit = fitting(tag, Frame { corner: Vector.zero(), size })
   stretch = if fit.down.y > 0.0 and fit.across.x > 0.0 { fit.down.y / fit.across.x } else { 1.0 }
-  place = Transform { down: vec2(0.0, stretch) }
   var tracer = Tracer {
-    page: Frame { corner: place.apply(shown.corner), size: place.apply(shown.size) },
+    shown,
+    page: page_of(tag),
     art: LineArt { is_approximate: document.has_unread_rules },
   }
 
-  tracer.trace(document, root, Context { place, room: shown.size }) catch TooDeep { .. } {
-    fail TooDetailed {}
-  }
+  style = Style { may_be_moved: document.has_unread_moves }
+  context = Context { place: Transform {}, room: shown.size, style }
+  tracer.trace(document, root, context) catch TooDeep { .. } { fail TooDetailed {} }
 
-  tracer.art
+  // The outermost transform moves the page along with its contents, so it comes last.
+  place = Transform { down: vec2(0.0, stretch) }.after(transform_of(tag))
+  LineArt { ..tracer.art, outlines: placed(tracer.art.outlines, place) }
+}
+
+fn transform_of(tag: Tag) -> Transform { read_transform(tag.get("transform") else "") }
+
+fn placed(outlines: [Outline], place: Transform) -> List<Outline> {
+  outlines.map(outline => outline.map(point => place.apply(point)))
 }
 
 fn parse(source: Str) -> Document {
@@ -93,6 +107,7 @@ fn parse(source: Str) -> Document {
   sheet = Sheet(css)
   for edit element in document.elements { element.own = sheet.properties_of(element.tag) }
   document.has_unread_rules = sheet.has_unread_rules
+  document.has_unread_moves = sheet.has_unread_moves
   document
 }
 
@@ -105,7 +120,7 @@ fn Tracer.trace(edit self, document: Document, number: Size, outer: Context, use
   @spend(1)
   if hides_all(own) or (tag.name == "symbol" and user is none) { return }
   if has_unfollowed(own) { @art.is_approximate = true }
-  place = outer.place.after(read_transform(tag.get("transform") else ""))
+  place = if number == document.root { outer.place } else { outer.place.after(transform_of(tag)) }
   inner = Context { place, room: outer.room, style: outer.style.within(own) }
   match tag.name {
     "svg" | "symbol" if number != document.root => {
@@ -138,28 +153,37 @@ fn Tracer.draw(edit self, document: Document, tag: Tag, context: Context) {
 
   may_be_stroked = context.style.stroke.is_seen() or document.has_unread_rules
   if not may_be_stroked and not context.style.fill.is_seen() { return }
-  outlines = outlines_of(tag, context.room).map(it => it.map(point => context.place.apply(point)))
+  figure = figure_of(tag, context.room)
+  outlines = placed(figure.outlines, context.place)
+  if outlines.is_empty() { return }
   @spend(outlines.sum(outline => outline.size))
 
   // Many programs put a rectangle with no outline behind a drawing, to color the page.
-  if not may_be_stroked and outlines is [only] and @is_page(only, is_rect: tag.name == "rect") {
+  if not may_be_stroked and outlines is [only] and @is_backdrop(only, is_rect: tag.name == "rect") {
     @art.has_backdrop = true
+  } else if not context.style.may_be_moved
+      and @is_off_page(outlines, context.place.reach() * figure.bulge) {
+    @art.has_scraps = true
   } else {
     @art.outlines.append(outlines)
   }
 }
 
+fn Tracer.is_off_page(self, outlines: [Outline], slack: Vector) -> Bool {
+  @page is some(page) and not outlines.any(outline => meets_page(outline, page, slack))
+}
+
 // A <rect> may have round corners, but any other shape has to fill the page.
-fn Tracer.is_page(self, outline: Outline, is_rect: Bool) -> Bool {
+fn Tracer.is_backdrop(self, outline: Outline, is_rect: Bool) -> Bool {
   var low = outline[0], high = outline[0], area = 0.0
   for i in 1..outline.size {
     (low, high) = (low.min(outline[i]), high.max(outline[i]))
     area += (outline[i - 1] - outline[0]).cross(outline[i] - outline[0]) / 2.0
   }
 
-  off = (low - @page.corner).length() + (high - @page.corner - @page.size).length()
+  off = (low - @shown.corner).length() + (high - @shown.corner - @shown.size).length()
   is_filled = is_rect or area.abs() >= 0.999 * (high.x - low.x) * (high.y - low.y)
-  is_filled and off < @page.size.length() / 50.0
+  is_filled and off < @shown.size.length() / 50.0
 }
 
 fn Tracer.spend(edit self, work: Int) {

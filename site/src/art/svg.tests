@@ -1,10 +1,18 @@
 // The box round each outline, as left, top, right and bottom.
-fn boxes(body: Str) -> List<List<Int>> {
-  art = read_svg(`<?xml version="1.0"?><svg viewBox="0 0 100 80">` + body + "</svg>")
-  art.outlines.map(outline => {
+fn boxes_in(file: Str) -> List<List<Int>> {
+  read_svg(file).outlines.map(outline => {
     (xs, ys) = (outline.map(it => it.x), outline.map(it => it.y))
     [xs.min(), ys.min(), xs.max(), ys.max()].map(it => (it else 0.0).round().to_int_clamped())
   })
+}
+
+fn boxes(body: Str) -> List<List<Int>> {
+  boxes_in(`<?xml version="1.0"?><svg viewBox="0 0 100 80">` + body + "</svg>")
+}
+
+// There's as much room, but no page to fall off.
+fn boxes_anywhere(body: Str) -> List<List<Int>> {
+  boxes_in("<svg><svg width='100' height='80'>{body}</svg></svg>")
 }
 
 test "each kind of shape gives its outline" {
@@ -147,7 +155,8 @@ test "lengths are read in their units" {
     ("<ellipse cx='50' cy='40' ry='7'/>", [43, 33, 57, 47]),
   )
 
-  expect boxes(body) == [box]
+  expect boxes_anywhere(body) == [box]
+  expect boxes(body) == if box[1] > 80 { [] } else { [box] }
 }
 
 test "a nested svg or a symbol is fitted into its place" {
@@ -180,7 +189,8 @@ test "a nested svg or a symbol is fitted into its place" {
       [3, 0, 13, 20],
     ),
   ] {
-    expect boxes(body) == [box]
+    expect boxes_anywhere(body) == [box]
+    expect boxes(body) == if box[1] > 80 { [] } else { [box] }
   }
 }
 

@@ -15,6 +15,9 @@ pub fn Transform.apply(self, point: Vector) -> Vector { @stretch(point) + @origi
 
 fn Transform.stretch(self, step: Vector) -> Vector { @across * step.x + @down * step.y }
 
+// The furthest that a step of length 1, in any direction, can go across and go down.
+pub fn Transform.reach(self) -> Vector { vec2(@across.x.hypot(@down.x), @across.y.hypot(@down.y)) }
+
 // The transform that does `inner`, and then this one.
 pub fn Transform.after(self, inner: Transform) -> Transform {
   Transform {

@@ -50,6 +50,12 @@ fn use_svg(source: Str) {
   if not source.contains("<svg") { fail Problem.not_line_art }
   if source.size > largest_svg { fail Problem.too_detailed }
   art = read_svg(source) catch _ { fail Problem.too_detailed }
+
+  // This is said first, since it may be why there are no lines.
+  if art.has_scraps {
+    toasts.show("Something off the page was left out.", kind: :warning)
+  }
+
   use_outlines(art.outlines)
   if art.has_more {
     toasts.show("Its text and embedded pictures were left out.", kind: :warning)
