@@ -104,6 +104,16 @@ test "a paste into a field is only that" {
   expect tab.is_visible("Longest stitch") and tab.count(css(".toast")) == 0
 }
 
+test "a paste replaces the drawing while a list has the focus" {
+  (stage, list, choice) =
+    each(("Draw", "Symmetry", "Mirror"), ("Sew", "Sewing order", "Left to right"))
+  tab = open_at(stage, tee(), Settings {})
+  tab.type(list, choice)
+  expect tab.is_focused(list)
+  tab.paste(list, circle)
+  expect figures(tab) == circle_figures and tab.is_visible("Your drawing")
+}
+
 // A bitmap file is the simplest picture to write out. This one has 3 bytes a pixel, bottom row
 // first.
 fn picture_of_tee() -> List<u8> {
