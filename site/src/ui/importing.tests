@@ -114,6 +114,26 @@ test "a paste replaces the drawing while a list has the focus" {
   expect figures(tab) == circle_figures and tab.is_visible("Your drawing")
 }
 
+test "a paste is taken from every kind of control, except one that can be typed in" {
+  (stage, control, is_typed_in) = each(
+    ("Draw", "Pen", false),
+    ("Draw", "Symmetry", false),
+    ("Clean", "Close gaps", false),
+    ("Size", "Design size", false),
+    ("Size", "Width", true),
+    ("Sew", "Sewing order", false),
+    ("Sew", "Needle position", false),
+    ("Sew", "Longest stitch", true),
+    ("Export", "Download CSV", false),
+  )
+
+  tab = open_at(stage, tee())
+  tab.focus(control)
+  tab.paste(control, two_shapes)
+  expect figures(tab)[1] == if is_typed_in { "42" } else { "71" }
+  if is_typed_in { expect tab.value(control).contains(two_shapes) }
+}
+
 // A bitmap file is the simplest picture to write out. This one has 3 bytes a pixel, bottom row
 // first.
 fn picture_of_tee() -> List<u8> {
