@@ -1,3 +1,4 @@
+import browser
 import icons { Icon }
 import site
 import uploads
@@ -77,8 +78,10 @@ fn receive(files: [File]) {
   go_to(:draw)
 }
 
+// A select counts as a text field, since typing picks from it, but nothing can be pasted into one.
 fn paste(event: TextEvent) {
-  if event.in_text_field or not event.files.is_empty() { return }
+  is_in_list = browser.event_of(event.handle)?.target?.as<HTMLSelectElement>() is not none
+  if (event.in_text_field and not is_in_list) or not event.files.is_empty() { return }
   if importing.paste_text(event.text) { go_to(:draw) }
 }
 

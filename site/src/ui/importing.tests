@@ -111,7 +111,7 @@ test "a paste replaces the drawing while a list has the focus" {
   tab.type(list, choice)
   expect tab.is_focused(list)
   tab.paste(list, circle)
-  expect figures(tab) == circle_figures and tab.is_visible("Your drawing")
+  expect figures(tab) == circle_figures and tab.is_visible(css(".drawable"))
 }
 
 test "a paste is taken from every kind of control, except one that can be typed in" {
