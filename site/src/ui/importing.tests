@@ -73,6 +73,14 @@ test "a circle that's half off its page is sewn whole, and one that's wholly off
   expect tab.is_visible(Problem.no_lines.message) and tab.is_visible(off_page_notice)
 }
 
+test "an SVG whose tags begin with svg: is sewn as it is without" {
+  tab = open_with([], Settings {})
+  root = `<svg:svg xmlns:svg="http://www.w3.org/2000/svg" viewBox="0 0 100 100">`
+  ring = `<svg:circle cx="50" cy="50" r="40" fill="none" stroke="black"/>`
+  tab.paste(css(".app"), root + ring + "</svg:svg>")
+  expect figures(tab) == circle_figures
+}
+
 test "a file can be opened or dropped" {
   tab = open_with([])
   tab.add_file("shapes.svg", "image/svg+xml", two_shapes.bytes)
