@@ -255,3 +255,32 @@ test "text is noticed, though it can't be sewn" {
 test "a file that repeats itself without end is refused" {
   expect read_svg(`<svg><g id="a"><use href="#a"/></g></svg>`) fails TooDetailed {}
 }
+
+// Each has P at the start of its tags' names. An HTML tokenizer treats some of these specially.
+table Part | markup: Str {
+  bar      | `<Ppath class="a" d="M0 0h9"/>`
+  grouped  | `<Pg transform="scale(2)"><Pline x2="5" stroke="red"></Pline></Pg>`
+  reused   | `<Psymbol id="s"><Pcircle r="4"/></Psymbol><Puse href="#s" x="7"/>`
+  nested   | `<Psvg x="9"><Prect width="3" height="4"/></Psvg>`
+  styled   | `<Pstyle><![CDATA[ /* > */ rect, .a { display: none } ]]></Pstyle>`
+  titled   | `<Ptitle/><Pdesc>A leaf</Pdesc>`
+  scripted | `<Pscript><![CDATA[ a > b; "<path d='M0 0v7'/>" ]]></Pscript>`
+  lettered | `<Ptext>Ann</Ptext><Pimage href="a.png"/>`
+  backed   | `<Prect width="100" height="80"/>`
+  parked   | `<Pswitch><Pa><Ppath d="M400 0h9"/></Pa></Pswitch>`
+}
+
+test "the prefix svg: changes nothing, whichever tags have it" (
+  parts: [(Part, Bool)],
+  is_root_prefixed: Bool,
+) {
+  (opening, closing) = (`<Psvg viewBox="0 0 100 80">`, "</Psvg>")
+  pieces: List<(Str, Bool)> = [(opening, is_root_prefixed)]
+    + parts.map(((part, is_prefixed)) => (part.markup, is_prefixed))
+    + [(closing, is_root_prefixed)]
+  bare = pieces.map(((markup, _)) => markup.replace("P", ""))
+  mixed = pieces.map(
+    ((markup, is_prefixed)) => markup.replace("P", if is_prefixed { "svg:" } else { "" })
+  )
+  expect read_svg(mixed.join("")) == read_svg(bare.join(""))
+}
