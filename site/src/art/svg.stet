@@ -84,7 +84,9 @@ fn placed(outlines: [Outline], place: Transform) -> List<Outline> {
 
 fn parse(source: Str) -> Document {
   var document = Document {}, open = List<Size>(), css = ""
-  for token in html.tokens(source) {
+
+  // The prefix has to go first, since the tokenizer only follows SVG's rules inside a bare <svg>.
+  for token in html.tokens(source.replace("<svg:", "<").replace("</svg:", "</")) {
     match token {
       :start(tag) => {
         number = document.elements.size
