@@ -8,6 +8,21 @@ test "a first visit shows the dahlia, which needs no cuts" {
   expect figures(open_tab("/"))[0] == "0"
 }
 
+test "each sample is sewn as it always has been" {
+  tab = open_tab("/")
+  for (sample, expected) in [
+    ("Feather wreath", ["0", "3,217", "314 in", "48.1 in", "15 in × 15 in"]),
+    ("Clamshells", ["0", "2,025", "198 in", "17 in", "18 in × 12.6 in"]),
+    ("Orange peel", ["0", "3,456", "339 in", "0 in", "18 in × 13.5 in"]),
+    ("Fern", ["0", "2,643", "256 in", "50.9 in", "18 in × 11.4 in"]),
+    ("Night sky", ["6", "1,349", "129 in", "11.4 in", "18 in × 12.5 in"]),
+    ("Dahlia", ["0", "3,372", "324 in", "88.4 in", "18 in × 12.2 in"]),
+  ] {
+    tab.click(sample)
+    expect figures(tab).join(" | ") == expected.join(" | ")
+  }
+}
+
 test "the figures are those of the path" {
   expect figures(open_with(tee())) == ["0", "42", "12 in", "2 in", "8 in × 2 in"]
   expect figures(open_with(tee(), Settings { ..for_tee, allowance: 0 }))
