@@ -12,8 +12,9 @@ import ../geometry/vector
 // Ink is this many hundredths as bright as what's round it, or darker.
 const ink_brightness = 80
 
-// A line that differs by this many levels is plain to see, and a stronger one is no more a line.
-const plain_difference = 48
+// In telling light lines from dark, a difference of more levels than this counts for no more. That
+// lets pencil outweigh a table's edge, while a heavy line still outweighs ruling.
+const plain_difference = 128
 
 // Marks that are shorter than this many pixels, and touch nothing, are dust.
 const dust = 8

@@ -117,3 +117,12 @@ test "a faint line is found on paper that lies askew on a table, whichever is th
   picture = Shades { width: 480, height: 480, levels }
   expect has_the_ring(trace_picture(picture, picture).map(line => line.map(it => it - 180.0)))
 }
+
+test "a heavy line outweighs faint ruling that's on the other side of its ground" {
+  (paper, ruling, ink) = each((200, 230, 0), (55, 25, 255))
+  pixels = painted((x, y) => {
+    if is_on_ring(x, y, half_width: 1.0) { ink } else if y % 5 == 0 { ruling } else { paper }
+  })
+
+  expect is_the_ring(traced(pixels))
+}
