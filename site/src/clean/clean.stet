@@ -10,7 +10,7 @@ import ./slivers { remove_slivers }
 import ./weave { chains, weave }
 
 // Junctions that are closer than this become one, since a stitch between them would be a knot.
-const shortest_stroke = 300
+pub const shortest_stroke = 300
 
 // Past these, the page would stall, and the lines would be too dense to quilt.
 const most_crowding = 1_000_000

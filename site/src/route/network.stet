@@ -48,6 +48,10 @@ fn Network.add_end(
   End { node, direction: heading(at, next) }
 }
 
+pub fn Network.node_at(self, end: Point) -> Size {
+  @nodes.find(end) else panic("a stroke ends there")
+}
+
 fn Network.first_end(self, pass: Pass) -> End {
   if pass.is_reversed { @ends[pass.stroke].1 } else { @ends[pass.stroke].0 }
 }
