@@ -29,6 +29,15 @@ pub fn Design.new(cleaned: [Stroke], area: Area, size: Side) -> Design {
   Design { area, strokes }
 }
 
+// For strokes that are already in their places.
+pub fn Design.of(area: Area, take strokes: List<Stroke>) -> Design {
+  proved require every stroke in strokes {
+    not stroke.is_dot() and every point in stroke.points { area.has(point) }
+  }
+
+  Design { area, strokes }
+}
+
 // Centers the strokes in the area, with their longer side `size` long, or as near to that as fits.
 fn scaled(strokes: [Stroke], area: Area, size: Side) -> List<Stroke> {
   // Each stroke has just the points that it had, and one scale takes them all to their places.
