@@ -1,7 +1,7 @@
 // Chooses which thread is sewn next, and from which end.
 import json { Json }
+import sorted
 import ../geometry/point { Point }
-import ../geometry/vector { apart }
 import ../rules/design { Area }
 import ../rules/passes { Pass }
 import ./network { Network, backward }
@@ -20,32 +20,81 @@ pub Order is Json
 data Opening { trail: Size, skipped: Size, point: Point }
 
 pub fn sewing_order(network: Network, is_retraced: [Bool], order: Order, area: Area) -> List<Pass> {
-  threads = trails(network, is_retraced)
-  var openings = List<Opening>()
-  for i, trail in threads { openings.append(openings_of(network, trail, i)) }
+  in_order(network, trails(network, is_retraced), order, area, none)
+}
 
+// Sews the threads one after another. `stop` is where an earlier thread ended, if there was one.
+pub fn in_order(
+  network: Network,
+  threads: [Trail],
+  order: Order,
+  area: Area,
+  stop: Point?,
+) -> List<Pass> {
   center = Point { x: area.width / 2, y: area.height / 2 }
-  var passes = List<Pass>(), needle = Point { x: 0, y: 0 }
-  while openings.min_by(it => rank(order, it.point, needle, center)) is some(best) {
-    Opening { trail, skipped, .. } = copy best
+  var waiting = Waiting.new(), all = List<List<Opening>>()
+  for i, trail in threads {
+    all.push(openings_of(network, trail, i))
+    for opening in all[i] {
+      _ = waiting.put(place_in_line(opening, order, center), opening.point)
+    }
+  }
+
+  var passes = List<Pass>(), needle = stop
+  while next_in_line(waiting, needle) is some((_, _, trail, skipped)) {
     passes.append(begun_at(threads[trail], skipped))
     needle = network.nodes[network.to(passes[passes.size - 1])]
-    openings.retain(opening => opening.trail != trail)
+    for opening in all[trail] { _ = waiting.remove(place_in_line(opening, order, center)) }
   }
 
   passes
 }
 
-// The lowest rank goes next.
-fn rank(order: Order, point: Point, needle: Point, center: Point) -> (F64, F64) {
-  first = match order {
-    :nearest_next => 0.0
-    :left_to_right => F64(point.x)
-    :top_to_bottom => F64(point.y)
-    :center_out => apart(point, center)
+// An opening's rank, its x, its trail and the passes that it skips. A row can have so many openings
+// that there's only time to look at those whose x is near the needle's.
+type Place = (Int, Int, Size, Size)
+type Waiting = sorted.SortedMap<Place, Point>
+
+fn place_in_line(opening: Opening, order: Order, center: Point) -> Place {
+  rank = match order {
+    :nearest_next => 0
+    :left_to_right => opening.point.x
+    :top_to_bottom => opening.point.y
+    :center_out => square_between(opening.point, center)
   }
 
-  (first, apart(point, needle))
+  (rank, opening.point.x, opening.trail, opening.skipped)
+}
+
+fn square_between(a: Point, b: Point) -> Int {
+  (a.x - b.x) * (a.x - b.x) + (a.y - b.y) * (a.y - b.y)
+}
+
+// The lowest rank goes next, and of those the nearest. A thread isn't begun just where the last one
+// stopped, unless there's nowhere else, since with no jump between them they'd be one.
+fn next_in_line(waiting: Waiting, stop: Point?) -> Place? {
+  var best = (try waiting.first()).key
+  for (place, point) in waiting.pairs() {
+    if point == stop { continue }
+    best = place
+    break
+  }
+
+  needle = stop else Point { x: 0, y: 0 }
+  rank = best.0
+  here: Place = (rank, needle.x, 0, 0)
+  var least = Int.max_value()
+  for side in [waiting.iter().at_least(here), waiting.iter().less_than(here).descending()] {
+    for (place, point) in side.pairs() {
+      if place.0 != rank or (point.x - needle.x) * (point.x - needle.x) > least { break }
+      square = square_between(point, needle)
+      if point != stop and (square, place.2, place.3) < (least, best.2, best.3) {
+        (best, least) = (place, square)
+      }
+    }
+  }
+
+  best
 }
 
 // A trail that ends where it began can be begun at any node, and any other at its two ends.

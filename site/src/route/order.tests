@@ -1,6 +1,7 @@
 import random
 import ../geometry/helpers { at, line }
 import ../geometry/stroke { Stroke }
+import ../geometry/vector { apart }
 import ./savings { Savings }
 import ./tangles { tangle }
 
@@ -63,4 +64,42 @@ test "the order retraces just what was chosen, and has the cuts that were promis
 
     expect cuts == savings.cuts(allowance)
   }
+}
+
+// Looks at every opening for each thread.
+fn plain_order(network: Network, threads: [Trail], order: Order) -> List<Pass> {
+  var openings = List<Opening>(), passes = List<Pass>(), needle = at(0, 0)
+  for i, trail in threads { openings.append(openings_of(network, trail, i)) }
+  while openings.min_by(it => (lead(order, it.point), apart(it.point, needle))) is some(best) {
+    Opening { trail, skipped, .. } = copy best
+    passes.append(begun_at(threads[trail], skipped))
+    needle = network.nodes[network.to(passes[passes.size - 1])]
+    openings.retain(opening => opening.trail != trail)
+  }
+
+  passes
+}
+
+table lead(order: Order, point: Point) -> F64 {
+  :nearest_next  | _ => 0.0
+  :left_to_right | _ => F64(point.x)
+  :top_to_bottom | _ => F64(point.y)
+  :center_out    | _ => apart(point, at(5000, 5000))
+}
+
+test "the order is the one that's found by looking at every opening, ties and all" (order: Order) {
+  for seed in 0..100 {
+    var dice = random.new(seed)
+    network = Network(tangle(edit dice, 1 + dice.below(60), 11))
+    threads = trails(network, List.filled(network.lengths.size, false))
+    expect in_order(network, threads, order, area, none) == plain_order(network, threads, order)
+  }
+}
+
+test "a thread isn't begun where the last one stopped, if there's anywhere else" (order: Order) {
+  (first, back) = (Pass { stroke: 0 }, Pass { stroke: 0, is_reversed: true })
+  open = Network([line([(4000, 4000), (9000, 9000)])])
+  expect in_order(open, [[first]], order, area, at(4000, 4000)) == [back]
+  ring = Network([line([(4000, 4000), (9000, 9000), (9000, 0), (4000, 4000)])])
+  expect in_order(ring, [[first]], order, area, at(4000, 4000)) == [first]
 }
