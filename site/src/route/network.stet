@@ -77,3 +77,11 @@ pub fn Network.islands(self) -> List<List<Size>> {
 
   islands
 }
+
+// Takes a search for the shortest ways one stroke further. Its edges are the strokes.
+pub fn Network.search_from(self, node: Size, edit search: graph.Search) {
+  for exit in @exits[node] {
+    cost = u32(min(@lengths[exit.stroke], Int(u32.max_value())))
+    _ = search.relax(graph.Step { to: @to(exit), cost, edge: u32(exit.stroke) })
+  }
+}

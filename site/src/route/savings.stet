@@ -18,13 +18,19 @@ pub data Saving { cost: Int, changes: List<Size> }
 // Every cut that retracing can save, cheapest first.
 pub type Savings { all: List<Saving>, stroke_count: Size, threads_without: Int }
 
-pub fn Savings.new(network: Network) -> Savings {
+// `fixed` is the two nodes that one thread has to start and stop at, if there are any.
+pub fn Savings.new(network: Network, fixed: List<Size> = []) -> Savings {
   var all = List<Saving>(), threads = 0
   var search = graph.Search.new(network.nodes.size)
   for island in network.islands() {
-    loose_ends = island.filter(node => network.exits[node].size % 2 == 1)
-    threads += max(loose_ends.size / 2, 1)
-    if loose_ends.size > 2 { all.append(island_savings(network, loose_ends, edit search)) }
+    loose_ends =
+      island.filter(node => (network.exits[node].size + fixed.count(it => it == node)) % 2 == 1)
+    has_fixed = fixed.any(node => island.has(node))
+    needed = if has_fixed { loose_ends.size / 2 + 1 } else { max(loose_ends.size / 2, 1) }
+    threads += needed
+    if needed > 1 {
+      all.append(island_savings(network, loose_ends, needed - 1, edit search))
+    }
   }
 
   all.sort_by(saving => saving.cost)
@@ -48,13 +54,16 @@ pub fn Savings.retraced(self, allowance: Int) -> List<Bool> {
   is_retraced
 }
 
-fn island_savings(network: Network, loose_ends: [Size], edit search: graph.Search) -> List<Saving> {
+fn island_savings(
+  network: Network,
+  loose_ends: [Size],
+  count: Int,
+  edit search: graph.Search,
+) -> List<Saving> {
   ways = ways_between(network, loose_ends, edit search)
   links = ways.map(((a, b), way) => Link { a, b, cost: way.cost })
   var matching = Matching(loose_ends.size, links), savings = List<Saving>()
-
-  // Two ends are left loose, for the thread to start and stop at.
-  for _ in 1..loose_ends.size / 2 {
+  for _ in 0..count {
     before = copy matching.mates
     cost = matching.add_pair() else panic("each loose end was offered its twin")
     var changes = List<Size>()
@@ -86,11 +95,7 @@ fn ways_between(
     var found = 0, needs_twin = from % 2 == 0
     search.start([graph.Step { to: start, cost: 0 }])
     while (found < offers or needs_twin) and search.next() is some((node, _)) {
-      for exit in network.exits[node] {
-        cost = u32(min(network.lengths[exit.stroke], Int(u32.max_value())))
-        _ = search.relax(graph.Step { to: network.to(exit), cost, edge: u32(exit.stroke) })
-      }
-
+      network.search_from(node, edit search)
       to = positions.get(node) else continue
       if to == from or (found >= offers and to != from + 1) { continue }
       found += 1

@@ -1,6 +1,8 @@
 import random
 import ../geometry/helpers { line }
 import ../geometry/stroke { Stroke }
+import ./network { Network }
+import ./row_savings { Course }
 
 // Strokes between the points of a small grid, so that many of them meet. Some are loops.
 pub fn tangle(edit dice: random.Rng, count: Int, across: Int) -> List<Stroke> {
@@ -12,4 +14,11 @@ pub fn tangle(edit dice: random.Rng, count: Int, across: Int) -> List<Stroke> {
   }
 
   strokes
+}
+
+// Any two nodes of the largest island, and up to 5 repeats. It's none if there are only loops.
+pub fn course_in(network: Network, edit dice: random.Rng) -> Course? {
+  var island = copy try network.islands().max_by(island => island.size)
+  dice.shuffle(edit island)
+  Course { entry: island[0], exit: try island.get(1), count: 1 + dice.below(5) }
 }
