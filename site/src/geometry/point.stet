@@ -14,6 +14,8 @@ pub type Coordinate = Int where 0 <= it <= farthest
 pub data Point { x: Coordinate, y: Coordinate }
 pub Point is Json
 
+pub fn Point.moved(self, rightward: Int) -> Point { Point { x: @x + rightward, y: @y } }
+
 pub spec fn is_within(a: Point, b: Point, reach: Int) -> Bool {
   is_short(b.x - a.x, b.y - a.y, reach)
 }

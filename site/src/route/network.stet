@@ -85,3 +85,31 @@ pub fn Network.search_from(self, node: Size, edit search: graph.Search) {
     _ = search.relax(graph.Step { to: @to(exit), cost, edge: u32(exit.stroke) })
   }
 }
+
+pub fn Network.shortest_way(self, from: Size, to: Size) -> List<Pass> {
+  var search = graph.Search.new(@nodes.size)
+  search.start([graph.Step { to: from, cost: 0 }])
+  while search.next() is some((node, _)) and node != to { @search_from(node, edit search) }
+  path = search.paths.path(to) else panic("the nodes are on one island")
+  List.filled_by(path.edges.size, i => {
+    forward = Pass { stroke: path.edges[i] }
+    if @from(forward) == path.nodes[i] { forward } else { backward(forward) }
+  })
+}
+
+// Copies that are each `pitch` to the right of the one before. They share no nodes, even where they
+// touch.
+pub fn Network.side_by_side(self, count: Int, pitch: Int) -> Network {
+  var row = Network {}
+  for repeat in 0..count {
+    (nodes, strokes) = (row.nodes.size, row.lengths.size)
+    row.nodes.append(@nodes.map(node => node.moved(repeat * pitch)))
+    row.exits.append(@exits.map(exits => exits.map(exit => exit.later(strokes))))
+    row.lengths.extend(@lengths)
+    for (start, end) in @ends {
+      row.ends.push((End { ..start, node: start.node + nodes }, End { ..end, node: end.node + nodes }))
+    }
+  }
+
+  row
+}

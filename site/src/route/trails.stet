@@ -7,15 +7,21 @@ pub type Trail = List<Pass>
 
 type Walker { network: read Network, passes_left: List<Int> }
 
-pub fn trails(network: Network, is_retraced: [Bool]) -> List<Trail> {
+// If there's a `way`, the first trail has the same start and end as that.
+pub fn trails(network: Network, is_retraced: [Bool], way: List<Pass> = []) -> List<Trail> {
   var walker = Walker { network, passes_left: is_retraced.map(it => if it { 2 } else { 1 }) }
 
   // A walk from a loose end can only get stuck at another. Once those are used, only loops are
   // left.
+  for pass in way { walker.passes_left[pass.stroke] -= 1 }
   var open = List<Trail>()
   for node in 0..network.nodes.size {
     if walker.is_loose(node) { open.push(walker.walk(node, none)) }
   }
+
+  // The way was kept from the other walks, so its two ends are the last that are loose.
+  for pass in way { walker.passes_left[pass.stroke] += 1 }
+  if way.first() is some(pass) { open.insert(0, walker.walk(network.from(pass), none)) }
 
   var all = List<Trail>()
   for trail in open { all.push(walker.with_detours(trail)) }

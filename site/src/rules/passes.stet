@@ -4,6 +4,9 @@
 // One trip along a stroke, which is named by its position in the design.
 pub data Pass { stroke: Size, is_reversed: Bool = false }
 
+// The same trip along the stroke that's `count` further on in the design.
+pub fn Pass.later(self, count: Size) -> Pass { Pass { ..self, stroke: @stroke + count } }
+
 pub spec fn times_sewn(passes: [Pass], stroke: Int) -> Int {
   passes.count(pass => pass.stroke == stroke)
 }

@@ -17,10 +17,8 @@ pub type Repeats { pub readonly first: Design, pub readonly entry: Point, pub re
 pub fn Repeats.mark(self, number: Int) -> Point {
   require 0 <= number <= @fit.count
 
-  moved(@entry, number * @fit.pitch)
+  @entry.moved(number * @fit.pitch)
 }
-
-pub fn moved(point: Point, by: Int) -> Point { Point { x: point.x + by, y: point.y } }
 
 // It's none if the marks are too close.
 pub fn Repeats.new(
@@ -72,7 +70,7 @@ pub fn Repeats.whole(self) -> Design {
   strokes = @first.strokes
   Design.of(@first.area, List.filled_by(@fit.count * strokes.size, i => Stroke {
     points: strokes[i % strokes.size].points.map(
-      point => moved(point, i / strokes.size * @fit.pitch)
+      point => point.moved(i / strokes.size * @fit.pitch)
     ),
   }))
 }
