@@ -5,6 +5,7 @@ import ../geometry/stroke { Stroke }
 import ./design { Design }
 import ./holes { StitchLength, has_no_spare_holes, holes_along }
 import ./passes { Pass, settle, sews_each_once_or_twice, times_sewn }
+import ./repeats { Repeats, moved }
 import ./row { are_holes_of, is_on_stroke }
 
 // In a jump the needle is up, and a retrace is a stitch over one that's already there.
@@ -86,6 +87,21 @@ pub fn Plan.new(take design: Design, proposal: [Pass], longest: StitchLength) ->
   }
 
   Plan { design, longest, holes: rows, passes: order, steps }
+}
+
+// A whole row, where each repeat is given the holes that the first has by itself.
+pub fn Plan.repeating(first: Plan, repeats: Repeats, proposal: [Pass]) -> Plan {
+  proved require first.design == repeats.first
+
+  design = repeats.whole()
+  size = first.holes.size
+  rows = List.filled_by(
+    design.strokes.size,
+    i => moved(first.holes[i % size], i / size * repeats.fit.pitch),
+  )
+  order = settle(proposal, design.strokes.size)
+  steps = sew(rows, order)
+  Plan { design, longest: first.longest, holes: rows, passes: order, steps }
 }
 
 // The pairs of points that more than one stroke joins.

@@ -67,10 +67,14 @@ fn centered(low: Int, high: Int, room: Int) -> Int { (room - (high - low)) / 2 -
 
 // Every repeat's strokes, with the first repeat's first.
 pub fn Repeats.whole(self) -> Design {
-  strokes = @first.strokes
-  Design.of(@first.area, List.filled_by(@fit.count * strokes.size, i => Stroke {
-    points: strokes[i % strokes.size].points.map(
-      point => point.moved(i / strokes.size * @fit.pitch)
-    ),
-  }))
+  size = @first.strokes.size
+  strokes = List.filled_by(@fit.count * size, i => Stroke {
+    points: moved(@first.strokes[i % size].points, i / size * @fit.pitch),
+  })
+
+  Design.of(@first.area, strokes)
+}
+
+pub fn moved(points: [Point], rightward: Int) -> List<Point> {
+  points.map(it => it.moved(rightward))
 }
