@@ -9,7 +9,7 @@ import ./turning { Marks, Turned, turned }
 const leeway = inch / 200
 
 // The pitch is how far it is from each entry to the next. It's whole, so repeats are exact copies.
-pub data Fit { count: Int, pitch: Int } where count >= 1 and pitch >= 0
+pub data Fit { count: Int, pitch: Int } where count >= 1 and pitch >= 1
 
 pub type Repeats { pub readonly first: Design, pub readonly entry: Point, pub readonly fit: Fit }
 
@@ -20,7 +20,7 @@ pub fn Repeats.mark(self, number: Int) -> Point {
   @entry.moved(number * @fit.pitch)
 }
 
-// It's none if the marks are too close.
+// It's none if the marks are too close, or would be sewn at one point.
 pub fn Repeats.new(
   strokes: [Stroke],
   marks: Marks,
@@ -30,7 +30,7 @@ pub fn Repeats.new(
 ) -> Repeats? {
   box = turned(strokes, marks)
   if box.has_marks_too_close() { return none }
-  fit = fit_for(box, min(length, area.width), min(height, area.height))
+  fit = try fit_for(box, min(length, area.width), min(height, area.height))
   entry = Point {
     x: centered(
       scaled(box.left, box, fit),
@@ -51,13 +51,13 @@ pub fn Repeats.new(
   Repeats { first: Design.of(area, placed), entry, fit }
 }
 
-fn fit_for(box: Turned, length: Side, height: Side) -> Fit {
+fn fit_for(box: Turned, length: Side, height: Side) -> Fit? {
   // The repeats that it takes to reach the length, if they're as high as they may be.
   still_to_go = (length - leeway) * box.height() - height * box.width()
   count = 1 + max(still_to_go, 0).ceil_div(height * box.span)
   var pitch = length * box.span / ((count - 1) * box.span + box.width())
   if pitch * box.height() > height * box.span { pitch = height * box.span / box.height() }
-  Fit { count, pitch }
+  if pitch == 0 { none } else { Fit { count, pitch } }
 }
 
 fn scaled(turned: Int, box: Turned, fit: Fit) -> Int { (turned * fit.pitch).floor_div(box.span) }

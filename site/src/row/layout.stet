@@ -1,0 +1,78 @@
+// The stages from a motif to the plan for a row of it.
+import ../geometry/bounds { Bounds }
+import ../geometry/vector { apart }
+import ../quilt { most_stitches }
+import ../route/network { Network }
+import ../route/order { Order }
+import ../route/row_order { RowOrder, row_order }
+import ../route/row_savings { Course, RowSavings }
+import ../rules/design { Area, Side }
+import ../rules/holes { StitchLength }
+import ../rules/repeats { Repeats }
+import ../rules/row_plan { RowPlan }
+import ../rules/turning { Marks }
+import ./motif { Motif }
+import ./pile_ups { PileUp, pile_ups }
+
+// The slow part of planning, which doesn't depend on the allowance, the order or the stitch.
+pub type RowLayout {
+  pub readonly repeats: Repeats,
+  pub readonly pile_ups: List<PileUp>,
+  marks: Marks,
+  // These are of the first repeat.
+  network: Network,
+  course: Course,
+  savings: RowSavings,
+}
+
+// It's none if the marks aren't connected, or are too close.
+pub fn RowLayout.new(motif: Motif, area: Area, length: Side, height: Side) -> RowLayout? {
+  if not motif.is_connected { return none }
+  repeats = try Repeats(motif.strokes, motif.marks, area, length, height)
+  network = Network(repeats.first.strokes)
+  course = Course {
+    entry: network.node_at(repeats.mark(0)),
+    exit: network.node_at(repeats.mark(1)),
+    count: repeats.fit.count,
+  }
+
+  RowLayout {
+    pile_ups: pile_ups(motif.strokes, motif.marks, repeats.fit),
+    savings: RowSavings(network, course),
+    repeats,
+    marks: motif.marks,
+    network,
+    course,
+  }
+}
+
+pub fn RowLayout.extent(self) -> Bounds {
+  first = bounds.of(@repeats.first.strokes)
+  Bounds { ..first, right: first.right + (@course.count - 1) * @repeats.fit.pitch }
+}
+
+// How many times as large as on the sheet the motif is sewn.
+pub fn RowLayout.enlargement(self) -> F64 {
+  F64(@repeats.fit.pitch) / apart(@marks.entry, @marks.exit)
+}
+
+// An allowance of none accepts any length.
+pub fn RowLayout.cuts(self, allowance: Size?) -> Int {
+  @savings.best(@network, allowance else Int.max_value()).cuts
+}
+
+// Returns none if thread would pile up, or there would be too many stitches.
+pub fn RowLayout.plan(self, allowance: Size?, order: Order, stitch: StitchLength) -> RowPlan? {
+  if not @pile_ups.is_empty() { return none }
+  is_retraced = @savings.best(@network, allowance else Int.max_value()).is_retraced
+
+  // A row can have very many short strokes, and each takes a whole stitch.
+  var stitches = 0
+  for stroke, length in @network.lengths {
+    stitches += length.ceil_div(stitch) * if is_retraced[stroke] { 2 } else { 1 }
+  }
+
+  if stitches * @course.count > most_stitches { return none }
+  RowOrder { lead, others } = row_order(@network, @course, is_retraced, order, @repeats.first.area)
+  RowPlan(@repeats, lead, others, stitch)
+}
