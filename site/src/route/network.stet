@@ -107,7 +107,9 @@ pub fn Network.side_by_side(self, count: Int, pitch: Int) -> Network {
     row.exits.append(@exits.map(exits => exits.map(exit => exit.later(strokes))))
     row.lengths.extend(@lengths)
     for (start, end) in @ends {
-      row.ends.push((End { ..start, node: start.node + nodes }, End { ..end, node: end.node + nodes }))
+      row.ends.push(
+        (End { ..start, node: start.node + nodes }, End { ..end, node: end.node + nodes })
+      )
     }
   }
 

@@ -12,16 +12,23 @@ pub type Motif {
   pub readonly is_connected: Bool,
 }
 
-// `entry` and `exit` are where the marks were moved to, if they were. It's none if there are no lines.
+// `entry` and `exit` are where the marks were moved to, if they were. It's none if there are no
+// lines.
 pub fn Motif.new(cleaned: [Stroke], entry: Point? = none, exit: Point? = none) -> Motif? {
   first = try first_marks(cleaned)
-  marks = Marks { entry: settled(cleaned, entry) else first.entry, exit: settled(cleaned, exit) else first.exit }
+  marks = Marks {
+    entry: settled(cleaned, entry) else first.entry,
+    exit: settled(cleaned, exit) else first.exit,
+  }
+
   strokes = split_at(split_at(cleaned, marks.entry), marks.exit)
   Motif { is_connected: are_connected(strokes, marks), strokes, marks }
 }
 
 // Where a mark that was moved goes on these lines. It doesn't cut a speck off the end of one.
-pub fn settled(cleaned: [Stroke], mark: Point?) -> Point? { on_line(cleaned, try mark, shortest_stroke) }
+pub fn settled(cleaned: [Stroke], mark: Point?) -> Point? {
+  on_line(cleaned, try mark, shortest_stroke)
+}
 
 // How far it's turned to make the marks level, in degrees clockwise.
 pub fn Motif.turn(self) -> F64 {

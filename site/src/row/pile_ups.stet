@@ -11,7 +11,7 @@ import ../rules/repeats { Fit }
 import ../rules/turning { Marks }
 
 // These are lengths on the quilt.
-pub const closeness = inch / 100
+const closeness = inch / 100
 pub const shortest_run = inch
 
 // A long line is looked up in the grid by pieces of this length.

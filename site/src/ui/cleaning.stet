@@ -12,6 +12,8 @@ live repairs = studio.cleaned else Cleaned {}
 // Cleaning is done on the sheet, but the quilter thinks in lengths on the quilt.
 live enlargement = if @repairs.strokes.is_empty() {
   1.0
+} else if studio.is_row {
+  studio.row?.enlargement() else 1.0
 } else {
   F64(studio.extent.longer_side()) / F64(max(bounds.of(@repairs.strokes).longer_side(), 1))
 }

@@ -1,11 +1,13 @@
 // Helpers for the page tests.
 import json
 import test_tabs { BrowserTab, css, open_blank_tab, role }
+import ../allowances { offered }
 import ../art/sketch { Sketch }
 import ../geometry/helpers { line }
 import ../geometry/stroke { Stroke }
 import ../rules/design { Area }
 import ../settings { Settings }
+import ../units { Units }
 
 // A T, with a bar of 8 inches and a stem of 2.
 pub fn tee() -> List<Stroke> {
@@ -58,4 +60,53 @@ pub fn path_of(tab: BrowserTab, selector: Str) -> Text {
 // Every point of every stroke that the Draw stage shows.
 pub fn on_sheet(tab: BrowserTab) -> List<Text> {
   List.filled_by(6, i => path_of(tab, ".pencil-{i}"))
+}
+
+pub const for_rows = Settings {
+  arrangement: :edge_to_edge,
+  area: Area { width: 700_000, height: 150_000 },
+  row_length: 600_000,
+  row_height: 42_000,
+}
+
+pub const peak_path = "M0 40L30 0L60 40"
+pub const tee_path = "M0 0H60M30 0V40"
+
+// Pastes a path, and goes to the Size stage.
+pub fn open_row(path: Str, settings: Settings = for_rows) -> BrowserTab {
+  tab = open_with([], settings)
+  tab.paste(css(".app"), `<svg><path d="` + path + `" fill="none" stroke="black"/></svg>`)
+  go_to(tab, "Size")
+  tab
+}
+
+// The repeats, and then the figures apart from the stitches.
+pub fn row_figures(tab: BrowserTab) -> Text {
+  go_to(tab, "Size")
+  shown = figures(tab)
+  (tab.texts(css(".repeats b")) + shown[..1] + shown[2..]).join(" | ")
+}
+
+// Each thread's points in a CSV that's downloaded now, to a hundredth of an inch.
+pub fn downloaded_threads(tab: BrowserTab) -> List<List<(F64, F64)>> {
+  go_to(tab, "Export")
+  tab.click("Download CSV")
+  file = tab.downloads().last() else panic("a file was downloaded")
+  var threads = List<List<(F64, F64)>>()
+  for row in file.text().lines()[1..] {
+    numbers = row.split(',').list().filter_map(cell => cell.to_float()?.round_to(2))
+    if row.ends_with("jump") { threads.push([]) }
+    threads[threads.size - 1].push((numbers[0], numbers[1]))
+  }
+
+  threads
+}
+
+pub fn ends_of(thread: [(F64, F64)]) -> List<(F64, F64)> { [thread[0], thread[thread.size - 1]] }
+
+pub fn allow(tab: BrowserTab, inches: F64) {
+  go_to(tab, "Sew")
+  position =
+    offered(:inches, none).find(Size(Units.inches.length(inches))) else panic("it's offered")
+  tab.type("Retrace to save a cut", "{position}")
 }

@@ -58,7 +58,7 @@ pub view Preview() {
     <Zoomable label="Stitch preview" most={16.0}>
       <Cloth frame={@frame} label="The stitching">
         if studio.plan is some(plan) {
-          if @done < @moves { <Unsewn hair={@frame.hair()}/> }
+          if @done < @moves { <Unsewn plan={plan} hair={@frame.hair()}/> }
           <Thread plan={plan} done={@done} hair={@frame.hair()}/>
           <Needle at={plan.steps[@done].to} hair={@frame.hair()}/>
         }
@@ -68,8 +68,8 @@ pub view Preview() {
   if studio.plan is some(plan) { <Transport plan={plan}/> }
 }
 
-view Unsewn(hair: Int) {
-  <path class="unsewn" d={paths.of_strokes(studio.layout.design.strokes)} stroke-width={hair}/>
+view Unsewn(plan: Plan, hair: Int) {
+  <path class="unsewn" d={paths.of_strokes(plan.design.strokes)} stroke-width={hair}/>
 }
 
 view Needle(at: Point, hair: Int) {

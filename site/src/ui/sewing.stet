@@ -38,7 +38,7 @@ pub view SewingPanel() {
 view Allowance() {
   live offered = allowances.offered(studio.units, studio.chosen.allowance)
   live position: Int = @offered.find(studio.chosen.allowance) else 0
-  live cuts = @offered.map(allowance => studio.layout.cuts(allowance))
+  live cuts = @offered.map(allowance => studio.cuts(allowance))
   live wording = match studio.chosen.allowance {
     none => "Any length"
     some(0) => "Never"
@@ -71,11 +71,13 @@ view Allowance() {
       on.input={slide_to(value)}
     />
     <small>"The bars show the cuts that are left."</small>
-    <p class="trade">{trade(@cuts[0], @cuts[@position], studio.layout.cuts(none))}</p>
+    <p class="trade">
+      {trade(@cuts[0], @cuts[@position], studio.cuts(none), studio.row?.repeats.fit.count else 1)}
+    </p>
   </div>
 }
 
-fn trade(without: Int, left: Int, fewest: Int) -> Text {
+fn trade(without: Int, left: Int, fewest: Int, repeats: Int) -> Text {
   saved = if without == fewest {
     "Retracing can't save any cuts here."
   } else {
@@ -83,5 +85,5 @@ fn trade(without: Int, left: Int, fewest: Int) -> Text {
   }
 
   if fewest == 0 { return saved }
-  "{saved} The drawing has {fewest + 1} parts that don't touch, so join them to save more."
+  "{saved} The drawing has {fewest / repeats + 1} parts that don't touch, so join them to save more."
 }

@@ -2,9 +2,10 @@
 import ../geometry/bounds { Bounds }
 import ../geometry/point { farthest, inch }
 import ../rules/design { Area }
-import ../settings { Settings }
+import ../settings { Arrangement, Settings }
 import ./fabric { Cloth, Thread, frame_round }
 import ./fields { LengthField }
+import ./repeating { RowFields }
 import ./studio
 
 live area = studio.chosen.area
@@ -21,18 +22,17 @@ pub view SizingPanel() {
     <h2>"Fit it to your machine"</h2>
     <p>"The design is centered in the working area, and never goes outside it."</p>
   </hgroup>
-  <LengthField
-    label="Design's longer side"
-    length={studio.chosen.size}
-    least={inch}
-    most={farthest}
-    on.set={set_size(value)}
-  />
-  if @is_shrunk {
-    <p class="alert warning" role="status">
-      "That doesn't fit, so it will be sewn at {studio.units.show(studio.extent.longer_side())}."
-    </p>
-  }
+  <div class="segmented" role="group" aria-label="Arrangement">
+    for arrangement in Arrangement.all {
+      <button
+        aria-pressed={arrangement == studio.chosen.arrangement}
+        on.click={studio.choose(Settings { ..studio.chosen, arrangement })}
+      >
+        {arrangement.label}
+      </button>
+    }
+  </div>
+  if studio.is_row { <RowFields/> } else { <SizeField/> }
   <fieldset class="pair">
     <legend>"Working area"</legend>
     <LengthField
@@ -55,6 +55,21 @@ pub view SizingPanel() {
   <p class="muted">
     "Measure where the needle can really go. That's less than the machine's throat."
   </p>
+}
+
+view SizeField() {
+  <LengthField
+    label="Design's longer side"
+    length={studio.chosen.size}
+    least={inch}
+    most={farthest}
+    on.set={set_size(value)}
+  />
+  if @is_shrunk {
+    <p class="alert warning" role="status">
+      "That doesn't fit, so it will be sewn at {studio.units.show(studio.extent.longer_side())}."
+    </p>
+  }
 }
 
 pub view WorkingArea() {

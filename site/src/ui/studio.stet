@@ -8,6 +8,10 @@ import ../art/sketch { Sketch }
 import ../clean/clean { clean }
 import ../geometry/bounds
 import ../quilt { Layout, Summary, summarize }
+import ../row/layout { RowLayout }
+import ../row/motif { Motif }
+import ../row/pile_ups { shortest_run }
+import ../rules/plan { Plan }
 import ../settings { Settings }
 
 var history = undo.History<Desk>.new(max_steps: 100)
@@ -27,18 +31,39 @@ pub live drawing = @saved_desk.value.drawing()
 pub live can_bring_back = @saved_desk.value.can_bring_back()
 pub live chosen = @saved_settings.value
 pub live units = @chosen.units
+pub live is_row = @chosen.arrangement is :edge_to_edge
 
 live tolerances = (@chosen.gap, @chosen.doubling)
 live fit = (@chosen.area, @chosen.size)
+live row_fit = (@chosen.area, @chosen.row_length, @chosen.row_height)
 live sewing = (@chosen.allowance, @chosen.order, @chosen.stitch)
 
 pub live cleaned = clean(@drawing.strokes, @tolerances.0, @tolerances.1)
 pub live layout = Layout(@cleaned?.strokes else [], @fit.0, @fit.1)
-pub live extent = bounds.of(@layout.design.strokes)
 
-// There's no plan if there's nothing to sew, or too much.
-pub live plan = if @layout.design.strokes.is_empty() {
+pub live motif = Motif(@cleaned?.strokes else [])
+
+pub live row = if @is_row and @motif is some(motif) {
+  RowLayout(motif, @row_fit.0, @row_fit.1, @row_fit.2)
+} else {
   none
+}
+
+live row_plan = @row?.plan(@sewing.0, @sewing.1, @sewing.2)
+
+pub live extent = if @is_row {
+  @row?.extent() else bounds.of([])
+} else {
+  bounds.of(@layout.design.strokes)
+}
+
+live is_blank = if @is_row { @motif is none } else { @layout.design.strokes.is_empty() }
+
+// There's no plan if there's nothing to sew, or too much, or if the motif can't be repeated.
+pub live plan: Plan? = if @is_blank {
+  none
+} else if @is_row {
+  @row_plan?.whole
 } else {
   @layout.plan(@sewing.0, @sewing.1, @sewing.2)
 }
@@ -46,12 +71,25 @@ pub live plan = if @layout.design.strokes.is_empty() {
 pub live summary = if @plan is some(plan) { summarize(plan) } else { Summary {} }
 
 // Why there's no plan, when there isn't.
-pub live obstacle: Str = if @cleaned is none {
+pub live obstacle: Text = if @cleaned is none {
   "These lines are too dense to quilt. Erase some, or start from a simpler drawing."
-} else if @layout.design.strokes.is_empty() {
+} else if @is_blank {
   "There's nothing to sew yet. Draw a line, or choose a sample."
-} else {
+} else if not @is_row {
   "That would take too many stitches. Choose a smaller size or a longer stitch."
+} else if @motif?.is_connected == false {
+  "No lines connect the entry and the exit. Move one at the Size stage, or draw a line to join them."
+} else if @row is none {
+  "The entry and the exit are too close. At the Size stage, move them more than a quarter of the motif's width apart."
+} else if @row?.pile_ups.is_empty() == false {
+  "Two repeats would run together for {@units.show(shortest_run)} or more, which piles up thread. The Size stage marks where."
+} else {
+  "That would take too many stitches. Choose a shorter row or a longer stitch."
+}
+
+// The cuts that an allowance would leave.
+pub fn cuts(allowance: Size?) -> Int {
+  if @is_row { @row?.cuts(allowance) else 0 } else { @layout.cuts(allowance) }
 }
 
 pub fn choose(settings: Settings) { @saved_settings.set(settings) }
