@@ -16,6 +16,9 @@
   --gap-mark: #a5e3c2;
   --overshoot-mark: #fbd77d;
   --double-mark: #fbc9c1;
+  --entry: #0a7d4f;
+  --exit: #8a4a8f;
+  --piled: #ff5a47;
 }
 
 /* The frame */
@@ -108,6 +111,25 @@ header [role=tab][aria-selected=true] b { border: 0; background: var(--primary);
 .repairs .doubles { stroke: var(--double-mark); stroke-width: 1700 }
 .repairs .removed { stroke: #d5382a }
 .repairs .added { stroke: #0a7d4f; stroke-width: 300 }
+
+/* A motif's marks, and its row */
+
+.motif { touch-action: none; user-select: none }
+.motif text { fill: currentColor; stroke: var(--paper); paint-order: stroke; font-weight: 700; text-anchor: middle }
+.motif .entry { color: var(--entry) }
+.motif .exit { color: var(--exit) }
+.motif .mark { cursor: grab }
+.motif .mark.held { cursor: grabbing }
+.motif .grip { fill: currentColor; fill-opacity: 0.15; stroke: none }
+.motif .spot { fill: currentColor; stroke: var(--paper) }
+@media (pointer: coarse) { .motif .grip { stroke: transparent; stroke-width: 24px; vector-effect: non-scaling-stroke } }
+.piled { stroke: var(--piled) }
+.cloth .lines { stroke: var(--thread); stroke-opacity: 0.7 }
+
+.repeats { display: grid; margin: 0 }
+.repeats b { color: var(--primary-text); font: 700 1.4rem/1.3 var(--font-heading); font-variant-numeric: lining-nums }
+.repeats small { color: var(--muted-foreground) }
+.panel .segmented > button { flex: 1 }
 
 /* Exporting */
 

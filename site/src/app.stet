@@ -13,6 +13,7 @@ import ./ui/drawing { DrawingPanel }
 import ./ui/exporting { ExportPanel }
 import ./ui/figures { Figures }
 import ./ui/importing
+import ./ui/marking { MotifAndRow }
 import ./ui/paper { Paper }
 import ./ui/player { Preview }
 import ./ui/printout { PatternPreview, Sheets }
@@ -121,7 +122,7 @@ view Board() {
   match @stage {
     :draw => <Paper/>
     :clean => <Repairs/>
-    :size => <WorkingArea/>
+    :size => if studio.is_row { <MotifAndRow/> } else { <WorkingArea/> }
     :sew => <Preview/>
     :finish => <PatternPreview/>
   }

@@ -2,11 +2,19 @@
 // as one value, so that a save that fails can't overwrite the first without keeping it.
 import format { Flat }
 import json { Json }
+import ../geometry/point { Point }
 import ./samples { Sample }
 import ./sketch { Sketch }
 
 // The sheet is written inline, so a Sketch that was saved by itself reads as a Desk.
-pub type Desk { sheet: Flat<Sketch>, pub readonly kept: Sketch? = none }
+pub type Desk {
+  sheet: Flat<Sketch>,
+  pub readonly kept: Sketch? = none,
+  // Where the sheet's marks have been moved to, if they have.
+  pub readonly entry: Point? = none,
+  pub readonly exit: Point? = none,
+}
+
 pub Desk is Json
 
 pub fn Desk.new(drawing: Sketch) -> Desk { Desk { sheet: Flat(drawing) } }
@@ -24,13 +32,22 @@ spec fn Desk.latest_of_mine(self) -> Sketch? {
 // For drawing and erasing.
 pub fn Desk.revise(edit self, changed: Sketch) {
   claim @drawing() == changed and @kept == old @kept
+  claim @entry == old @entry and @exit == old @exit
 
   @sheet = Flat(changed)
+}
+
+pub fn Desk.move_marks(edit self, entry: Point?, exit: Point?) {
+  claim @entry == entry and @exit == exit
+  claim @drawing() == old @drawing() and @kept == old @kept
+
+  (@entry, @exit) = (entry, exit)
 }
 
 pub fn Desk.replace(edit self, other: Sketch) {
   spec before = old @drawing()
   claim @drawing() == other
+  claim @entry is none and @exit is none
   claim @kept == if other != before and is_mine(before) { some(before) } else { old @kept }
 
   // Looking at a sample or a blank sheet never costs a drawing.
@@ -38,12 +55,14 @@ pub fn Desk.replace(edit self, other: Sketch) {
 
   if other != @drawing() and is_mine(@drawing()) { @kept = @drawing() }
   @sheet = Flat(other)
+  @move_marks(none, none)
 }
 
 pub fn Desk.can_bring_back(self) -> Bool { @kept is some(kept) and kept != @drawing() }
 
 pub fn Desk.bring_back(edit self) {
   claim if old @kept is some(kept) { @drawing() == kept } else { self == old self }
+  claim old @kept is none or (@entry is none and @exit is none)
   claim if old @can_bring_back() and is_mine(old @drawing()) {
     @kept == some(old @drawing())
   } else {

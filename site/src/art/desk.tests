@@ -1,4 +1,4 @@
-import ../geometry/helpers { line }
+import ../geometry/helpers { at, line }
 
 test "a drawing that was saved by itself opens, with none kept" (points: [(u16, u16)]) {
   strokes = points.map(((x, y)) => line([(0, 0), (Int(x), Int(y))]))
@@ -18,4 +18,10 @@ test "no sample is mine, even after it's been saved, until it's changed" {
   saved = json.decode<Sketch>(json.encode(each(Sample.all).sketch()))
   expect not is_mine(saved) and not is_mine(Sketch.blank())
   expect is_mine(Sketch.blank().adding(saved.strokes[1..]) else panic("fewer strokes fit"))
+}
+
+test "the marks are saved with the drawing" {
+  var desk = Desk(Sample.fern.sketch())
+  desk.move_marks(none, at(7, 9))
+  expect json.try_decode<Desk>(json.encode(desk)) == desk
 }

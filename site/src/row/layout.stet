@@ -1,6 +1,9 @@
 // The stages from a motif to the plan for a row of it.
+import vectors { vec2 }
 import ../geometry/bounds { Bounds }
-import ../geometry/vector { apart }
+import ../geometry/point { Point }
+import ../geometry/stroke { Stroke }
+import ../geometry/vector { apart, nearest_point }
 import ../quilt { most_stitches }
 import ../route/network { Network }
 import ../route/order { Order }
@@ -54,6 +57,34 @@ pub fn RowLayout.extent(self) -> Bounds {
 // How many times as large as on the sheet the motif is sewn.
 pub fn RowLayout.enlargement(self) -> F64 {
   F64(@repeats.fit.pitch) / apart(@marks.entry, @marks.exit)
+}
+
+// The lines to show when there's no plan. There are none if no stitch could be long enough for one.
+pub fn RowLayout.lines(self) -> List<Stroke> {
+  if @has_too_many_strokes() { [] } else { @repeats.whole().strokes }
+}
+
+// Everywhere in the row that thread would pile up.
+pub fn RowLayout.piled_lines(self) -> List<Stroke> {
+  if @has_too_many_strokes() { return [] }
+  var lines = List<Stroke>()
+  for pile_up in @pile_ups {
+    for repeat in 0..@course.count {
+      if not 0 <= repeat + pile_up.offset < @course.count { continue }
+      for line in pile_up.lines {
+        lines.push(Stroke { points: [line.from, line.to].map(it => @place_of(it, repeat)) })
+      }
+    }
+  }
+
+  lines
+}
+
+fn RowLayout.has_too_many_strokes(self) -> Bool { @course.count * @network.lengths.size > most_stitches }
+
+fn RowLayout.place_of(self, on_sheet: Point, repeat: Int) -> Point {
+  turned = vec2(F64(@marks.along(on_sheet)), F64(@marks.below(on_sheet))) / apart(@marks.entry, @marks.exit)
+  nearest_point(vector.of(@repeats.mark(repeat)) + turned * @enlargement())
 }
 
 // An allowance of none accepts any length.

@@ -5,6 +5,11 @@ import ../geometry/stroke { Stroke }
 import ../rules/turning { Marks }
 import ./marks { are_connected, first_marks, on_line, split_at }
 
+pub table Mark | label: Str {
+  entry | "Entry"
+  exit | "Exit"
+}
+
 pub type Motif {
   // Each mark is at the end of one of these.
   pub readonly strokes: List<Stroke>,
@@ -29,6 +34,8 @@ pub fn Motif.new(cleaned: [Stroke], entry: Point? = none, exit: Point? = none) -
 pub fn settled(cleaned: [Stroke], mark: Point?) -> Point? {
   on_line(cleaned, try mark, shortest_stroke)
 }
+
+pub fn Motif.place_of(self, mark: Mark) -> Point { if mark is :entry { @marks.entry } else { @marks.exit } }
 
 // How far it's turned to make the marks level, in degrees clockwise.
 pub fn Motif.turn(self) -> F64 {

@@ -2,14 +2,16 @@
 import ../geometry/bounds { Bounds }
 import ../geometry/point { Point }
 import ../output/paths
+import ../rules/design { Area }
 import ../rules/plan { Plan, Step }
 
-// An SVG's viewBox, which is the box with a margin, made up to the sheet's proportions.
+// An SVG's viewBox.
 pub data Frame { x: Int, y: Int, width: Int, height: Int }
 
-pub fn frame_round(box: Bounds) -> Frame {
-  width = max(max(box.width(), box.height() * 4 / 3) * 9 / 8, 1000)
-  height = width * 3 / 4
+// The box with some eighths more for a margin, made up to the sheet's proportions or to others.
+pub fn frame_round(box: Bounds, across: Int = 4, down: Int = 3, eighths: Int = 1) -> Frame {
+  width = max(max(box.width(), box.height() * across / down) * (8 + eighths) / 8, 1000)
+  height = width * down / across
   Frame {
     x: (box.left + box.right - width) / 2,
     y: (box.top + box.bottom - height) / 2,
@@ -30,6 +32,16 @@ pub view Cloth(frame: Frame, label: Str, children: view()) {
   >
     children()
   </svg>
+}
+
+pub view Reach(area: Area, hair: Int) {
+  <rect
+    class="reach"
+    width={area.width}
+    height={area.height}
+    stroke-width={2 * hair}
+    stroke-dasharray="{8 * hair} {8 * hair}"
+  />
 }
 
 // The thread that has been sewn after `done` of the plan's moves.

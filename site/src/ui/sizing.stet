@@ -3,7 +3,7 @@ import ../geometry/bounds { Bounds }
 import ../geometry/point { farthest, inch }
 import ../rules/design { Area }
 import ../settings { Arrangement, Settings }
-import ./fabric { Cloth, Thread, frame_round }
+import ./fabric { Cloth, Reach, Thread, frame_round }
 import ./fields { LengthField }
 import ./repeating { RowFields }
 import ./studio
@@ -78,13 +78,7 @@ pub view WorkingArea() {
 
   <div class="board">
     <Cloth frame={@frame} label="The design in the working area">
-      <rect
-        class="reach"
-        width={@area.width}
-        height={@area.height}
-        stroke-width={2 * @hair}
-        stroke-dasharray="{8 * @hair} {8 * @hair}"
-      />
+      <Reach area={@area} hair={@hair}/>
       <text x={@area.width / 2} y={-12 * @hair} font-size={17 * @hair}>
         "Working area: {studio.units.show(@area.width)} × {studio.units.show(@area.height)}"
       </text>

@@ -7,14 +7,19 @@ import ../art/samples { Sample }
 import ../art/sketch { Sketch }
 import ../clean/clean { clean }
 import ../geometry/bounds
+import ../geometry/point { Point }
 import ../quilt { Layout, Summary, summarize }
 import ../row/layout { RowLayout }
-import ../row/motif { Motif }
+import ../row/motif { Mark, Motif, settled }
 import ../row/pile_ups { shortest_run }
 import ../rules/plan { Plan }
 import ../settings { Settings }
 
-var history = undo.History<Desk>.new(max_steps: 100)
+// Versions of one drawing have had the same number of replacements before them.
+data Version { desk: Desk, replacements: Int }
+
+var history = undo.History<Version>.new(max_steps: 100)
+var replacements = 0
 
 // Undo mustn't erase what was drawn in another tab.
 live saved_desk = storage.slot(
@@ -33,6 +38,7 @@ pub live chosen = @saved_settings.value
 pub live units = @chosen.units
 pub live is_row = @chosen.arrangement is :edge_to_edge
 
+live moved = (@saved_desk.value.entry, @saved_desk.value.exit)
 live tolerances = (@chosen.gap, @chosen.doubling)
 live fit = (@chosen.area, @chosen.size)
 live row_fit = (@chosen.area, @chosen.row_length, @chosen.row_height)
@@ -41,7 +47,7 @@ live sewing = (@chosen.allowance, @chosen.order, @chosen.stitch)
 pub live cleaned = clean(@drawing.strokes, @tolerances.0, @tolerances.1)
 pub live layout = Layout(@cleaned?.strokes else [], @fit.0, @fit.1)
 
-pub live motif = Motif(@cleaned?.strokes else [])
+pub live motif = Motif(@cleaned?.strokes else [], @moved.0, @moved.1)
 
 pub live row = if @is_row and @motif is some(motif) {
   RowLayout(motif, @row_fit.0, @row_fit.1, @row_fit.2)
@@ -92,29 +98,63 @@ pub fn cuts(allowance: Size?) -> Int {
   if @is_row { @row?.cuts(allowance) else 0 } else { @layout.cuts(allowance) }
 }
 
-pub fn choose(settings: Settings) { @saved_settings.set(settings) }
+pub fn choose(settings: Settings) {
+  if (settings.gap, settings.doubling) != @tolerances { settle_marks() }
+  @saved_settings.set(settings)
+}
 
-pub fn revise_drawing(changed: Sketch) { take_step(it => it.revise(changed)) }
-pub fn replace_drawing(other: Sketch) { take_step(it => it.replace(other)) }
-pub fn bring_back_drawing() { take_step(it => it.bring_back()) }
+pub fn move_mark(mark: Mark, to: Point) {
+  @saved_desk.change(it => {
+    if mark is :entry { it.move_marks(to, copy it.exit) } else { it.move_marks(copy it.entry, to) }
+  })
+}
+
+// A mark is shown at the nearest point on a line to where it's saved. So before the lines change,
+// it's saved where it's shown, and goes on from there.
+fn settle_marks() {
+  if @moved.0 is none and @moved.1 is none { return }
+  lines = @cleaned?.strokes else []
+  (entry, exit) = (settled(lines, @moved.0) else @moved.0, settled(lines, @moved.1) else @moved.1)
+  if (entry, exit) != @moved { @saved_desk.change(it => it.move_marks(entry, exit)) }
+}
+
+pub fn revise_drawing(changed: Sketch) {
+  settle_marks()
+  take_step(it => it.revise(changed))
+}
+
+pub fn replace_drawing(other: Sketch) { take_step(it => it.replace(other), replaces: true) }
+pub fn bring_back_drawing() { take_step(it => it.bring_back(), replaces: true) }
 
 // It starts from the newest save, which may be another tab's.
-fn take_step(step: pure fn(edit Desk)) {
+fn take_step(step: pure fn(edit Desk), replaces: Bool = false) {
   before = @saved_desk.change(it => {
     found = copy it
     step(edit it)
     found
   })
 
-  if before != @saved_desk.value { @history.record(before) }
+  if before == @saved_desk.value { return }
+  @history.record(Version { desk: before, replacements: @replacements })
+  if replaces { @replacements += 1 }
 }
 
 pub fn undo_drawing() {
-  var earlier = copy @saved_desk.value
-  if @history.undo(edit earlier) { @saved_desk.change(it => it.return_to(earlier)) }
+  var earlier = Version { desk: @saved_desk.value, replacements: @replacements }
+  if @history.undo(edit earlier) { return_to(earlier) }
 }
 
 pub fn redo_drawing() {
-  var later = copy @saved_desk.value
-  if @history.redo(edit later) { @saved_desk.change(it => it.return_to(later)) }
+  var later = Version { desk: @saved_desk.value, replacements: @replacements }
+  if @history.redo(edit later) { return_to(later) }
+}
+
+// Moving a mark isn't a step, so the marks only change along with the whole drawing.
+fn return_to(version: Version) {
+  is_other_drawing = version.replacements != @replacements
+  @replacements = version.replacements
+  @saved_desk.change(it => {
+    it.return_to(version.desk)
+    if is_other_drawing { it.move_marks(version.desk.entry, version.desk.exit) }
+  })
 }
