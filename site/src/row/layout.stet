@@ -80,10 +80,13 @@ pub fn RowLayout.piled_lines(self) -> List<Stroke> {
   lines
 }
 
-fn RowLayout.has_too_many_strokes(self) -> Bool { @course.count * @network.lengths.size > most_stitches }
+fn RowLayout.has_too_many_strokes(self) -> Bool {
+  @course.count * @network.lengths.size > most_stitches
+}
 
 fn RowLayout.place_of(self, on_sheet: Point, repeat: Int) -> Point {
-  turned = vec2(F64(@marks.along(on_sheet)), F64(@marks.below(on_sheet))) / apart(@marks.entry, @marks.exit)
+  turned = vec2(F64(@marks.along(on_sheet)), F64(@marks.below(on_sheet)))
+    / apart(@marks.entry, @marks.exit)
   nearest_point(vector.of(@repeats.mark(repeat)) + turned * @enlargement())
 }
 

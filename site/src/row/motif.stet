@@ -6,8 +6,8 @@ import ../rules/turning { Marks }
 import ./marks { are_connected, first_marks, on_line, split_at }
 
 pub table Mark | label: Str {
-  entry | "Entry"
-  exit | "Exit"
+  entry        | "Entry"
+  exit         | "Exit"
 }
 
 pub type Motif {
@@ -35,7 +35,9 @@ pub fn settled(cleaned: [Stroke], mark: Point?) -> Point? {
   on_line(cleaned, try mark, shortest_stroke)
 }
 
-pub fn Motif.place_of(self, mark: Mark) -> Point { if mark is :entry { @marks.entry } else { @marks.exit } }
+pub fn Motif.place_of(self, mark: Mark) -> Point {
+  if mark is :entry { @marks.entry } else { @marks.exit }
+}
 
 // How far it's turned to make the marks level, in degrees clockwise.
 pub fn Motif.turn(self) -> F64 {

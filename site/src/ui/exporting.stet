@@ -3,6 +3,7 @@ import browser
 import icons { Icon }
 import ../output/files { Format }
 import ../output/pattern { most_sheets }
+import ./portion
 import ./printout
 import ./studio
 
@@ -11,6 +12,7 @@ pub view ExportPanel() {
     <h2>"Take it to the frame"</h2>
     <p>"Trace it on your machine with the needle up before you sew it on a quilt."</p>
   </hgroup>
+  if studio.one_repeat is not none { <PortionSwitch/> }
   <div class="exports">
     <h3>"Stitch points"</h3>
     for format in Format.all {
@@ -48,6 +50,27 @@ pub view ExportPanel() {
   </div>
 }
 
+view PortionSwitch() {
+  <div class="exports">
+    <div class="segmented" role="group" aria-label="What to export">
+      <button aria-pressed={not portion.is_one_repeat} on.click={portion.choose(one_repeat: false)}>
+        "Whole row"
+      </button>
+      <button aria-pressed={portion.is_one_repeat} on.click={portion.choose(one_repeat: true)}>
+        "One repeat"
+      </button>
+    </div>
+    if portion.is_one_repeat {
+      <small>
+        "The first repeat alone is {portion.summary.stitches.with_noun("stitch", "stitches")}, and "
+        "stays where it lies in the row."
+      </small>
+    } else {
+      <small>"If your machine repeats a design itself, it needs only one."</small>
+    }
+  </div>
+}
+
 view LeftOut(count: Int, one: Str, many: Str) {
   if count > 0 {
     <small>"{count.with_noun(one, many)} left out for lack of room."</small>
@@ -55,8 +78,9 @@ view LeftOut(count: Int, one: Str, many: Str) {
 }
 
 fn download(format: Format) {
-  plan = studio.plan else return
+  plan = portion.plan else return
+  name = if portion.is_one_repeat { "onethread-repeat" } else { "onethread" }
   Files.download(
-    File([format.write(plan, studio.units)], "onethread-{studio.units.symbol}.{format.name}")
+    File([format.write(plan, studio.units)], "{name}-{studio.units.symbol}.{format.name}")
   )
 }

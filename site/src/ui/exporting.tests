@@ -2,7 +2,10 @@ import test_tabs { css }
 import ../geometry/helpers { line }
 import ../rules/design { Area }
 import ../settings { Settings }
-import ./pages { for_tee, go_to, open_at, path_of, tee }
+import ./pages {
+  allow, downloaded_threads, ends_of, figures, for_rows, for_tee, go_to, open_at, open_row, path_of,
+  peak_path, tee, tee_path,
+}
 
 with test_tabs
 
@@ -68,4 +71,43 @@ test "there's nothing to export from an empty sheet, and a huge design can't be 
   huge = Settings { size: 1_000_000, area: Area { width: 1_000_000, height: 1_000_000 } }
   tab = open_at("Export", [line([(0, 0), (9000, 9000)])], huge)
   expect tab.is_enabled("Download SVG") and tab.is_disabled("Print the pattern")
+}
+
+test "one repeat is the start of the row, in the files and on the pattern" {
+  tab = open_row(peak_path, Settings { ..for_rows, stitch: 1200 })
+  row = downloaded_threads(tab)[0]
+  whole_pattern = path_of(tab, "#pattern .stitches")
+  expect tab.has_text(css(".panel"), "takes 9 sheets") and tab.count(css("#pattern .sign")) == 40
+  tab.click("One repeat")
+  expect downloaded_threads(tab) == [row[..85]] and ends_of(row[..85]) == [(5.0, 5.5), (11.0, 5.5)]
+  expect tab.has_text(css(".panel"), "alone is 84 stitches") and figures(tab)[1] == "840"
+
+  pattern = path_of(tab, "#pattern .stitches")
+  expect whole_pattern.starts_with(pattern) and pattern.bytes.count(byte => byte == 'L') == 84
+  expect tab.has_text(css(".panel"), "takes 1 sheet ") and tab.count(css("#pattern .sign")) == 4
+
+  for format in ["DXF", "SVG"] { tab.click("Download {format}") }
+  files = tab.downloads()
+  expect files.map(file => copy file.name) == [
+    "onethread-in.csv", "onethread-repeat-in.csv", "onethread-repeat-in.dxf",
+    "onethread-repeat-in.svg",
+  ]
+  expect files[2].text().lines().count(word => word == "VERTEX") == 85
+  expect files[3].text().contains("d='{pattern}'")
+  tab.click("Whole row")
+  expect downloaded_threads(tab) == [row]
+}
+
+test "one repeat is only offered, and only exported, for a row with no cuts" {
+  tab = open_row(tee_path)
+  go_to(tab, "Export")
+  tab.click("One repeat")
+  expect downloaded_threads(tab).map(ends_of) == [[(5.0, 9.5), (11.0, 9.5)]]
+  allow(tab, 0.0)
+  expect downloaded_threads(tab).size == 11 and not tab.is_visible("One repeat")
+  tab.paste(css(".app"), `<svg><path d="M0 40L30 0L60 40M24 36H36L30 28Z" stroke="black"/></svg>`)
+  allow(tab, 36.0)
+  expect downloaded_threads(tab).size == 11 and not tab.is_visible("One repeat")
+  tab.close()
+  expect not open_at("Export", tee()).is_visible("One repeat")
 }

@@ -7,6 +7,7 @@ import ../output/pattern { Tile, Tiling, most_sheets, overlap, tile_height, tile
 import ../output/sign { arrows }
 import ../output/signage { Signage }
 import ../rules/plan { Plan }
+import ./portion
 import ./studio
 
 // A very long path has its signs further apart, so that there aren't too many to draw.
@@ -16,11 +17,11 @@ const most_spaces = 900
 const how_to_follow =
   "Follow the numbers from ● to ■. Heavy lines are sewn twice, and dashed ones are jumps."
 
-pub live tiling = Tiling(studio.extent)
-pub live can_print = studio.plan is not none and @tiling.count() <= most_sheets
+pub live tiling = Tiling(portion.extent)
+pub live can_print = portion.plan is not none and @tiling.count() <= most_sheets
 
-live spacing = max(sign_spacing, studio.summary.sewn / most_spaces)
-pub live guide = studio.plan.map(plan => Signage(plan, @tiling, @spacing))
+live spacing = max(sign_spacing, portion.summary.sewn / most_spaces)
+pub live guide = portion.plan.map(plan => Signage(plan, @tiling, @spacing))
 
 pub view PatternPreview() {
   live width = @tiling.columns * tile_width
@@ -35,7 +36,7 @@ pub view PatternPreview() {
         role="img"
         aria-label="The tracing pattern"
       >
-        if studio.plan is some(plan) and @guide is some(shown) {
+        if portion.plan is some(plan) and @guide is some(shown) {
           for tile in @tiling.tiles() {
             <rect
               class="tile"

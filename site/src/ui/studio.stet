@@ -74,6 +74,9 @@ pub live plan: Plan? = if @is_blank {
   @layout.plan(@sewing.0, @sewing.1, @sewing.2)
 }
 
+// It's none unless there's a row with no cuts.
+pub live one_repeat: Plan? = @row_plan?.one_repeat()
+
 pub live summary = if @plan is some(plan) { summarize(plan) } else { Summary {} }
 
 // Why there's no plan, when there isn't.
