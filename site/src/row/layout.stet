@@ -30,6 +30,11 @@ pub type RowLayout {
 
 // It's none if the marks aren't connected, or are too close.
 pub fn RowLayout.new(motif: Motif, area: Area, length: Side, height: Side) -> RowLayout? {
+  claim if result is some(row) {
+    motif.is_connected
+      and some(row.repeats) == Repeats(motif.strokes, motif.marks, area, length, height)
+  }
+
   if not motif.is_connected { return none }
   repeats = try Repeats(motif.strokes, motif.marks, area, length, height)
   network = Network(repeats.first.strokes)
@@ -97,6 +102,10 @@ pub fn RowLayout.cuts(self, allowance: Size?) -> Int {
 
 // Returns none if thread would pile up, or there would be too many stitches.
 pub fn RowLayout.plan(self, allowance: Size?, order: Order, stitch: StitchLength) -> RowPlan? {
+  claim if result is some(plan) {
+    plan.repeats == @repeats and plan.whole.longest == stitch and @pile_ups.is_empty()
+  }
+
   if not @pile_ups.is_empty() { return none }
   is_retraced = @savings.best(@network, allowance else Int.max_value()).is_retraced
 

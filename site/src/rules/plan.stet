@@ -5,8 +5,9 @@ import ../geometry/stroke { Stroke }
 import ./design { Design }
 import ./holes { StitchLength, has_no_spare_holes, holes_along }
 import ./passes { Pass, settle, sews_each_once_or_twice, times_sewn }
-import ./repeats { Repeats, moved }
+import ./repeats { Repeats }
 import ./row { are_holes_of, is_on_stroke }
+import ./shifts { is_moved, moved }
 
 // In a jump the needle is up, and a retrace is a stitch over one that's already there.
 pub type Move = jump | stitch | retrace
@@ -73,6 +74,24 @@ pub fn Plan.new(take design: Design, proposal: [Pass], longest: StitchLength) ->
   rows = design.strokes.map(
     stroke => holes_along(stroke, longest, shares_ends: shared.has(stroke.ends()))
   )
+
+  Plan.of_holes(design, rows, proposal, longest)
+}
+
+fn Plan.of_holes(
+  take design: Design,
+  take rows: List<List<Point>>,
+  proposal: [Pass],
+  longest: StitchLength,
+) -> Plan {
+  proved require rows.size == design.strokes.size
+  proved require every i, stroke in design.strokes {
+    are_holes_of(rows[i], stroke, longest) and has_no_spare_holes(rows[i], stroke, longest)
+  }
+
+  claim result.design == design and result.holes == rows and result.longest == longest
+  claim if sews_each_once_or_twice(proposal, design.strokes.size) { result.passes == proposal }
+
   order = settle(proposal, design.strokes.size)
   steps = sew(rows, order)
 
@@ -92,6 +111,11 @@ pub fn Plan.new(take design: Design, proposal: [Pass], longest: StitchLength) ->
 // A whole row, where each repeat is given the holes that the first has by itself.
 pub fn Plan.repeating(first: Plan, repeats: Repeats, proposal: [Pass]) -> Plan {
   proved require first.design == repeats.first
+  spec in_each = first.holes.size
+  claim result.design == repeats.whole() and result.longest == first.longest
+  claim every i, row in result.holes {
+    is_moved(row, first.holes[i % in_each], i / in_each * repeats.fit.pitch)
+  }
 
   design = repeats.whole()
   size = first.holes.size
@@ -99,9 +123,22 @@ pub fn Plan.repeating(first: Plan, repeats: Repeats, proposal: [Pass]) -> Plan {
     design.strokes.size,
     i => moved(first.holes[i % size], i / size * repeats.fit.pitch),
   )
-  order = settle(proposal, design.strokes.size)
-  steps = sew(rows, order)
-  Plan { design, longest: first.longest, holes: rows, passes: order, steps }
+
+  prove every i, stroke in design.strokes {
+    are_holes_of(rows[i], stroke, first.longest)
+      and has_no_spare_holes(rows[i], stroke, first.longest)
+  } by {
+    shifts.keeps_holes(
+      rows[i],
+      first.holes[i % size],
+      stroke,
+      first.design.strokes[i % size],
+      i / size * repeats.fit.pitch,
+      first.longest,
+    )
+  }
+
+  Plan.of_holes(design, rows, proposal, first.longest)
 }
 
 // The pairs of points that more than one stroke joins.
