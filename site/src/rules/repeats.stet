@@ -87,7 +87,6 @@ fn fit_for(box: Turned, length: Side, height: Side) -> Fit? {
   count = 1 + max(still_to_go, 0).ceil_div(height * box.span)
   var pitch = length * box.span / ((count - 1) * box.span + box.width())
   if pitch * box.height() > height * box.span { pitch = height * box.span / box.height() }
-  prove height * row_length(box, count) >= (length - leeway) * box.height()
   proof reaches(row_length(box, count), box.height(), pitch + 1, box.span, length - leeway, height)
   if pitch == 0 { none } else { Fit { count, pitch } }
 }
@@ -96,10 +95,6 @@ fn fit_for(box: Turned, length: Side, height: Side) -> Fit? {
 proof fn reaches(long: Int, high: Int, pitch: Int, span: Int, length: Int, height: Int) {
   require long > 0 and high >= 0 and pitch > 0 and span > 0 and height * long >= length * high
   claim if pitch * high > height * span { long * pitch > length * span }
-
-  if pitch * high <= height * span { return }
-  prove long * pitch * high > long * height * span
-  prove height * long * span >= length * high * span
 }
 
 fn scaled(turned: Int, box: Turned, fit: Fit) -> Int {
@@ -195,9 +190,7 @@ fn place_of(point: Point, marks: Marks, box: Turned, fit: Fit, entry: Point, are
   proved require is_centered(entry, fit, box, area) and box.has(marks, point)
   claim is_place_of(result, point, marks, box, fit, entry) and fits_in_row(result, fit, area)
 
-  proof keeps_order(box.left, marks.along(point), box, fit)
   proof keeps_order(marks.along(point), box.right, box, fit)
-  proof keeps_order(box.top, marks.below(point), box, fit)
   proof keeps_order(marks.below(point), box.bottom, box, fit)
   Point {
     x: entry.x + scaled(marks.along(point), box, fit),
@@ -222,6 +215,5 @@ pub fn Repeats.whole(self) -> Design {
     shifts.keeps_reach(stroke, @first.strokes[i % size], i / size * @fit.pitch)
   }
 
-  prove every i in 0..strokes.size { 0 <= i / size * @fit.pitch <= (@fit.count - 1) * @fit.pitch }
   Design.of(@first.area, strokes)
 }

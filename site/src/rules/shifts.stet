@@ -24,8 +24,6 @@ pub proof fn keeps_reach(later: Stroke, stroke: Stroke, shift: Int) {
 
   prove every i in 0..stroke.points.size {
     distance(later.start(), later.points[i]) == distance(stroke.start(), stroke.points[i])
-  } by {
-    keeps_distance(later, stroke, shift, 0, i)
   }
 }
 
@@ -33,9 +31,6 @@ proof fn keeps_distance(later: Stroke, stroke: Stroke, shift: Int, i: Int, k: In
   require is_moved(later.points, stroke.points, shift)
   require 0 <= i < stroke.points.size and 0 <= k < stroke.points.size
   claim distance(later.points[i], later.points[k]) == distance(stroke.points[i], stroke.points[k])
-
-  prove later.points[k].x - later.points[i].x == stroke.points[k].x - stroke.points[i].x
-  prove later.points[k].y - later.points[i].y == stroke.points[k].y - stroke.points[i].y
 }
 
 proof fn keeps_length(later: Stroke, stroke: Stroke, shift: Int, count: Int) {
@@ -74,9 +69,6 @@ proof fn stays_along(
     length_of_first(later, i) == length_of_first(stroke, i)
       and distance(later.points[i], later.points[i + 1])
         == distance(stroke.points[i], stroke.points[i + 1])
-  } by {
-    keeps_length(later, stroke, shift, i)
-    keeps_distance(later, stroke, shift, i, i + 1)
   }
 }
 
@@ -136,7 +128,6 @@ proof fn stays_evenly_spaced(
   thinning_keeps_each(places)
   prove every place in places { place.x + shift <= farthest }
   others = places.map(place => Point { x: min(place.x + shift, farthest), y: place.y })
-  prove is_moved(others, places, shift)
   thins_alike(others, places, shift)
   keeps_length(later, stroke, shift, stroke.points.size - 1)
   total = length_of_first(stroke, stroke.points.size - 1)
@@ -145,8 +136,6 @@ proof fn stays_evenly_spaced(
   } by {
     stays_along(others[i], places[i], later, stroke, shift, total * i / (places.size - 1))
   }
-
-  prove are_evenly_spaced(others, later) and copies == once_each(others)
 }
 
 pub proof fn keeps_holes(

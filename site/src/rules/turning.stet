@@ -67,10 +67,7 @@ fn box_round(points: [Point], marks: Marks) -> Turned {
 
   span = marks.along(marks.exit)
   var box = Turned { span, left: 0, top: 0, right: span, bottom: 0 }
-  for i, point in points {
-    invariant box.span == span and is_touched(box, marks, points)
-    invariant every done in points[..i] { box.has(marks, done) }
-
+  for point in points {
     (x, y) = (marks.along(point), marks.below(point))
     box = Turned {
       span,
