@@ -172,3 +172,15 @@ test "nothing that's pressed or typed breaks a row" {
   set_time_limit(120s)
   open_row(tee_path).run_random_steps(100)
 }
+
+test "moving a mark keeps the one that another tab has just moved" {
+  tab = open_row(tee_path)
+  before = tab.stored(:local, "onethread.sketch")
+  drag(tab, :entry, 60_000, 83_333)
+  moved = tab.stored(:local, "onethread.sketch")
+  tab.store(:local, "onethread.sketch", before)
+  expect place_of(tab, :entry) == (2500, 6667)
+  tab.store(:local, "onethread.sketch", moved, is_heard: false)
+  drag(tab, :exit, 60_000, 6667)
+  expect Mark.all.map(mark => place_of(tab, mark)) == [(60_000, 83_333), (60_000, 6667)]
+}

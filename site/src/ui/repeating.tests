@@ -162,3 +162,10 @@ test "tolerances are shown as lengths on the row's repeats" {
   go_to(tab, "Clean")
   expect tab.texts(css("output")) == ["Within 0.063 in", "Within 0.031 in"]
 }
+
+test "a slight turn isn't called none" {
+  expect [0.2, -0.9, -1.2, 1.6].map(degrees => copy turning(degrees).cut(',').0)
+    == ["less than 1 degree", "less than 1 degree", "1 degree", "2 degrees"].map(
+      amount => "The motif is turned by {amount}"
+    )
+}
