@@ -113,14 +113,14 @@ proof fn thinning_keeps_each(places: [Point]) {
 
 proof fn stays_evenly_spaced(
   copies: [Point],
-  places: List<Point>,
+  places: [Point],
   later: Stroke,
   stroke: Stroke,
-  shift: Size,
+  shift: Int,
 ) {
   require is_moved(later.points, stroke.points, shift)
     and is_moved(copies, once_each(places), shift)
-  require are_evenly_spaced(places, stroke)
+  require are_evenly_spaced(places, stroke) and places.size <= Size.max_items() and shift >= 0
   claim any others: List<Point> {
     are_evenly_spaced(others, later) and copies == once_each(others)
   }
@@ -136,6 +136,9 @@ proof fn stays_evenly_spaced(
   } by {
     stays_along(others[i], places[i], later, stroke, shift, total * i / (places.size - 1))
   }
+
+  // The moved places are the ones that the claim asks for.
+  prove are_evenly_spaced(others, later) and copies == once_each(others)
 }
 
 pub proof fn keeps_holes(
