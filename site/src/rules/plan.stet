@@ -108,6 +108,14 @@ fn Plan.of_holes(
   Plan { design, longest, holes: rows, passes: order, steps }
 }
 
+// The same holes, sewn by other passes.
+pub fn Plan.resewn(self, proposal: [Pass]) -> Plan {
+  claim result.design == @design and result.holes == @holes and result.longest == @longest
+  claim if sews_each_once_or_twice(proposal, @design.strokes.size) { result.passes == proposal }
+
+  Plan.of_holes(@design, @holes, proposal, @longest)
+}
+
 // A whole row, where each repeat is given the holes that the first has by itself.
 pub fn Plan.repeating(first: Plan, repeats: Repeats, proposal: [Pass]) -> Plan {
   proved require first.design == repeats.first
@@ -139,6 +147,21 @@ pub fn Plan.repeating(first: Plan, repeats: Repeats, proposal: [Pass]) -> Plan {
   }
 
   Plan.of_holes(design, rows, proposal, first.longest)
+}
+
+// How many times each stroke is sewn.
+pub fn Plan.times_each(self) -> List<Int> {
+  claim result.size == @design.strokes.size
+  claim every stroke, count in result { count == times_sewn(@passes, stroke) }
+
+  var times = List.filled(@design.strokes.size, 0)
+  for done, pass in @passes {
+    invariant every stroke in 0..times.size { times[stroke] == times_sewn(@passes[..done], stroke) }
+
+    times[pass.stroke] += 1
+  }
+
+  times
 }
 
 // The pairs of points that more than one stroke joins.

@@ -85,15 +85,7 @@ fn runs_between(steps: [Step], from: Point, to: Point) -> Bool {
 fn retraces_alike(plan: Plan, size: Size) -> Bool {
   claim result == are_retraced_alike(plan, size)
 
-  var times = List.filled(plan.design.strokes.size, 0)
-  for done, pass in plan.passes {
-    invariant every stroke in 0..times.size {
-      times[stroke] == times_sewn(plan.passes[..done], stroke)
-    }
-
-    times[pass.stroke] += 1
-  }
-
+  times = plan.times_each()
   for stroke in size..times.size {
     if times[stroke] != times[stroke - size] { return false }
   }
