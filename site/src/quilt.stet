@@ -1,4 +1,5 @@
 // The stages from cleaned strokes to a plan, and the figures that sum a plan up.
+import graph
 import ./geometry/stroke { Stroke }
 import ./geometry/vector { apart }
 import ./route/network { Network }
@@ -6,7 +7,9 @@ import ./route/order { Order, sewing_order }
 import ./route/savings { Savings }
 import ./rules/design { Area, Design, Side }
 import ./rules/holes { StitchLength }
+import ./rules/passes { Pass }
 import ./rules/plan { Plan }
+import ./rules/ways_back { with_ways_back }
 
 // That's hours of sewing, and as many as the preview can draw.
 pub const most_stitches = 100_000
@@ -25,14 +28,30 @@ pub fn Layout.new(cleaned: [Stroke], area: Area, size: Side) -> Layout {
 // An allowance of none accepts any length.
 pub fn Layout.cuts(self, allowance: Size?) -> Int { @savings.cuts(allowance else Int.max_value()) }
 
-// Returns none if there would be too many stitches.
-pub fn Layout.plan(self, allowance: Size?, order: Order, stitch: StitchLength) -> Plan? {
+// Returns none if there would be too many stitches. `goes_back` takes each thread back to its
+// start.
+pub fn Layout.plan(
+  self,
+  allowance: Size?,
+  order: Order,
+  stitch: StitchLength,
+  goes_back: Bool = false,
+) -> Plan? {
   claim if result is some(plan) { plan.design == @design and plan.longest == stitch }
 
   is_retraced = @savings.retraced(allowance else Int.max_value())
   passes = sewing_order(@network, is_retraced, order, @design.area)
-  if passes.sum(pass => @network.lengths[pass.stroke]) > most_stitches * stitch { return none }
-  Plan(@design, passes, stitch)
+  if @is_too_long(passes, stitch) { return none }
+  usual = Plan(@design, passes, stitch)
+  if not goes_back { return usual }
+
+  var search = graph.Search.new(@network.nodes.size)
+  longer = with_ways_back(usual, (thread, spare) => @network.way_back(thread, spare, edit search))
+  if @is_too_long(longer.passes, stitch) { none } else { longer }
+}
+
+fn Layout.is_too_long(self, passes: [Pass], stitch: StitchLength) -> Bool {
+  passes.sum(pass => @network.lengths[pass.stroke]) > most_stitches * stitch
 }
 
 pub data Summary { stitches: Int = 0, cuts: Int = 0, sewn: Int = 0, retraced: Int = 0 }

@@ -111,13 +111,17 @@ fn expect_plan_in_files(plan: Plan, units: Units) {
   expect in_dxf == planned and in_svg == planned
 }
 
-test "the exported file of any tangle keeps the rules" {
+test "the exported file of any tangle keeps the rules" (goes_back: Bool) {
   for seed in 0..60 {
     var dice = random.new(seed)
     area = Area { width: 10_000 + dice.below(40_000), height: 10_000 + dice.below(40_000) }
     layout = Layout(tangle(edit dice, 1 + dice.below(12), 5), area, 10_000 + dice.below(60_000))
-    plan = layout.plan(dice.below(50_000), Order.all[seed % 4], 500 + dice.below(3000))
-      else panic("it's a small design")
+    plan = layout.plan(
+      dice.below(50_000),
+      Order.all[seed % 4],
+      500 + dice.below(3000),
+      goes_back: goes_back,
+    ) else panic("it's a small design")
     expect_rules_in_file(plan, Units.all[seed % 2])
     expect_plan_in_files(plan, Units.all[seed % 2])
   }

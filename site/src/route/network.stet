@@ -80,17 +80,40 @@ pub fn Network.islands(self) -> List<List<Size>> {
 
 // Takes a search for the shortest ways one stroke further. Its edges are the strokes.
 pub fn Network.search_from(self, node: Size, edit search: graph.Search) {
-  for exit in @exits[node] {
-    cost = u32(min(@lengths[exit.stroke], Int(u32.max_value())))
-    _ = search.relax(graph.Step { to: @to(exit), cost, edge: u32(exit.stroke) })
-  }
+  for exit in @exits[node] { @search_along(exit, edit search) }
+}
+
+fn Network.search_along(self, exit: Pass, edit search: graph.Search) {
+  cost = u32(min(@lengths[exit.stroke], Int(u32.max_value())))
+  _ = search.relax(graph.Step { to: @to(exit), cost, edge: u32(exit.stroke) })
 }
 
 pub fn Network.shortest_way(self, from: Size, to: Size) -> List<Pass> {
   var search = graph.Search.new(@nodes.size)
   search.start([graph.Step { to: from, cost: 0 }])
   while search.next() is some((node, _)) and node != to { @search_from(node, edit search) }
-  path = search.paths.path(to) else panic("the nodes are on one island")
+  @passes_along(search.paths.path(to) else panic("the nodes are on one island"))
+}
+
+// The shortest way from a thread's end to its start by the spare strokes. It's empty if there's none.
+pub fn Network.way_back(
+  self,
+  thread: [Pass],
+  spare: Set<Size>,
+  edit search: graph.Search,
+) -> List<Pass> {
+  home = @from(thread[0])
+  search.start([graph.Step { to: @to(thread[thread.size - 1]), cost: 0 }])
+  while search.next() is some((node, _)) and node != home {
+    for exit in @exits[node] {
+      if spare.has(exit.stroke) { @search_along(exit, edit search) }
+    }
+  }
+
+  @passes_along(search.paths.path(home) else return [])
+}
+
+fn Network.passes_along(self, path: graph.ShortestPath) -> List<Pass> {
   List.filled_by(path.edges.size, i => {
     forward = Pass { stroke: path.edges[i] }
     if @from(forward) == path.nodes[i] { forward } else { backward(forward) }
