@@ -35,6 +35,8 @@ pub data Settings {
   allowance: Size? = none,
   order: Order = :nearest_next,
   stitch: StitchLength = inch / 10,
+  // Whether each thread of one motif goes back to end where it began.
+  goes_back: Bool = false,
 }
 
 pub Settings is Json

@@ -1,6 +1,7 @@
 // The Sew stage's controls: how much to retrace, in what order, and with what stitch.
 import ../allowances
 import ../geometry/point { inch }
+import ../output/files { threads_of }
 import ../route/order { Order }
 import ../rules/holes { longest_stitch, shortest_stitch }
 import ../settings { Settings }
@@ -32,6 +33,30 @@ pub view SewingPanel() {
     hint="That's at least {inch / studio.chosen.stitch} to the inch."
     on.set={studio.choose(Settings { ..studio.chosen, stitch: value })}
   />
+  if not studio.is_row { <GoingBack/> }
+}
+
+view GoingBack() {
+  live stranded = if studio.chosen.goes_back and studio.plan is some(plan) {
+    threads_of(plan).count(thread => thread.first() != thread.last())
+  } else {
+    0
+  }
+
+  <label>
+    <input
+      type="checkbox"
+      checked={studio.chosen.goes_back}
+      on.change={studio.choose(Settings { ..studio.chosen, goes_back: checked })}
+    />
+    "End where it began"
+  </label>
+  if @stranded > 0 {
+    <p class="alert warning" role="status">
+      "{@stranded.with_noun("thread", "threads")} can't go back without sewing a line a third time. "
+      "With retracing at Never or Any length, they all can."
+    </p>
+  }
 }
 
 // The bars over the slider show the cuts that each of its positions would leave.

@@ -43,6 +43,7 @@ live tolerances = (@chosen.gap, @chosen.doubling)
 live fit = (@chosen.area, @chosen.size)
 live row_fit = (@chosen.area, @chosen.row_length, @chosen.row_height)
 live sewing = (@chosen.allowance, @chosen.order, @chosen.stitch)
+live goes_back = @chosen.goes_back
 
 pub live cleaned = clean(@drawing.strokes, @tolerances.0, @tolerances.1)
 pub live layout = Layout(@cleaned?.strokes else [], @fit.0, @fit.1)
@@ -71,7 +72,7 @@ pub live plan: Plan? = if @is_blank {
 } else if @is_row {
   @row_plan?.whole
 } else {
-  @layout.plan(@sewing.0, @sewing.1, @sewing.2)
+  @layout.plan(@sewing.0, @sewing.1, @sewing.2, goes_back: @goes_back)
 }
 
 // It's none unless there's a row with no cuts.
