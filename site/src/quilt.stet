@@ -9,6 +9,7 @@ import ./rules/design { Area, Design, Side }
 import ./rules/holes { StitchLength }
 import ./rules/passes { Pass }
 import ./rules/plan { Plan }
+import ./rules/threads { jumps, only_goes_back }
 import ./rules/ways_back { with_ways_back }
 
 // That's hours of sewing, and as many as the preview can draw.
@@ -48,6 +49,20 @@ pub fn Layout.plan(
   var search = graph.Search.new(@network.nodes.size)
   longer = with_ways_back(usual, (thread, spare) => @network.way_back(thread, spare, edit search))
   if @is_too_long(longer.passes, stitch) { none } else { longer }
+}
+
+// Ticking the box only adds ways back to the plan that there'd be without it, and never a cut.
+pub proof fn only_adds_ways_back(
+  layout: Layout,
+  allowance: Size?,
+  order: Order,
+  stitch: StitchLength,
+) {
+  claim if layout.plan(allowance, order, stitch, goes_back: true) is some(on) {
+    layout.plan(allowance, order, stitch) is some(off)
+      and only_goes_back(on.steps, off.steps)
+      and jumps(on.steps) == jumps(off.steps)
+  }
 }
 
 fn Layout.is_too_long(self, passes: [Pass], stitch: StitchLength) -> Bool {

@@ -95,7 +95,8 @@ pub fn Network.shortest_way(self, from: Size, to: Size) -> List<Pass> {
   @passes_along(search.paths.path(to) else panic("the nodes are on one island"))
 }
 
-// The shortest way from a thread's end to its start by the spare strokes. It's empty if there's none.
+// The shortest way from a thread's end to its start by the spare strokes. It's empty if there's
+// none.
 pub fn Network.way_back(
   self,
   thread: [Pass],

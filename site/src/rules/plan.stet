@@ -53,7 +53,7 @@ spec fn are_next_holes(a: Point, b: Point, rows: [List<Point>]) -> Bool {
 }
 
 // Each pass stitches its stroke's holes in turn, after a jump if the needle isn't at the first.
-spec fn steps_for(rows: [List<Point>], passes: [Pass]) -> [Step] {
+pub spec fn steps_for(rows: [List<Point>], passes: [Pass]) -> [Step] {
   pass = passes.last() else return []
   earlier = passes[..passes.size - 1]
   before = steps_for(rows, earlier)
