@@ -155,11 +155,7 @@ pub fn Plan.times_each(self) -> List<Int> {
   claim every stroke, count in result { count == times_sewn(@passes, stroke) }
 
   var times = List.filled(@design.strokes.size, 0)
-  for done, pass in @passes {
-    invariant every stroke in 0..times.size { times[stroke] == times_sewn(@passes[..done], stroke) }
-
-    times[pass.stroke] += 1
-  }
+  for pass in @passes { times[pass.stroke] += 1 }
 
   times
 }

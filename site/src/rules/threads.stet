@@ -32,15 +32,6 @@ pub proof fn begins_alike(after: [Step], before: [Step], thread: [Step]) {
   claim last_thread(after + thread) == thread and last_thread(before + thread) == thread
 
   prove (after + thread)[after.size].move is :jump and (before + thread)[before.size].move is :jump
-  prove last_jump(after + thread) == after.size and last_jump(before + thread) == before.size
-  prove (after + thread)[..after.size] == after and (before + thread)[..before.size] == before
-}
-
-proof fn goes_on(steps: [Step], more: [Step]) {
-  require every step in more { step.move is not :jump }
-  claim last_jump(steps + more) == last_jump(steps)
-  claim last_thread(steps + more) == last_thread(steps) + more
-  claim (steps + more)[..last_jump(steps)] == steps[..last_jump(steps)]
 }
 
 // Both add the same stitches to the same thread.
@@ -51,19 +42,4 @@ pub proof fn goes_on_alike(after: [Step], before: [Step], more: [Step]) {
   claim only_goes_back(after + more, before + more)
   claim last_thread(after + more) == last_thread(after) + more
   claim last_thread(before + more) == last_thread(after) + more
-
-  goes_on(after, more)
-  goes_on(before, more)
-}
-
-// Only one of them goes back.
-pub proof fn goes_back(after: [Step], before: [Step], way: [Step]) {
-  require only_goes_back(after, before) and after.size > 0
-  require last_thread(after) == last_thread(before)
-  require every step in way { step.move is :retrace }
-  require after.last()?.to != last_thread(after).first()?.to
-  require (after + way).last()?.to == last_thread(after).first()?.to
-  claim only_goes_back(after + way, before)
-
-  goes_on(after, way)
 }

@@ -103,8 +103,6 @@ fn is_spare(way: [Pass], spare: Set<Size>) -> Bool {
       times_sewn(way[..done], stroke) == if used.has(stroke) { 1 } else { 0 }
     }
 
-    invariant every stroke in used { spare.has(stroke) }
-
     if not spare.has(pass.stroke) or used.has(pass.stroke) { return false }
     used.add(pass.stroke)
   }
@@ -119,9 +117,7 @@ fn leads(rows: [List<Point>], way: [Pass], from: Point, to: Point) -> Bool {
   }
 
   var needle = from
-  for done, pass in way {
-    invariant is_unbroken(rows, way[..done], from) and needle == stop_of(rows, way[..done], from)
-
+  for pass in way {
     if first_hole(rows, pass) != needle { return false }
     needle = last_hole(rows, pass)
   }
@@ -188,8 +184,6 @@ proof fn one_more(rows: [List<Point>], passes: [Pass], pass: Pass) {
       }
 
   claim needle_after(rows, passes + [pass]) == last_hole(rows, pass)
-
-  prove (passes + [pass])[..passes.size] == passes
 }
 
 proof fn adds_pass(rows: [List<Point>], after: [Pass], before: [Pass], pass: Pass, home: Point) {
@@ -234,10 +228,6 @@ proof fn only_retraces(rows: [List<Point>], passes: [Pass], way: [Pass], from: P
   if way.last() is some(last) {
     earlier = way[..way.size - 1]
     only_retraces(rows, passes, earlier, from)
-    one_more(rows, passes + earlier, last)
-    prove passes + way == passes + earlier + [last]
-  } else {
-    prove passes + way == passes
   }
 }
 
@@ -262,5 +252,4 @@ proof fn adds_way(
   steps = steps_for(rows, after)
   added = steps_for(rows, after + way)[steps.size..]
   prove steps_for(rows, after + way) == steps + added
-  threads.goes_back(steps, steps_for(rows, before), added)
 }
