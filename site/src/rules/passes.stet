@@ -1,11 +1,23 @@
 // The order in which strokes are sewn. The search for a good order (in route/) is free to be
 // clever, because whatever it proposes goes through `settle`.
+import ../geometry/point { Point }
 
 // One trip along a stroke, which is named by its position in the design.
 pub data Pass { stroke: Size, is_reversed: Bool = false }
 
 // The same trip along the stroke that's `count` further on in the design.
 pub fn Pass.later(self, count: Size) -> Pass { Pass { ..self, stroke: @stroke + count } }
+
+// `rows` has each stroke's holes.
+pub fn first_hole(rows: [List<Point>], pass: Pass) -> Point {
+  row = rows[pass.stroke]
+  if pass.is_reversed { row[row.size - 1] } else { row[0] }
+}
+
+pub fn last_hole(rows: [List<Point>], pass: Pass) -> Point {
+  row = rows[pass.stroke]
+  if pass.is_reversed { row[0] } else { row[row.size - 1] }
+}
 
 pub spec fn times_sewn(passes: [Pass], stroke: Int) -> Int {
   passes.count(pass => pass.stroke == stroke)
