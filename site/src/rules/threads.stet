@@ -108,7 +108,13 @@ proof fn one_more(rows: [List<Point>], passes: [Pass], pass: Pass) {
 }
 
 // The same pass carries on the same thread in both, or begins a new one in both.
-pub proof fn adds_pass(rows: [List<Point>], after: [Pass], before: [Pass], pass: Pass, home: Point) {
+pub proof fn adds_pass(
+  rows: [List<Point>],
+  after: [Pass],
+  before: [Pass],
+  pass: Pass,
+  home: Point,
+) {
   spec start = first_hole(rows, pass)
 
   require are_passes(rows, [pass]) and are_alike(rows, after, before)
