@@ -77,3 +77,89 @@ These follow README.md, but could hurt a quilter.
   then CIRCLE filled with white, the needle goes straight across the circle, which the art shows as empty.
 - **A long, fine border has its corners cut, whatever the cleaning sliders say.** A square wave with 0.3 in
   sides, sewn 96 in long, comes to 182 in where its lines are 192. With 1 in sides it's exact.
+
+## 2027-01-09, at 32504a3
+
+A second look at the same code, in Chromium, where the review above didn't look. Its bugs aren't repeated.
+
+These turned up nothing:
+
+- About 1,500 random drawings with the cleaning sliders from end to end: tiny lattices, symmetric
+  scribbles, sharp stars, loops, and lines that go back over themselves. I checked for panics, as one motif
+  and as a row, and for lines that cleaning lost or invented.
+- Each sample's exported SVG pasted back in, as one motif and as a row. DXF and SVG against the CSV in
+  millimeters, for One repeat too. The scrubbed needle against the CSV.
+- Touch on a phone's screen, marks that are swapped or on one spot, marks through Undo and Redo, pasting
+  with a slider or the checkbox in focus, damaged saves, and printing in dark mode and from a phone's screen.
+- A zigzag of 17,600 corners, 5,776 dashes and a comb of 2,840 teeth. The slowest change took 5 seconds.
+
+The pictures and SVGs were all made up. No real scan, drawing program's file or quilting machine was tried.
+
+### Bugs, worst first
+
+Each starts from a fresh page. SVG and CIRCLE are as in the review above, and pictures are white PNGs.
+
+1. **A limit that's refused is dropped unseen if Next or a tab is clicked, so the file breaks it.**
+   - Input: at the Size stage, type `10"` in Depth, and click Next: Sew without pressing Enter. Go on to
+     Export, and download the CSV.
+   - Right: a design within 10 in, as with `10`, or else a warning that stays long enough to be read.
+     SPEC.md says that no stitch leaves the machine's working area.
+   - Seen: the Sew stage opens with no warning, there or at any later stage, and the depth is still 15 in.
+     The CSV reaches y = 13.58, and 777 of its 3,373 points are past 10. `11-1/2` and a click on the Export
+     tab does the same. So does `1/12"` in Longest stitch and then Next: Export, which gives stitches of
+     0.0997 in where 0.0833 was asked for.
+2. **A stray point that can't be seen in an SVG costs half of the lines.**
+   - Input: ten of `<circle cx="15" cy="15" r="R" fill="none" stroke="black"/>`, with R = 5.5, 6 … 10, and
+     `<path d="M99 99z" fill="none" stroke="black"/>`.
+   - Right: ten rings, 9 cuts and 365 in sewn, as without the point. README.md leaves out a shape that has
+     no size.
+   - Seen: "Found 10 strokes" and no warning, but five rings, joined by new lines, with no cuts and 194 in
+     sewn. The design is still 15 in across.
+3. **A bold dashed line in a picture vanishes.**
+   - Input: 900 × 900, with two black lines, 8 pixels wide, from x = 150 to 750. The one at y = 200 is
+     solid, and the one at y = 600 has dashes of 14 pixels and gaps of 4.
+   - Right: both lines. README.md takes a mark for dust under about 1/100 of the side, which is 9 pixels,
+     and the dashes are kept when they're 3 pixels wide.
+   - Seen: the solid line alone, 18 in × 0 in, with no warning. Dashes of 16 by 10 pixels go too.
+4. **A bold line with square ends gets a fork at each end.**
+   - Input: 900 × 900, with one black line, 30 pixels wide, from (100, 300) to (800, 600).
+   - Right: one straight line, as with round ends. README.md says that a picture gives the middle of each
+     line.
+   - Seen: five strokes, with two prongs at each end, which are sewn. That's 0.85 in retraced, or 2 cuts at
+     an allowance of Never. A width of 20 pixels also gives forks.
+5. **A simple SVG is refused if a large photo is embedded in it,** as when art was traced over one.
+   - Input: CIRCLE and an `<image>` whose `data:` link is 5.2 MB long, even with `display:none`.
+   - Right: the circle, as with a link of 4 MB. README.md says that embedded pictures are ignored with a
+     notice, and gives no limit on a file's size.
+   - Seen: "That has too much detail to quilt. Try a simpler drawing."
+6. **Four rarer kinds of SVG lose a shape, with no notice.** Chromium draws the lost shape in each. LINE
+   is `<path d="M0 90H99" stroke="black"/>`.
+   - `<style>.a{r:20px}</style><circle class="a" cx="50" cy="50" fill="none" stroke="black"/>`LINE gives
+     just the line.
+   - `<style media="print">path{display:none}</style>`LINE CIRCLE gives just the circle. A rule inside
+     `@media print` is ignored with a notice.
+   - `<switch><g systemLanguage="en">`CIRCLE`</g>`LINE`</switch>` gives the line in place of the circle, in
+     an English browser.
+   - `<circle id="blüte" cx="30" cy="50" r="20" fill="none" stroke="black"/><use href="#bl%C3%BCte" x="40"/>`
+     gives one circle, where `#blüte` gives both.
+7. **A thin gray line at a large picture's very edge is lost.**
+   - Input: 3,600 × 3,600, with a circle of radius 900 in the middle, and a square frame 3 pixels in from
+     the edge. Both are 2 pixels wide, in #999.
+   - Right: both, as when the frame is 6 pixels in. README.md says that such a line is traced whole.
+   - Seen: the circle alone, with no warning.
+
+### For the owner to decide
+
+These follow README.md, or it doesn't say, but they could hurt a quilter.
+
+- **A finely dashed pattern is taken for dust, with no notice.** On a Letter page at 300 dots to the inch,
+  a circle in dashes of 1/12 in is left out altogether, though a solid one inside it is kept. With dashes
+  of 1/8 in, parts of it are missing, and the two circles have 13 cuts where they would have 1.
+- **A solid shape in a picture comes out misshapen, with no notice.** A black five-pointed star that fills
+  the picture gives a blunt star with a spike on each point, and a heart gets a spur in its notch.
+- **A quick pen stroke shrinks.** A circle that's drawn in 15 pointer moves, which is a quarter of a second
+  at 60 a second, comes out up to 8% inside where the pointer went. In 30 moves it's 2%.
+- **A retrace of just the allowance may be refused.** `M0 0H60M30 0V20` shows 6 in retraced at Any length,
+  but has a cut at "Up to 6 in". Like ones of 3 and 4 in are accepted at 3 and 4.
+- **A `<line>` with no stroke is sewn,** though it can't be seen. CIRCLE and
+  `<line x1="0" y1="5" x2="100" y2="5"/>` give both, with no notice. It's akin to bug 2 of the review above.
