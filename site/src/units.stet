@@ -54,6 +54,26 @@ test "lengths are read as a quilter writes them" {
   expect Units.millimeters.read("25.4") == 10_000 and Units.millimeters.read("2.5") == 984
 }
 
+test "inches are read with any mark, and with a space or a hyphen before a fraction" (
+  whole: u8,
+  sixteenths: u8,
+) {
+  for mark in ["", " in", `"`, "”", " “", "\u{2033}"] {
+    expect Units.inches.read("{whole}{mark}") == Int(whole) * inch
+    expect Units.millimeters.read("{whole}{mark}") is none or mark == ""
+    for between in [" ", "-"] {
+      expect Units.inches.read("{whole}{between}{sixteenths}/16{mark}")
+        == Int(whole) * inch + Int(sixteenths) * 625
+    }
+  }
+}
+
+test "what only looks like that is refused" {
+  for text in [`"`, `10""`, `1"1/2`, "10'", "10-12", "-1/2", "1--1/2", "1.5-1/2", "1-1-1/2"] {
+    expect Units.inches.read(text) is none
+  }
+}
+
 test "lengths are shown without false precision" {
   expect [833, 15_000, 123_456, 4_567_890].map(it => Units.inches.show(it))
     == ["0.083 in", "1.5 in", "12.3 in", "457 in"]

@@ -1,7 +1,7 @@
 import test_tabs { BrowserTab, css, wait }
 import ../art/samples { Sample }
-import ../settings { Settings }
-import ./pages { downloaded_threads, enter, figures, go_to, open_at }
+import ../settings { Arrangement, Settings }
+import ./pages { circle, downloaded_threads, enter, figures, go_to, open_at, tee }
 
 with test_tabs
 
@@ -63,4 +63,86 @@ test "so are a stitch and a size, and each warning can be dismissed" {
   expect warnings(tab) == [stitch]
   tab.click("Dismiss the warning about Longest stitch")
   expect warnings(tab) == []
+}
+
+// Each has its length at first, and another that it accepts.
+table Typed  | label: Str             | stage: Str | is_in_row: Bool | first: Str | other: Str {
+  size       | "Design's longer side" | "Size"     | false           | "18"       | "7"
+  width      | "Width"                | "Size"     | false           | "20"       | "7"
+  depth      | "Depth"                | "Size"     | true            | "15"       | "7"
+  row_length | "Row length"           | "Size"     | true            | "18"       | "7"
+  row_height | "Row height"           | "Size"     | true            | "4"        | "7"
+  stitch     | "Longest stitch"       | "Sew"      | false           | "0.1"      | "0.25"
+}
+
+type Leaving = by_enter | by_tab_key | by_next | by_stage_tab | by_units | by_dropping_art
+
+fn open_for(field: Typed) -> BrowserTab {
+  arrangement: Arrangement = if field.is_in_row { :edge_to_edge } else { :one_motif }
+  open_at(field.stage, tee(), Settings { arrangement })
+}
+
+fn leave(tab: BrowserTab, how: Leaving) {
+  match how {
+    :by_enter => tab.press("enter")
+    :by_tab_key => tab.press("tab")
+    :by_next => tab.click(css(".next"))
+    :by_stage_tab => go_to(tab, "Clean")
+    :by_units => for units in ["Millimeters", "Inches"] { tab.click(units) }
+    :by_dropping_art => {
+      tab.add_file("ring.svg", "image/svg+xml", circle.bytes)
+      tab.drop_files(css(".app"), ["ring.svg"])
+    }
+  }
+}
+
+test "whichever field is typed in, and however it's left, the length is used or warned of" {
+  set_time_limit(120s)
+  field = each(Typed.all)
+  tab = open_for(field)
+  var in_use = field.first
+  for how in Leaving.all {
+    tab.type(field.label, "999")
+    leave(tab, how)
+    warning = "“999” wasn't used for {field.label}, which is still {in_use} in."
+    for stage in ["Draw", "Clean", "Size", "Sew", "Export", field.stage] {
+      expect warnings(tab).map(it => it.starts_with(warning)) == [true]
+      go_to(tab, stage)
+    }
+
+    expect tab.value(field.label) == in_use
+    in_use = if in_use == field.first { field.other } else { field.first }
+    tab.type(field.label, in_use)
+    leave(tab, how)
+    go_to(tab, field.stage)
+    expect tab.value(field.label) == in_use and warnings(tab) == []
+  }
+}
+
+test "typing the length that's in use ends its own field's warning, and no other" {
+  tab = open_for(:width)
+  for field in ["Width", "Depth"] { enter(tab, field, "ten") }
+  tab.type("Width", "20")
+  leave(tab, each(Leaving.by_enter, :by_tab_key))
+  expect warnings(tab).map(it => it.contains("Depth")) == [true]
+}
+
+// A field is left as the button goes down, so a control that then moved would miss its click.
+test "a warning is in sight in any window, and neither moves nor covers the way on" {
+  (width, height) = each((1920, 1080), (1280, 720), (900, 600), (820, 1100), (360, 740))
+  tab = open_for(:depth)
+  tab.resize(width, height)
+  tab.type("Depth", each("ten", "0".repeat(300)))
+  controls = [css(".next"), "Edge to edge", css("[role=tablist]")]
+  before = controls.map(it => tab.bounding_box(it))
+  tab.press("enter")
+  expect controls.map(it => tab.bounding_box(it)) == before
+  for next in ["Next: Sew", "Next: Export", "Download CSV"] {
+    box = tab.bounding_box(css(".refusals"))
+    expect box.y >= 0.0 and box.y + box.height <= F64(height) / 2.0
+    expect not tab.overflows_horizontally(css("html"))
+    tab.click(next)
+  }
+
+  expect tab.downloads().size == 1
 }
