@@ -38,7 +38,15 @@ header [role=tab][aria-selected=true] b { border: 0; background: var(--primary);
 /* Notices go over the panel, so that they hide neither the figures nor Undo. */
 .toasts { --toasts-inset: 4.25rem auto auto 0.5rem }
 
+/* A refused length's warning lies over the top of the picture. It comes and goes in the middle of a
+   click, so it mustn't move the controls. */
+.refusals { position: sticky; top: 0.5rem; z-index: 2; place-self: start end; display: grid; gap: 0.4rem; max-width: 30rem; margin: 5.25rem 2rem 0 }
+.refusals .alert { display: flex; align-items: center; gap: 0.5rem; box-shadow: 0 2px 12px #0004 }
+.refusals p { flex: 1; margin: 0 }
+.refusals p span { display: inline-block; max-width: 10rem; overflow: hidden; text-overflow: ellipsis; white-space: nowrap; vertical-align: bottom }
+
 .app > main { display: grid }
+.app > main > * { grid-area: 1 / 1 }
 .stage { display: grid; grid-template-columns: 22rem minmax(0, 1fr); margin: 0; padding: 0 }
 .pair { display: grid; grid-template-columns: repeat(2, minmax(0, 1fr)); align-items: start; gap: 0.75rem }
 .next { margin-top: auto }

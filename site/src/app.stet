@@ -11,6 +11,7 @@ import ./settings { Settings }
 import ./ui/cleaning { CleaningPanel, Repairs }
 import ./ui/drawing { DrawingPanel }
 import ./ui/exporting { ExportPanel }
+import ./ui/fields { Refusals }
 import ./ui/figures { Figures }
 import ./ui/importing
 import ./ui/marking { MotifAndRow }
@@ -57,7 +58,9 @@ fn press(event: KeyEvent) {
   }
 }
 
+// A field that's taken away while it has the focus, as when art is dropped, isn't told.
 fn go_to(next: Stage) {
+  fields.finish_typing()
   @stage = next
   player.show_all()
 }
@@ -107,6 +110,7 @@ view Page() {
       <UnitSwitch/>
     </header>
     <main>
+      <Refusals/>
       <tabs.Panel id="stages" class="stage">
         <section class="work"><Figures/><Board/></section>
         <section class="panel"><Controls/></section>

@@ -31,15 +31,28 @@ pub fn Units.show(self, length: Int) -> Text {
 
 fn trimmed(amount: F64, places: Int) -> Text { amount.round_to(places).without_exponent() }
 
-// Reads "12.5", "12,5", "1/8" or "12 1/2", with or without these units' symbol after it.
+// A keyboard may curl the mark either way.
+const inch_marks: List<Text> = [`"`, "”", "“", "\u{2033}"]
+
+// Reads "12.5", "12,5", "1/8" or "12 1/2", with or without these units' symbol after it. Inches may
+// have an inch mark in its place, and may be written "12-1/2".
 pub fn Units.read(self, text: Str) -> Int? {
-  bare = text.trim().strip_suffix(@symbol) else text
+  endings = [Text(@symbol)] + if self is :inches { inch_marks } else { [] }
+  bare = endings.filter_map(ending => text.trim().strip_suffix(ending)).first() else text
   match bare.replace(",", ".").words().list() {
+    [amount]
+      if self is :inches
+        and amount.cut('-') is (whole, some(fraction))
+        and whole.parse_digits(10) is not none => @length(try read_mixed(whole, fraction))
     [amount] => @length(try read_amount(amount))
-    [whole, fraction] if fraction.has('/') =>
-      @length(F64(try whole.parse_digits(10)) + try read_amount(fraction))
+    [whole, fraction] => @length(try read_mixed(whole, fraction))
     else => none
   }
+}
+
+fn read_mixed(whole: Str, fraction: Str) -> F64? {
+  if not fraction.has('/') { return none }
+  F64(try whole.parse_digits(10)) + try read_amount(fraction)
 }
 
 fn read_amount(text: Str) -> F64? {

@@ -1,15 +1,13 @@
 import test_tabs { BrowserTab, css, wait }
 import ../art/samples { Sample }
 import ../settings { Arrangement, Settings }
-import ./pages { circle, downloaded_threads, enter, figures, go_to, open_at, tee }
+import ./pages { circle, downloaded_threads, enter, figures, go_to, open_at, tee, warnings }
 
 with test_tabs
 
 fn open_dahlia_at(stage: Str) -> BrowserTab {
   open_at(stage, Sample.dahlia.sketch().strokes, Settings {})
 }
-
-fn warnings(tab: BrowserTab) -> List<Text> { tab.texts(css(".refusals p")) }
 
 test "a depth with an inch mark is used, and the file keeps within it" {
   tab = open_dahlia_at("Size")

@@ -53,6 +53,9 @@ pub fn enter(tab: BrowserTab, field: Str, text: Str) {
 // Cuts, stitches, length sewn, length retraced and size.
 pub fn figures(tab: BrowserTab) -> List<Text> { tab.texts(css(".figures dd")) }
 
+// The warnings about lengths that weren't used.
+pub fn warnings(tab: BrowserTab) -> List<Text> { tab.texts(css(".refusals p")) }
+
 pub fn path_of(tab: BrowserTab, selector: Str) -> Text {
   tab.attribute(css(selector), "d") else panic("there's no such path")
 }

@@ -1,6 +1,4 @@
 // The Size stage's controls for a row that's sewn edge to edge.
-import ../geometry/point { farthest, inch }
-import ../settings { Settings }
 import ./fields { LengthField }
 import ./studio
 
@@ -13,20 +11,8 @@ live cut_down = [
 
 pub view RowFields() {
   <div class="pair">
-    <LengthField
-      label="Row length"
-      length={studio.chosen.row_length}
-      least={inch}
-      most={farthest}
-      on.set={studio.choose(Settings { ..studio.chosen, row_length: value })}
-    />
-    <LengthField
-      label="Row height"
-      length={studio.chosen.row_height}
-      least={inch}
-      most={farthest}
-      on.set={studio.choose(Settings { ..studio.chosen, row_height: value })}
-    />
+    <LengthField field={:row_length}/>
+    <LengthField field={:row_height}/>
   </div>
   if not @cut_down.is_empty() {
     <p class="alert warning" role="status">

@@ -1,9 +1,10 @@
 import test_tabs { css }
 import ../route/order { Order }
 import ../rules/design { Area }
+import ../settings { Settings }
 import ./pages {
   allow, downloaded_threads, ends_of, enter, figures, for_rows, go_to, on_sheet, open_at, open_row,
-  open_with, peak_path, row_figures, tee, tee_path,
+  open_with, peak_path, row_figures, tee, tee_path, warnings,
 }
 
 with test_tabs
@@ -45,10 +46,11 @@ test "the peak is repeated as few times as keep it within the row height" {
 
 test "a row's length and height are from 1 to 200 inches" {
   tab = open_row(peak_path)
-  for field in ["Row length", "Row height"] {
+  for (field, in_use) in [("Row length", "60 in"), ("Row height", "4.2 in")] {
     for text in ["0.9", "201"] {
       enter(tab, field, text)
-      expect tab.is_visible("“{text}” wasn't used. Enter 1 in to 200 in.")
+      expect warnings(tab)
+        == ["“{text}” wasn't used for {field}, which is still {in_use}. Enter 1 in to 200 in."]
     }
 
     enter(tab, field, "1")

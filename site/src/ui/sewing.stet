@@ -3,7 +3,6 @@ import ../allowances
 import ../geometry/point { inch }
 import ../output/files { threads_of }
 import ../route/order { Order }
-import ../rules/holes { longest_stitch, shortest_stitch }
 import ../settings { Settings }
 import ./fields { LengthField }
 import ./studio
@@ -25,14 +24,7 @@ pub view SewingPanel() {
     </select>
     <small>"It decides which thread goes next, and where each begins."</small>
   </label>
-  <LengthField
-    label="Longest stitch"
-    length={studio.chosen.stitch}
-    least={shortest_stitch}
-    most={longest_stitch}
-    hint="That's at least {inch / studio.chosen.stitch} to the inch."
-    on.set={studio.choose(Settings { ..studio.chosen, stitch: value })}
-  />
+  <LengthField field={:stitch} hint="That's at least {inch / studio.chosen.stitch} to the inch."/>
   if not studio.is_row { <GoingBack/> }
 }
 

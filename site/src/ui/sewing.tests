@@ -1,6 +1,6 @@
 import test_tabs { BrowserTab, css, role, wait }
 import ../geometry/helpers { line }
-import ./pages { enter, figures, go_to, open_at, path_of, tee }
+import ./pages { enter, figures, go_to, open_at, path_of, tee, warnings }
 
 with test_tabs
 
@@ -31,12 +31,14 @@ test "a stitch length that makes no sense is refused, and the old one stands" {
   expect tab.is_visible("That's at least 3 to the inch.")
   for mistake in ["0", "5", "fine", ""] {
     enter(tab, "Longest stitch", mistake)
-    expect tab.texts(css("small.danger")) == ["“{mistake}” wasn't used. Enter 0.02 in to 1 in."]
+    expect warnings(tab) == [
+      "“{mistake}” wasn't used for Longest stitch, which is still 0.3 in. Enter 0.02 in to 1 in.",
+    ]
     expect tab.value("Longest stitch") == "0.3" and figures(tab)[1] == "42"
   }
 
   enter(tab, "Longest stitch", "3/4")
-  expect figures(tab)[1] == "18" and tab.count(css("small.danger")) == 0
+  expect figures(tab)[1] == "18" and warnings(tab) == []
 }
 
 test "changing units changes no length, and is remembered" {

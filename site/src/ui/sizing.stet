@@ -1,7 +1,6 @@
 // The Size stage: how large to sew the design, and how far the machine can reach.
 import ../geometry/bounds { Bounds }
 import ../geometry/point { farthest, inch }
-import ../rules/design { Area }
 import ../settings { Arrangement, Settings }
 import ./fabric { Cloth, Reach, Thread, frame_round }
 import ./fields { LengthField }
@@ -12,8 +11,6 @@ live area = studio.chosen.area
 
 live is_shrunk =
   not studio.layout.design.strokes.is_empty() and studio.extent.longer_side() < studio.chosen.size
-
-fn set_area(area: Area) { studio.choose(Settings { ..studio.chosen, area }) }
 
 fn set_size(size: Int) { studio.choose(Settings { ..studio.chosen, size }) }
 
@@ -35,22 +32,8 @@ pub view SizingPanel() {
   if studio.is_row { <RowFields/> } else { <SizeField/> }
   <fieldset class="pair">
     <legend>"Working area"</legend>
-    <LengthField
-      label="Width"
-      length={@area.width}
-      least={inch}
-      most={farthest}
-      hint="Along the frame"
-      on.set={set_area(Area { ..@area, width: value })}
-    />
-    <LengthField
-      label="Depth"
-      length={@area.height}
-      least={inch}
-      most={farthest}
-      hint="Front to back"
-      on.set={set_area(Area { ..@area, height: value })}
-    />
+    <LengthField field={:width} hint="Along the frame"/>
+    <LengthField field={:depth} hint="Front to back"/>
   </fieldset>
   <p class="muted">
     "Measure where the needle can really go. That's less than the machine's throat."
@@ -58,13 +41,7 @@ pub view SizingPanel() {
 }
 
 view SizeField() {
-  <LengthField
-    label="Design's longer side"
-    length={studio.chosen.size}
-    least={inch}
-    most={farthest}
-    on.set={set_size(value)}
-  />
+  <LengthField field={:size}/>
   if @is_shrunk {
     <p class="alert warning" role="status">
       "That doesn't fit, so it will be sewn at {studio.units.show(studio.extent.longer_side())}."

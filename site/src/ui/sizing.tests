@@ -1,5 +1,5 @@
 import test_tabs { css }
-import ./pages { enter, figures, open_at, path_of, tee }
+import ./pages { enter, figures, open_at, path_of, tee, warnings }
 
 with test_tabs
 
@@ -35,13 +35,18 @@ test "a design that doesn't fit is shrunk with a warning, and grows back when th
 test "an area that no machine has is refused" {
   tab = open_at("Size", tee())
   enter(tab, "Width", "201")
-  expect tab.is_visible("“201” wasn't used. Enter 1 in to 200 in.") and tab.value("Width") == "10"
+  expect warnings(tab)
+    == ["“201” wasn't used for Width, which is still 10 in. Enter 1 in to 200 in."]
+  expect tab.value("Width") == "10"
 }
 
-test "a refusal goes once the units or the length have changed" {
+test "a refusal stays when the units or the length are changed, and gives the length in use" {
   tab = open_at("Size", tee())
   enter(tab, "Design's longer side", "400")
-  expect tab.texts(css("small.danger")) == ["“400” wasn't used. Enter 1 in to 200 in."]
-  if each(true, false) { tab.click("Millimeters") } else { tab.type("Design size", "16") }
-  expect tab.texts(css("small.danger")) == []
+  warning = "“400” wasn't used for Design's longer side, which is still"
+  expect warnings(tab) == ["{warning} 8 in. Enter 1 in to 200 in."]
+  tab.type("Design size", "17")
+  expect warnings(tab) == ["{warning} 4.25 in. Enter 1 in to 200 in."]
+  tab.click("Millimeters")
+  expect warnings(tab) == ["{warning} 107.95 mm. Enter 25.4 mm to 5080 mm."]
 }
