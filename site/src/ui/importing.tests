@@ -73,6 +73,43 @@ test "a circle that's half off its page is sewn whole, and one that's wholly off
   expect tab.is_visible(Problem.no_lines.message) and tab.is_visible(off_page_notice)
 }
 
+// Pastes these shapes on a page of 100 by 100, and gives the cuts and the length that's sewn.
+fn paste_shapes(tab: BrowserTab, shapes: Str) -> Text {
+  root = `<svg xmlns="http://www.w3.org/2000/svg" viewBox="0 0 100 100">`
+  tab.paste(css(".app"), "{root}{shapes}</svg>")
+  "{figures(tab)[0]} | {figures(tab)[2]}"
+}
+
+fn downloaded_files(tab: BrowserTab) -> List<Text> {
+  before = tab.downloads().size
+  go_to(tab, "Export")
+  for format in ["CSV", "DXF", "SVG"] { tab.click("Download {format}") }
+  tab.downloads()[before..].map(file => file.text())
+}
+
+test "a stray point far from ten close rings changes none of the files" {
+  set_time_limit(120s)
+  rings = List
+    .filled_by(
+      10,
+      i => "<circle cx='15' cy='15' r='{5.5 + F64(i) / 2.0}' fill='none' stroke='black'/>",
+    )
+    .join("")
+  tab = open_with([], Settings {})
+  expect paste_shapes(tab, rings) == "9 | 365 in" and figures(tab)[1] == "3,672"
+  files = downloaded_files(tab)
+  for stray in [
+    `<path d="M99 99z" fill="none" stroke="black"/>`,
+    `<line x1="99" y1="99" x2="99" y2="99" stroke="black"/>`,
+  ] {
+    expect paste_shapes(tab, rings + stray) == "9 | 365 in" and downloaded_files(tab) == files
+  }
+
+  for data in ["M5 15H25", "M5 15H25M99 99z"] {
+    expect paste_shapes(tab, "{rings}<path d='{data}' fill='none' stroke='black'/>") == "0 | 380 in"
+  }
+}
+
 test "an SVG whose tags begin with svg: is sewn as it is without" {
   tab = open_with([], Settings {})
   root = `<svg:svg xmlns:svg="http://www.w3.org/2000/svg" viewBox="0 0 100 100">`
