@@ -207,6 +207,54 @@ test "what has no size isn't drawn, and nor is a symbol that isn't used" {
   expect boxes(`<svg width="0"><path d="M0 0h9"/></svg><symbol><path d="M0 0h9"/></symbol>`) == []
 }
 
+// Each comes after a move to X Y, and goes nowhere. The last seems to, by rounding.
+table Standstill | data: Str {
+  moved          | ""
+  closed         | "z"
+  lined          | "LX Y h0 v0"
+  curved         | "c0 0 0 0 0 0 SX Y X Y z"
+  bent           | "QX Y X Y t0 0"
+  arced          | "A5 5 0 1 1 X Y"
+  rounded        | "m.1 .7 m.2 .1 m-.3 -.8 LX Y"
+}
+
+table Dot  | markup: Str {
+  line     | "<line x1='X' y1='Y' x2='X' y2='Y'/>"
+  polyline | "<polyline points='X,Y X,Y X,Y'/>"
+  polygon  | "<polygon points='X,Y'/>"
+  circle   | "<circle cx='X' cy='Y' r='0'/>"
+  shrunk   | "<circle r='9' transform='translate(X Y) scale(0)'/>"
+}
+
+// Each is treated in its own way: kept, off the page, or the page's background.
+table Host | data: Str {
+  kept     | "M10 10h9v9"
+  parked   | "M400 10h9v9"
+  backdrop | "M0 0h100v80H0z"
+}
+
+fn put_at(markup: Str, x: i8, y: i8) -> Text { markup.replace("X", "{x}").replace("Y", "{y}") }
+
+test "a shape or a part of a path that has no length changes nothing, wherever it is" (
+  host: Host,
+  parts: [(Standstill, i8, i8)],
+  dots: [(Dot, i8, i8)],
+) {
+  still = parts.map(((part, x, y)) => put_at("MX Y{part.data}", x, y)).join("")
+  others = dots.map(((dot, x, y)) => put_at(dot.markup, x, y)).join("")
+  page = "<svg viewBox='0 0 100 80'><circle cx='50' cy='40' r='9'/>"
+  plain = read_svg("{page}<path d='{host.data}'/></svg>")
+  expect read_svg("{page}<path d='{still}'/>{others}<path d='{host.data}'/></svg>") == plain
+  expect read_svg("{page}<path d='{still}{host.data}{still}'/></svg>") == plain
+}
+
+// A long line is simplified by counting its points, so a repeated one could change the files.
+test "nor does a pause in the middle of a line" {
+  pause = each("l0 0", "h0v0", "c0 0 0 0 0 0", "a5 5 0 1 1 0 0")
+  expect read_svg("<svg><path d='M1 2{pause}h9{pause}q5 5 0 9{pause}'/></svg>")
+    == read_svg("<svg><path d='M1 2h9q5 5 0 9'/></svg>")
+}
+
 // Each goes round the box from (0, 0) to (100, 80), which is the whole page.
 table Shape | markup: Str {
   rect      | `<rect width="100%" height="60pt"/>`
