@@ -28,6 +28,17 @@ pub fn ellipse(center: Vector, radii: Vector) -> Outline {
 // What to `rotate` a vector by to turn it through this angle.
 pub fn turn_of(angle: F64) -> Vector { vec2(angle.cos(), angle.sin()) }
 
+// Leaves out each step that's no longer than `hair`. It's none if that leaves only a dot.
+pub fn without_pauses(outline: Outline, hair: F64) -> Outline? {
+  var kept: Outline = []
+  for point in outline {
+    is_pause = kept.last() is some(last) and (point - last).length() <= hair
+    if not is_pause { kept.push(point) }
+  }
+
+  if kept.size < 2 { none } else { kept }
+}
+
 // Rounds off the tremor of a hand or the steps of pixels, and leaves the ends where they are.
 pub fn smoothed(outline: [Vector]) -> Outline {
   var smooth: Outline = copy outline

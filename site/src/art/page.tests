@@ -45,7 +45,8 @@ test "a shape is kept whole if any of it meets the page, and is left out if none
 ) {
   for count in 1..=min(bars.size, 4) {
     data = bars[..count].map(bar => "M{bar.0} {bar.1}L{bar.2} {bar.3}").join("")
-    expected = if bars[..count].any(bar => meets(bar, page)) { count } else { 0 }
+    drawn = bars[..count].filter(bar => (bar.0, bar.1) != (bar.2, bar.3))
+    expected = if drawn.any(bar => meets(bar, page)) { drawn.size } else { 0 }
     expect count_kept(page.root, "{detour.before}<path d='{data}'/>{detour.after}") == expected
   }
 }

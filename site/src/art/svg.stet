@@ -4,7 +4,7 @@ import html { Tag }
 import vectors { vec2 }
 import ../geometry/vector { Vector }
 import ./cascade { Properties, Sheet }
-import ./outline { Outline }
+import ./outline { Outline, without_pauses }
 import ./page { meets_page, page_of }
 import ./shapes { figure_of }
 import ./style { Style, has_unfollowed, hides_all }
@@ -16,6 +16,9 @@ const usual_room: Vector = vec2(300.0, 150.0)
 
 // A small file can ask for a great deal, since <use> elements can repeat each other.
 const most_work = 400_000
+
+// A step that's only this share of the page comes from rounding, and has no length.
+const rounding = 1e-12
 
 pub data TooDetailed {}
 
@@ -156,9 +159,10 @@ fn Tracer.draw(edit self, document: Document, tag: Tag, context: Context) {
   may_be_stroked = context.style.stroke.is_seen() or document.has_unread_rules
   if not may_be_stroked and not context.style.fill.is_seen() { return }
   figure = figure_of(tag, context.room)
-  outlines = placed(figure.outlines, context.place)
+  @spend(figure.outlines.sum(outline => outline.size))
+  hair = @shown.size.length() * rounding
+  outlines = placed(figure.outlines, context.place).filter_map(it => without_pauses(it, hair))
   if outlines.is_empty() { return }
-  @spend(outlines.sum(outline => outline.size))
 
   // Many programs put a rectangle with no outline behind a drawing, to color the page.
   if not may_be_stroked and outlines is [only] and @is_backdrop(only, is_rect: tag.name == "rect") {
