@@ -1,8 +1,9 @@
 // Pictures at their real sizes, which the browser decodes and the page traces.
+import math { pi }
 import random
 import test_tabs { BrowserTab, becomes_true, css }
-import ../settings { Settings }
-import ./pages { figures, open_with }
+import ../settings { Settings, widest_gap }
+import ./pages { figures, go_to, open_with }
 
 with test_tabs
 
@@ -119,4 +120,49 @@ test "the grain of a large photograph isn't traced, on the paper or on a dark ta
   })
 
   expect_the_loop(open_picture(picture))
+}
+
+test "a bold dashed line is found beside a solid one, and its gaps can be closed" {
+  set_time_limit(120s)
+  picture = gray_picture(900, 900, (x, y) => {
+    is_on_dash = (y - 600.0).abs() < 4.0 and (x - 150.0).floor_mod(18.0) < 14.0
+    if 150.0 < x < 750.0 and ((y - 200.0).abs() < 4.0 or is_on_dash) { 0.0 } else { 255.0 }
+  })
+
+  tab = open_picture(picture)
+  size = inches_in(figures(tab)[4])
+  expect size[0] == 18.0 and size[1].is_near(12.0, 0.2)
+  go_to(tab, "Clean")
+  tab.type("Close gaps", "{widest_gap}")
+  expect figures(tab)[0] == "1" and inches_in(figures(tab)[2])[0].is_near(36.0, 0.5)
+}
+
+test "a finely dashed circle on a Letter page is sewn whole" {
+  set_time_limit(120s)
+  dash = each(17.0, 25.0, 37.0)
+  picture = gray_picture(2550, 3300, (x, y) => {
+    radius = (x - 1275.0).hypot(y - 1650.0)
+    off = min((radius - 500.0).abs(), (radius - 1000.0).abs())
+    if off > 3.0 { return 255.0 }
+    along = ((y - 1650.0).atan2(x - 1275.0) + pi) * 1000.0
+    is_in_gap = radius > 750.0 and along.floor_mod(dash + 12.0) >= dash
+    if is_in_gap { 255.0 } else { 255.0 * (1.0 - cover(off, 4.0)) }
+  })
+
+  shown = figures(open_picture(picture))
+  expect shown[0] == "1" and inches_in(shown[2])[0].is_near(70.7, 0.5)
+  expect inches_in(shown[4]).map(side => side.is_near(15.0, 0.1)) == [true, true]
+}
+
+test "a row of square specks is still dust" {
+  set_time_limit(120s)
+  picture = gray_picture(900, 900, (x, y) => {
+    is_on_speck = (20.0 < x < 25.0 or 875.0 < x < 880.0) and 50.0 < y.floor_mod(100.0) < 55.0
+    off = ((x - 450.0).hypot(y - 450.0) - 300.0).abs()
+    if is_on_speck { 0.0 } else { 255.0 * (1.0 - cover(off, 4.0)) }
+  })
+
+  tab = open_picture(picture)
+  expect tab.is_visible("Found 1 stroke. Undo brings your last drawing back.")
+  expect figures(tab)[0] == "0" and inches_in(figures(tab)[2])[0].is_near(47.1, 0.25)
 }
