@@ -147,6 +147,16 @@ test "a short dash is traced beside long ones, a corner or a crossing" {
   expect_traced(bars, traced(bars, each(1, 3)))
 }
 
+test "where two dashed lines cross, the dashes that run together aren't dust" {
+  set_time_limit(120s)
+  (scale, thickness) = each((1, 2.0), (4, 1.0))
+  level = List.filled_by(7, i => level_bar(F64(i - 3) * 10.0, 0.0, 6.0, thickness))
+  upright =
+    level.map(bar => Bar { ..bar, center: bar.center.perpendicular(), along: vec2(0.0, 1.0) })
+  lines = traced(at_each_angle(level + upright), scale)
+  expect at_each_angle(level + upright).filter(bar => not passes_near(lines, bar.center)) == []
+}
+
 test "marks that miss any part of the rule are dust" {
   set_time_limit(120s)
   scale = each(1, 3)

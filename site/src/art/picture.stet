@@ -1,12 +1,16 @@
 // Finds the lines in a picture, such as a photograph of a pencil drawing. It gives one line down
 // the middle of each, where most tracers give one along each edge.
+import vectors { vec2 }
 import ../clean/weave { chains }
 import ../geometry/point { Point }
 import ../geometry/segment { Segment }
 import ../geometry/stroke { Stroke }
+import ./dashes { redrawn }
 import ./faint { faint_cells }
+import ./mark { Mark }
 import ./outline { Outline, smoothed }
 import ./shades { Shades, grain }
+import ./symmetry { moved }
 import ../geometry/vector
 
 // Ink is this many hundredths as bright as what's round it, or darker.
@@ -15,9 +19,6 @@ const ink_brightness = 80
 // In telling light lines from dark, a difference of more levels than this counts for no more. That
 // lets pencil outweigh a table's edge, while a heavy line still outweighs ruling.
 const plain_difference = 128
-
-// Marks that are shorter than this many pixels, and touch nothing, are dust.
-const dust = 8
 
 // Whether each pixel is ink, in rows. The pixels round the edge never are.
 type Bitmap { width: Int, height: Int, is_ink: List<Bool> }
@@ -32,15 +33,17 @@ pub fn trace_picture(take small: Shades, take full: Shades) -> List<Outline> {
   var bitmap = find_ink(small)
   for cell in faint_cells(small, full) { bitmap.ink(cell % small.width, cell / small.width) }
   bitmap.fill_pinholes()
+  var (marks, mark_at) = bitmap.marks()
   bitmap.thin()
   lines = chains(bitmap.links())
-  ends = weave.degrees(lines)
-  lines
-    .filter(
-      line => line.points.size > dust
-        or [line.start(), line.end()].any(it => (ends.get(it) else 0) > 2)
-    )
-    .map(outline_of)
+    .map(line => (mark_at[line.start().y * bitmap.width + line.start().x], outline_of(line)))
+
+  // The bitmap counts from the middle of a pixel in its border, and a mark from the picture's
+  // corner.
+  for (mark, line) in lines { marks[mark].lines.push(line.map(point => point - 0.5)) }
+  others = redrawn(marks, small, full)
+  lines.filter(((mark, _)) => others[mark] is none).map(((_, line)) => copy line)
+    + moved(others.flat_map(it => it else []), vec2(0.5, 0.5))
 }
 
 fn outline_of(line: Stroke) -> Outline {
@@ -155,6 +158,30 @@ fn Bitmap.fill_pinholes(edit self) {
       @is_ink[pixel] = true
     }
   }
+}
+
+// The separate patches of ink, and which of them each pixel is in, or -1.
+fn Bitmap.marks(self) -> (List<Mark>, List<Int>) {
+  var marks = List<Mark>(), mark_at = List.filled(@is_ink.size, -1)
+  for first in @inked() {
+    if mark_at[first] >= 0 { continue }
+    var waiting: List<Int> = [first], cells = List<(Int, Int)>()
+    mark_at[first] = marks.size
+    while waiting.pop() is some(pixel) {
+      cells.push((pixel % @width - 1, pixel / @width - 1))
+      for middle in [pixel - @width, pixel, pixel + @width] {
+        for next in middle - 1..=middle + 1 {
+          if not @is_ink[next] or mark_at[next] >= 0 { continue }
+          mark_at[next] = marks.size
+          waiting.push(next)
+        }
+      }
+    }
+
+    marks.push(Mark { cells })
+  }
+
+  (marks, mark_at)
 }
 
 // Peels ink away from each side in turn until the lines are one pixel wide, by Guo and Hall's

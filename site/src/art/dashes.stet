@@ -1,0 +1,109 @@
+// Tells the dashes of a dashed line from dust. They're three or more long marks that follow each
+// other end to end, with gaps no longer than the marks.
+import ../clean/grid { Grid }
+import ../geometry/segment { Segment }
+import ../geometry/vector { Vector, nearest_point }
+import ./mark { End, Mark }
+import ./outline { Outline }
+import ./shades { Shades }
+
+// A long mark is at least this share of the picture's longer side, and this many times its width.
+const least_share = 1.0 / 200.0
+const least_slimness = 1.5
+
+// A mark's length can be out by this much of a cell, and this much of a pixel of the full picture.
+const cell_error = 0.15
+const pixel_error = 0.3
+
+// A Grid is made for the sheet, which has about this many units to a cell.
+const units_to_a_cell = 100.0
+
+// The ends of the long marks, with the mark that each belongs to. The grid has their places.
+data Ends { all: List<End> = [], owners: List<Size> = [], grid: Grid }
+
+// One of a mark's ends, and another mark that follows on from it.
+data Link { end: Size, other: Size }
+
+// The lines to draw for each mark in place of its own, or none if it keeps those. Dust gets no
+// lines, and a short dash gets one from end to end.
+pub fn redrawn(marks: [Mark], small: Shades, full: Shades) -> List<List<Outline>?> {
+  side = F64(max(small.width, small.height))
+  slack = cell_error + pixel_error * side / F64(max(full.width, full.height))
+  bars = marks.map(mark => mark.as_bar(small, full))
+  var ends = Ends { grid: Grid([]) }
+  for number, mark in marks {
+    for end in bars[number]?.ends() else mark.loose_ends(stub: side / 16.0) {
+      is_long = end.length + slack >= max(side * least_share, end.width * least_slimness)
+      if is_long { ends.add(end, number) }
+    }
+  }
+
+  links = ends.links(marks.size, 2.5 * slack)
+  is_between = links.map(is_between_two)
+  is_dash =
+    List.filled_by(marks.size, i => is_between[i] or links[i].any(it => is_between[it.other]))
+  List.filled_by(marks.size, i => {
+    if is_dash[i] {
+      return bars[i].map(bar => [bar.ends().map(end => end.place)])
+    }
+
+    if marks[i].is_speck() { ends.spokes(marks[i], is_dash) } else { none }
+  })
+}
+
+fn is_between_two(links: [Link]) -> Bool {
+  links.any(link => link.end != links[0].end) and links.any(link => link.other != links[0].other)
+}
+
+fn Ends.add(edit self, end: End, owner: Size) {
+  place = nearest_point(end.place * units_to_a_cell)
+  @grid.add(Segment { from: place, to: place })
+  @all.push(end)
+  @owners.push(owner)
+}
+
+fn Ends.within(self, reach: F64, place: Vector) -> List<Size> {
+  @grid.near(
+    nearest_point(place * units_to_a_cell),
+    (reach * units_to_a_cell).ceil().to_int_clamped(),
+  ).filter(number => (@all[number].place - place).length() <= reach)
+}
+
+// Each mark's links. A gap can be no longer than the shorter mark, so that one looks for the other.
+fn Ends.links(self, mark_count: Size, slack: F64) -> List<List<Link>> {
+  var links = List.filled(mark_count, List<Link>())
+  for a, end in @all {
+    for b in @within(end.length + slack, end.place) {
+      if @owners[a] != @owners[b] and @all[b].length >= end.length and faces(end, @all[b]) {
+        links[@owners[a]].push(Link { end: a, other: @owners[b] })
+        links[@owners[b]].push(Link { end: b, other: @owners[a] })
+      }
+    }
+  }
+
+  links
+}
+
+// A line may turn a square corner in a gap, but marks that lie side by side don't face each other.
+fn faces(a: End, b: End) -> Bool {
+  (gap, onward) = (b.place - a.place, (a.heading - b.heading).normalize_or_zero())
+  are_opposed(a, b) and gap.cross(onward).abs() <= gap.dot(onward) + min(a.width, b.width)
+}
+
+fn are_opposed(a: End, b: End) -> Bool { a.heading.dot(b.heading) <= 0.25 }
+
+// Dashes that cross or turn can run together into a blot that looks like a speck. It's known by the
+// dashes that point at it from different sides, and is drawn as a spoke toward each.
+fn Ends.spokes(self, blot: Mark, is_dash: [Bool]) -> List<Outline> {
+  (center, radius) = blot.circle_round()
+  pointing = @within(3.0 * radius + 1.0, center)
+    .filter(number => is_dash[@owners[number]])
+    .map(number => @all[number])
+    .filter(end => {
+      step = center - end.place
+      step.dot(end.heading) > 0.0 and step.cross(end.heading).abs() <= radius / 2.0
+    })
+
+  if not pointing.any(end => are_opposed(end, pointing[0])) { return [] }
+  pointing.map(end => [center, center + (end.place - center).normalize_or_zero() * radius])
+}
