@@ -74,9 +74,9 @@ test "a circle that's half off its page is sewn whole, and one that's wholly off
 }
 
 // Pastes these shapes on a page of 100 by 100, and gives the cuts and the length that's sewn.
-fn paste_shapes(tab: BrowserTab, shapes: Str) -> Text {
+fn paste_shapes(tab: BrowserTab, shapes: Str, doctype: Str = "") -> Text {
   root = `<svg xmlns="http://www.w3.org/2000/svg" viewBox="0 0 100 100">`
-  tab.paste(css(".app"), "{root}{shapes}</svg>")
+  tab.paste(css(".app"), "{doctype}{root}{shapes}</svg>")
   "{figures(tab)[0]} | {figures(tab)[2]}"
 }
 
@@ -108,6 +108,41 @@ test "a stray point far from ten close rings changes none of the files" {
   for data in ["M5 15H25", "M5 15H25M99 99z"] {
     expect paste_shapes(tab, "{rings}<path d='{data}' fill='none' stroke='black'/>") == "0 | 380 in"
   }
+}
+
+fn ring_and_square(paint: Str) -> Text {
+  ring = `<circle cx="50" cy="50" r="20" fill="none" stroke="black"/>`
+  "{ring}<rect x='5' y='5' width='90' height='90' {paint}/>"
+}
+
+test "a square that can't be seen changes none of the files, and one that can is sewn" {
+  set_time_limit(120s)
+  tab = open_with([], Settings {})
+  expect paste_shapes(tab, ring_and_square("fill='none'")) == "0 | 47.1 in"
+  files = downloaded_files(tab)
+  for paint in [
+    `fill="rgba(0,0,0,0)"`,
+    `style="fill:#ffffff00"`,
+    `fill="none" stroke="rgba(0,0,0,0)"`,
+    `fill="none" stroke="black" stroke-width="0"`,
+  ] {
+    expect paste_shapes(tab, ring_and_square(paint)) == "0 | 47.1 in"
+    expect downloaded_files(tab) == files
+  }
+
+  for paint in [
+    `fill="rgba(0,0,0,0.5)"`,
+    `fill="#ffffff00" stroke="black"`,
+    `fill="red" stroke="black" stroke-width="0"`,
+  ] {
+    expect paste_shapes(tab, ring_and_square(paint)) == "1 | 80.9 in"
+  }
+}
+
+test "a square that's hidden by an entity isn't sewn" {
+  doctype = `<!DOCTYPE svg [<!ENTITY st1 "display:none">]>`
+  tab = open_with([], Settings {})
+  expect paste_shapes(tab, ring_and_square(`style="&st1;"`), doctype) == "0 | 47.1 in"
 }
 
 test "an SVG whose tags begin with svg: is sewn as it is without" {
