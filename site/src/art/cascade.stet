@@ -6,6 +6,7 @@ import html/specificity
 // These say whether a shape is seen.
 const followed: List<Text> = [
   "display", "visibility", "opacity", "fill", "fill-opacity", "stroke", "stroke-opacity",
+  "stroke-width",
 ]
 
 // These change the lines too, but are only noticed.
@@ -16,7 +17,12 @@ pub const unfollowed: List<Text> = [
 
 const wanted: List<Text> = followed + unfollowed
 
-// Each value is in lower case, under its property's name.
+// These, and variables, only matter where a fill or a stroke refers to them.
+const indirect: List<Text> = ["color", "stop-color", "stop-opacity"]
+
+pub fn is_variable(name: Str) -> Bool { name.starts_with("--") }
+
+// Each value is as it was written, since an id's case matters, under its property's name.
 pub type Properties = Map<Text, Text>
 
 // The highest wins. It's whether it's important, how specific it is, and how late it comes.
@@ -27,14 +33,16 @@ data Declaration { name: Text, value: Text, rank: Rank }
 // The strongest declaration so far of each property.
 type Winners = Map<Text, Declaration>
 
-// A selector is read if it's `*`, a tag, a class or an id, or a tag with one class or id. That's
-// what drawing programs write.
+// A selector is read if it's `*`, `:root`, a tag, a class or an id, or a tag with one class or id.
+// That's what drawing programs write.
 pub type Sheet {
   by_selector: Map<Text, Winners> = Map(),
   // Whether some other rule sets a wanted property, so that any shape may have more than it seems.
   pub readonly has_unread_rules: Bool = false,
   // Whether such a rule sets a transform, so that any shape may not be where it seems.
   pub readonly has_unread_moves: Bool = false,
+  // Whether one sets a color or a variable that a fill or a stroke might refer to.
+  pub readonly has_unread_colors: Bool = false,
 }
 
 pub fn Sheet.new(source: Str) -> Sheet {
@@ -59,6 +67,10 @@ fn Sheet.add(edit self, selector: Str, body: Str, position: Int) {
   key = simple(selector) else {
     if wanted.any(name => body.contains(name)) { @has_unread_rules = true }
     if body.contains("transform") { @has_unread_moves = true }
+    if body.contains("--") or indirect.any(name => body.contains(name)) {
+      @has_unread_colors = true
+    }
+
     return
   }
 
@@ -70,22 +82,22 @@ fn Sheet.add(edit self, selector: Str, body: Str, position: Int) {
 
 // The selector with its tag in lower case, as the file's are, or none if it's not one that's read.
 fn simple(selector: Str) -> Text? {
-  if selector == "*" { return selector }
+  if selector is "*" | ":root" { return selector }
   (tag, rest) = (selector[..name_size(selector)], selector[name_size(selector)..])
   name = rest.strip_prefix(".") else rest.strip_prefix("#") else rest
   if name_size(name) == name.size { tag.lower_ascii() + rest } else { none }
 }
 
-pub fn Sheet.properties_of(self, tag: Tag) -> Properties {
+pub fn Sheet.properties_of(self, tag: Tag, is_root: Bool) -> Properties {
   var winners: Winners = Map()
   for (name, value) in tag.attributes {
     // As an attribute, a transform is written another way, which transform.stet reads.
-    if wanted.has(name) and name != "transform" {
-      offer(edit winners, Declaration { name, value: value.lower_ascii(), rank: (false, -1, 0) })
+    if (wanted.has(name) or indirect.has(name)) and name != "transform" {
+      offer(edit winners, Declaration { name, value, rank: (false, -1, 0) })
     }
   }
 
-  for selector in selectors_for(tag) {
+  for selector in selectors_for(tag) + if is_root { [":root"] } else { [] } {
     matched = @by_selector.get(selector) else continue
     for _, found in matched { offer(edit winners, found) }
   }
@@ -103,11 +115,14 @@ fn selectors_for(tag: Tag) -> List<Text> {
 
 fn declarations_in(body: Str, specificity_of_rule: Int, position: Int) -> List<Declaration> {
   var found = List<Declaration>()
-  for declaration in split_outside(body.lower_ascii(), ";") {
-    (name, some(rest)) = declaration.cut(':') else continue
+  for declaration in split_outside(body, ";") {
+    (written, some(rest)) = declaration.cut(':') else continue
+    name: Text = if is_variable(written) { written.trim() } else { written.trim().lower_ascii() }
     (value, flag) = rest.cut('!')
     rank = (flag is not none, specificity_of_rule, position)
-    if wanted.has(name.trim()) { found.push(Declaration { name: name.trim(), value, rank }) }
+    if wanted.has(name) or indirect.has(name) or is_variable(name) {
+      found.push(Declaration { name, value, rank })
+    }
   }
 
   found

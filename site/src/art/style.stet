@@ -1,22 +1,25 @@
 // The properties of an SVG element that say whether it's seen, and where.
 import ./cascade { Properties, unfollowed }
+import ./paint { Servers, Sight, is_zero, sight_of }
+import ./path_data { numbers_in }
 
 // A fill or a stroke. It takes both a color and some opacity to be seen.
-pub data Paint { has_color: Bool, has_opacity: Bool = true }
-
-pub fn Paint.is_seen(self) -> Bool { @has_color and @has_opacity }
+pub data Paint { color: Text, has_opacity: Bool = true }
 
 fn Paint.within(self, own: Properties, name: Str) -> Paint {
   Paint {
-    has_color: property(own, name).map(it => it != "none" and it != "transparent") else @has_color,
+    color: as_written(own, name) else @color,
     has_opacity: property(own, "{name}-opacity").map(it => not is_zero(it)) else @has_opacity,
   }
 }
 
 // What an element takes from the one that it's in, or that uses it, unless it says otherwise.
 pub data Style {
-  fill: Paint = Paint { has_color: true },
-  stroke: Paint = Paint { has_color: false },
+  fill: Paint = Paint { color: "black" },
+  stroke: Paint = Paint { color: "none" },
+  has_stroke_width: Bool = true,
+  // What `currentColor` stands for.
+  color: Text = "black",
   is_visible: Bool = true,
   // Whether a style that's ignored may have put it somewhere else.
   may_be_moved: Bool = false,
@@ -24,12 +27,32 @@ pub data Style {
 
 pub fn Style.within(self, own: Properties) -> Style {
   visibility = property(own, "visibility")
+  width = numbers_in(property(own, "stroke-width") else "").first()
   Style {
     fill: @fill.within(own, "fill"),
     stroke: @stroke.within(own, "stroke"),
+    // A width below 0 is a mistake, and is passed over.
+    has_stroke_width: if width is some(it) and it >= 0.0 { it > 0.0 } else { @has_stroke_width },
+    color: if property(own, "color") is some(it) and it != "currentcolor" { it } else { @color },
     is_visible: visibility.map(it => it != "hidden" and it != "collapse") else @is_visible,
     may_be_moved: @may_be_moved or own.has("transform") or own.has("transform-origin"),
   }
+}
+
+pub fn Style.fill_sight(self, servers: Servers) -> Sight { @sight(@fill, servers) }
+
+pub fn Style.stroke_sight(self, servers: Servers) -> Sight {
+  if @has_stroke_width { @sight(@stroke, servers) } else { :clear }
+}
+
+// For one of a gradient's stops, which has this style and these properties of its own.
+pub fn Style.stop_sight(self, own: Properties) -> Sight {
+  has_opacity = not is_zero(property(own, "stop-opacity") else "1")
+  @sight(Paint { color: property(own, "stop-color") else "black", has_opacity }, Map())
+}
+
+fn Style.sight(self, paint: Paint, servers: Servers) -> Sight {
+  if paint.has_opacity { sight_of(paint.color, @color, servers) } else { :clear }
 }
 
 // Unlike `visibility`, these can't be undone by anything inside.
@@ -37,13 +60,17 @@ pub fn hides_all(own: Properties) -> Bool {
   property(own, "display") == "none" or is_zero(property(own, "opacity") else "1")
 }
 
+// An amount isn't followed either, if it would have to be calculated.
 pub fn has_unfollowed(own: Properties) -> Bool {
   unfollowed.any(name => (property(own, name) else "none") != "none")
+    or own.any(
+      (name, value) => (name.ends_with("opacity") or name == "stroke-width") and value.has('(')
+    )
 }
 
-fn is_zero(opacity: Str) -> Bool { (opacity.strip_suffix("%") else opacity).to_float() == 0.0 }
+fn property(own: Properties, name: Str) -> Text? { as_written(own, name)?.lower_ascii() }
 
-fn property(own: Properties, name: Str) -> Text? {
+fn as_written(own: Properties, name: Str) -> Text? {
   value = try own.get(name)
-  if value is "" | "inherit" { none } else { value }
+  if value.lower_ascii() is "" | "inherit" | "unset" { none } else { value }
 }

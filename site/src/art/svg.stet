@@ -4,11 +4,14 @@ import html { Tag }
 import vectors { vec2 }
 import ../geometry/vector { Vector }
 import ./cascade { Properties, Sheet }
+import ./entities { Expansion, expanded }
 import ./outline { Outline, without_pauses }
 import ./page { meets_page, page_of }
+import ./paint { Servers, Sight, most_seen }
 import ./shapes { figure_of }
 import ./style { Style, has_unfollowed, hides_all }
 import ./transform { Transform, read_transform, shift }
+import ./variables { Variables }
 import ./viewport { Frame, fitting, pair, view_of }
 
 // A browser gives this much room to a file that doesn't say how large it is.
@@ -16,6 +19,9 @@ const usual_room: Vector = vec2(300.0, 150.0)
 
 // A small file can ask for a great deal, since <use> elements can repeat each other.
 const most_work = 400_000
+
+// Gradients can link to each other in a ring.
+const most_links = 16
 
 // A step that's only this share of the page comes from rounding, and has no length.
 const rounding = 1e-12
@@ -34,7 +40,7 @@ pub data LineArt {
   is_approximate: Bool = false,
 }
 
-data Element { tag: Tag, children: List<Size> = [], own: Properties = Map() }
+data Element { tag: Tag, parent: Size?, children: List<Size> = [], own: Properties = Map() }
 
 type Document {
   elements: List<Element> = [],
@@ -45,13 +51,15 @@ type Document {
   has_unread_rules: Bool = false,
   // Whether it may move some, in the same way.
   has_unread_moves: Bool = false,
+  // Whether an entity, or a color that some paint may refer to, wasn't read.
+  has_unread_references: Bool = false,
 }
 
 // What an element has from those that it's in. Its percentages are of `room`.
-data Context { place: Transform, room: Vector, style: Style = Style {} }
+data Context { place: Transform, room: Vector, style: Style, variables: Variables }
 
 // A background would fill `shown`. There's no `page` if the file doesn't say how large it is.
-type Tracer { shown: Frame, page: Frame?, art: LineArt, work: Int = 0 }
+type Tracer { shown: Frame, page: Frame?, servers: Servers, art: LineArt, work: Int = 0 }
 
 // The outlines are in the units of the file's own viewBox.
 pub fn read_svg(source: Str) -> LineArt fails TooDetailed {
@@ -67,11 +75,12 @@ pub fn read_svg(source: Str) -> LineArt fails TooDetailed {
   var tracer = Tracer {
     shown,
     page: page_of(tag),
-    art: LineArt { is_approximate: document.has_unread_rules },
+    servers: document.servers() catch TooDeep { .. } { fail TooDetailed {} },
+    art: LineArt { is_approximate: document.has_unread_rules or document.has_unread_references },
   }
 
   style = Style { may_be_moved: document.has_unread_moves }
-  context = Context { place: Transform {}, room: shown.size, style }
+  context = Context { place: Transform {}, room: shown.size, style, variables: Variables() }
   tracer.trace(document, root, context) catch TooDeep { .. } { fail TooDetailed {} }
 
   // The outermost transform moves the page along with its contents, so it comes last.
@@ -85,7 +94,8 @@ fn placed(outlines: [Outline], place: Transform) -> List<Outline> {
   outlines.map(outline => outline.map(point => place.apply(point)))
 }
 
-fn parse(source: Str) -> Document {
+fn parse(file: Str) -> Document {
+  Expansion { text: source, is_whole, .. } = expanded(file)
   var document = Document {}, open = List<Size>(), css = ""
 
   // The prefix has to go first, since the tokenizer only follows SVG's rules inside a bare <svg>.
@@ -96,8 +106,8 @@ fn parse(source: Str) -> Document {
         if open.last() is some(parent) { document.elements[parent].children.push(number) }
         if tag.get("id") is some(id) and not document.ids.has(id) { document.ids[id] = number }
         if tag.name == "svg" and document.root is none { document.root = number }
+        document.elements.push(Element { tag, parent: open.last() })
         if not tag.is_self_closing { open.push(number) }
-        document.elements.push(Element { tag })
       }
       :end(name) => if open.last() is some(last) and document.elements[last].tag.name == name {
         _ = open.pop()
@@ -110,10 +120,55 @@ fn parse(source: Str) -> Document {
   }
 
   sheet = Sheet(css)
-  for edit element in document.elements { element.own = sheet.properties_of(element.tag) }
+  for number, edit element in document.elements {
+    element.own = sheet.properties_of(element.tag, is_root: number == document.root)
+  }
+
   document.has_unread_rules = sheet.has_unread_rules
   document.has_unread_moves = sheet.has_unread_moves
+  document.has_unread_references =
+    not is_whole or (sheet.has_unread_colors and refers_to_colors(source))
   document
+}
+
+fn refers_to_colors(source: Str) -> Bool {
+  ["currentcolor", "var(", "<stop"].any(word => source.lower_ascii().contains(word))
+}
+
+// A gradient with no stops has those of the one that it links to. Anything else is taken to be
+// seen.
+fn Document.servers(self) -> Servers {
+  with_stops = Map.of(@ids.values(), number => (number, @sight_of_stops(number)))
+  var servers: Servers = Map()
+  for id, number in @ids {
+    var holder = number
+    for _ in 0..most_links {
+      if with_stops.get(holder) is some(some(_)) { break }
+      holder = @used_by(@elements[holder].tag) else break
+    }
+
+    servers[id] = (with_stops.get(holder) else none) else :seen
+  }
+
+  servers
+}
+
+// A stop takes its style from where it's written, and not from the shape that it paints.
+fn Document.sight_of_stops(self, gradient: Size) -> Sight? {
+  stops = @elements[gradient].children.filter(child => @elements[child].tag.name == "stop")
+  if stops.is_empty() { return none }
+  var lineage: List<Size> = [gradient]
+  while @elements[lineage[lineage.size - 1]].parent is some(parent) { lineage.push(parent) }
+  var style = Style {}, variables = Variables()
+  for number in reverse lineage {
+    variables = variables.within(@elements[number].own)
+    style = style.within(variables.applied_to(@elements[number].own))
+  }
+
+  most_seen(stops.map(stop => {
+    own = variables.within(@elements[stop].own).applied_to(@elements[stop].own)
+    style.within(own).stop_sight(own)
+  }))
 }
 
 // `user` is the <use> that's drawing this element, if any.
@@ -121,12 +176,14 @@ fn Tracer.trace(edit self, document: Document, number: Size, outer: Context, use
     fails TooDetailed | TooDeep {
   max_depth 100
 
-  Element { tag, children, own } = document.elements[number]
+  Element { tag, children, own: written, .. } = document.elements[number]
   @spend(1)
+  variables = outer.variables.within(written)
+  own = variables.applied_to(written)
   if hides_all(own) or (tag.name == "symbol" and user is none) { return }
   if has_unfollowed(own) { @art.is_approximate = true }
   place = if number == document.root { outer.place } else { outer.place.after(transform_of(tag)) }
-  inner = Context { place, room: outer.room, style: outer.style.within(own) }
+  inner = Context { place, room: outer.room, style: outer.style.within(own), variables }
   match tag.name {
     "svg" | "symbol" if number != document.root => {
       inside = inner.inside(tag, user) else return
@@ -150,19 +207,25 @@ fn Context.inside(self, tag: Tag, user: read Tag?) -> Context? {
   if user is some(use) { size = pair(use, "width", "height", @room, missing: size) }
   frame = Frame { corner: pair(tag, "x", "y", @room), size }
   if frame.is_empty() { return none }
-  Context { place: @place.after(fitting(tag, frame)), room: view_of(tag, size).size, style: @style }
+  Context { ..self, place: @place.after(fitting(tag, frame)), room: view_of(tag, size).size }
 }
 
 fn Tracer.draw(edit self, document: Document, tag: Tag, context: Context) {
   if tag.name is "text" | "image" { @art.has_more = true }
 
-  may_be_stroked = context.style.stroke.is_seen() or document.has_unread_rules
-  if not may_be_stroked and not context.style.fill.is_seen() { return }
+  (fill, stroke) = (context.style.fill_sight(@servers), context.style.stroke_sight(@servers))
+  may_be_stroked = stroke is not :clear or document.has_unread_rules
+  if not may_be_stroked and fill is :clear { return }
   figure = figure_of(tag, context.room)
   @spend(figure.outlines.sum(outline => outline.size))
   hair = @shown.size.length() * rounding
   outlines = placed(figure.outlines, context.place).filter_map(it => without_pauses(it, hair))
   if outlines.is_empty() { return }
+
+  // Straight lines have no inside to fill, so a stroke that's been made clear hides them.
+  is_given_stroke = context.style.stroke.color.lower_ascii() != "none"
+  if is_given_stroke and not may_be_stroked and outlines.all(it => it.size == 2) { return }
+  if most_seen([fill, stroke]) is :unknown { @art.is_approximate = true }
 
   // Many programs put a rectangle with no outline behind a drawing, to color the page.
   if not may_be_stroked and outlines is [only] and @is_backdrop(only, is_rect: tag.name == "rect") {

@@ -81,6 +81,8 @@ fn paste_shapes(tab: BrowserTab, shapes: Str, doctype: Str = "") -> Text {
 }
 
 fn downloaded_files(tab: BrowserTab) -> List<Text> {
+  // Chromium allows ten downloads in a second, and a test's clock only moves while it waits.
+  wait(2s)
   before = tab.downloads().size
   go_to(tab, "Export")
   for format in ["CSV", "DXF", "SVG"] { tab.click("Download {format}") }
