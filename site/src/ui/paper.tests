@@ -1,7 +1,12 @@
 import json
+import math { tau }
 import test_tabs { BrowserTab, css, open_tab }
+import vectors { vec2 }
 import ../geometry/bounds
 import ../geometry/helpers { line }
+import ../geometry/segment { segments_of }
+import ../geometry/vector { nearest_point }
+import ../settings { Settings }
 import ./pages { bring_back, circle, figures, go_to, on_sheet, open_with, path_of, tee }
 
 with test_tabs
@@ -176,4 +181,43 @@ test "a sample becomes mine once I draw on it, and drawing replaces nothing" {
   expect on_sheet(tab) == first
   tab.click(bring_back)
   expect on_sheet(tab) == changed
+}
+
+// In a window of 1280 by 800, the sheet is 757 pixels wide, and its corner is at (437, 135).
+fn from_pixels(places: [(F64, F64)]) -> List<(F64, F64)> {
+  places.map(((x, y)) => ((x - 437.0) * 12.0 / 757.0, (y - 135.0) * 12.0 / 757.0))
+}
+
+fn inches_sewn(tab: BrowserTab) -> F64 {
+  figures(tab)[2].cut(' ').0.to_float() else panic("it begins with a number")
+}
+
+test "a brisk V keeps its tip, so a stem from there costs no cut" {
+  tab = open_with([], Settings {})
+  vee = List.filled_by(31, i => (620.0 + 12.0 * F64(i), 500.0 - 16.0 * F64((i - 15).abs())))
+  draw(tab, from_pixels(vee))
+  draw(tab, from_pixels(List.filled_by(11, i => (800.0, 503.0 + 15.0 * F64(i)))))
+  expect figures(tab)[0] == "0" and inches_sewn(tab).is_near(35.0, 1.0)
+}
+
+test "a quick circle passes within 3 pixels of each place" {
+  tab = open_with([])
+  places = from_pixels(List.filled_by(16, i => {
+    angle = F64(i) * tau / 15.0
+    (800.0 + 200.0 * angle.cos(), 420.0 + 200.0 * angle.sin())
+  }))
+
+  draw(tab, places)
+  parts =
+    segments_of(json.decode<Sketch>(tab.stored(:local, "onethread.sketch") else "").strokes[0])
+  for (x, y) in places {
+    place = nearest_point(vec2(x, y) * an_inch)
+    expect parts.any(part => part.distance_to(place) <= 3.0 * 12.0 / 757.0 * an_inch)
+  }
+}
+
+test "a shaky line is still smoothed" {
+  tab = open_with([], Settings {})
+  draw(tab, from_pixels(List.filled_by(101, i => (650.0 + 3.0 * F64(i), 400.0 + F64(i % 2)))))
+  expect 18.0 <= inches_sewn(tab) < 18.2
 }
