@@ -17,7 +17,7 @@ const most_points = 20_000
 const most_ink = 2000 * inch
 
 // A point that's this close to the line between its neighbors adds nothing.
-const flatness = 12.0
+pub const flatness = 12.0
 const longest_stretch = 200
 
 pub type Sketch { pub readonly strokes: List<Stroke> = [] } where fits_on_sheet(strokes)

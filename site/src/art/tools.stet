@@ -3,12 +3,11 @@ import vectors { vec2 }
 import ../geometry/segment { Segment }
 import ../geometry/stroke { Stroke }
 import ../geometry/vector { Vector, nearest_point }
-import ./outline { Outline, ellipse, smoothed }
+import ./outline { Outline, ellipse }
+import ./pen { pen_line, pen_spacing }
 import ./sketch { Sketch, clipped, sheet_center, strokes_of }
 import ./symmetry { Symmetry }
 
-// A pen's points are at least this far apart, which is about three pixels.
-const pen_spacing = 400.0
 const eraser_radius = 1000.0
 
 pub table Tool | label: Str | key: Literal {
@@ -35,7 +34,7 @@ pub fn Drag.new(tool: Tool, symmetry: Symmetry, sketch: Sketch, start: Vector) -
 pub fn Drag.move_to(edit self, place: Vector) {
   last = copy @path[@path.size - 1]
   match @tool {
-    :pen => if (place - last).length() >= pen_spacing { @path.push(place) }
+    :pen => @path.push(place)
     :line | :circle => @path = [@path[0], place]
     :eraser => {
       for sweep in @symmetry.copies([last, place], sheet_center) { @erase(sweep) }
@@ -55,7 +54,7 @@ pub fn Drag.strokes(self) -> List<Stroke> {
   (start, end) = (@path[0], @path[@path.size - 1])
   radius = (end - start).length()
   outline = match @tool {
-    :pen => smoothed(smoothed(@path))
+    :pen => pen_line(@path)
     :line if radius >= pen_spacing => copy @path
     :circle if radius >= pen_spacing => ellipse(start, vec2(radius, radius))
     else => return []

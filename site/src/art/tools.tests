@@ -8,13 +8,19 @@ fn drawn_through(places: [Vector]) -> List<Stroke> {
   drag.strokes()
 }
 
-// The places on the sheet that the line misses by more than 1/250 of the sheet's width.
+// The places that the line misses by more than 1/250 of the sheet's width. It's cut at the sheet's
+// edge, where a place that only touches the sheet leaves a dot, so those are checked before the
+// cut.
 fn missed(places: [Vector]) -> List<Vector> {
   parts = drawn_through(places).flat_map(segments_of)
+  uncut = pen_line(places)
+  most = F64(sheet_width) / 250.0
   places.filter(place => {
-    0.0 < place.x < sheet_size.x
-      and 0.0 < place.y < sheet_size.y
-      and parts.all(part => part.distance_to(nearest_point(place)) > F64(sheet_width) / 250.0)
+    if 15.0 < place.x < sheet_size.x - 15.0 and 15.0 < place.y < sheet_size.y - 15.0 {
+      parts.all(part => part.distance_to(nearest_point(place)) > most)
+    } else {
+      uncut.all(point => (point - place).length() > most)
+    }
   })
 }
 
@@ -45,6 +51,11 @@ test "the pen's line passes close to every place, at any pace, and at the sheet'
   }
 
   expect missed(places) == []
+}
+
+test "a pen that grazes the sheet's edge, and then strays a little further on, leaves a line" {
+  places = [(9000.0, -3000.0), (9000.0, 1.0), (9000.0, 250.0), (9000.0, -3000.0)]
+  expect missed(places.map(((x, y)) => vec2(x, y))) == []
 }
 
 // A pixel is about 160 units, so these shake by one or two, and move on by one to six.

@@ -1,4 +1,5 @@
 // The sheet that's drawn on, and its tools.
+import browser
 import icons { Icon }
 import vectors { vec2 }
 import widgets/toasts
@@ -30,7 +31,13 @@ pub view Paper() {
   }
 
   fn move(event: PointerEvent) {
-    if event.id == @pointer and edit @drag is some(drag) { drag.move_to(place_of(event)) }
+    if event.id == @pointer and edit @drag is some(drag) {
+      if @tool is :pen {
+        for place in places_before(event) { drag.move_to(place) }
+      }
+
+      drag.move_to(place_of(event))
+    }
   }
 
   fn lift(event: PointerEvent) {
@@ -86,6 +93,18 @@ pub view Paper() {
 
 fn place_of(event: PointerEvent) -> Vector {
   vec2(event.x, event.y) * (F64(sheet_width) / max(event.width, 1.0))
+}
+
+// A browser sends one move for each frame, and puts in it all that the pointer has reported since
+// the last. Some can't say, and nor can any on a page that isn't served securely.
+fn places_before(event: PointerEvent) -> List<Vector> {
+  sent = browser.event_of(event.handle)?.as<browser.PointerEvent>() else return []
+  reports = sent.get_coalesced_events() catch _ { return [] }
+  reports.map(report => place_of(PointerEvent {
+    ..event,
+    x: event.x + report.client_x - sent.client_x,
+    y: event.y + report.client_y - sent.client_y,
+  }))
 }
 
 // Lines out from the center, between the parts that repeat.
