@@ -1,5 +1,8 @@
 # Reviews
 
+Nothing here is open. The refused length, the stray point, dashed lines, clear shapes and the quick pen
+stroke have been fixed. The rest are settled as built, and README.md gives each as a known limit.
+
 ## 2027-01-09, at 181fc55
 
 I ran the built page in Chromium and read back its files. All the bugs are in taking art in.
