@@ -1,6 +1,5 @@
 // Measures a mark in a picture, which is a patch of ink that touches no other. Lengths and places
 // are in cells, which are the pixels of the small picture.
-import arrays
 import vectors { vec2 }
 import ../geometry/vector { Vector }
 import ./outline { Outline, turn_of }
@@ -54,7 +53,7 @@ pub fn Mark.as_bar(self, small: Shades, full: Shades) -> Bar? {
 
   // A side is halfway from ink to paper. It's sought from outside, since pencil has pale spots.
   across = along.perpendicular()
-  [ahead, behind, left, right] = arrays.map([along, -along, across, -across], way => {
+  sides = [along, -along, across, -across].map(way => {
     outside = (@cells.map(cell => (middle_of(cell) - center).dot(way)).max() else 0.0) + 1.0
     last_within(
       outside,
@@ -62,11 +61,12 @@ pub fn Mark.as_bar(self, small: Shades, full: Shades) -> Bar? {
     )
   })
 
+  (ahead, behind) = (sides[0], sides[1])
   Bar {
     center: center + along * ((ahead - behind) / 2.0),
     along,
     length: ahead + behind,
-    width: left + right,
+    width: sides[2] + sides[3],
   }
 }
 
@@ -129,11 +129,17 @@ fn bar_like(pixels: [(Vector, F64)]) -> Bar {
   offsets = pixels.map(((place, weight)) => (place - center) * (weight / total).sqrt())
   slant = offsets.sum(it => 2.0 * it.x * it.y).atan2(offsets.sum(it => it.x * it.x - it.y * it.y))
   along = turn_of(slant / 2.0)
-  [length, width] = arrays.map([along, along.perpendicular()], way => {
-    (12.0 * offsets.sum(it => it.dot(way) * it.dot(way)) + 1.0).sqrt()
-  })
+  Bar {
+    center,
+    along,
+    length: spread(offsets, along),
+    width: spread(offsets, along.perpendicular()),
+  }
+}
 
-  Bar { center, along, length, width }
+// A row of n pixels has a variance of (n² - 1) / 12.
+fn spread(offsets: [Vector], way: Vector) -> F64 {
+  (12.0 * offsets.sum(it => it.dot(way) * it.dot(way)) + 1.0).sqrt()
 }
 
 fn pixels_in(cell: (Int, Int), small: Shades, full: Shades) -> List<(Int, Int)> {
@@ -162,13 +168,13 @@ fn brightest_round(cell: (Int, Int), small: Shades) -> Int {
 fn level_at(picture: Shades, place: Vector) -> F64 {
   (x, y) = cell_of(place - 0.5)
   share = place - middle_of((x, y))
-  [above, below] = arrays.map([y, y + 1], row => {
-    F64(nearest_level(picture, x, row)) * (1.0 - share.x)
-      + F64(nearest_level(picture, x + 1, row)) * share.x
-  })
-
-  above * (1.0 - share.y) + below * share.y
+  above = blend(F64(nearest_level(picture, x, y)), F64(nearest_level(picture, x + 1, y)), share.x)
+  below =
+    blend(F64(nearest_level(picture, x, y + 1)), F64(nearest_level(picture, x + 1, y + 1)), share.x)
+  blend(above, below, share.y)
 }
+
+fn blend(a: F64, b: F64, share: F64) -> F64 { a * (1.0 - share) + b * share }
 
 // Past its border, a picture is taken to go on as it was.
 fn nearest_level(picture: Shades, x: Int, y: Int) -> Int {
