@@ -1,6 +1,6 @@
 import test_tabs { css, open_tab }
+import ./helpers/pages { bring_back, figures, for_tee, open_with, tee }
 import ./settings { Settings }
-import ./ui/pages { bring_back, figures, for_tee, open_with, tee }
 
 with test_tabs
 

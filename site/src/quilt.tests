@@ -1,9 +1,9 @@
 import random
 import ./art/samples { Sample }
 import ./clean/clean { clean }
-import ./geometry/helpers { line }
 import ./geometry/point { Point }
-import ./route/tangles { tangle }
+import ./helpers/lines { line }
+import ./helpers/tangles { tangle }
 import ./rules/plan { Step }
 
 // A T that's 8 inches wide, with a stem of 2.

@@ -1,4 +1,4 @@
-import ../geometry/helpers { at, line }
+import ../helpers/lines { at, line }
 
 test "a drawing that was saved by itself opens, with none kept" (points: [(u16, u16)]) {
   strokes = points.map(((x, y)) => line([(0, 0), (Int(x), Int(y))]))

@@ -1,4 +1,4 @@
-import ../geometry/helpers { at, line }
+import ../helpers/lines { at, line }
 
 fn outline_through(points: [(F64, F64)]) -> Outline { points.map(((x, y)) => vec2(x, y)) }
 

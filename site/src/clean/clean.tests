@@ -1,9 +1,9 @@
 import math { tau }
 import random
 import ../art/outline { turn_of }
-import ../geometry/helpers { at, furthest_stray, line }
 import ../geometry/segment { Segment }
 import ../geometry/vector { nearest_point }
+import ../helpers/lines { at, furthest_stray, line }
 import ./weave { degrees }
 
 fn cleaned(drawing: [Stroke], gap: Int = 0, doubling: Int = 0) -> List<Stroke> {

@@ -7,15 +7,15 @@ import ../art/outline { Outline, ellipse, turn_of }
 import ../art/samples { Sample }
 import ../art/sketch { centered_on_sheet, strokes_of }
 import ../art/svg { read_svg }
-import ../geometry/helpers { apart, furthest_stray, line }
 import ../geometry/stroke { Stroke }
 import ../geometry/vector { Vector }
+import ../helpers/lines { apart, furthest_stray, line }
+import ../helpers/overlaps { longest_overlap, sewn_three_times }
 import ../quilt { Layout }
 import ../route/network { Network }
 import ../rules/plan { Plan }
 import ../settings { Settings }
 import ./clean { clean }
-import ./overlaps { longest_overlap, sewn_three_times }
 import ./weave { weave }
 
 const usual = Settings {}

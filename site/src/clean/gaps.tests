@@ -1,4 +1,4 @@
-import ../geometry/helpers { at, line }
+import ../helpers/lines { at, line }
 
 const bar = [(0, 5000), (9000, 5000)]
 

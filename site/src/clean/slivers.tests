@@ -1,4 +1,4 @@
-import ../geometry/helpers { line }
+import ../helpers/lines { line }
 
 const straight = line([(0, 0), (2000, 0)])
 const bent = line([(2000, 0), (1000, 300), (0, 0)])

@@ -1,4 +1,4 @@
-import ../geometry/helpers { at, line }
+import ../helpers/lines { at, line }
 
 test "strokes that cross are cut where they do" {
   expect weave([line([(0, 500), (4000, 500)]), line([(1000, 0), (1000, 900)])]) == [

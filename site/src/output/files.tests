@@ -3,12 +3,12 @@ import vectors { vec2 }
 import ../art/samples { Sample }
 import ../art/svg { read_svg }
 import ../clean/clean { clean }
-import ../geometry/helpers { line }
 import ../geometry/segment { segments_of }
 import ../geometry/vector { Vector }
+import ../helpers/lines { line }
+import ../helpers/tangles { tangle }
 import ../quilt { Layout }
 import ../route/order { Order }
-import ../route/tangles { tangle }
 import ../rules/design { Area }
 import ../rules/plan { Move, Step }
 

@@ -1,6 +1,6 @@
 import ../geometry/bounds
-import ../geometry/helpers { apart, at, line }
 import ../geometry/stroke { Stroke }
+import ../helpers/lines { apart, at, line }
 import ../quilt { Layout }
 import ../rules/design { Area }
 import ./sign { arrows }

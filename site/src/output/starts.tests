@@ -1,5 +1,5 @@
 import ../geometry/bounds { Bounds }
-import ../geometry/helpers { at }
+import ../helpers/lines { at }
 
 // Each thread runs an inch and a half to the right, on a pattern of one sheet.
 fn labels_at(starts: [Point]) -> List<(Text, Spot)> {

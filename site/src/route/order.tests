@@ -1,9 +1,9 @@
 import random
-import ../geometry/helpers { at, line }
 import ../geometry/stroke { Stroke }
 import ../geometry/vector { apart }
+import ../helpers/lines { at, line }
+import ../helpers/tangles { tangle }
 import ./savings { Savings }
-import ./tangles { tangle }
 
 const area = Area { width: 10_000, height: 10_000 }
 

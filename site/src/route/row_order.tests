@@ -1,7 +1,7 @@
 import random
-import ../geometry/helpers { line }
+import ../helpers/lines { line }
+import ../helpers/tangles { course_in, tangle }
 import ./row_savings { RowSavings }
-import ./tangles { course_in, tangle }
 
 const area = Area { width: 100_000, height: 10_000 }
 

@@ -1,6 +1,6 @@
 import random
-import ../geometry/helpers { line }
-import ./tangles { course_in, tangle }
+import ../helpers/lines { line }
+import ../helpers/tangles { course_in, tangle }
 
 test "a stem costs its length for each cut, since it's retraced in every repeat" {
   tee = Network([line([(0, 0), (30, 0)]), line([(30, 0), (60, 0)]), line([(30, 0), (30, 40)])])

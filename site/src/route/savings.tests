@@ -1,7 +1,7 @@
 import random
-import ../geometry/helpers { line }
 import ../geometry/stroke { Stroke }
-import ./tangles { tangle }
+import ../helpers/lines { line }
+import ../helpers/tangles { tangle }
 
 test "a comb's cuts are saved shortest tooth first" {
   comb = Network([

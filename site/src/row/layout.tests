@@ -1,12 +1,12 @@
 import random
 import ../art/samples { Sample }
 import ../clean/clean { clean }
-import ../geometry/helpers { at, line }
 import ../geometry/point { Point, inch }
+import ../helpers/lines { at, line }
+import ../helpers/tangles { tangle }
 import ../output/files { threads_of }
 import ../quilt { summarize }
-import ../route/tangles { tangle }
-import ../rules/plan { Plan, Step }
+import ../rules/plan { Plan }
 
 const area = Area { width: 70 * inch, height: 15 * inch }
 

@@ -1,6 +1,6 @@
 import random
-import ../geometry/helpers { at, furthest_stray, line }
-import ../route/tangles { tangle }
+import ../helpers/lines { at, furthest_stray, line }
+import ../helpers/tangles { tangle }
 
 fn marks(entry: (Int, Int), exit: (Int, Int)) -> Marks {
   Marks { entry: at(entry.0, entry.1), exit: at(exit.0, exit.1) }

@@ -1,5 +1,5 @@
 import random
-import ../geometry/helpers { at, line }
+import ../helpers/lines { at, line }
 
 // The motif has a base of 4 inches between its marks, and is sewn at the size that it's drawn.
 const marks = Marks { entry: at(0, 50_000), exit: at(40_000, 50_000) }

@@ -1,4 +1,4 @@
-import ../geometry/helpers { line }
+import ../helpers/lines { line }
 
 const area = Area { width: 200_000, height: 100_000 }
 

@@ -1,4 +1,4 @@
-import ../geometry/helpers { apart, at, line }
+import ../helpers/lines { apart, at, line }
 
 test "a straight stroke gets the fewest equal stitches that fit" {
   holes = holes_along(line([(0, 50), (3000, 50)]), 900)

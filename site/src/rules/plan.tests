@@ -1,4 +1,4 @@
-import ../geometry/helpers { at, line }
+import ../helpers/lines { at, line }
 import ./design { Area }
 
 // An L in the corner of a one-inch area, and a separate line across the top.

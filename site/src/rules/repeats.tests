@@ -1,7 +1,7 @@
 import random
 import ../geometry/bounds
-import ../geometry/helpers { apart, at, line }
-import ../route/tangles { tangle }
+import ../helpers/lines { apart, at, line }
+import ../helpers/tangles { tangle }
 
 const area = Area { width: 70 * inch, height: 15 * inch }
 

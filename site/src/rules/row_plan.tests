@@ -1,4 +1,4 @@
-import ../geometry/helpers { at, line }
+import ../helpers/lines { at, line }
 import ./design { Area }
 import ./turning { Marks }
 

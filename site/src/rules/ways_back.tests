@@ -1,4 +1,4 @@
-import ../geometry/helpers { at, line }
+import ../helpers/lines { at, line }
 import ./design { Area, Design }
 
 fn on(stroke: Size) -> Pass { Pass { stroke } }

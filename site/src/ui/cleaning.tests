@@ -1,6 +1,6 @@
 import test_tabs { css }
-import ../geometry/helpers { line }
-import ./pages { figures, for_tee, open_at, path_of }
+import ../helpers/lines { line }
+import ../helpers/pages { figures, open_at, path_of }
 
 with test_tabs
 

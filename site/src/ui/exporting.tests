@@ -1,11 +1,11 @@
 import test_tabs { css }
-import ../geometry/helpers { line }
-import ../rules/design { Area }
-import ../settings { Settings }
-import ./pages {
+import ../helpers/lines { line }
+import ../helpers/pages {
   allow, downloaded_threads, ends_of, figures, for_rows, for_tee, go_to, open_at, open_row, path_of,
   peak_path, tee, tee_path,
 }
+import ../rules/design { Area }
+import ../settings { Settings }
 
 with test_tabs
 

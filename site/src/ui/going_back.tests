@@ -1,9 +1,9 @@
 import test_tabs { BrowserTab, css, wait }
-import ../settings { Settings }
-import ./pages {
+import ../helpers/pages {
   allow, downloaded_threads, ends_of, enter, figures, go_to, open_row, open_with, path_of,
   peak_path, tee, tee_path,
 }
+import ../settings { Settings }
 
 with test_tabs
 

@@ -1,6 +1,6 @@
 import test_tabs { BrowserTab, css, wait, becomes_true }
+import ../helpers/pages { circle, figures, go_to, open_at, open_with, tee }
 import ../settings { Settings }
-import ./pages { circle, figures, go_to, open_at, open_with, tee }
 
 with test_tabs
 

@@ -1,9 +1,9 @@
 import test_tabs { BrowserTab, css, open_tab }
-import ../geometry/helpers { line }
-import ../row/motif { Mark }
-import ./pages {
+import ../helpers/lines { line }
+import ../helpers/pages {
   bring_back, for_rows, go_to, open_at, open_row, path_of, peak_path, row_figures, tee_path,
 }
+import ../row/motif { Mark }
 
 with test_tabs
 

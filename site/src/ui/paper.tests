@@ -3,11 +3,11 @@ import math { tau }
 import test_tabs { BrowserTab, css, open_tab }
 import vectors { vec2 }
 import ../geometry/bounds
-import ../geometry/helpers { line }
 import ../geometry/segment { segments_of }
 import ../geometry/vector { nearest_point }
+import ../helpers/lines { line }
+import ../helpers/pages { bring_back, circle, figures, on_sheet, open_with, path_of, tee }
 import ../settings { Settings }
-import ./pages { bring_back, circle, figures, go_to, on_sheet, open_with, path_of, tee }
 
 with test_tabs
 

@@ -1,6 +1,6 @@
 import test_tabs { BrowserTab, css, wait }
+import ../helpers/pages { for_tee, go_to, open_at, path_of, tee }
 import ../settings { Settings }
-import ./pages { for_tee, go_to, open_at, path_of, tee }
 
 with test_tabs
 

@@ -2,13 +2,13 @@ import random
 import test_tabs { BrowserTab, css }
 import vectors { vec2 }
 import ../art/samples { Sample }
-import ../geometry/helpers { line }
 import ../geometry/stroke { Stroke }
+import ../helpers/lines { line }
+import ../helpers/pages { figures, for_tee, open_at, tee }
+import ../helpers/printed { Printed, numbers_left_out, stitches_sewn }
 import ../route/order { Order }
 import ../rules/design { Area }
 import ../settings { Settings }
-import ./pages { figures, for_tee, open_at, tee }
-import ./printed { Printed, numbers_left_out, stitches_sewn }
 
 with test_tabs
 

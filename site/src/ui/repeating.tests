@@ -1,11 +1,11 @@
 import test_tabs { css }
-import ../route/order { Order }
-import ../rules/design { Area }
-import ../settings { Settings }
-import ./pages {
+import ../helpers/pages {
   allow, downloaded_threads, ends_of, enter, figures, for_rows, go_to, on_sheet, open_at, open_row,
   open_with, peak_path, row_figures, tee, tee_path, warnings,
 }
+import ../route/order { Order }
+import ../rules/design { Area }
+import ../settings { Settings }
 
 with test_tabs
 

@@ -2,8 +2,8 @@
 import math { pi }
 import random
 import test_tabs { BrowserTab, becomes_true, css }
+import ../helpers/pages { figures, go_to, open_with }
 import ../settings { Settings, widest_gap }
-import ./pages { figures, go_to, open_with }
 
 with test_tabs
 

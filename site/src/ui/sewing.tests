@@ -1,6 +1,6 @@
-import test_tabs { BrowserTab, css, role, wait }
-import ../geometry/helpers { line }
-import ./pages { enter, figures, go_to, open_at, path_of, tee, warnings }
+import test_tabs { css }
+import ../helpers/lines { line }
+import ../helpers/pages { enter, figures, go_to, open_at, path_of, tee, warnings }
 
 with test_tabs
 

@@ -1,5 +1,5 @@
 import test_tabs { css }
-import ./pages { enter, figures, open_at, path_of, tee, warnings }
+import ../helpers/pages { enter, figures, open_at, path_of, tee, warnings }
 
 with test_tabs
 

@@ -1,6 +1,6 @@
 import random
 import test_tabs { BrowserTab, css, open_tab }
-import ./pages { bring_back, circle, on_sheet, open_with, tee }
+import ../helpers/pages { bring_back, circle, on_sheet, open_with, tee }
 
 with test_tabs
 
@@ -15,7 +15,7 @@ table Art   | button: Str   | is_mine: Bool {
 
 type Step = put(Art) | recall | undo | redo | reload | refused_paste
 
-// What the page should have, by the ticket's words.
+// What the page should have, by README.md's rules for the drawing that's kept.
 data Model { sheet: Art = :drawn_tee, kept: Art? = none }
 
 fn Model.after(self, art: Art) -> Model {

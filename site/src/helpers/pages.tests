@@ -3,11 +3,11 @@ import json
 import test_tabs { BrowserTab, css, open_blank_tab, role }
 import ../allowances { offered }
 import ../art/sketch { Sketch }
-import ../geometry/helpers { line }
 import ../geometry/stroke { Stroke }
 import ../rules/design { Area }
 import ../settings { Settings }
 import ../units { Units }
+import ./lines { line }
 
 // A T, with a bar of 8 inches and a stem of 2.
 pub fn tee() -> List<Stroke> {

@@ -1,6 +1,7 @@
-import ./point { Coordinate, Point }
-import ./segment { segments_of }
-import ./stroke { Stroke }
+// Points and strokes written briefly, and how far apart they are.
+import ../geometry/point { Coordinate, Point }
+import ../geometry/segment { segments_of }
+import ../geometry/stroke { Stroke }
 
 pub fn at(x: Coordinate, y: Coordinate) -> Point { Point { x, y } }
 

@@ -1,8 +1,9 @@
+// Random drawings whose strokes meet, for the tests of routes.
 import random
-import ../geometry/helpers { line }
 import ../geometry/stroke { Stroke }
-import ./network { Network }
-import ./row_savings { Course }
+import ../route/network { Network }
+import ../route/row_savings { Course }
+import ./lines { line }
 
 // Strokes between the points of a small grid, so that many of them meet. Some are loops.
 pub fn tangle(edit dice: random.Rng, count: Int, across: Int) -> List<Stroke> {
