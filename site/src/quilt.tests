@@ -1,7 +1,7 @@
 import random
 import ./art/samples { Sample }
-import ./clean/clean { clean }
 import ./geometry/point { Point }
+import ./helpers/cleaning { cleaned }
 import ./helpers/lines { line }
 import ./helpers/tangles { tangle }
 import ./rules/plan { Step }
@@ -129,7 +129,7 @@ test "each thread of a tangle goes back by the shortest way that needs no third 
 }
 
 test "so does each thread of a sample" (sample: Sample) {
-  strokes = clean(sample.sketch().strokes, 1200, 600)?.strokes else []
+  strokes = cleaned(sample.sketch().strokes)
   layout = Layout(strokes, Area { width: 200_000, height: 150_000 }, 180_000)
   expect expect_ways_back(layout, each(some(0), none), :nearest_next) == 0
   _ = expect_ways_back(layout, 15_000, :center_out)

@@ -1,15 +1,9 @@
-import ../clean/clean { Cleaned, clean }
+import ../clean/clean { clean }
+import ../helpers/cleaning { cleaned, usual }
 import ../quilt { Layout }
-import ../settings { Settings }
-
-const usual = Settings {}
-
-fn cleaned(sample: Sample) -> Cleaned {
-  clean(sample.sketch().strokes, usual.gap, usual.doubling) else panic("no sample is dense")
-}
 
 fn cuts(sample: Sample, allowance: Size?) -> Int {
-  Layout(cleaned(sample).strokes, usual.area, usual.size).cuts(allowance)
+  Layout(cleaned(sample.sketch().strokes), usual.area, usual.size).cuts(allowance)
 }
 
 test "each sample can be sewn with one thread, except for the seven parts of the night sky" {
@@ -17,6 +11,9 @@ test "each sample can be sewn with one thread, except for the seven parts of the
 }
 
 test "tidy curves that graze each other aren't taken for doubles" {
-  expect cleaned(:clamshells).doubles.is_empty() and cleaned(:orange_peel).doubles.is_empty()
+  for sample in [Sample.clamshells, Sample.orange_peel] {
+    expect clean(sample.sketch().strokes, usual.gap, usual.doubling)?.doubles.size == 0
+  }
+
   expect cuts(:orange_peel, 0) == 0
 }

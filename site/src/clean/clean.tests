@@ -3,17 +3,16 @@ import random
 import ../art/outline { turn_of }
 import ../geometry/segment { Segment }
 import ../geometry/vector { nearest_point }
+import ../helpers/cleaning { cleaned }
 import ../helpers/lines { at, furthest_stray, line }
 import ./weave { degrees }
 
-fn cleaned(drawing: [Stroke], gap: Int = 0, doubling: Int = 0) -> List<Stroke> {
-  clean(drawing, gap, doubling)?.strokes else panic("the drawing isn't dense")
-}
-
 test "a stroke is cut at its corners, but not at a gentle bend or a tremor" {
-  expect cleaned([line([(0, 0), (5000, 0), (9000, 1000), (9000, 6000)])]).map(it => it.end())
+  bent = line([(0, 0), (5000, 0), (9000, 1000), (9000, 6000)])
+  shaky = line([(0, 0), (5000, 0), (5000, 100), (9000, 100)])
+  expect cleaned([bent], gap: 0, doubling: 0).map(it => it.end())
     == [at(9000, 1000), at(9000, 6000)]
-  expect cleaned([line([(0, 0), (5000, 0), (5000, 100), (9000, 100)])]).size == 1
+  expect cleaned([shaky], gap: 0, doubling: 0).size == 1
 }
 
 test "three lines that cross at nearly the same place cross at one" {
@@ -23,11 +22,12 @@ test "three lines that cross at nearly the same place cross at one" {
     line([(0, 10_150), (10_150, 0)]),
   ]
 
-  expect degrees(cleaned(star)).values().sorted() == [1, 1, 1, 1, 1, 1, 6]
+  expect degrees(cleaned(star, gap: 0, doubling: 0)).values().sorted() == [1, 1, 1, 1, 1, 1, 6]
 }
 
 test "a speck by itself is dropped" {
-  expect cleaned([line([(0, 0), (100, 100)])]).is_empty() and cleaned([]).is_empty()
+  expect cleaned([line([(0, 0), (100, 100)])], gap: 0, doubling: 0).is_empty()
+  expect cleaned([], gap: 0, doubling: 0).is_empty()
 }
 
 test "a drawing that's too dense is refused" {
@@ -71,7 +71,7 @@ test "a square whose sides stop short is sewn into all four of its corners" {
     line([(10_000, 49_400), (10_000, 10_000)]),
   ]
 
-  expect cleaned(sides, gap: 1200).map(it => it.start()).sorted_by(it => (it.x, it.y))
+  expect cleaned(sides, gap: 1200, doubling: 0).map(it => it.start()).sorted_by(it => (it.x, it.y))
     == [at(10_000, 10_000), at(10_000, 50_000), at(50_000, 10_000), at(50_000, 50_000)]
 }
 
@@ -84,7 +84,8 @@ test "a closed shape is cut at just its corners, wherever it was begun and which
   side = Segment { from: corners[0], to: corners[1] }
   for share in 0..100 {
     start = side.at(F64(share) / 100.0)
-    strokes = cleaned([Stroke { points: [start] + corners[1..] + [corners[0], start] }])
+    shape = Stroke { points: [start] + corners[1..] + [corners[0], start] }
+    strokes = cleaned([shape], gap: 0, doubling: 0)
     expect strokes.size == count and corners.all(corner => strokes.any(it => it.start() == corner))
   }
 }

@@ -9,20 +9,14 @@ import ../art/sketch { centered_on_sheet, strokes_of }
 import ../art/svg { read_svg }
 import ../geometry/stroke { Stroke }
 import ../geometry/vector { Vector }
+import ../helpers/cleaning { cleaned, usual }
 import ../helpers/lines { apart, furthest_stray, line }
 import ../helpers/overlaps { longest_overlap, sewn_three_times }
 import ../quilt { Layout }
 import ../route/network { Network }
 import ../rules/plan { Plan }
 import ../settings { Settings }
-import ./clean { clean }
 import ./weave { weave }
-
-const usual = Settings {}
-
-fn cleaned(drawing: [Stroke], doubling: Int = usual.doubling) -> List<Stroke> {
-  clean(drawing, usual.gap, doubling)?.strokes else panic("the drawing isn't dense")
-}
 
 fn plan_for(strokes: [Stroke], settings: Settings = usual) -> Plan {
   layout = Layout(strokes, settings.area, settings.size)
@@ -117,7 +111,7 @@ test "tiles that fit exactly keep every side, and get no new line" (tiles: Tiles
   for seed in 0..30 {
     var dice = random.new(seed)
     drawing = fitted(tiles, doubling, edit dice)
-    strokes = cleaned(drawing, doubling)
+    strokes = cleaned(drawing, doubling: doubling)
     expect furthest_stray(strokes, drawing) <= 5.0
     expect furthest_stray(drawing, strokes) <= 5.0
   }
@@ -160,7 +154,8 @@ test "no lines are left together for long, in a drawing that's full of doubles" 
   (doubling, longest) = each((50, 1200.0), (200, 2000.0), (600, 3000.0), (1500, 6000.0))
   for seed in 0..100 {
     var dice = random.new(seed)
-    expect longest_overlap(cleaned(gone_over(edit dice), doubling), F64(doubling / 2)) <= longest
+    strokes = cleaned(gone_over(edit dice), doubling: doubling)
+    expect longest_overlap(strokes, F64(doubling / 2)) <= longest
   }
 }
 
@@ -227,7 +222,7 @@ test "no cleaned stroke is a speck, in tiles that are out of true or in scribble
     var dice = random.new(seed)
     doubling = [50, 600, 1500][seed % 3]
     for drawing in [pasted(tiles, 5, 4, dice.float() / 4.0, seed), gone_over(edit dice)] {
-      expect cleaned(drawing, doubling).filter(stroke => stroke.length() < 300) == []
+      expect cleaned(drawing, doubling: doubling).filter(stroke => stroke.length() < 300) == []
     }
   }
 }

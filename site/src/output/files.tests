@@ -2,9 +2,9 @@ import random
 import vectors { vec2 }
 import ../art/samples { Sample }
 import ../art/svg { read_svg }
-import ../clean/clean { clean }
 import ../geometry/segment { segments_of }
 import ../geometry/vector { Vector }
+import ../helpers/cleaning { cleaned }
 import ../helpers/lines { line }
 import ../helpers/tangles { tangle }
 import ../quilt { Layout }
@@ -128,7 +128,7 @@ test "the exported file of any tangle keeps the rules" (goes_back: Bool) {
 }
 
 test "so does that of each sample" (sample: Sample) {
-  strokes = clean(sample.sketch().strokes, 1200, 600)?.strokes else []
+  strokes = cleaned(sample.sketch().strokes)
   layout = Layout(strokes, Area { width: 150_000, height: 90_000 }, 200_000)
   expect_rules_in_file(
     layout.plan(30_000, :center_out, 2500) else panic("it's small"),

@@ -1,7 +1,7 @@
 import random
 import ../art/samples { Sample }
-import ../clean/clean { clean }
 import ../geometry/point { Point, inch }
+import ../helpers/cleaning { cleaned }
 import ../helpers/lines { at, line }
 import ../helpers/tangles { tangle }
 import ../output/files { threads_of }
@@ -78,9 +78,8 @@ test "any row has one thread across it, repeats that are alike, and the cuts tha
 }
 
 test "so has a row of a sample" {
-  cleaned =
-    clean(each(Sample.dahlia, Sample.fern).sketch().strokes, 1200, 600) else panic("it isn't dense")
-  expect_a_good_row(row_of(Motif(cleaned.strokes), 18 * inch), each(some(0), none), :nearest_next)
+  strokes = cleaned(each(Sample.dahlia, Sample.fern).sketch().strokes)
+  expect_a_good_row(row_of(Motif(strokes), 18 * inch), each(some(0), none), :nearest_next)
 }
 
 test "repeats whose lines meet end to end are still joined only at the marks" (order: Order) {
