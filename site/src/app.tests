@@ -5,28 +5,29 @@ import ./settings { Settings }
 with test_tabs
 
 test "a first visit shows the dahlia, which needs no cuts" {
-  expect figures(open_tab("/"))[0] == "0"
+  expect figures(open_tab("/")).cuts == "0"
 }
 
 test "each sample is sewn as it always has been" {
   tab = open_tab("/")
   for (sample, expected) in [
-    ("Feather wreath", ["0", "3,217", "314 in", "48.1 in", "15 in × 15 in"]),
-    ("Clamshells", ["0", "2,025", "198 in", "17 in", "18 in × 12.6 in"]),
-    ("Orange peel", ["0", "3,456", "339 in", "0 in", "18 in × 13.5 in"]),
-    ("Fern", ["0", "2,643", "256 in", "50.9 in", "18 in × 11.4 in"]),
-    ("Night sky", ["6", "1,349", "129 in", "11.4 in", "18 in × 12.5 in"]),
-    ("Dahlia", ["0", "3,372", "324 in", "88.4 in", "18 in × 12.2 in"]),
+    ("Feather wreath", "0 cuts, 3,217 stitches, 314 in sewn, 48.1 in retraced, 15 in × 15 in"),
+    ("Clamshells", "0 cuts, 2,025 stitches, 198 in sewn, 17 in retraced, 18 in × 12.6 in"),
+    ("Orange peel", "0 cuts, 3,456 stitches, 339 in sewn, 0 in retraced, 18 in × 13.5 in"),
+    ("Fern", "0 cuts, 2,643 stitches, 256 in sewn, 50.9 in retraced, 18 in × 11.4 in"),
+    ("Night sky", "6 cuts, 1,349 stitches, 129 in sewn, 11.4 in retraced, 18 in × 12.5 in"),
+    ("Dahlia", "0 cuts, 3,372 stitches, 324 in sewn, 88.4 in retraced, 18 in × 12.2 in"),
   ] {
     tab.click(sample)
-    expect figures(tab).join(" | ") == expected.join(" | ")
+    expect figures(tab).in_words() == expected
   }
 }
 
 test "the figures are those of the path" {
-  expect figures(open_with(tee())) == ["0", "42", "12 in", "2 in", "8 in × 2 in"]
-  expect figures(open_with(tee(), Settings { ..for_tee, allowance: 0 }))
-    == ["1", "35", "10 in", "0 in", "8 in × 2 in"]
+  expect figures(open_with(tee())).in_words()
+    == "0 cuts, 42 stitches, 12 in sewn, 2 in retraced, 8 in × 2 in"
+  expect figures(open_with(tee(), Settings { ..for_tee, allowance: 0 })).in_words()
+    == "1 cut, 35 stitches, 10 in sewn, 0 in retraced, 8 in × 2 in"
 }
 
 test "with nothing to sew, it says so in place of the figures" {

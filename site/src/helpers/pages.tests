@@ -50,8 +50,21 @@ pub fn enter(tab: BrowserTab, field: Str, text: Str) {
   tab.press("enter")
 }
 
-// Cuts, stitches, length sewn, length retraced and size.
-pub fn figures(tab: BrowserTab) -> List<Text> { tab.texts(css(".figures dd")) }
+// Each is as the page shows it.
+pub data Figures { cuts: Text, stitches: Text, sewn: Text, retraced: Text, size: Text }
+
+pub fn has_figures(tab: BrowserTab) -> Bool { not tab.texts(css(".figures dd")).is_empty() }
+
+pub fn figures(tab: BrowserTab) -> Figures {
+  [cuts, stitches, sewn, retraced, size] =
+    tab.texts(css(".figures dd")) else panic("the page isn't showing its five figures")
+  Figures { cuts, stitches, sewn, retraced, size }
+}
+
+pub fn Figures.in_words(self) -> Text {
+  cuts = if @cuts == "1" { "1 cut" } else { "{@cuts} cuts" }
+  "{cuts}, {@stitches} stitches, {@sewn} sewn, {@retraced} retraced, {@size}"
+}
 
 // The warnings about lengths that weren't used.
 pub fn warnings(tab: BrowserTab) -> List<Text> { tab.texts(css(".refusals p")) }
@@ -83,11 +96,11 @@ pub fn open_row(path: Str, settings: Settings = for_rows) -> BrowserTab {
   tab
 }
 
-// The repeats, and then the figures apart from the stitches.
+// The repeats, the cuts, the length sewn, the length retraced and the size.
 pub fn row_figures(tab: BrowserTab) -> Text {
   go_to(tab, "Size")
-  shown = figures(tab)
-  (tab.texts(css(".repeats b")) + shown[..1] + shown[2..]).join(" | ")
+  Figures { cuts, sewn, retraced, size, .. } = figures(tab)
+  (tab.texts(css(".repeats b")) + [cuts, sewn, retraced, size]).join(" | ")
 }
 
 // Each thread's points in a CSV that's downloaded now, to a hundredth of an inch.

@@ -23,17 +23,17 @@ test "each repair is counted, and marked where it was made" {
   expect path_of(tab, ".repairs .overshoots") == "M40000 10000h0"
   kept = path_of(tab, ".repairs .kept")
   expect kept.contains("20000 10000") and not kept.contains(" 9500") and not kept.contains(" 9600")
-  expect figures(tab) == ["0", "56", "16 in", "4 in", "8 in × 2 in"]
+  expect figures(tab).in_words() == "0 cuts, 56 stitches, 16 in sewn, 4 in retraced, 8 in × 2 in"
 }
 
 test "tolerances are shown as lengths on the quilt, and a repair beyond them isn't made" {
   tab = open_at("Clean", untidy)
   expect tab.texts(css("output")) == ["Within 0.24 in", "Within 0.12 in"]
   tab.type("Close gaps", "950")
-  expect tab.is_visible("0 gaps closed, and 1 overshoot trimmed.") and figures(tab)[0] == "1"
+  expect tab.is_visible("0 gaps closed, and 1 overshoot trimmed.") and figures(tab).cuts == "1"
   tab.type("Close gaps", "50")
   tab.type("Remove doubled lines", "350")
-  expect tab.is_visible("0 doubled lines removed.") and figures(tab)[0] == "2"
+  expect tab.is_visible("0 doubled lines removed.") and figures(tab).cuts == "2"
 }
 
 test "an empty sheet has no repairs" {

@@ -80,7 +80,7 @@ test "one repeat is the start of the row, in the files and on the pattern" {
   expect tab.has_text(css(".panel"), "takes 9 sheets") and tab.count(css("#pattern .sign")) == 40
   tab.click("One repeat")
   expect downloaded_threads(tab) == [row[..85]] and ends_of(row[..85]) == [(5.0, 5.5), (11.0, 5.5)]
-  expect tab.has_text(css(".panel"), "alone is 84 stitches") and figures(tab)[1] == "840"
+  expect tab.has_text(css(".panel"), "alone is 84 stitches") and figures(tab).stitches == "840"
 
   pattern = path_of(tab, "#pattern .stitches")
   expect whole_pattern.starts_with(pattern) and pattern.bytes.count(byte => byte == 'L') == 84

@@ -15,7 +15,7 @@ test "a depth with an inch mark is used, and the file keeps within it" {
   tab = open_dahlia_at("Size")
   tab.type("Depth", each(`10"`, "10”"))
   tab.click("Next: Sew")
-  expect figures(tab)[1] == "2,776" and figures(tab)[4] == "14.8 in × 10 in"
+  expect figures(tab).stitches == "2,776" and figures(tab).size == "14.8 in × 10 in"
   expect warnings(tab) == []
   expect downloaded_threads(tab).all(thread => thread.all(((_, y)) => y <= 10.0))
 }
@@ -24,14 +24,14 @@ test "so is one with a hyphen before its fraction" {
   tab = open_dahlia_at("Size")
   tab.type("Depth", "11-1/2")
   go_to(tab, "Export")
-  expect figures(tab)[1] == "3,173" and figures(tab)[4] == "17 in × 11.5 in"
+  expect figures(tab).stitches == "3,173" and figures(tab).size == "17 in × 11.5 in"
 }
 
 test "so is a stitch of a twelfth of an inch" {
   tab = open_dahlia_at("Sew")
   tab.type("Longest stitch", `1/12"`)
   tab.click("Next: Export")
-  expect figures(tab)[1] == "4,024" and warnings(tab) == []
+  expect figures(tab).stitches == "4,024" and warnings(tab) == []
 }
 
 test "a depth that's refused is warned of at the later stages, until one is accepted" {

@@ -22,7 +22,10 @@ fn toggle(tab: BrowserTab) {
 }
 
 // The cuts, the length sewn and the length retraced.
-fn totals(tab: BrowserTab) -> Text { (figures(tab)[..1] + figures(tab)[2..4]).join(" | ") }
+fn totals(tab: BrowserTab) -> Text {
+  shown = figures(tab)
+  "{shown.cuts} | {shown.sewn} | {shown.retraced}"
+}
 
 // The CSV, the DXF and the SVG. It waits first, since a browser drops downloads that come too fast.
 fn all_files(tab: BrowserTab) -> List<Text> {
@@ -35,12 +38,15 @@ fn all_files(tab: BrowserTab) -> List<Text> {
 
 test "the peak turns round at its far end, and retraces every hole" {
   tab = open_path(peak_path)
-  expect not tab.is_checked(box) and figures(tab)[..4] == ["0", "302", "30 in", "0 in"]
+  expect not tab.is_checked(box)
+    and figures(tab).in_words() == "0 cuts, 302 stitches, 30 in sewn, 0 in retraced, 18 in × 12 in"
   out = downloaded_threads(tab)[0]
   expect ends_of(out) == [(1.0, 1.5), (19.0, 1.5)]
 
   toggle(tab)
-  expect figures(tab)[..4] == ["0", "604", "60 in", "30 in"] and tab.is_visible("Stitch 604 of 604")
+  expect figures(tab).in_words()
+      == "0 cuts, 604 stitches, 60 in sewn, 30 in retraced, 18 in × 12 in"
+    and tab.is_visible("Stitch 604 of 604")
   retraced = path_of(tab, ".cloth .retraces")
   expect retraced.starts_with("M190000 134999L") and retraced.ends_with("L10000 134999")
   expect downloaded_threads(tab) == [out + out.reversed()[1..]]
@@ -56,7 +62,8 @@ test "the square and the Orange peel already end where they began" {
   tab = open_path("M0 0H40V40H0Z")
   square = all_files(tab)
   toggle(tab)
-  expect figures(tab)[..4] == ["0", "604", "60 in", "0 in"] and all_files(tab) == square
+  expect figures(tab).in_words() == "0 cuts, 604 stitches, 60 in sewn, 0 in retraced, 15 in × 15 in"
+    and all_files(tab) == square
 
   go_to(tab, "Draw")
   tab.click("Orange peel")
@@ -85,7 +92,7 @@ test "the line through a diamond goes straight back" {
 test "two lines each go back before the cut, in every file" {
   tab = open_path("M0 0H60M0 40H60")
   toggle(tab)
-  expect figures(tab)[..4] == ["1", "724", "72 in", "36 in"]
+  expect figures(tab).in_words() == "1 cut, 724 stitches, 72 in sewn, 36 in retraced, 18 in × 12 in"
   expect downloaded_threads(tab).map(ends_of)
     == [[(1.0, 13.5), (1.0, 13.5)], [(19.0, 1.5), (19.0, 1.5)]]
 
@@ -129,7 +136,8 @@ test "a row hides the box and ignores it, but it keeps its setting" {
   go_to(tab, "Size")
   tab.click("One motif")
   go_to(tab, "Sew")
-  expect tab.is_checked(box) and figures(tab)[..4] == ["0", "604", "60 in", "30 in"]
+  expect tab.is_checked(box)
+    and figures(tab).in_words() == "0 cuts, 604 stitches, 60 in sewn, 30 in retraced, 18 in × 12 in"
 }
 
 test "settings that were saved before there was a box open with it off" {
@@ -141,7 +149,8 @@ test "settings that were saved before there was a box open with it off" {
   )
   tab.reload()
   go_to(tab, "Sew")
-  expect not tab.is_checked(box) and figures(tab)[..4] == ["0", "42", "12 in", "2 in"]
+  expect not tab.is_checked(box)
+    and figures(tab).in_words() == "0 cuts, 42 stitches, 12 in sewn, 2 in retraced, 8 in × 2 in"
 }
 
 test "the way back goes round a line that's already sewn twice" {

@@ -1,5 +1,5 @@
 import test_tabs { BrowserTab, css, wait, becomes_true }
-import ../helpers/pages { circle, figures, go_to, open_at, open_with, tee }
+import ../helpers/pages { circle, figures, go_to, has_figures, open_at, open_with, tee }
 import ../settings { Settings }
 
 with test_tabs
@@ -11,9 +11,9 @@ test "pasted SVG replaces the drawing from any stage, and can be undone" {
   tab = open_at("Sew", tee())
   tab.paste(css(".app"), two_shapes)
   expect tab.is_visible("Found 2 strokes. Undo brings your last drawing back.")
-  expect figures(tab) == ["1", "71", "20.5 in", "0 in", "8 in × 4 in"]
+  expect figures(tab).in_words() == "1 cut, 71 stitches, 20.5 in sewn, 0 in retraced, 8 in × 4 in"
   tab.click("Undo")
-  expect figures(tab)[1] == "42"
+  expect figures(tab).stitches == "42"
 }
 
 test "a square that fills the page is kept if it's drawn, and is said to be left out if it isn't" {
@@ -47,7 +47,7 @@ test "a notice says when the lines may not be what the file shows" {
     == is_warned
 }
 
-const circle_figures: List<Text> = ["0", "474", "47.1 in", "0 in", "15 in × 15 in"]
+const circle_figures = "0 cuts, 474 stitches, 47.1 in sewn, 0 in retraced, 15 in × 15 in"
 const off_page_notice = "Something off the page was left out."
 
 test "a scrap beside an SVG's page is left out with a notice, unless the file has no page" {
@@ -55,17 +55,17 @@ test "a scrap beside an SVG's page is left out with a notice, unless the file ha
   both = circle.replace("</svg>", scrap + "</svg>")
   tab = open_with([], Settings {})
   tab.paste(css(".app"), both)
-  expect figures(tab) == circle_figures and tab.is_visible(off_page_notice)
+  expect figures(tab).in_words() == circle_figures and tab.is_visible(off_page_notice)
   tab.reload()
   tab.paste(css(".app"), both.replace(` viewBox="0 0 100 100"`, ""))
-  expect figures(tab)[0] == "1" and figures(tab)[4] == "18 in × 3.6 in"
+  expect figures(tab).cuts == "1" and figures(tab).size == "18 in × 3.6 in"
   expect not tab.is_visible(off_page_notice)
 }
 
 test "a circle that's half off its page is sewn whole, and one that's wholly off gives no lines" {
   tab = open_with([], Settings {})
   tab.paste(css(".app"), circle.replace(`cx="50"`, `cx="100"`))
-  expect figures(tab) == circle_figures and not tab.is_visible(off_page_notice)
+  expect figures(tab).in_words() == circle_figures and not tab.is_visible(off_page_notice)
   tab.click("Night sky")
   sky = figures(tab)
   tab.paste(css(".app"), circle.replace(`cx="50"`, `cx="400"`))
@@ -77,7 +77,7 @@ test "a circle that's half off its page is sewn whole, and one that's wholly off
 fn paste_shapes(tab: BrowserTab, shapes: Str, doctype: Str = "") -> Text {
   root = `<svg xmlns="http://www.w3.org/2000/svg" viewBox="0 0 100 100">`
   tab.paste(css(".app"), "{doctype}{root}{shapes}</svg>")
-  "{figures(tab)[0]} | {figures(tab)[2]}"
+  "{figures(tab).cuts} | {figures(tab).sewn}"
 }
 
 fn downloaded_files(tab: BrowserTab) -> List<Text> {
@@ -98,7 +98,7 @@ test "a stray point far from ten close rings changes none of the files" {
     )
     .join("")
   tab = open_with([], Settings {})
-  expect paste_shapes(tab, rings) == "9 | 365 in" and figures(tab)[1] == "3,672"
+  expect paste_shapes(tab, rings) == "9 | 365 in" and figures(tab).stitches == "3,672"
   files = downloaded_files(tab)
   for stray in [
     `<path d="M99 99z" fill="none" stroke="black"/>`,
@@ -152,17 +152,17 @@ test "an SVG whose tags begin with svg: is sewn as it is without" {
   root = `<svg:svg xmlns:svg="http://www.w3.org/2000/svg" viewBox="0 0 100 100">`
   ring = `<svg:circle cx="50" cy="50" r="40" fill="none" stroke="black"/>`
   tab.paste(css(".app"), root + ring + "</svg:svg>")
-  expect figures(tab) == circle_figures
+  expect figures(tab).in_words() == circle_figures
 }
 
 test "a file can be opened or dropped" {
   tab = open_with([])
   tab.add_file("shapes.svg", "image/svg+xml", two_shapes.bytes)
   tab.drop_files(css(".app"), ["shapes.svg"])
-  expect figures(tab)[4] == "8 in × 4 in"
+  expect figures(tab).size == "8 in × 4 in"
   tab.click("Blank sheet")
   tab.type(css("input[type=file]"), "shapes.svg")
-  expect figures(tab)[4] == "8 in × 4 in"
+  expect figures(tab).size == "8 in × 4 in"
 }
 
 test "what can't be used is explained, and the drawing is left alone" {
@@ -175,7 +175,9 @@ test "what can't be used is explained, and the drawing is left alone" {
   for (text, problem) in mistakes {
     tab = open_with(tee())
     tab.paste(css(".app"), text)
-    expect tab.is_visible(problem.message) and figures(tab)[1] == "42" and tab.is_disabled("Undo")
+    expect tab.is_visible(problem.message)
+      and figures(tab).stitches == "42"
+      and tab.is_disabled("Undo")
     tab.close()
   }
 }
@@ -193,7 +195,7 @@ test "a paste replaces the drawing while a list has the focus" {
   tab.type(list, choice)
   expect tab.is_focused(list)
   tab.paste(list, circle)
-  expect figures(tab) == circle_figures and tab.is_visible(css(".drawable"))
+  expect figures(tab).in_words() == circle_figures and tab.is_visible(css(".drawable"))
 }
 
 test "a paste is taken from every kind of control, except one that can be typed in" {
@@ -212,7 +214,7 @@ test "a paste is taken from every kind of control, except one that can be typed 
   tab = open_at(stage, tee())
   tab.focus(control)
   tab.paste(control, two_shapes)
-  expect figures(tab)[1] == if is_typed_in { "42" } else { "71" }
+  expect figures(tab).stitches == if is_typed_in { "42" } else { "71" }
   if is_typed_in { expect tab.value(control).contains(two_shapes) }
 }
 
@@ -238,8 +240,10 @@ test "a picture is traced, and a file that isn't one is refused" {
   tab = open_with([])
   tab.add_file("tee.bmp", "image/bmp", picture_of_tee())
   tab.drop_files(css(".app"), ["tee.bmp"])
-  expect becomes_true(20s, () => figures(tab).size == 5)
-  expect figures(tab)[..2] == ["0", "42"] and figures(tab)[4] == "8 in × 2 in"
+  expect becomes_true(20s, () => has_figures(tab))
+  expect figures(tab).cuts == "0"
+    and figures(tab).stitches == "42"
+    and figures(tab).size == "8 in × 2 in"
   tab.add_file("notes.txt", "text/plain", "Buy batting".bytes)
   tab.drop_files(css(".app"), ["notes.txt"])
   expect becomes_true(20s, () => tab.is_visible(Problem.not_line_art.message))
@@ -250,7 +254,7 @@ test "the notice after a paste covers none of the figures, and leaves Undo clear
   tab.resize(1280, 800)
   tab.paste(css(".app"), `<svg><rect width="20" height="20"/><path d="M30 0l10 23"/></svg>`)
   wait(1s)
-  expect figures(tab)[4] == "18 in × 10.4 in"
+  expect figures(tab).size == "18 in × 10.4 in"
   expect_notices_clear(tab, 1)
 }
 

@@ -6,7 +6,9 @@ import ../geometry/bounds
 import ../geometry/segment { segments_of }
 import ../geometry/vector { nearest_point }
 import ../helpers/lines { line }
-import ../helpers/pages { bring_back, circle, figures, on_sheet, open_with, path_of, tee }
+import ../helpers/pages {
+  bring_back, circle, figures, has_figures, on_sheet, open_with, path_of, tee,
+}
 import ../settings { Settings }
 
 with test_tabs
@@ -41,12 +43,12 @@ test "each tool draws its shape, and the figures follow" {
   tab = open_with([])
   expect tab.is_visible("Draw here, or paste a picture")
   draw(tab, [(1.0, 1.0), (2.0, 1.0), (3.0, 2.0)])
-  expect figures(tab)[0] == "0" and not tab.is_visible("Draw here, or paste a picture")
+  expect figures(tab).cuts == "0" and not tab.is_visible("Draw here, or paste a picture")
   tab.click("Line")
   draw(tab, [(1.0, 4.0), (11.0, 1.0), (3.0, 5.0)])
   tab.press("c")
   draw(tab, [(8.0, 5.0), (10.0, 5.0)])
-  expect saved(tab) == [[1, 1, 3, 2], [1, 4, 3, 5], [6, 3, 10, 7]] and figures(tab)[0] == "2"
+  expect saved(tab) == [[1, 1, 3, 2], [1, 4, 3, 5], [6, 3, 10, 7]] and figures(tab).cuts == "2"
 }
 
 test "the sheet shows every stroke, once" {
@@ -122,19 +124,19 @@ test "a full sheet says so" {
 test "a sample or a blank sheet replaces the drawing, and can be undone" {
   tab = open_with(tee())
   tab.click("Night sky")
-  expect figures(tab)[0] == "6"
+  expect figures(tab).cuts == "6"
   tab.click("Blank sheet")
-  expect figures(tab).is_empty() and tab.is_disabled("Blank sheet")
+  expect not has_figures(tab) and tab.is_disabled("Blank sheet")
   tab.click("Undo")
   tab.click("Undo")
-  expect figures(tab)[1] == "42" and tab.is_disabled("Undo")
+  expect figures(tab).stitches == "42" and tab.is_disabled("Undo")
 }
 
 test "undo can't take back what another tab drew" {
   first = open_with(tee())
   first.click("Fern")
   open_tab("/").click("Night sky")
-  expect figures(first)[0] == "6" and first.is_disabled("Undo")
+  expect figures(first).cuts == "6" and first.is_disabled("Undo")
 }
 
 fn draw_tee(tab: BrowserTab) -> List<Text> {
@@ -189,7 +191,7 @@ fn from_pixels(places: [(F64, F64)]) -> List<(F64, F64)> {
 }
 
 fn inches_sewn(tab: BrowserTab) -> F64 {
-  figures(tab)[2].cut(' ').0.to_float() else panic("it begins with a number")
+  figures(tab).sewn.cut(' ').0.to_float() else panic("it begins with a number")
 }
 
 test "a brisk V keeps its tip, so a stem from there costs no cut" {
@@ -197,7 +199,7 @@ test "a brisk V keeps its tip, so a stem from there costs no cut" {
   vee = List.filled_by(31, i => (620.0 + 12.0 * F64(i), 500.0 - 16.0 * F64((i - 15).abs())))
   draw(tab, from_pixels(vee))
   draw(tab, from_pixels(List.filled_by(11, i => (800.0, 503.0 + 15.0 * F64(i)))))
-  expect figures(tab)[0] == "0" and inches_sewn(tab).is_near(35.0, 1.0)
+  expect figures(tab).cuts == "0" and inches_sewn(tab).is_near(35.0, 1.0)
 }
 
 test "a quick circle passes within 3 pixels of each place" {

@@ -37,7 +37,7 @@ fn expect_numbers(tab: BrowserTab, at_least: Int, out_of: Int) {
 test "the dahlia's numbers can be read, and it has the same stitches and sheets" {
   tab = open_sample(:dahlia)
   expect_numbers(tab, 172, 191)
-  expect figures(tab)[1] == "3,372" and tab.has_text(css(".panel"), "takes 6 sheets")
+  expect figures(tab).stitches == "3,372" and tab.has_text(css(".panel"), "takes 6 sheets")
 }
 
 test "the feather wreath's numbers can be read" { expect_numbers(open_sample(:wreath), 134, 149) }

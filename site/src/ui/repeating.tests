@@ -19,7 +19,7 @@ test "settings that were saved before there were rows open as one motif" {
   tab.reload()
   go_to(tab, "Size")
   expect tab.texts(css(".panel [aria-pressed=true]")) == ["One motif"]
-  expect figures(tab) == ["0", "42", "12 in", "2 in", "8 in × 2 in"]
+  expect figures(tab).in_words() == "0 cuts, 42 stitches, 12 in sewn, 2 in retraced, 8 in × 2 in"
   tab.click("Edge to edge")
   expect (tab.value("Row length"), tab.value("Row height")) == ("18", "4")
   tab.reload()
@@ -29,7 +29,7 @@ test "settings that were saved before there were rows open as one motif" {
 test "the peak is repeated as few times as keep it within the row height" {
   tab = open_row(peak_path, Settings { ..for_rows, stitch: 1200 })
   expect row_figures(tab) == "10 repeats | 0 | 100 in | 0 in | 60 in × 4 in"
-    and figures(tab)[1] == "840"
+    and figures(tab).stitches == "840"
   expect tab.is_visible("The marks are level, so the motif isn't turned.")
   expect downloaded_threads(tab).map(ends_of) == [[(5.0, 5.5), (65.0, 5.5)]]
   go_to(tab, "Size")

@@ -52,8 +52,8 @@ test "a pencil circle on a Letter page is traced whole, and the paper's ruling i
   })
 
   shown = figures(open_picture(picture))
-  expect shown[0] == "0" and inches_in(shown[2])[0].is_near(47.1, 0.25)
-  expect inches_in(shown[4]).map(side => side.is_near(15.0, 0.1)) == [true, true]
+  expect shown.cuts == "0" and inches_in(shown.sewn)[0].is_near(47.1, 0.25)
+  expect inches_in(shown.size).map(side => side.is_near(15.0, 0.1)) == [true, true]
 }
 
 // A long loop with round ends, in a picture that's six times as wide as it's high. It's a little
@@ -72,7 +72,7 @@ fn cover(distance: F64, thickness: F64) -> F64 {
 fn expect_the_loop(tab: BrowserTab) {
   shown = figures(tab)
   expect tab.is_visible("Found 1 stroke. Undo brings your last drawing back.")
-  expect shown[0] == "0" and inches_in(shown[2])[0].is_near(38.3, 0.2)
+  expect shown.cuts == "0" and inches_in(shown.sewn)[0].is_near(38.3, 0.2)
 }
 
 test "a line that differs by a third is whole, and one under a fifth is left out, at any size" {
@@ -106,7 +106,7 @@ test "a faint line is whole beside heavy black ones, and across a shadow" {
 
   tab = open_picture(picture)
   expect tab.is_visible("Found 2 strokes. Undo brings your last drawing back.")
-  expect figures(tab)[0] == "1" and inches_in(figures(tab)[2])[0].is_near(38.3 + 7.4, 0.3)
+  expect figures(tab).cuts == "1" and inches_in(figures(tab).sewn)[0].is_near(38.3 + 7.4, 0.3)
 }
 
 test "the grain of a large photograph isn't traced, on the paper or on a dark table" {
@@ -130,11 +130,11 @@ test "a bold dashed line is found beside a solid one, and its gaps can be closed
   })
 
   tab = open_picture(picture)
-  size = inches_in(figures(tab)[4])
+  size = inches_in(figures(tab).size)
   expect size[0] == 18.0 and size[1].is_near(12.0, 0.2)
   go_to(tab, "Clean")
   tab.type("Close gaps", "{widest_gap}")
-  expect figures(tab)[0] == "1" and inches_in(figures(tab)[2])[0].is_near(36.0, 0.5)
+  expect figures(tab).cuts == "1" and inches_in(figures(tab).sewn)[0].is_near(36.0, 0.5)
 }
 
 test "a finely dashed circle on a Letter page is sewn whole" {
@@ -150,8 +150,8 @@ test "a finely dashed circle on a Letter page is sewn whole" {
   })
 
   shown = figures(open_picture(picture))
-  expect shown[0] == "1" and inches_in(shown[2])[0].is_near(70.7, 0.5)
-  expect inches_in(shown[4]).map(side => side.is_near(15.0, 0.1)) == [true, true]
+  expect shown.cuts == "1" and inches_in(shown.sewn)[0].is_near(70.7, 0.5)
+  expect inches_in(shown.size).map(side => side.is_near(15.0, 0.1)) == [true, true]
 }
 
 test "a row of square specks is still dust" {
@@ -164,5 +164,5 @@ test "a row of square specks is still dust" {
 
   tab = open_picture(picture)
   expect tab.is_visible("Found 1 stroke. Undo brings your last drawing back.")
-  expect figures(tab)[0] == "0" and inches_in(figures(tab)[2])[0].is_near(47.1, 0.25)
+  expect figures(tab).cuts == "0" and inches_in(figures(tab).sewn)[0].is_near(47.1, 0.25)
 }

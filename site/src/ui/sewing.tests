@@ -11,10 +11,10 @@ test "the T's cut is saved from an allowance of 2 inches, as the bars foretell" 
   expect tab.texts(css(".bars span")).join(",") == "1,,,,,,0,,,,,,,,,0"
   tab.type(slider, "5")
   expect tab.is_visible("Up to 1.5 in") and tab.is_visible("This saves 0 of 1 cut.")
-  expect figures(tab)[..4] == ["1", "35", "10 in", "0 in"]
+  expect figures(tab).in_words() == "1 cut, 35 stitches, 10 in sewn, 0 in retraced, 8 in × 2 in"
   tab.type(slider, "6")
   expect tab.is_visible("Up to 2 in") and tab.is_visible("This saves 1 of 1 cut.")
-  expect figures(tab)[..4] == ["0", "42", "12 in", "2 in"]
+  expect figures(tab).in_words() == "0 cuts, 42 stitches, 12 in sewn, 2 in retraced, 8 in × 2 in"
 }
 
 test "it explains cuts that no retracing can save, and the order decides where to begin" {
@@ -34,11 +34,11 @@ test "a stitch length that makes no sense is refused, and the old one stands" {
     expect warnings(tab) == [
       "“{mistake}” wasn't used for Longest stitch, which is still 0.3 in. Enter 0.02 in to 1 in.",
     ]
-    expect tab.value("Longest stitch") == "0.3" and figures(tab)[1] == "42"
+    expect tab.value("Longest stitch") == "0.3" and figures(tab).stitches == "42"
   }
 
   enter(tab, "Longest stitch", "3/4")
-  expect figures(tab)[1] == "18" and warnings(tab) == []
+  expect figures(tab).stitches == "18" and warnings(tab) == []
 }
 
 test "changing units changes no length, and is remembered" {
@@ -47,6 +47,7 @@ test "changing units changes no length, and is remembered" {
   tab.click("Millimeters")
   tab.reload()
   go_to(tab, "Sew")
-  expect figures(tab) == ["0", "42", "305 mm", "50.8 mm", "203 mm × 50.8 mm"]
+  expect figures(tab).in_words()
+    == "0 cuts, 42 stitches, 305 mm sewn, 50.8 mm retraced, 203 mm × 50.8 mm"
   expect tab.value("Longest stitch") == "7.62" and tab.is_visible("Up to 50.8 mm")
 }

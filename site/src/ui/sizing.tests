@@ -6,15 +6,15 @@ with test_tabs
 test "the design takes the size that's typed or slid to, in either units" {
   tab = open_at("Size", tee())
   enter(tab, "Design's longer side", "6 1/2")
-  expect figures(tab)[4] == "6.5 in × 1.63 in"
+  expect figures(tab).size == "6.5 in × 1.63 in"
   expect path_of(tab, ".cloth .stitches").starts_with("M17500 21875L")
   tab.type("Design size", "16")
-  expect figures(tab)[4] == "4 in × 1 in" and tab.value("Design's longer side") == "4"
+  expect figures(tab).size == "4 in × 1 in" and tab.value("Design's longer side") == "4"
   tab.type("Design size", "40")
   tab.click("Millimeters")
   expect tab.value("Design size") == "50"
   tab.type("Design size", "40")
-  expect figures(tab)[4] == "200 mm × 50 mm" and tab.value("Design size") == "40"
+  expect figures(tab).size == "200 mm × 50 mm" and tab.value("Design size") == "40"
 }
 
 test "a design that doesn't fit is shrunk with a warning, and grows back when there's room" {
@@ -22,14 +22,14 @@ test "a design that doesn't fit is shrunk with a warning, and grows back when th
   expect tab.count(css(".alert")) == 0
   enter(tab, "Depth", "1")
   expect tab.texts(css(".alert")) == ["That doesn't fit, so it will be sewn at 4 in."]
-  expect figures(tab)[4] == "4 in × 1 in" and tab.is_visible("Working area: 10 in × 1 in")
+  expect figures(tab).size == "4 in × 1 in" and tab.is_visible("Working area: 10 in × 1 in")
   enter(tab, "Width", "3")
-  expect figures(tab)[4] == "3 in × 0.75 in"
+  expect figures(tab).size == "3 in × 0.75 in"
   expect [tab.attribute(css(".reach"), "width"), tab.attribute(css(".reach"), "height")]
     == ["30000", "10000"]
   enter(tab, "Width", "8")
   enter(tab, "Depth", "2")
-  expect figures(tab)[4] == "8 in × 2 in" and tab.count(css(".alert")) == 0
+  expect figures(tab).size == "8 in × 2 in" and tab.count(css(".alert")) == 0
 }
 
 test "an area that no machine has is refused" {
