@@ -1,6 +1,6 @@
 // Helpers for the page tests.
 import json
-import test_tabs { BrowserTab, css, open_blank_tab, role }
+import test_tabs { BrowserTab, css, open_blank_tab, role, wait }
 import ../allowances { offered }
 import ../art/sketch { Sketch }
 import ../geometry/stroke { Stroke }
@@ -73,6 +73,22 @@ pub fn path_of(tab: BrowserTab, selector: Str) -> Text {
   tab.attribute(css(selector), "d") else panic("there's no such path")
 }
 
+pub const drawable = css(".drawable")
+pub const an_inch = 10_000.0
+
+// Presses at the first place, and moves through the rest. They're given in inches on the sheet.
+pub fn begin_drawing(tab: BrowserTab, places: [(F64, F64)]) {
+  for i, (x, y) in places {
+    tab.point_at(drawable, x * an_inch, y * an_inch)
+    if i == 0 { tab.pointer_down() }
+  }
+}
+
+pub fn draw(tab: BrowserTab, places: [(F64, F64)]) {
+  begin_drawing(tab, places)
+  tab.pointer_up()
+}
+
 // Every point of every stroke that the Draw stage shows.
 pub fn on_sheet(tab: BrowserTab) -> List<Text> {
   List.filled_by(6, i => path_of(tab, ".pencil-{i}"))
@@ -88,12 +104,18 @@ pub const for_rows = Settings {
 pub const peak_path = "M0 40L30 0L60 40"
 pub const tee_path = "M0 0H60M30 0V40"
 
-// Pastes a path, and goes to the Size stage.
-pub fn open_row(path: Str, settings: Settings = for_rows) -> BrowserTab {
+// Pastes a path, and goes to a stage.
+pub fn open_path_at(stage: Str, path: Str, settings: Settings = Settings {}) -> BrowserTab {
   tab = open_with([], settings)
   tab.paste(css(".app"), `<svg><path d="` + path + `" fill="none" stroke="black"/></svg>`)
-  go_to(tab, "Size")
+  go_to(tab, stage)
   tab
+}
+
+pub fn open_row(path: Str, settings: Settings = for_rows) -> BrowserTab {
+  require settings.arrangement is :edge_to_edge
+
+  open_path_at("Size", path, settings)
 }
 
 // The repeats, the cuts, the length sewn, the length retraced and the size.
@@ -101,6 +123,16 @@ pub fn row_figures(tab: BrowserTab) -> Text {
   go_to(tab, "Size")
   Figures { cuts, sewn, retraced, size, .. } = figures(tab)
   (tab.texts(css(".repeats b")) + [cuts, sewn, retraced, size]).join(" | ")
+}
+
+// The CSV, the DXF and the SVG, as they're downloaded now.
+pub fn downloaded_files(tab: BrowserTab) -> List<Text> {
+  // Chromium allows ten downloads in a second, and a test's clock only moves while it waits.
+  wait(2s)
+  go_to(tab, "Export")
+  before = tab.downloads().size
+  for format in ["CSV", "DXF", "SVG"] { tab.click("Download {format}") }
+  tab.downloads()[before..].map(file => file.text())
 }
 
 // Each thread's points in a CSV that's downloaded now, to a hundredth of an inch.

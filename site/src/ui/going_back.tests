@@ -1,20 +1,12 @@
-import test_tabs { BrowserTab, css, wait }
+import test_tabs { BrowserTab, css }
 import ../helpers/pages {
-  allow, downloaded_threads, ends_of, enter, figures, go_to, open_row, open_with, path_of,
-  peak_path, tee, tee_path,
+  allow, downloaded_files, downloaded_threads, ends_of, enter, figures, go_to, open_path_at,
+  open_with, path_of, peak_path, tee, tee_path,
 }
-import ../settings { Settings }
 
 with test_tabs
 
 const box = "End where it began"
-
-// A fresh page's settings, at the Sew stage, with the box still off.
-fn open_path(path: Str) -> BrowserTab {
-  tab = open_row(path, Settings {})
-  go_to(tab, "Sew")
-  tab
-}
 
 fn toggle(tab: BrowserTab) {
   go_to(tab, "Sew")
@@ -27,17 +19,8 @@ fn totals(tab: BrowserTab) -> Text {
   "{shown.cuts} | {shown.sewn} | {shown.retraced}"
 }
 
-// The CSV, the DXF and the SVG. It waits first, since a browser drops downloads that come too fast.
-fn all_files(tab: BrowserTab) -> List<Text> {
-  go_to(tab, "Export")
-  wait(1s)
-  earlier = tab.downloads().size
-  for format in ["CSV", "DXF", "SVG"] { tab.click("Download {format}") }
-  tab.downloads()[earlier..].map(file => file.text())
-}
-
 test "the peak turns round at its far end, and retraces every hole" {
-  tab = open_path(peak_path)
+  tab = open_path_at("Sew", peak_path)
   expect not tab.is_checked(box)
     and figures(tab).in_words() == "0 cuts, 302 stitches, 30 in sewn, 0 in retraced, 18 in × 12 in"
   out = downloaded_threads(tab)[0]
@@ -50,7 +33,7 @@ test "the peak turns round at its far end, and retraces every hole" {
   retraced = path_of(tab, ".cloth .retraces")
   expect retraced.starts_with("M190000 134999L") and retraced.ends_with("L10000 134999")
   expect downloaded_threads(tab) == [out + out.reversed()[1..]]
-  rows = all_files(tab)[0].lines()
+  rows = downloaded_files(tab)[0].lines()
   expect rows[303].ends_with("stitch") and rows[304..].count(it => it.ends_with("retrace")) == 302
 
   expect path_of(tab, "#pattern .retraces") == retraced
@@ -59,21 +42,21 @@ test "the peak turns round at its far end, and retraces every hole" {
 }
 
 test "the square and the Orange peel already end where they began" {
-  tab = open_path("M0 0H40V40H0Z")
-  square = all_files(tab)
+  tab = open_path_at("Sew", "M0 0H40V40H0Z")
+  square = downloaded_files(tab)
   toggle(tab)
   expect figures(tab).in_words() == "0 cuts, 604 stitches, 60 in sewn, 0 in retraced, 15 in × 15 in"
-    and all_files(tab) == square
+    and downloaded_files(tab) == square
 
   go_to(tab, "Draw")
   tab.click("Orange peel")
-  peel = all_files(tab)
+  peel = downloaded_files(tab)
   toggle(tab)
-  expect not tab.is_checked(box) and peel != square and all_files(tab) == peel
+  expect not tab.is_checked(box) and peel != square and downloaded_files(tab) == peel
 }
 
 test "the flag goes back along its tail alone" {
-  tab = open_path("M0 0H60V40H20V0")
+  tab = open_path_at("Sew", "M0 0H60V40H20V0")
   expect downloaded_threads(tab).map(ends_of) == [[(1.0, 13.5), (7.0, 13.5)]]
   toggle(tab)
   expect totals(tab) == "0 | 60 in | 6 in"
@@ -81,7 +64,7 @@ test "the flag goes back along its tail alone" {
 }
 
 test "the line through a diamond goes straight back" {
-  tab = open_path("M0 20H60M15 20L30 0L45 20L30 40Z")
+  tab = open_path_at("Sew", "M0 20H60M15 20L30 0L45 20L30 40Z")
   out = downloaded_threads(tab)[0]
   toggle(tab)
   expect totals(tab) == "0 | 66 in | 18 in"
@@ -90,13 +73,13 @@ test "the line through a diamond goes straight back" {
 }
 
 test "two lines each go back before the cut, in every file" {
-  tab = open_path("M0 0H60M0 40H60")
+  tab = open_path_at("Sew", "M0 0H60M0 40H60")
   toggle(tab)
   expect figures(tab).in_words() == "1 cut, 724 stitches, 72 in sewn, 36 in retraced, 18 in × 12 in"
   expect downloaded_threads(tab).map(ends_of)
     == [[(1.0, 13.5), (1.0, 13.5)], [(19.0, 1.5), (19.0, 1.5)]]
 
-  files = all_files(tab)
+  files = downloaded_files(tab)
   in_dxf = files[1].replace("\r\n", " ").split_text("POLYLINE").list()[1..]
   in_svg = files[2].lines().filter(it => it.starts_with("<path"))
   expect in_dxf.size == 2 and in_svg.size == 2
@@ -112,7 +95,7 @@ test "two lines each go back before the cut, in every file" {
 }
 
 test "an allowance of Never doesn't limit the way back, and the bars don't change" {
-  tab = open_path(tee_path)
+  tab = open_path_at("Sew", tee_path)
   allow(tab, 0.0)
   bars = tab.texts(css(".bars span"))
   toggle(tab)
@@ -120,10 +103,10 @@ test "an allowance of Never doesn't limit the way back, and the bars don't chang
 }
 
 test "a row hides the box and ignores it, but it keeps its setting" {
-  tab = open_path(peak_path)
+  tab = open_path_at("Sew", peak_path)
   go_to(tab, "Size")
   tab.click("Edge to edge")
-  row = all_files(tab)
+  row = downloaded_files(tab)
   go_to(tab, "Size")
   tab.click("One motif")
   toggle(tab)
@@ -131,7 +114,7 @@ test "a row hides the box and ignores it, but it keeps its setting" {
   go_to(tab, "Size")
   tab.click("Edge to edge")
   go_to(tab, "Sew")
-  expect not tab.is_visible(box) and all_files(tab) == row
+  expect not tab.is_visible(box) and downloaded_files(tab) == row
   tab.reload()
   go_to(tab, "Size")
   tab.click("One motif")
@@ -155,7 +138,7 @@ test "settings that were saved before there was a box open with it off" {
 
 test "the way back goes round a line that's already sewn twice" {
   // The 3.6 inches under the hump are retraced to save a cut, so the way back is over its 6.
-  tab = open_path("M0 8H60M24 8L30 0L36 8")
+  tab = open_path_at("Sew", "M0 8H60M24 8L30 0L36 8")
   expect totals(tab) == "0 | 27.6 in | 3.6 in"
   toggle(tab)
   expect totals(tab) == "0 | 48 in | 24 in" and tab.count(css(".alert")) == 0
@@ -164,7 +147,7 @@ test "the way back goes round a line that's already sewn twice" {
 
 test "threads that share a retraced line end where they did, and the page says so" {
   // Two forks are joined by a bar of 3.6 inches, with a line of its own below them.
-  tab = open_path("M0 0L24 18L0 36M24 18H36M60 0L36 18L60 36M0 44H60")
+  tab = open_path_at("Sew", "M0 0L24 18L0 36M24 18H36M60 0L36 18L60 36M0 44H60")
   allow(tab, 4.0)
   expect totals(tab) == "2 | 61.2 in | 3.6 in" and tab.count(css(".alert")) == 0
   before = downloaded_threads(tab)
@@ -179,7 +162,7 @@ test "threads that share a retraced line end where they did, and the page says s
 }
 
 test "a way back that takes too many stitches can be turned off again" {
-  tab = open_path(List.filled_by(6, i => "M0 {i * 3}H60").join(""))
+  tab = open_path_at("Sew", List.filled_by(6, i => "M0 {i * 3}H60").join(""))
   go_to(tab, "Size")
   for field in ["Width", "Depth", "Design's longer side"] { enter(tab, field, "200") }
   go_to(tab, "Sew")

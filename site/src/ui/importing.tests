@@ -1,5 +1,7 @@
 import test_tabs { BrowserTab, css, wait, becomes_true }
-import ../helpers/pages { circle, figures, go_to, has_figures, open_at, open_with, tee }
+import ../helpers/pages {
+  circle, downloaded_files, drawable, figures, has_figures, open_at, open_with, tee,
+}
 import ../settings { Settings }
 
 with test_tabs
@@ -78,15 +80,6 @@ fn paste_shapes(tab: BrowserTab, shapes: Str, doctype: Str = "") -> Text {
   root = `<svg xmlns="http://www.w3.org/2000/svg" viewBox="0 0 100 100">`
   tab.paste(css(".app"), "{doctype}{root}{shapes}</svg>")
   "{figures(tab).cuts} | {figures(tab).sewn}"
-}
-
-fn downloaded_files(tab: BrowserTab) -> List<Text> {
-  // Chromium allows ten downloads in a second, and a test's clock only moves while it waits.
-  wait(2s)
-  before = tab.downloads().size
-  go_to(tab, "Export")
-  for format in ["CSV", "DXF", "SVG"] { tab.click("Download {format}") }
-  tab.downloads()[before..].map(file => file.text())
 }
 
 test "a stray point far from ten close rings changes none of the files" {
@@ -195,7 +188,7 @@ test "a paste replaces the drawing while a list has the focus" {
   tab.type(list, choice)
   expect tab.is_focused(list)
   tab.paste(list, circle)
-  expect figures(tab).in_words() == circle_figures and tab.is_visible(css(".drawable"))
+  expect figures(tab).in_words() == circle_figures and tab.is_visible(drawable)
 }
 
 test "a paste is taken from every kind of control, except one that can be typed in" {

@@ -1,7 +1,7 @@
 import test_tabs { BrowserTab, css, open_tab }
 import ../helpers/lines { line }
 import ../helpers/pages {
-  bring_back, for_rows, go_to, open_at, open_row, path_of, peak_path, row_figures, tee_path,
+  bring_back, draw, for_rows, go_to, open_at, open_row, path_of, peak_path, row_figures, tee_path,
 }
 import ../row/motif { Mark }
 
@@ -30,15 +30,6 @@ fn hold(tab: BrowserTab, mark: Mark, x: Int, y: Int) {
 
 fn drag(tab: BrowserTab, mark: Mark, x: Int, y: Int) {
   hold(tab, mark, x, y)
-  tab.pointer_up()
-}
-
-fn draw(tab: BrowserTab, tool: Str, from: (F64, F64), to: (F64, F64)) {
-  go_to(tab, "Draw")
-  tab.click(tool)
-  tab.point_at(css(".drawable"), from.0, from.1)
-  tab.pointer_down()
-  tab.point_at(css(".drawable"), to.0, to.1)
   tab.pointer_up()
 }
 
@@ -103,14 +94,16 @@ test "a mark in the middle of a line splits it, and follows the pointer until it
 test "a moved mark goes to the nearest line after each edit, and the other is chosen afresh" {
   tab = open_row(tee_path)
   drag(tab, :entry, 60_000, 83_333)
-  draw(tab, "Eraser", (50_000.0, 50_000.0), (70_000.0, 50_000.0))
+  press(tab, ["Eraser"])
+  draw(tab, [(5.0, 5.0), (7.0, 5.0)])
   expect place_of(tab, :entry) == (60_000, 6667)
   press(tab, ["Undo"])
   expect row_figures(tab) == from_the_foot
   press(tab, ["Redo"])
 
   // This passes right by where the foot was.
-  draw(tab, "Line", (1000.0, 80_000.0), (119_000.0, 80_000.0))
+  press(tab, ["Line"])
+  draw(tab, [(0.1, 8.0), (11.9, 8.0)])
   expect place_of(tab, :entry) == (60_000, 6667) and is_near(place_of(tab, :exit), 119_000, 80_000)
 }
 
@@ -129,7 +122,8 @@ test "so it does after a change in cleaning" {
 
 test "undoing a replacement brings the marks back, and undoing a stroke leaves them be" {
   tab = open_row(tee_path)
-  draw(tab, "Line", (10_000.0, 50_000.0), (20_000.0, 50_000.0))
+  press(tab, ["Line"])
+  draw(tab, [(1.0, 5.0), (2.0, 5.0)])
   drag(tab, :entry, 60_000, 83_333)
   press(tab, ["Undo"])
   expect row_figures(tab) == from_the_foot

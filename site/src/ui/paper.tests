@@ -7,28 +7,12 @@ import ../geometry/segment { segments_of }
 import ../geometry/vector { nearest_point }
 import ../helpers/lines { line }
 import ../helpers/pages {
-  bring_back, circle, figures, has_figures, on_sheet, open_with, path_of, tee,
+  an_inch, begin_drawing, bring_back, circle, draw, drawable, figures, has_figures, on_sheet,
+  open_with, tee,
 }
 import ../settings { Settings }
 
 with test_tabs
-
-const sheet = css(".drawable")
-const an_inch = 10_000.0
-
-// Places are given in inches on the sheet.
-fn point_at(tab: BrowserTab, x: F64, y: F64) { tab.point_at(sheet, x * an_inch, y * an_inch) }
-
-fn begin(tab: BrowserTab, places: [(F64, F64)]) {
-  point_at(tab, places[0].0, places[0].1)
-  tab.pointer_down()
-  for (x, y) in places[1..] { point_at(tab, x, y) }
-}
-
-fn draw(tab: BrowserTab, places: [(F64, F64)]) {
-  begin(tab, places)
-  tab.pointer_up()
-}
 
 // The box round each saved stroke, to the nearest inch, as left, top, right and bottom.
 fn saved(tab: BrowserTab) -> List<List<Int>> {
@@ -53,7 +37,7 @@ test "each tool draws its shape, and the figures follow" {
 
 test "the sheet shows every stroke, once" {
   tab = open_with(List.filled_by(8, i => line([(0, i * 5000), (9000, i * 5000)])))
-  drawn = List.filled_by(6, i => path_of(tab, ".pencil-{i}")).join("")
+  drawn = on_sheet(tab).join("")
   expect drawn.split('M').list()[1..].map(it => copy it).sorted()
     == List.filled_by(8, i => "0 {i * 5000}L9000 {i * 5000}").sorted()
 }
@@ -84,7 +68,7 @@ test "a mirrored stroke is drawn, undone and erased along with its reflection" {
 
 test "Escape gives up a stroke, and an undo gives up an erasure" {
   tab = open_with(tee())
-  begin(tab, [(1.0, 7.0), (5.0, 7.0)])
+  begin_drawing(tab, [(1.0, 7.0), (5.0, 7.0)])
   expect tab.count(css(".wet")) == 1
   tab.press("escape")
   tab.pointer_up()
@@ -92,7 +76,7 @@ test "Escape gives up a stroke, and an undo gives up an erasure" {
 
   draw(tab, [(1.0, 7.0), (5.0, 7.0)])
   tab.click("Eraser")
-  begin(tab, [(5.0, 4.0), (7.0, 4.0)])
+  begin_drawing(tab, [(5.0, 4.0), (7.0, 4.0)])
   tab.press("ctrl+z")
   tab.pointer_up()
   expect saved(tab) == [[2, 3, 10, 3], [6, 3, 6, 5]]
@@ -100,16 +84,16 @@ test "Escape gives up a stroke, and an undo gives up an erasure" {
 
 test "a second finger doesn't draw, and a touch that's taken away leaves nothing" {
   tab = open_with([])
-  tab.finger_down(sheet, an_inch, an_inch)
-  tab.finger_down(sheet, 9.0 * an_inch, 8.0 * an_inch, finger: 2)
-  tab.finger_move(sheet, 8.0 * an_inch, 7.0 * an_inch, finger: 2)
+  tab.finger_down(drawable, an_inch, an_inch)
+  tab.finger_down(drawable, 9.0 * an_inch, 8.0 * an_inch, finger: 2)
+  tab.finger_move(drawable, 8.0 * an_inch, 7.0 * an_inch, finger: 2)
   tab.finger_up(finger: 2)
-  tab.finger_move(sheet, 3.0 * an_inch, 2.0 * an_inch)
+  tab.finger_move(drawable, 3.0 * an_inch, 2.0 * an_inch)
   tab.finger_up()
   expect saved(tab) == [[1, 1, 3, 2]]
 
-  tab.finger_down(sheet, an_inch, 5.0 * an_inch)
-  tab.finger_move(sheet, 3.0 * an_inch, 5.0 * an_inch)
+  tab.finger_down(drawable, an_inch, 5.0 * an_inch)
+  tab.finger_move(drawable, 3.0 * an_inch, 5.0 * an_inch)
   tab.cancel_touch()
   expect saved(tab).size == 1 and tab.count(css(".wet")) == 0
 }

@@ -1,7 +1,7 @@
 import test_tabs { css }
 import ../helpers/pages {
-  allow, downloaded_threads, ends_of, enter, figures, for_rows, go_to, on_sheet, open_at, open_row,
-  open_with, peak_path, row_figures, tee, tee_path, warnings,
+  allow, downloaded_threads, ends_of, enter, figures, for_rows, go_to, on_sheet, open_at,
+  open_path_at, open_row, open_with, peak_path, row_figures, tee, tee_path, warnings,
 }
 import ../route/order { Order }
 import ../rules/design { Area }
@@ -61,7 +61,7 @@ test "a row's length and height are from 1 to 200 inches" {
 
 test "the tilted peak is turned in the row, but not on the sheet or as one motif" {
   tilted = "M0 0L17.6 -46.8L57.6 -16.8"
-  tab = open_row(tilted, Settings { ..for_rows, arrangement: :one_motif })
+  tab = open_path_at("Size", tilted, Settings { ..for_rows, arrangement: :one_motif })
   alone = downloaded_threads(tab)
   go_to(tab, "Draw")
   drawn = on_sheet(tab)
