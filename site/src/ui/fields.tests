@@ -65,6 +65,17 @@ test "so are a stitch and a size, and each warning can be dismissed" {
   expect warnings(tab) == []
 }
 
+test "an inch mark is refused in millimeters, and a reload ends the warning" {
+  tab = open_dahlia_at("Size")
+  tab.click("Millimeters")
+  tab.type("Depth", `10"`)
+  tab.click("Next: Sew")
+  expect warnings(tab)
+    == [`“10"” wasn't used for Depth, which is still 381 mm. Enter 25.4 mm to 5080 mm.`]
+  tab.reload()
+  expect warnings(tab) == []
+}
+
 // Each has its length at first, and another that it accepts.
 table Typed  | label: Str             | stage: Str | is_in_row: Bool | first: Str | other: Str {
   size       | "Design's longer side" | "Size"     | false           | "18"       | "7"

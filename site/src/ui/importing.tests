@@ -105,9 +105,10 @@ test "a stray point far from ten close rings changes none of the files" {
   }
 }
 
+const small_ring = `<circle cx="50" cy="50" r="20" fill="none" stroke="black"/>`
+
 fn ring_and_square(paint: Str) -> Text {
-  ring = `<circle cx="50" cy="50" r="20" fill="none" stroke="black"/>`
-  "{ring}<rect x='5' y='5' width='90' height='90' {paint}/>"
+  "{small_ring}<rect x='5' y='5' width='90' height='90' {paint}/>"
 }
 
 test "a square that can't be seen changes none of the files, and one that can is sewn" {
@@ -138,6 +139,43 @@ test "a square that's hidden by an entity isn't sewn" {
   doctype = `<!DOCTYPE svg [<!ENTITY st1 "display:none">]>`
   tab = open_with([], Settings {})
   expect paste_shapes(tab, ring_and_square(`style="&st1;"`), doctype) == "0 | 47.1 in"
+}
+
+test "a background, text and a scrap each get a notice, and the newest is on top" {
+  others = `<rect width="100" height="100" fill="white"/><text>A</text>`
+    + `<path d="M400 0h9" stroke="black"/>`
+  tab = open_with([], Settings {})
+  expect paste_shapes(tab, others + small_ring) == "0 | 47.1 in"
+  wait(1s)
+  expect notices_from_top(tab) == [
+    "A rectangle that only colors the page was left out.",
+    "Its text and embedded pictures were left out.",
+    "Found 1 stroke. Undo brings your last drawing back.",
+    off_page_notice,
+  ]
+}
+
+// Each notice's words, without the cross that closes it.
+fn notices_from_top(tab: BrowserTab) -> List<Text> {
+  (notices, boxes) = (tab.texts(css(".toast")), tab.bounding_boxes(css(".toast")))
+  order = List.filled_by(notices.size, i => i).sorted_by(i => boxes[i].y)
+  order.map(i => notices[i].replace(" ×", ""))
+}
+
+test "a clear square is sewn, with a notice, if a rule that isn't read might paint it" {
+  rule = `<style>g > path{stroke:red}</style>`
+  tab = open_with([], Settings {})
+  expect paste_shapes(tab, rule + ring_and_square(`fill="#0000"`)) == "1 | 80.9 in"
+  expect tab.is_visible("Its clipping, markers or some styles were ignored, so check the lines.")
+}
+
+test "a skewed rectangle is sewn as it's shown" {
+  shape =
+    `<rect x="10" y="10" width="40" height="30" transform="skewX(45)" fill="none" stroke="black"/>`
+  tab = open_with([], Settings {})
+  _ = paste_shapes(tab, shape)
+  expect figures(tab).in_words()
+    == "0 cuts, 428 stitches, 42.4 in sewn, 0 in retraced, 18 in × 7.71 in"
 }
 
 test "an SVG whose tags begin with svg: is sewn as it is without" {

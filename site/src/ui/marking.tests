@@ -4,6 +4,7 @@ import ../helpers/pages {
   bring_back, draw, for_rows, go_to, open_at, open_row, path_of, peak_path, row_figures, tee_path,
 }
 import ../row/motif { Mark }
+import ../settings { Settings }
 
 with test_tabs
 
@@ -76,6 +77,13 @@ test "marks that no lines connect have no plan" {
   expect tab.has_text(css(".obstacle"), "No lines connect the entry and the exit")
   drag(tab, :exit, 117_500, 83_333)
   expect row_figures(tab) == "10 repeats | 10 | 132 in | 0 in | 60 in × 4 in"
+}
+
+test "marks that are both unconnected and too close are said to be unconnected" {
+  tab = open_row("M0 0H60M0 10H60", Settings { arrangement: :edge_to_edge })
+  drag(tab, :exit, 2500, 35_417)
+  expect Mark.all.map(mark => place_of(tab, mark)) == [(2500, 54_583), (2500, 35_417)]
+  expect tab.texts(css(".obstacle"))[0].starts_with("No lines connect the entry and the exit.")
 }
 
 test "a mark in the middle of a line splits it, and follows the pointer until it's let go" {

@@ -2,7 +2,7 @@
 import math { pi }
 import random
 import test_tabs { BrowserTab, becomes_true, css }
-import ../helpers/pages { figures, go_to, open_with }
+import ../helpers/pages { downloaded_files, figures, go_to, open_with }
 import ../settings { Settings, widest_gap }
 
 with test_tabs
@@ -122,19 +122,32 @@ test "the grain of a large photograph isn't traced, on the paper or on a dark ta
   expect_the_loop(open_picture(picture))
 }
 
+fn solid_and_dashed(ink: F64, paper: F64) -> List<u8> {
+  gray_picture(900, 900, (x, y) => {
+    is_on_dash = (y - 600.0).abs() < 4.0 and (x - 150.0).floor_mod(18.0) < 14.0
+    if 150.0 < x < 750.0 and ((y - 200.0).abs() < 4.0 or is_on_dash) { ink } else { paper }
+  })
+}
+
 test "a bold dashed line is found beside a solid one, and its gaps can be closed" {
   set_time_limit(120s)
-  picture = gray_picture(900, 900, (x, y) => {
-    is_on_dash = (y - 600.0).abs() < 4.0 and (x - 150.0).floor_mod(18.0) < 14.0
-    if 150.0 < x < 750.0 and ((y - 200.0).abs() < 4.0 or is_on_dash) { 0.0 } else { 255.0 }
-  })
-
-  tab = open_picture(picture)
+  tab = open_picture(solid_and_dashed(0.0, 255.0))
   size = inches_in(figures(tab).size)
   expect size[0] == 18.0 and size[1].is_near(12.0, 0.2)
   go_to(tab, "Clean")
   tab.type("Close gaps", "{widest_gap}")
   expect figures(tab).cuts == "1" and inches_in(figures(tab).sewn)[0].is_near(36.0, 0.5)
+}
+
+test "the same lines in white on black give the same files" {
+  set_time_limit(120s)
+  dark = open_picture(solid_and_dashed(0.0, 255.0))
+  files = downloaded_files(dark)
+  dark.close()
+
+  light = open_picture(solid_and_dashed(255.0, 0.0))
+  expect figures(light).cuts == "1" and figures(light).sewn == "35.7 in"
+  expect downloaded_files(light) == files
 }
 
 test "a finely dashed circle on a Letter page is sewn whole" {
