@@ -1,10 +1,10 @@
 // Tells the dashes of a dashed line from dust. They're three or more long marks that follow each
 // other end to end, with gaps no longer than the marks.
 import ../clean/grid { Grid }
+import ../geometry/outline { Outline }
 import ../geometry/segment { Segment }
 import ../geometry/vector { Vector, nearest_point }
 import ./mark { End, Mark }
-import ./outline { Outline }
 import ./shades { Shades }
 
 // A long mark is at least this share of the picture's longer side, and this many times its width.

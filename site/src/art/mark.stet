@@ -1,8 +1,8 @@
 // Measures a mark in a picture, which is a patch of ink that touches no other. Lengths and places
 // are in cells, which are the pixels of the small picture.
 import vectors { vec2 }
+import ../geometry/outline { Outline, turn_of }
 import ../geometry/vector { Vector }
-import ./outline { Outline, turn_of }
 import ./shades { Shades }
 
 const speck_length = 8.0

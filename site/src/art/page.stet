@@ -1,9 +1,9 @@
 // An SVG file's page, outside which a viewer shows nothing.
 import html { Tag }
 import vectors { vec2 }
+import ../geometry/clipping { clipped }
+import ../geometry/outline { Outline }
 import ../geometry/vector { Vector }
-import ./outline { Outline }
-import ./sketch { clipped }
 import ./viewport { Frame, fitting, pair, view_of }
 
 // A shape that misses the page by this share of the page's size has only been rounded off it.

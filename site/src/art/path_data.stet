@@ -2,8 +2,8 @@
 // mistake.
 import math { tau }
 import vectors { vec2 }
+import ../geometry/outline { Figure, Outline, arc, bulge_of_arc, turn_of }
 import ../geometry/vector { Vector }
-import ./outline { Figure, Outline, arc, bulge_of_arc, turn_of }
 
 const parts_to_a_curve = 32
 const separators = ascii_set(" ,\t\r\n")

@@ -1,6 +1,6 @@
 // The pen's line, which is smoothed only as far as it can be while staying where it was drawn.
+import ../geometry/outline { Outline, smoothed }
 import ../geometry/vector { Vector }
-import ./outline { Outline, smoothed }
 import ./sketch { flatness, sheet_size }
 
 // A pen's points are at least this far apart, which is about three pixels.

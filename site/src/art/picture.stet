@@ -2,16 +2,15 @@
 // the middle of each, where most tracers give one along each edge.
 import vectors { vec2 }
 import ../clean/weave { chains }
+import ../geometry/outline { Outline, moved, smoothed }
 import ../geometry/point { Point }
 import ../geometry/segment { Segment }
 import ../geometry/stroke { Stroke }
+import ../geometry/vector
 import ./dashes { redrawn }
 import ./faint { faint_cells }
 import ./mark { Mark }
-import ./outline { Outline, smoothed }
 import ./shades { Shades, grain }
-import ./symmetry { moved }
-import ../geometry/vector
 
 // Ink is this many hundredths as bright as what's round it, or darker.
 const ink_brightness = 80

@@ -2,11 +2,11 @@
 import math { pi, tau }
 import random
 import vectors { vec2 }
+import ../geometry/outline { Outline, arc, ellipse, moved, turn_of, turned }
 import ../geometry/vector { Vector }
-import ./outline { Outline, arc, ellipse, turn_of }
 import ./path_data { read_path }
 import ./sketch { Sketch, centered_on_sheet, strokes_of }
-import ./symmetry { around, moved, turned, with_reflections }
+import ./symmetry { around, with_reflections }
 
 pub table Sample | label: Str {
   dahlia         | "Dahlia"

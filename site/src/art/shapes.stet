@@ -2,8 +2,8 @@
 import html { Tag }
 import math { tau }
 import vectors { vec2 }
+import ../geometry/outline { Figure, bulge_of_arc, ellipse }
 import ../geometry/vector { Vector }
-import ./outline { Figure, bulge_of_arc, ellipse }
 import ./path_data { read_figure }
 import ./viewport { Frame, length, pair }
 

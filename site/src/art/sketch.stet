@@ -1,11 +1,12 @@
 // The quilter's drawing, on a sheet of a fixed size. It's scaled for the quilt after it's cleaned.
 import json { Json }
 import vectors { vec2 }
+import ../geometry/clipping { clipped }
+import ../geometry/outline { Outline }
 import ../geometry/point { Point, inch }
 import ../geometry/segment { Segment, segments_of }
 import ../geometry/stroke { Stroke }
 import ../geometry/vector { Vector, nearest_point }
-import ./outline { Outline }
 
 pub const sheet_width = 12 * inch
 pub const sheet_height = 9 * inch
@@ -85,30 +86,12 @@ pub fn strokes_of(outlines: [Outline]) -> List<Stroke> {
 fn parts_on_sheet(outline: Outline) -> List<Outline> {
   var parts = List<Outline>()
   for i in 1..outline.size {
-    (from, to) = clipped(outline[i - 1], outline[i]) else continue
+    (from, to) = clipped(outline[i - 1], outline[i], sheet_size) else continue
     if parts.last()?.last() != from { parts.push([from]) }
     parts[parts.size - 1].push(to)
   }
 
   parts
-}
-
-// The part of a straight line that's on a sheet, by Liang and Barsky's method.
-pub fn clipped(from: Vector, to: Vector, size: Vector = sheet_size) -> (Vector, Vector)? {
-  var enters = 0.0, leaves = 1.0
-  for axis in 0..2 {
-    (start, edge) = (from.component(axis), size.component(axis))
-    change = to.component(axis) - start
-    if change == 0.0 {
-      if start < 0.0 or start > edge { return none }
-    } else {
-      enters = max(enters, min(-start / change, (edge - start) / change))
-      leaves = min(leaves, max(-start / change, (edge - start) / change))
-    }
-  }
-
-  if not (enters <= leaves) { return none }
-  (from.mix(to, enters), if leaves == 1.0 { to } else { from.mix(to, leaves) })
 }
 
 // A long line is simplified a stretch at a time, since a zigzag takes the square of its size.

@@ -2,10 +2,10 @@
 // outline.
 import html { Tag }
 import vectors { vec2 }
+import ../geometry/outline { Outline, without_pauses }
 import ../geometry/vector { Vector }
 import ./cascade { Properties, Sheet }
 import ./entities { Expansion, expanded }
-import ./outline { Outline, without_pauses }
 import ./page { meets_page, page_of }
 import ./paint { Servers, Sight, most_seen }
 import ./shapes { figure_of }

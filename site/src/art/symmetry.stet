@@ -1,8 +1,8 @@
 // Copies of lines, reflected or turned about a center.
 import math { tau }
 import vectors { vec2 }
+import ../geometry/outline { Outline, moved, turned }
 import ../geometry/vector { Vector }
-import ./outline { Outline, turn_of }
 
 pub table Symmetry | label: Str | turns: Int | is_mirrored: Bool {
   off              | "Off"      | 1          | false
@@ -15,14 +15,6 @@ pub table Symmetry | label: Str | turns: Int | is_mirrored: Bool {
 pub fn Symmetry.copies(self, outline: Outline, center: Vector) -> List<Outline> {
   one = moved([outline], -center)
   moved(around(if @is_mirrored { with_reflections(one) } else { one }, @turns), center)
-}
-
-pub fn moved(outlines: [Outline], step: Vector) -> List<Outline> {
-  outlines.map(outline => outline.map(point => point + step))
-}
-
-pub fn turned(outlines: [Outline], angle: F64) -> List<Outline> {
-  outlines.map(outline => outline.map(point => point.rotate(turn_of(angle))))
 }
 
 // The outlines, and a copy of each that's flipped from left to right.

@@ -1,11 +1,12 @@
 // What a drag across the sheet does with each tool.
 import vectors { vec2 }
+import ../geometry/clipping { clipped }
+import ../geometry/outline { Outline, ellipse }
 import ../geometry/segment { Segment }
 import ../geometry/stroke { Stroke }
 import ../geometry/vector { Vector, nearest_point }
-import ./outline { Outline, ellipse }
 import ./pen { pen_line, pen_spacing }
-import ./sketch { Sketch, clipped, sheet_center, strokes_of }
+import ./sketch { Sketch, sheet_center, sheet_size, strokes_of }
 import ./symmetry { Symmetry }
 
 const eraser_radius = 1000.0
@@ -44,7 +45,7 @@ pub fn Drag.move_to(edit self, place: Vector) {
 }
 
 fn Drag.erase(edit self, sweep: Outline) {
-  (from, to) = clipped(sweep[0], sweep[1]) else return
+  (from, to) = clipped(sweep[0], sweep[1], sheet_size) else return
   path = Segment { from: nearest_point(from), to: nearest_point(to) }
   @sketch = @sketch.erasing(path, eraser_radius)
 }

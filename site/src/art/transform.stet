@@ -1,7 +1,7 @@
 // Reads the `transform` attribute of an SVG element.
 import vectors { vec2 }
+import ../geometry/outline { turn_of }
 import ../geometry/vector { Vector }
-import ./outline { turn_of }
 import ./path_data { numbers_in }
 
 // Where a step across goes, where a step down goes, and where the origin goes.

@@ -1,6 +1,6 @@
 import math { tau }
 import random
-import ../art/outline { turn_of }
+import ../geometry/outline { turn_of }
 import ../geometry/segment { Segment }
 import ../geometry/vector { nearest_point }
 import ../helpers/cleaning { cleaned }

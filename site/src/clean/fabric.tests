@@ -3,10 +3,10 @@
 import math { tau }
 import random
 import vectors { vec2 }
-import ../art/outline { Outline, ellipse, turn_of }
 import ../art/samples { Sample }
 import ../art/sketch { centered_on_sheet, strokes_of }
 import ../art/svg { read_svg }
+import ../geometry/outline { Outline, ellipse, turn_of }
 import ../geometry/stroke { Stroke }
 import ../geometry/vector { Vector }
 import ../helpers/cleaning { cleaned, usual }

@@ -1,8 +1,8 @@
 // Finds where two repeats would run together, which piles up thread. It's worked out on the sheet,
 // where the next repeat is the motif moved from its entry to its exit.
 import vectors { vec2 }
-import ../art/sketch { clipped }
 import ../clean/grid { Grid }
+import ../geometry/clipping { clipped }
 import ../geometry/point { Point, inch }
 import ../geometry/segment { Segment, segments_of }
 import ../geometry/stroke { Stroke }

@@ -1,7 +1,7 @@
 // Lines that haven't been put on the sheet yet, so they may be any size and anywhere.
 import math { tau }
 import vectors { vec2 }
-import ../geometry/vector { Vector }
+import ./vector { Vector }
 
 pub type Outline = List<Vector>
 
@@ -27,6 +27,14 @@ pub fn ellipse(center: Vector, radii: Vector) -> Outline {
 
 // What to `rotate` a vector by to turn it through this angle.
 pub fn turn_of(angle: F64) -> Vector { vec2(angle.cos(), angle.sin()) }
+
+pub fn moved(outlines: [Outline], step: Vector) -> List<Outline> {
+  outlines.map(outline => outline.map(point => point + step))
+}
+
+pub fn turned(outlines: [Outline], angle: F64) -> List<Outline> {
+  outlines.map(outline => outline.map(point => point.rotate(turn_of(angle))))
+}
 
 // Leaves out each step that's no longer than `hair`. It's none if that leaves only a dot.
 pub fn without_pauses(outline: Outline, hair: F64) -> Outline? {
