@@ -6,8 +6,8 @@ import widgets/shortcuts { Command }
 import widgets/tabs
 import widgets/toasts
 import widgets/tooltips
-import ./art/tools { Tool }
 import ./settings { Settings }
+import ./sheet/tools { Tool }
 import ./ui/cleaning { CleaningPanel, Repairs }
 import ./ui/drawing { DrawingPanel }
 import ./ui/exporting { ExportPanel }

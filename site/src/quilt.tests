@@ -1,10 +1,10 @@
 import random
-import ./art/samples { Sample }
 import ./geometry/point { Point }
 import ./helpers/cleaning { cleaned }
 import ./helpers/lines { line }
 import ./helpers/tangles { tangle }
 import ./rules/plan { Step }
+import ./sheet/samples { Sample }
 
 // A T that's 8 inches wide, with a stem of 2.
 fn tee() -> Layout {

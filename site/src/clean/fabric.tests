@@ -3,9 +3,6 @@
 import math { tau }
 import random
 import vectors { vec2 }
-import ../art/samples { Sample }
-import ../art/sketch { centered_on_sheet, strokes_of }
-import ../art/svg { read_svg }
 import ../geometry/outline { Outline, ellipse, turn_of }
 import ../geometry/stroke { Stroke }
 import ../geometry/vector { Vector }
@@ -16,6 +13,9 @@ import ../quilt { Layout }
 import ../route/network { Network }
 import ../rules/plan { Plan }
 import ../settings { Settings }
+import ../sheet/samples { Sample }
+import ../sheet/sketch { centered_on_sheet, strokes_of }
+import ../svg/svg { read_svg }
 import ./weave { weave }
 
 fn plan_for(strokes: [Stroke], settings: Settings = usual) -> Plan {

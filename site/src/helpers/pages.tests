@@ -2,10 +2,10 @@
 import json
 import test_tabs { BrowserTab, css, open_blank_tab, role, wait }
 import ../allowances { offered }
-import ../art/sketch { Sketch }
 import ../geometry/stroke { Stroke }
 import ../rules/design { Area }
 import ../settings { Settings }
+import ../sheet/sketch { Sketch }
 import ../units { Units }
 import ./lines { line }
 

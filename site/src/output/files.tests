@@ -1,7 +1,5 @@
 import random
 import vectors { vec2 }
-import ../art/samples { Sample }
-import ../art/svg { read_svg }
 import ../geometry/segment { segments_of }
 import ../geometry/vector { Vector }
 import ../helpers/cleaning { cleaned }
@@ -11,6 +9,8 @@ import ../quilt { Layout }
 import ../route/order { Order }
 import ../rules/design { Area }
 import ../rules/plan { Move, Step }
+import ../sheet/samples { Sample }
+import ../svg/svg { read_svg }
 
 // A line of an inch and one of half an inch below it, in an area of 2 by 3 inches.
 // The second is begun at its right end, which is nearer to the needle.

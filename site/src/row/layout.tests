@@ -1,5 +1,4 @@
 import random
-import ../art/samples { Sample }
 import ../geometry/point { Point, inch }
 import ../helpers/cleaning { cleaned }
 import ../helpers/lines { at, line }
@@ -7,6 +6,7 @@ import ../helpers/tangles { tangle }
 import ../output/files { threads_of }
 import ../quilt { summarize }
 import ../rules/plan { Plan }
+import ../sheet/samples { Sample }
 
 const area = Area { width: 70 * inch, height: 15 * inch }
 

@@ -1,10 +1,10 @@
 // The Clean stage, which shows each repair and lets the quilter say how bold they may be.
 import extra/zoomable { Zoomable }
-import ../art/sketch { sheet_height, sheet_width }
 import ../clean/clean { Cleaned }
 import ../geometry/bounds
 import ../output/paths
 import ../settings { Settings, finest, widest_doubling, widest_gap }
+import ../sheet/sketch { sheet_height, sheet_width }
 import ./studio
 
 live repairs = studio.cleaned else Cleaned {}

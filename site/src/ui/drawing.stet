@@ -1,9 +1,9 @@
 // The Draw stage's panel: ways to start, and a glimpse of the result.
 import icons { Icon }
 import uploads
-import ../art/samples { Sample }
-import ../art/sketch { sheet_height, sheet_width }
 import ../output/paths
+import ../sheet/samples { Sample }
+import ../sheet/sketch { sheet_height, sheet_width }
 import ./fabric { Cloth, Thread, frame_round }
 import ./importing
 import ./studio

@@ -1,9 +1,9 @@
 import test_tabs { BrowserTab, css, wait }
-import ../art/samples { Sample }
 import ../helpers/pages {
   circle, downloaded_threads, enter, figures, go_to, open_at, tee, warnings,
 }
 import ../settings { Arrangement, Settings }
+import ../sheet/samples { Sample }
 
 with test_tabs
 

@@ -1,11 +1,11 @@
 // Line art that's pasted, dropped or opened. It replaces the drawing, as a step that can be undone.
 import browser
 import widgets/toasts
-import ../art/picture { trace_picture }
-import ../art/shades { Shades }
-import ../art/sketch { Sketch, centered_on_sheet, strokes_of }
-import ../art/svg { read_svg }
 import ../geometry/outline { Outline }
+import ../picture/picture { trace_picture }
+import ../picture/shades { Shades }
+import ../sheet/sketch { Sketch, centered_on_sheet, strokes_of }
+import ../svg/svg { read_svg }
 import ./studio
 
 const largest_svg = 5_000_000

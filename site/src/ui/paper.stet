@@ -3,12 +3,12 @@ import browser
 import icons { Icon }
 import vectors { vec2 }
 import widgets/toasts
-import ../art/sketch { Sketch, sheet_center, sheet_height, sheet_width, strokes_of }
-import ../art/symmetry { Symmetry }
-import ../art/tools { Drag, Tool }
 import ../geometry/stroke { Stroke }
 import ../geometry/vector { Vector }
 import ../output/paths
+import ../sheet/sketch { Sketch, sheet_center, sheet_height, sheet_width, strokes_of }
+import ../sheet/symmetry { Symmetry }
+import ../sheet/tools { Drag, Tool }
 import ./studio
 
 const pencil_count = 6

@@ -1,7 +1,6 @@
 import random
 import test_tabs { BrowserTab, css }
 import vectors { vec2 }
-import ../art/samples { Sample }
 import ../geometry/stroke { Stroke }
 import ../helpers/lines { line }
 import ../helpers/pages { figures, for_tee, open_at, tee }
@@ -9,6 +8,7 @@ import ../helpers/printed { Printed, numbers_left_out, stitches_sewn }
 import ../route/order { Order }
 import ../rules/design { Area }
 import ../settings { Settings }
+import ../sheet/samples { Sample }
 
 with test_tabs
 

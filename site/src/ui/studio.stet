@@ -2,9 +2,6 @@
 // its own, so that a change only repeats the stages after it.
 import storage
 import extra/undo
-import ../art/desk { Desk }
-import ../art/samples { Sample }
-import ../art/sketch { Sketch }
 import ../clean/clean { clean }
 import ../geometry/bounds
 import ../geometry/point { Point }
@@ -14,6 +11,9 @@ import ../row/motif { Mark, Motif, settled }
 import ../row/pile_ups { shortest_run }
 import ../rules/plan { Plan }
 import ../settings { Settings }
+import ../sheet/desk { Desk }
+import ../sheet/samples { Sample }
+import ../sheet/sketch { Sketch }
 
 // Versions of one drawing have had the same number of replacements before them.
 data Version { desk: Desk, replacements: Int }

@@ -4,7 +4,7 @@ import random
 import vectors { vec2 }
 import ../geometry/outline { Outline, arc, ellipse, moved, turn_of, turned }
 import ../geometry/vector { Vector }
-import ./path_data { read_path }
+import ../svg/path_data { read_path }
 import ./sketch { Sketch, centered_on_sheet, strokes_of }
 import ./symmetry { around, with_reflections }
 
