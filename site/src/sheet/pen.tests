@@ -1,6 +1,10 @@
 import random
+import vectors { vec2 }
 import ../geometry/segment { segments_of }
-import ./sketch { sheet_size, sheet_width }
+import ../geometry/stroke { Stroke }
+import ../geometry/vector { nearest_point }
+import ./sketch { Sketch, sheet_center, sheet_width }
+import ./tools { Drag }
 
 fn drawn_through(places: [Vector]) -> List<Stroke> {
   var drag = Drag(:pen, :off, Sketch.blank(), places[0])

@@ -1,10 +1,8 @@
 // Dashes and dust at the limits of their rule. Lengths are in pixels of a picture that's 900 wide,
 // of which 1/200 is 4.5, and the picture is drawn at `scale` times that size.
 import vectors { vec2 }
-import ../geometry/outline { Outline, turn_of }
-import ../geometry/vector { Vector }
+import ../geometry/outline { turn_of }
 import ./picture { trace_picture }
-import ./shades { Shades }
 
 const width = 900
 const height = 80
