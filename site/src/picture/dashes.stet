@@ -1,53 +1,53 @@
-// Tells the dashes of a dashed line from dust. They're three or more long marks that follow each
-// other end to end, with gaps no longer than the marks.
+// Tells the dashes of a dashed line from dust. They're three or more long patches that follow each
+// other end to end, with gaps no longer than the patches.
 import ../clean/grid { Grid }
 import ../geometry/outline { Outline }
 import ../geometry/segment { Segment }
 import ../geometry/vector { Vector, nearest_point }
-import ./mark { End, Mark }
+import ./patch { End, Patch }
 import ./shades { Shades }
 
-// A long mark is at least this share of the picture's longer side, and this many times its width.
+// A long patch is at least this share of the picture's longer side, and this many times its width.
 const least_share = 1.0 / 200.0
 const least_slimness = 1.5
 
-// A mark's length can be out by this much of a cell, and this much of a pixel of the full picture.
+// A patch's length can be out by this much of a cell, and this much of a pixel of the full picture.
 const cell_error = 0.15
 const pixel_error = 0.3
 
 // A Grid is made for the sheet, which has about this many units to a cell.
 const units_to_a_cell = 100.0
 
-// The ends of the long marks, with the mark that each belongs to. The grid has their places.
+// The ends of the long patches, with the patch that each belongs to. The grid has their places.
 data Ends { all: List<End> = [], owners: List<Size> = [], grid: Grid }
 
-// One of a mark's ends, and another mark that follows on from it.
+// One of a patch's ends, and another patch that follows on from it.
 data Link { end: Size, other: Size }
 
-// The lines to draw for each mark in place of its own, or none if it keeps those. Dust gets no
+// The lines to draw for each patch in place of its own, or none if it keeps those. Dust gets no
 // lines, and a short dash gets one from end to end.
-pub fn redrawn(marks: [Mark], small: Shades, full: Shades) -> List<List<Outline>?> {
+pub fn redrawn(patches: [Patch], small: Shades, full: Shades) -> List<List<Outline>?> {
   side = F64(max(small.width, small.height))
   slack = cell_error + pixel_error * side / F64(max(full.width, full.height))
-  bars = marks.map(mark => mark.as_bar(small, full))
+  bars = patches.map(patch => patch.as_bar(small, full))
   var ends = Ends { grid: Grid([]) }
-  for number, mark in marks {
-    for end in bars[number]?.ends() else mark.loose_ends(stub: side / 16.0) {
+  for number, patch in patches {
+    for end in bars[number]?.ends() else patch.loose_ends(stub: side / 16.0) {
       is_long = end.length + slack >= max(side * least_share, end.width * least_slimness)
       if is_long { ends.add(end, number) }
     }
   }
 
-  links = ends.links(marks.size, 2.5 * slack)
+  links = ends.links(patches.size, 2.5 * slack)
   is_between = links.map(is_between_two)
   is_dash =
-    List.filled_by(marks.size, i => is_between[i] or links[i].any(it => is_between[it.other]))
-  List.filled_by(marks.size, i => {
+    List.filled_by(patches.size, i => is_between[i] or links[i].any(it => is_between[it.other]))
+  List.filled_by(patches.size, i => {
     if is_dash[i] {
       return bars[i].map(bar => [bar.ends().map(end => end.place)])
     }
 
-    if marks[i].is_speck() { ends.spokes(marks[i], is_dash) } else { none }
+    if patches[i].is_speck() { ends.spokes(patches[i], is_dash) } else { none }
   })
 }
 
@@ -69,9 +69,10 @@ fn Ends.within(self, reach: F64, place: Vector) -> List<Size> {
   ).filter(number => (@all[number].place - place).length() <= reach)
 }
 
-// Each mark's links. A gap can be no longer than the shorter mark, so that one looks for the other.
-fn Ends.links(self, mark_count: Size, slack: F64) -> List<List<Link>> {
-  var links = List.filled(mark_count, List<Link>())
+// Each patch's links. A gap can be no longer than the shorter patch, so that one looks for the
+// other.
+fn Ends.links(self, patch_count: Size, slack: F64) -> List<List<Link>> {
+  var links = List.filled(patch_count, List<Link>())
   for a, end in @all {
     for b in @within(end.length + slack, end.place) {
       if @owners[a] != @owners[b] and @all[b].length >= end.length and faces(end, @all[b]) {
@@ -84,7 +85,8 @@ fn Ends.links(self, mark_count: Size, slack: F64) -> List<List<Link>> {
   links
 }
 
-// A line may turn a square corner in a gap, but marks that lie side by side don't face each other.
+// A line may turn a square corner in a gap, but patches that lie side by side don't face each
+// other.
 fn faces(a: End, b: End) -> Bool {
   (gap, onward) = (b.place - a.place, (a.heading - b.heading).normalize_or_zero())
   are_opposed(a, b) and gap.cross(onward).abs() <= gap.dot(onward) + min(a.width, b.width)
@@ -94,7 +96,7 @@ fn are_opposed(a: End, b: End) -> Bool { a.heading.dot(b.heading) <= 0.25 }
 
 // Dashes that cross or turn can run together into a blot that looks like a speck. It's known by the
 // dashes that point at it from different sides, and is drawn as a spoke toward each.
-fn Ends.spokes(self, blot: Mark, is_dash: [Bool]) -> List<Outline> {
+fn Ends.spokes(self, blot: Patch, is_dash: [Bool]) -> List<Outline> {
   (center, radius) = blot.circle_round()
   pointing = @within(3.0 * radius + 1.0, center)
     .filter(number => is_dash[@owners[number]])

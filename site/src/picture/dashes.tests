@@ -95,7 +95,7 @@ fn expect_traced(bars: [Bar], lines: [Outline]) {
     == []
 }
 
-test "three long marks in a row are traced, at any angle, weight and size of picture" {
+test "three long patches in a row are traced, at any angle, weight and size of picture" {
   set_time_limit(120s)
   (scale, length, thickness) = each(
     (1, 4.5, 2.0),
@@ -155,7 +155,7 @@ test "where two dashed lines cross, the dashes that run together aren't dust" {
   expect at_each_angle(level + upright).filter(bar => not passes_near(lines, bar.center)) == []
 }
 
-test "marks that miss any part of the rule are dust" {
+test "patches that miss any part of the rule are dust" {
   set_time_limit(120s)
   scale = each(1, 3)
   dust: List<Bar> = each(

@@ -9,7 +9,7 @@ import ../geometry/stroke { Stroke }
 import ../geometry/vector
 import ./dashes { redrawn }
 import ./faint { faint_cells }
-import ./mark { Mark }
+import ./patch { Patch }
 import ./shades { Shades, grain }
 
 // Ink is this many hundredths as bright as what's round it, or darker.
@@ -32,16 +32,16 @@ pub fn trace_picture(take small: Shades, take full: Shades) -> List<Outline> {
   var bitmap = find_ink(small)
   for cell in faint_cells(small, full) { bitmap.ink(cell % small.width, cell / small.width) }
   bitmap.fill_pinholes()
-  var (marks, mark_at) = bitmap.marks()
+  var (patches, patch_at) = bitmap.patches()
   bitmap.thin()
   lines = chains(bitmap.links())
-    .map(line => (mark_at[line.start().y * bitmap.width + line.start().x], outline_of(line)))
+    .map(line => (patch_at[line.start().y * bitmap.width + line.start().x], outline_of(line)))
 
-  // The bitmap counts from the middle of a pixel in its border, and a mark from the picture's
+  // The bitmap counts from the middle of a pixel in its border, and a patch from the picture's
   // corner.
-  for (mark, line) in lines { marks[mark].lines.push(line.map(point => point - 0.5)) }
-  others = redrawn(marks, small, full)
-  lines.filter(((mark, _)) => others[mark] is none).map(((_, line)) => copy line)
+  for (patch, line) in lines { patches[patch].lines.push(line.map(point => point - 0.5)) }
+  others = redrawn(patches, small, full)
+  lines.filter(((patch, _)) => others[patch] is none).map(((_, line)) => copy line)
     + moved(others.flat_map(it => it else []), vec2(0.5, 0.5))
 }
 
@@ -160,27 +160,27 @@ fn Bitmap.fill_pinholes(edit self) {
 }
 
 // The separate patches of ink, and which of them each pixel is in, or -1.
-fn Bitmap.marks(self) -> (List<Mark>, List<Int>) {
-  var marks = List<Mark>(), mark_at = List.filled(@is_ink.size, -1)
+fn Bitmap.patches(self) -> (List<Patch>, List<Int>) {
+  var patches = List<Patch>(), patch_at = List.filled(@is_ink.size, -1)
   for first in @inked() {
-    if mark_at[first] >= 0 { continue }
+    if patch_at[first] >= 0 { continue }
     var waiting: List<Int> = [first], cells = List<(Int, Int)>()
-    mark_at[first] = marks.size
+    patch_at[first] = patches.size
     while waiting.pop() is some(pixel) {
       cells.push((pixel % @width - 1, pixel / @width - 1))
       for middle in [pixel - @width, pixel, pixel + @width] {
         for next in middle - 1..=middle + 1 {
-          if not @is_ink[next] or mark_at[next] >= 0 { continue }
-          mark_at[next] = marks.size
+          if not @is_ink[next] or patch_at[next] >= 0 { continue }
+          patch_at[next] = patches.size
           waiting.push(next)
         }
       }
     }
 
-    marks.push(Mark { cells })
+    patches.push(Patch { cells })
   }
 
-  (marks, mark_at)
+  (patches, patch_at)
 }
 
 // Peels ink away from each side in turn until the lines are one pixel wide, by Guo and Hall's

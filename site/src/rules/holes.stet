@@ -1,7 +1,7 @@
 // Where the needle goes in along one stroke.
 import ../geometry/point { Point, between, distance, inch, is_on_line, is_part_way, is_within }
 import ../geometry/stroke { Stroke }
-import ./row {
+import ./stitching {
   are_evenly_spaced, are_holes_of, follows, is_along, is_on_stroke, length_of_first, once_each,
 }
 
@@ -104,16 +104,20 @@ fn places_along(stroke: Stroke, longest: Limit) -> List<Point> {
   claim result.size - 1 == stitches_needed(stroke, longest)
 
   lengths = stroke.lengths()
-  marks = even_marks(lengths.sum(), longest - rounding)
+  positions = even_positions(lengths.sum(), longest - rounding)
   var holes: List<Point> = [stroke.start()]
   var walked = 0
   prove is_on_line(stroke.start(), stroke.points[0], stroke.points[1])
   for i, length in lengths {
     invariant walked == lengths[..i].sum() == length_of_first(stroke, i)
-    invariant every k in 1..holes.size { is_along(holes[k], stroke, marks[k]) }
-    invariant 1 <= holes.size < marks.size and holes[0] == stroke.start()
-    invariant marks[holes.size - 1] <= walked <= marks[holes.size]
-    invariant is_within(holes[holes.size - 1], stroke.points[i], walked - marks[holes.size - 1] + 2)
+    invariant every k in 1..holes.size { is_along(holes[k], stroke, positions[k]) }
+    invariant 1 <= holes.size < positions.size and holes[0] == stroke.start()
+    invariant positions[holes.size - 1] <= walked <= positions[holes.size]
+    invariant is_within(
+      holes[holes.size - 1],
+      stroke.points[i],
+      walked - positions[holes.size - 1] + 2,
+    )
     invariant every k in 1..holes.size { is_within(holes[k - 1], holes[k], longest) }
     invariant every hole in holes { is_on_stroke(hole, stroke) }
     invariant every k in 0..i {
@@ -122,53 +126,58 @@ fn places_along(stroke: Stroke, longest: Limit) -> List<Point> {
 
     (from, to) = (stroke.points[i], stroke.points[i + 1])
     spec earlier = holes
-    proof widen(holes[holes.size - 1], from, walked - marks[holes.size - 1] + 2, longest)
+    proof widen(holes[holes.size - 1], from, walked - positions[holes.size - 1] + 2, longest)
     prove walked + length <= lengths.sum()
-    add_holes(edit holes, from, to, length, marks, walked, longest)
+    add_holes(edit holes, from, to, length, positions, walked, longest)
     prove every hole in earlier { holes.has(hole) }
     walked += length
   }
 
-  proof widen(holes[holes.size - 1], stroke.end(), walked - marks[holes.size - 1] + 2, longest)
+  proof widen(holes[holes.size - 1], stroke.end(), walked - positions[holes.size - 1] + 2, longest)
   prove is_on_line(stroke.end(), stroke.points[stroke.points.size - 2], stroke.end())
   prove is_within(stroke.end(), stroke.end(), longest)
-  prove holes.size == marks.size - 1
+  prove holes.size == positions.size - 1
   holes.push(stroke.end())
   holes
 }
 
-// Adds a hole for each mark that falls on one straight part of a stroke, `walked` from its start.
+// Adds a hole for each position that falls on one straight part of a stroke, `walked` from its
+// start.
 fn add_holes(
   edit holes: List<Point>,
   from: Point,
   to: Point,
   length: Int,
-  marks: [Int],
+  positions: [Int],
   walked: Int,
   longest: Limit,
 ) {
   proved require is_within(from, to, length)
-  proved require 1 <= holes.size < marks.size and walked + length <= marks[marks.size - 1]
-  proved require every k in 1..marks.size { 0 <= marks[k] - marks[k - 1] <= longest - rounding }
-  proved require marks[holes.size - 1] <= walked <= marks[holes.size]
-  proved require is_within(holes[holes.size - 1], from, walked - marks[holes.size - 1] + 2)
-  claim (old holes).is_prefix_of(holes) and holes.size < marks.size
-  claim marks[holes.size - 1] <= walked + length <= marks[holes.size]
-  claim is_within(holes[holes.size - 1], to, walked + length - marks[holes.size - 1] + 2)
+  proved require 1 <= holes.size < positions.size
+    and walked + length <= positions[positions.size - 1]
+  proved require every k in 1..positions.size {
+    0 <= positions[k] - positions[k - 1] <= longest - rounding
+  }
+
+  proved require positions[holes.size - 1] <= walked <= positions[holes.size]
+  proved require is_within(holes[holes.size - 1], from, walked - positions[holes.size - 1] + 2)
+  claim (old holes).is_prefix_of(holes) and holes.size < positions.size
+  claim positions[holes.size - 1] <= walked + length <= positions[holes.size]
+  claim is_within(holes[holes.size - 1], to, walked + length - positions[holes.size - 1] + 2)
   claim every k in (old holes).size..holes.size {
     is_within(holes[k - 1], holes[k], longest)
       and is_on_line(holes[k], from, to)
-      and 0 <= marks[k] - walked < length
-      and is_part_way(holes[k], from, to, marks[k] - walked, length)
+      and 0 <= positions[k] - walked < length
+      and is_part_way(holes[k], from, to, positions[k] - walked, length)
   }
 
   // A stitch may go round a bend, but it's no longer than the way along the stroke.
   spec first = holes.size
-  while marks[holes.size] < walked + length {
-    part = marks[holes.size] - walked
+  while positions[holes.size] < walked + length {
+    part = positions[holes.size] - walked
     hole = between(from, to, part, length)
     spec last = holes[holes.size - 1]
-    spec last_part = marks[holes.size - 1] - walked
+    spec last_part = positions[holes.size - 1] - walked
     prove if holes.size == first { is_within(last, hole, longest) } by {
       point.close_along_line(from, to, length, from, 0, hole, part)
       point.triangle_inequality(last, from, hole, 2 - last_part, part + 2)
@@ -183,7 +192,7 @@ fn add_holes(
   }
 
   spec last = holes[holes.size - 1]
-  spec last_part = marks[holes.size - 1] - walked
+  spec last_part = positions[holes.size - 1] - walked
 
   prove if holes.size > first { is_within(last, to, length - last_part + 2) } by {
     point.close_along_line(from, to, length, last, last_part, to, length)
@@ -195,12 +204,13 @@ proof fn widen(a: Point, b: Point, reach: Int, further: Int) {
   claim is_within(a, b, further)
 }
 
-// Divides a length into the fewest equal steps that are no longer than `most`.
-fn even_marks(total: Int, most: Int) -> List<Int> {
+// Divides a length into the fewest equal steps that are no longer than `most`. A position is a
+// distance along it.
+fn even_positions(total: Int, most: Int) -> List<Int> {
   require total >= 0 and most > 0
   claim result.size - 1 == max(total.ceil_div(most), 1)
   claim result.size >= 2 and result[0] == 0 and result[result.size - 1] == total
-  claim every i, mark in result { mark == total * i / (result.size - 1) }
+  claim every i, position in result { position == total * i / (result.size - 1) }
   claim every i in 1..result.size - 1 { result[i] < total }
   claim every i in 1..result.size { 0 <= result[i] - result[i - 1] <= most }
 

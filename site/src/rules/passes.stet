@@ -8,15 +8,15 @@ pub data Pass { stroke: Size, is_reversed: Bool = false }
 // The same trip along the stroke that's `count` further on in the design.
 pub fn Pass.later(self, count: Size) -> Pass { Pass { ..self, stroke: @stroke + count } }
 
-// `rows` has each stroke's holes.
-pub fn first_hole(rows: [List<Point>], pass: Pass) -> Point {
-  row = rows[pass.stroke]
-  if pass.is_reversed { row[row.size - 1] } else { row[0] }
+// `holes` has a list for each stroke.
+pub fn first_hole(holes: [List<Point>], pass: Pass) -> Point {
+  stroke_holes = holes[pass.stroke]
+  if pass.is_reversed { stroke_holes[stroke_holes.size - 1] } else { stroke_holes[0] }
 }
 
-pub fn last_hole(rows: [List<Point>], pass: Pass) -> Point {
-  row = rows[pass.stroke]
-  if pass.is_reversed { row[0] } else { row[row.size - 1] }
+pub fn last_hole(holes: [List<Point>], pass: Pass) -> Point {
+  stroke_holes = holes[pass.stroke]
+  if pass.is_reversed { stroke_holes[0] } else { stroke_holes[stroke_holes.size - 1] }
 }
 
 pub spec fn times_sewn(passes: [Pass], stroke: Int) -> Int {

@@ -6,8 +6,8 @@ import ./design { Design }
 import ./holes { StitchLength, has_no_spare_holes, holes_along }
 import ./passes { Pass, settle, sews_each_once_or_twice, times_sewn }
 import ./repeats { Repeats }
-import ./row { are_holes_of, is_on_stroke }
 import ./shifts { is_moved, moved }
+import ./stitching { are_holes_of, is_on_stroke }
 
 // In a jump the needle is up, and a retrace is a stitch over one that's already there.
 pub type Move = jump | stitch | retrace
@@ -17,7 +17,8 @@ pub data Step { move: Move, to: Point }
 pub type Plan {
   pub readonly design: Design,
   pub readonly longest: StitchLength,
-  // Each stroke has one row of holes, so a retrace lands exactly on the first line of stitches.
+  // A stroke has the same holes for each pass, so a retrace lands exactly on the first line of
+  // stitches.
   pub readonly holes: List<List<Point>>,
   pub readonly passes: List<Pass>,
   pub readonly steps: List<Step>,
@@ -38,27 +39,28 @@ pub type Plan {
   }
   // Nor are they shorter than they need be.
   claim every i, stroke in @design.strokes { has_no_spare_holes(@holes[i], stroke, @longest) }
-  // Every step moves the needle. A row has at least two holes, so every pass does too.
+  // Every step moves the needle. A stroke has at least two holes, so every pass does too.
   claim every i in 1..@steps.size { @steps[i - 1].to != @steps[i].to }
   // The needle never leaves the working area, even in a jump.
   claim every step in @steps { @design.area.has(step.to) }
 
-// Whether two points are next to each other in one stroke's row of holes.
-spec fn are_next_holes(a: Point, b: Point, rows: [List<Point>]) -> Bool {
-  any row in rows {
-    any i in 1..row.size {
-      (row[i - 1] == a and row[i] == b) or (row[i - 1] == b and row[i] == a)
+// Whether two points are next to each other among one stroke's holes.
+spec fn are_next_holes(a: Point, b: Point, holes: [List<Point>]) -> Bool {
+  any stroke_holes in holes {
+    any i in 1..stroke_holes.size {
+      (stroke_holes[i - 1] == a and stroke_holes[i] == b)
+        or (stroke_holes[i - 1] == b and stroke_holes[i] == a)
     }
   }
 }
 
 // Each pass stitches its stroke's holes in turn, after a jump if the needle isn't at the first.
-pub spec fn steps_for(rows: [List<Point>], passes: [Pass]) -> [Step] {
+pub spec fn steps_for(holes: [List<Point>], passes: [Pass]) -> [Step] {
   pass = passes.last() else return []
   earlier = passes[..passes.size - 1]
-  before = steps_for(rows, earlier)
-  row = rows.get(pass.stroke) else return before
-  path = if pass.is_reversed { row.reversed() } else { row }
+  before = steps_for(holes, earlier)
+  stroke_holes = holes.get(pass.stroke) else return before
+  path = if pass.is_reversed { stroke_holes.reversed() } else { stroke_holes }
   start = path.first() else return before
   move: Move = if times_sewn(earlier, pass.stroke) > 0 { :retrace } else { :stitch }
   stitches = path[1..].map(to => Step { move, to })
@@ -71,41 +73,41 @@ pub fn Plan.new(take design: Design, proposal: [Pass], longest: StitchLength) ->
   claim if sews_each_once_or_twice(proposal, design.strokes.size) { result.passes == proposal }
 
   shared = shared_ends(design.strokes)
-  rows = design.strokes.map(
+  holes = design.strokes.map(
     stroke => holes_along(stroke, longest, shares_ends: shared.has(stroke.ends()))
   )
 
-  Plan.of_holes(design, rows, proposal, longest)
+  Plan.of_holes(design, holes, proposal, longest)
 }
 
 fn Plan.of_holes(
   take design: Design,
-  take rows: List<List<Point>>,
+  take holes: List<List<Point>>,
   proposal: [Pass],
   longest: StitchLength,
 ) -> Plan {
-  proved require rows.size == design.strokes.size
+  proved require holes.size == design.strokes.size
   proved require every i, stroke in design.strokes {
-    are_holes_of(rows[i], stroke, longest) and has_no_spare_holes(rows[i], stroke, longest)
+    are_holes_of(holes[i], stroke, longest) and has_no_spare_holes(holes[i], stroke, longest)
   }
 
-  claim result.design == design and result.holes == rows and result.longest == longest
+  claim result.design == design and result.holes == holes and result.longest == longest
   claim if sews_each_once_or_twice(proposal, design.strokes.size) { result.passes == proposal }
 
   order = settle(proposal, design.strokes.size)
-  steps = sew(rows, order)
+  steps = sew(holes, order)
 
   // Each hole is on its stroke, and so in the area.
   prove every i, stroke in design.strokes {
-    every hole in rows[i] { is_on_stroke(hole, stroke) and design.area.has(hole) }
+    every hole in holes[i] { is_on_stroke(hole, stroke) and design.area.has(hole) }
   }
 
   // A stitch goes between neighboring holes, and those are never too far apart.
   prove every a: Point, b: Point {
-    if are_next_holes(a, b, rows) { is_within(a, b, longest) }
+    if are_next_holes(a, b, holes) { is_within(a, b, longest) }
   }
 
-  Plan { design, longest, holes: rows, passes: order, steps }
+  Plan { design, longest, holes, passes: order, steps }
 }
 
 // The same holes, sewn by other passes.
@@ -121,23 +123,23 @@ pub fn Plan.repeating(first: Plan, repeats: Repeats, proposal: [Pass]) -> Plan {
   proved require first.design == repeats.first
   spec in_each = first.holes.size
   claim result.design == repeats.whole() and result.longest == first.longest
-  claim every i, row in result.holes {
-    is_moved(row, first.holes[i % in_each], i / in_each * repeats.fit.pitch)
+  claim every i, stroke_holes in result.holes {
+    is_moved(stroke_holes, first.holes[i % in_each], i / in_each * repeats.fit.pitch)
   }
 
   design = repeats.whole()
   size = first.holes.size
-  rows = List.filled_by(
+  holes = List.filled_by(
     design.strokes.size,
     i => moved(first.holes[i % size], i / size * repeats.fit.pitch),
   )
 
   prove every i, stroke in design.strokes {
-    are_holes_of(rows[i], stroke, first.longest)
-      and has_no_spare_holes(rows[i], stroke, first.longest)
+    are_holes_of(holes[i], stroke, first.longest)
+      and has_no_spare_holes(holes[i], stroke, first.longest)
   } by {
     shifts.keeps_holes(
-      rows[i],
+      holes[i],
       first.holes[i % size],
       stroke,
       first.design.strokes[i % size],
@@ -146,7 +148,7 @@ pub fn Plan.repeating(first: Plan, repeats: Repeats, proposal: [Pass]) -> Plan {
     )
   }
 
-  Plan.of_holes(design, rows, proposal, first.longest)
+  Plan.of_holes(design, holes, proposal, first.longest)
 }
 
 // How many times each stroke is sewn.
@@ -170,34 +172,34 @@ fn shared_ends(strokes: [Stroke]) -> Set<(Point, Point)> {
   shared
 }
 
-fn sew(rows: [List<Point>], order: [Pass]) -> List<Step> {
-  proved require every row in rows { row.size >= 2 }
-  proved require every row in rows {
-    every i in 1..row.size { row[i - 1] != row[i] }
+fn sew(holes: [List<Point>], order: [Pass]) -> List<Step> {
+  proved require every stroke_holes in holes { stroke_holes.size >= 2 }
+  proved require every stroke_holes in holes {
+    every i in 1..stroke_holes.size { stroke_holes[i - 1] != stroke_holes[i] }
   }
 
-  proved require every pass in order { pass.stroke < rows.size }
-  claim result == steps_for(rows, order)
+  proved require every pass in order { pass.stroke < holes.size }
+  claim result == steps_for(holes, order)
   claim every i in 1..result.size { result[i - 1].to != result[i].to }
   claim every i, step in result {
-    step.move is :jump or (i > 0 and are_next_holes(result[i - 1].to, step.to, rows))
+    step.move is :jump or (i > 0 and are_next_holes(result[i - 1].to, step.to, holes))
   }
 
   claim every step in result {
-    any row in rows { row.has(step.to) }
+    any stroke_holes in holes { stroke_holes.has(step.to) }
   }
 
   var steps = List<Step>()
-  var is_sewn = List.filled(rows.size, false)
+  var is_sewn = List.filled(holes.size, false)
   for done, pass in order {
     // The steps so far are those of the passes so far.
-    invariant steps == steps_for(rows, order[..done])
-    invariant every stroke in 0..rows.size {
+    invariant steps == steps_for(holes, order[..done])
+    invariant every stroke in 0..holes.size {
       is_sewn[stroke] == (times_sewn(order[..done], stroke) > 0)
     }
 
-    row = rows[pass.stroke]
-    path = if pass.is_reversed { row.reversed() } else { copy row }
+    stroke_holes = holes[pass.stroke]
+    path = if pass.is_reversed { stroke_holes.reversed() } else { copy stroke_holes }
     move: Move = if is_sewn[pass.stroke] { :retrace } else { :stitch }
     if steps.last()?.to != path[0] { steps.push(Step { move: :jump, to: path[0] }) }
     steps.append(path[1..].map(to => Step { move, to }))

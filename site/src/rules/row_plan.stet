@@ -9,10 +9,10 @@ import ./shifts { is_moved }
 pub type RowPlan { pub readonly repeats: Repeats, pub readonly whole: Plan, first: Plan }
   // Every repeat is the first one moved along, hole for hole.
   claim @first.design == @repeats.first and @whole.design == @repeats.whole()
-  claim every i, row in @whole.holes {
+  claim every i, stroke_holes in @whole.holes {
     not @first.holes.is_empty()
       and is_moved(
-        row,
+        stroke_holes,
         @first.holes[i % @first.holes.size],
         i / @first.holes.size * @repeats.fit.pitch,
       )

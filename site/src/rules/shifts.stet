@@ -2,7 +2,7 @@
 import ../geometry/point { Point, distance, farthest, is_on_line, is_within }
 import ../geometry/stroke { Stroke }
 import ./holes { StitchLength, has_no_spare_holes }
-import ./row {
+import ./stitching {
   are_evenly_spaced, are_holes_of, follows, is_along, is_on_stroke, length_of_first, once_each,
 }
 

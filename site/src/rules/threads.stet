@@ -46,140 +46,140 @@ proof fn goes_on_alike(after: [Step], before: [Step], more: [Step]) {
   claim last_thread(before + more) == last_thread(after) + more
 }
 
-pub spec fn stop_of(rows: [List<Point>], way: [Pass], from: Point) -> Point {
-  if way.last() is some(pass) { last_hole(rows, pass) } else { from }
+pub spec fn stop_of(holes: [List<Point>], way: [Pass], from: Point) -> Point {
+  if way.last() is some(pass) { last_hole(holes, pass) } else { from }
 }
 
-pub spec fn is_unbroken(rows: [List<Point>], way: [Pass], from: Point) -> Bool {
+pub spec fn is_unbroken(holes: [List<Point>], way: [Pass], from: Point) -> Bool {
   every i, pass in way {
-    first_hole(rows, pass) == if i == 0 { from } else { last_hole(rows, way[i - 1]) }
+    first_hole(holes, pass) == if i == 0 { from } else { last_hole(holes, way[i - 1]) }
   }
 }
 
-pub spec fn are_passes(rows: [List<Point>], passes: [Pass]) -> Bool {
-  every pass in passes { pass.stroke < rows.size and rows[pass.stroke].size >= 2 }
+pub spec fn are_passes(holes: [List<Point>], passes: [Pass]) -> Bool {
+  every pass in passes { pass.stroke < holes.size and holes[pass.stroke].size >= 2 }
 }
 
-pub spec fn needle_after(rows: [List<Point>], passes: [Pass]) -> Point? {
-  steps_for(rows, passes).last()?.to
+pub spec fn needle_after(holes: [List<Point>], passes: [Pass]) -> Point? {
+  steps_for(holes, passes).last()?.to
 }
 
-pub spec fn are_alike(rows: [List<Point>], after: [Pass], before: [Pass]) -> Bool {
-  only_goes_back(steps_for(rows, after), steps_for(rows, before))
-    and jumps(steps_for(rows, after)) == jumps(steps_for(rows, before))
+pub spec fn are_alike(holes: [List<Point>], after: [Pass], before: [Pass]) -> Bool {
+  only_goes_back(steps_for(holes, after), steps_for(holes, before))
+    and jumps(steps_for(holes, after)) == jumps(steps_for(holes, before))
 }
 
 // Whether both have sewn the same thread last, from `home` as far as `needle`.
 pub spec fn is_sewing(
-  rows: [List<Point>],
+  holes: [List<Point>],
   after: [Pass],
   before: [Pass],
   home: Point,
   needle: Point,
 ) -> Bool {
-  thread = last_thread(steps_for(rows, after))
-  thread == last_thread(steps_for(rows, before))
+  thread = last_thread(steps_for(holes, after))
+  thread == last_thread(steps_for(holes, before))
     and thread.first()?.to == home
-    and needle_after(rows, after) == needle
-    and needle_after(rows, before) == needle
+    and needle_after(holes, after) == needle
+    and needle_after(holes, before) == needle
 }
 
-spec fn stitches_of(rows: [List<Point>], pass: Pass, is_sewn: Bool) -> [Step] {
-  row = rows[pass.stroke]
-  path = if pass.is_reversed { row.reversed() } else { row }
+spec fn stitches_of(holes: [List<Point>], pass: Pass, is_sewn: Bool) -> [Step] {
+  stroke_holes = holes[pass.stroke]
+  path = if pass.is_reversed { stroke_holes.reversed() } else { stroke_holes }
   move: Move = if is_sewn { :retrace } else { :stitch }
   path[1..].map(to => Step { move, to })
 }
 
-proof fn one_more(rows: [List<Point>], passes: [Pass], pass: Pass) {
-  require are_passes(rows, [pass])
+proof fn one_more(holes: [List<Point>], passes: [Pass], pass: Pass) {
+  require are_passes(holes, [pass])
 
-  spec stitches = stitches_of(rows, pass, times_sewn(passes, pass.stroke) > 0)
-  spec start = first_hole(rows, pass)
-  claim steps_for(rows, passes + [pass])
-    == steps_for(rows, passes)
-      + if needle_after(rows, passes) == start {
+  spec stitches = stitches_of(holes, pass, times_sewn(passes, pass.stroke) > 0)
+  spec start = first_hole(holes, pass)
+  claim steps_for(holes, passes + [pass])
+    == steps_for(holes, passes)
+      + if needle_after(holes, passes) == start {
         stitches
       } else {
         [Step { move: :jump, to: start }] + stitches
       }
 
-  claim needle_after(rows, passes + [pass]) == last_hole(rows, pass)
+  claim needle_after(holes, passes + [pass]) == last_hole(holes, pass)
 }
 
 // The same pass carries on the same thread in both, or begins a new one in both.
 pub proof fn adds_pass(
-  rows: [List<Point>],
+  holes: [List<Point>],
   after: [Pass],
   before: [Pass],
   pass: Pass,
   home: Point,
 ) {
-  spec start = first_hole(rows, pass)
+  spec start = first_hole(holes, pass)
 
-  require are_passes(rows, [pass]) and are_alike(rows, after, before)
+  require are_passes(holes, [pass]) and are_alike(holes, after, before)
   require (times_sewn(after, pass.stroke) > 0) == (times_sewn(before, pass.stroke) > 0)
-  require is_sewing(rows, after, before, home, start)
+  require is_sewing(holes, after, before, home, start)
     or (home == start
-      and needle_after(rows, after) != start
-      and needle_after(rows, before) != start)
+      and needle_after(holes, after) != start
+      and needle_after(holes, before) != start)
 
-  claim are_alike(rows, after + [pass], before + [pass])
-  claim is_sewing(rows, after + [pass], before + [pass], home, last_hole(rows, pass))
+  claim are_alike(holes, after + [pass], before + [pass])
+  claim is_sewing(holes, after + [pass], before + [pass], home, last_hole(holes, pass))
 
-  one_more(rows, after, pass)
-  one_more(rows, before, pass)
-  stitches = stitches_of(rows, pass, times_sewn(after, pass.stroke) > 0)
-  if needle_after(rows, after) == start {
-    goes_on_alike(steps_for(rows, after), steps_for(rows, before), stitches)
+  one_more(holes, after, pass)
+  one_more(holes, before, pass)
+  stitches = stitches_of(holes, pass, times_sewn(after, pass.stroke) > 0)
+  if needle_after(holes, after) == start {
+    goes_on_alike(steps_for(holes, after), steps_for(holes, before), stitches)
   } else {
     begins_alike(
-      steps_for(rows, after),
-      steps_for(rows, before),
+      steps_for(holes, after),
+      steps_for(holes, before),
       [Step { move: :jump, to: start }] + stitches,
     )
   }
 }
 
 // An unbroken way over strokes that have been sewn has no jump and no new stitch.
-proof fn only_retraces(rows: [List<Point>], passes: [Pass], way: [Pass], from: Point) {
-  require are_passes(rows, way)
-    and is_unbroken(rows, way, from)
-    and needle_after(rows, passes) == from
+proof fn only_retraces(holes: [List<Point>], passes: [Pass], way: [Pass], from: Point) {
+  require are_passes(holes, way)
+    and is_unbroken(holes, way, from)
+    and needle_after(holes, passes) == from
   require every pass in way { times_sewn(passes, pass.stroke) > 0 }
 
-  spec before = steps_for(rows, passes)
-  spec after = steps_for(rows, passes + way)
+  spec before = steps_for(holes, passes)
+  spec after = steps_for(holes, passes + way)
   claim before.is_prefix_of(after)
     and every i in before.size..after.size { after[i].move is :retrace }
-  claim needle_after(rows, passes + way) == stop_of(rows, way, from)
+  claim needle_after(holes, passes + way) == stop_of(holes, way, from)
 
   if way.last() is some(last) {
     earlier = way[..way.size - 1]
-    only_retraces(rows, passes, earlier, from)
+    only_retraces(holes, passes, earlier, from)
   }
 }
 
 // Only one of them goes back.
 pub proof fn adds_way(
-  rows: [List<Point>],
+  holes: [List<Point>],
   after: [Pass],
   before: [Pass],
   way: [Pass],
   home: Point,
   stop: Point,
 ) {
-  require are_alike(rows, after, before)
-    and is_sewing(rows, after, before, home, stop)
+  require are_alike(holes, after, before)
+    and is_sewing(holes, after, before, home, stop)
     and stop != home
-  require are_passes(rows, way)
-    and is_unbroken(rows, way, stop)
-    and stop_of(rows, way, stop) == home
+  require are_passes(holes, way)
+    and is_unbroken(holes, way, stop)
+    and stop_of(holes, way, stop) == home
   require every pass in way { times_sewn(after, pass.stroke) > 0 }
-  claim are_alike(rows, after + way, before) and needle_after(rows, after + way) == home
+  claim are_alike(holes, after + way, before) and needle_after(holes, after + way) == home
 
-  only_retraces(rows, after, way, stop)
-  steps = steps_for(rows, after)
-  added = steps_for(rows, after + way)[steps.size..]
-  prove steps_for(rows, after + way) == steps + added
+  only_retraces(holes, after, way, stop)
+  steps = steps_for(holes, after)
+  added = steps_for(holes, after + way)[steps.size..]
+  prove steps_for(holes, after + way) == steps + added
 }

@@ -18,62 +18,62 @@ pub fn with_ways_back(plan: Plan, find_way: fn([Pass], Set<Size>) -> List<Pass>)
   claim only_goes_back(result.steps, plan.steps)
   claim jumps(result.steps) == jumps(plan.steps)
 
-  rows = plan.holes
+  holes = plan.holes
   times = plan.times_each()
   var passes = List<Pass>(), first = 0, spare = Set<Size>()
   for i, pass in plan.passes {
-    invariant 0 <= first <= i and are_passes(rows, passes)
-    invariant are_alike(rows, passes, plan.passes[..i])
+    invariant 0 <= first <= i and are_passes(holes, passes)
+    invariant are_alike(holes, passes, plan.passes[..i])
 
     // Within a thread both plans are at the same hole, and between threads both have to jump.
     invariant if first < i {
       i < plan.passes.size
         and is_sewing(
-          rows,
+          holes,
           passes,
           plan.passes[..i],
-          first_hole(rows, plan.passes[first]),
-          first_hole(rows, plan.passes[i]),
+          first_hole(holes, plan.passes[first]),
+          first_hole(holes, plan.passes[i]),
         )
     }
 
     invariant if first == i and i < plan.passes.size {
-      needle_after(rows, passes) != first_hole(rows, plan.passes[i])
-        and needle_after(rows, plan.passes[..i]) != first_hole(rows, plan.passes[i])
+      needle_after(holes, passes) != first_hole(holes, plan.passes[i])
+        and needle_after(holes, plan.passes[..i]) != first_hole(holes, plan.passes[i])
     }
 
     // A way back only adds a second pass to a stroke that would have had one.
-    invariant every stroke in 0..rows.size {
+    invariant every stroke in 0..holes.size {
       times_sewn(passes, stroke) == times_sewn(plan.passes[..i], stroke)
         or (times_sewn(passes, stroke) == 2
           and times_sewn(plan.passes[..i], stroke) == times[stroke] == 1)
     }
 
     invariant every stroke in spare {
-      stroke < rows.size
+      stroke < holes.size
         and times_sewn(passes, stroke) == times_sewn(plan.passes[..i], stroke) == times[stroke] == 1
     }
 
     prove plan.passes[..i + 1] == plan.passes[..i] + [pass]
     prove times_sewn(plan.passes[..i + 1], pass.stroke) <= times_sewn(plan.passes, pass.stroke)
     proof threads.adds_pass(
-      rows,
+      holes,
       passes,
       plan.passes[..i],
       pass,
-      first_hole(rows, plan.passes[first]),
+      first_hole(holes, plan.passes[first]),
     )
     passes.push(pass)
     if times[pass.stroke] == 1 { spare.add(pass.stroke) }
-    (home, stop) = (first_hole(rows, plan.passes[first]), last_hole(rows, pass))
-    next = plan.passes.get(i + 1).map(it => first_hole(rows, it))
+    (home, stop) = (first_hole(holes, plan.passes[first]), last_hole(holes, pass))
+    next = plan.passes.get(i + 1).map(it => first_hole(holes, it))
     if next == stop { continue }
 
     // With no jump from its home to the next thread's, the two would become one.
     if stop != home and next != home {
       way = find_way(plan.passes[first..=i], spare)
-      if is_spare(way, spare) and leads(rows, way, stop, home) {
-        proof threads.adds_way(rows, passes, plan.passes[..i + 1], way, home, stop)
+      if is_spare(way, spare) and leads(holes, way, stop, home) {
+        proof threads.adds_way(holes, passes, plan.passes[..i + 1], way, home, stop)
         passes.extend(way)
       }
     }
@@ -82,7 +82,7 @@ pub fn with_ways_back(plan: Plan, find_way: fn([Pass], Set<Size>) -> List<Pass>)
   }
 
   prove plan.passes[..plan.passes.size] == plan.passes
-  prove sews_each_once_or_twice(passes, rows.size)
+  prove sews_each_once_or_twice(passes, holes.size)
   plan.resewn(passes)
 }
 
@@ -112,15 +112,15 @@ fn is_spare(way: [Pass], spare: Set<Size>) -> Bool {
 }
 
 // Whether it needs no jump to get from one hole to the other.
-fn leads(rows: [List<Point>], way: [Pass], from: Point, to: Point) -> Bool {
+fn leads(holes: [List<Point>], way: [Pass], from: Point, to: Point) -> Bool {
   claim if result {
-    is_unbroken(rows, way, from) and to == stop_of(rows, way, from)
+    is_unbroken(holes, way, from) and to == stop_of(holes, way, from)
   }
 
   var needle = from
   for pass in way {
-    if first_hole(rows, pass) != needle { return false }
-    needle = last_hole(rows, pass)
+    if first_hole(holes, pass) != needle { return false }
+    needle = last_hole(holes, pass)
   }
 
   needle == to

@@ -35,7 +35,7 @@ type Winners = Map<Text, Declaration>
 
 // A selector is read if it's `*`, `:root`, a tag, a class or an id, or a tag with one class or id.
 // That's what drawing programs write.
-pub type Sheet {
+pub type StyleSheet {
   by_selector: Map<Text, Winners> = Map(),
   // Whether some other rule sets a wanted property, so that any shape may have more than it seems.
   pub readonly has_unread_rules: Bool = false,
@@ -45,25 +45,25 @@ pub type Sheet {
   pub readonly has_unread_colors: Bool = false,
 }
 
-pub fn Sheet.new(source: Str) -> Sheet {
+pub fn StyleSheet.new(source: Str) -> StyleSheet {
   css = strip_comments(source)
-  var sheet = Sheet {}, rest: Str = css
+  var style_sheet = StyleSheet {}, rest: Str = css
   while cut_outside(rest, "\{") is (head, some(opened)) {
     (body, after) = cut_outside(opened, "}")
 
     // A statement such as @charset ends with a semicolon, and has no body.
     selectors = split_outside(head, ";").last() else ""
     for selector in split_outside(selectors, ",") {
-      sheet.add(selector, body, css.size - rest.size)
+      style_sheet.add(selector, body, css.size - rest.size)
     }
 
     rest = after else break
   }
 
-  sheet
+  style_sheet
 }
 
-fn Sheet.add(edit self, selector: Str, body: Str, position: Int) {
+fn StyleSheet.add(edit self, selector: Str, body: Str, position: Int) {
   key = simple(selector) else {
     if wanted.any(name => body.contains(name)) { @has_unread_rules = true }
     if body.contains("transform") { @has_unread_moves = true }
@@ -88,7 +88,7 @@ fn simple(selector: Str) -> Text? {
   if name_size(name) == name.size { tag.lower_ascii() + rest } else { none }
 }
 
-pub fn Sheet.properties_of(self, tag: Tag, is_root: Bool) -> Properties {
+pub fn StyleSheet.properties_of(self, tag: Tag, is_root: Bool) -> Properties {
   var winners: Winners = Map()
   for (name, value) in tag.attributes {
     // As an attribute, a transform is written another way, which transform.stet reads.
@@ -108,9 +108,9 @@ pub fn Sheet.properties_of(self, tag: Tag, is_root: Bool) -> Properties {
 }
 
 fn selectors_for(tag: Tag) -> List<Text> {
-  var marks: List<Text> = (tag.get("class") else "").words().list().map(name => ".{name}")
-  if tag.get("id") is some(id) { marks.push("#{id}") }
-  ["*", copy tag.name] + marks + marks.map(mark => tag.name + mark)
+  var suffixes: List<Text> = (tag.get("class") else "").words().list().map(name => ".{name}")
+  if tag.get("id") is some(id) { suffixes.push("#{id}") }
+  ["*", copy tag.name] + suffixes + suffixes.map(suffix => tag.name + suffix)
 }
 
 fn declarations_in(body: Str, specificity_of_rule: Int, position: Int) -> List<Declaration> {

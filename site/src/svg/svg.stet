@@ -4,7 +4,7 @@ import html { Tag }
 import vectors { vec2 }
 import ../geometry/outline { Outline, without_pauses }
 import ../geometry/vector { Vector }
-import ./cascade { Properties, Sheet }
+import ./cascade { Properties, StyleSheet }
 import ./entities { Expansion, expanded }
 import ./page { meets_page, page_of }
 import ./paint { Servers, Sight, most_seen }
@@ -31,7 +31,7 @@ pub data TooDetailed {}
 pub data LineArt {
   outlines: List<Outline> = [],
   // Whether it also has text or photographs, which aren't lines.
-  has_more: Bool = false,
+  has_text_or_pictures: Bool = false,
   // Whether a rectangle was left out because it only colors the page.
   has_backdrop: Bool = false,
   // Whether a shape was left out because it's off the page.
@@ -59,7 +59,7 @@ type Document {
 data Context { place: Transform, room: Vector, style: Style, variables: Variables }
 
 // A background would fill `shown`. There's no `page` if the file doesn't say how large it is.
-type Tracer { shown: Frame, page: Frame?, servers: Servers, art: LineArt, work: Int = 0 }
+type Walk { shown: Frame, page: Frame?, servers: Servers, art: LineArt, work: Int = 0 }
 
 // The outlines are in the units of the file's own viewBox.
 pub fn read_svg(source: Str) -> LineArt fails TooDetailed {
@@ -72,7 +72,7 @@ pub fn read_svg(source: Str) -> LineArt fails TooDetailed {
   // The art will be scaled and centered anyway, so all that matters of its size is any stretching.
   fit = fitting(tag, Frame { corner: Vector.zero(), size })
   stretch = if fit.down.y > 0.0 and fit.across.x > 0.0 { fit.down.y / fit.across.x } else { 1.0 }
-  var tracer = Tracer {
+  var walk = Walk {
     shown,
     page: page_of(tag),
     servers: document.servers() catch TooDeep { .. } { fail TooDetailed {} },
@@ -81,11 +81,11 @@ pub fn read_svg(source: Str) -> LineArt fails TooDetailed {
 
   style = Style { may_be_moved: document.has_unread_moves }
   context = Context { place: Transform {}, room: shown.size, style, variables: Variables() }
-  tracer.trace(document, root, context) catch TooDeep { .. } { fail TooDetailed {} }
+  walk.visit(document, root, context) catch TooDeep { .. } { fail TooDetailed {} }
 
   // The outermost transform moves the page along with its contents, so it comes last.
   place = Transform { down: vec2(0.0, stretch) }.after(transform_of(tag))
-  LineArt { ..tracer.art, outlines: placed(tracer.art.outlines, place) }
+  LineArt { ..walk.art, outlines: placed(walk.art.outlines, place) }
 }
 
 fn transform_of(tag: Tag) -> Transform { read_transform(tag.get("transform") else "") }
@@ -119,15 +119,15 @@ fn parse(file: Str) -> Document {
     }
   }
 
-  sheet = Sheet(css)
+  style_sheet = StyleSheet(css)
   for number, edit element in document.elements {
-    element.own = sheet.properties_of(element.tag, is_root: number == document.root)
+    element.own = style_sheet.properties_of(element.tag, is_root: number == document.root)
   }
 
-  document.has_unread_rules = sheet.has_unread_rules
-  document.has_unread_moves = sheet.has_unread_moves
+  document.has_unread_rules = style_sheet.has_unread_rules
+  document.has_unread_moves = style_sheet.has_unread_moves
   document.has_unread_references =
-    not is_whole or (sheet.has_unread_colors and refers_to_colors(source))
+    not is_whole or (style_sheet.has_unread_colors and refers_to_colors(source))
   document
 }
 
@@ -172,7 +172,7 @@ fn Document.sight_of_stops(self, gradient: Size) -> Sight? {
 }
 
 // `user` is the <use> that's drawing this element, if any.
-fn Tracer.trace(edit self, document: Document, number: Size, outer: Context, user: read Tag? = none)
+fn Walk.visit(edit self, document: Document, number: Size, outer: Context, user: read Tag? = none)
     fails TooDetailed | TooDeep {
   max_depth 100
 
@@ -187,17 +187,17 @@ fn Tracer.trace(edit self, document: Document, number: Size, outer: Context, use
   match tag.name {
     "svg" | "symbol" if number != document.root => {
       inside = inner.inside(tag, user) else return
-      for child in children { @trace(document, child, inside) }
+      for child in children { @visit(document, child, inside) }
     }
-    "svg" | "g" | "a" => for child in children { @trace(document, child, inner) }
+    "svg" | "g" | "a" => for child in children { @visit(document, child, inner) }
     "switch" => if children.first_where(it => can_show(document.elements[it].tag)) is some(child) {
-      @trace(document, child, inner)
+      @visit(document, child, inner)
     }
     "use" => if document.used_by(tag) is some(used) {
       at = pair(tag, "x", "y", inner.room)
-      @trace(document, used, Context { ..inner, place: place.after(shift(at.x, at.y)) }, user: tag)
+      @visit(document, used, Context { ..inner, place: place.after(shift(at.x, at.y)) }, user: tag)
     }
-    else => if inner.style.is_visible { @draw(document, tag, inner) }
+    else => if inner.style.is_visible { @visit_shape(document, tag, inner) }
   }
 }
 
@@ -210,8 +210,8 @@ fn Context.inside(self, tag: Tag, user: read Tag?) -> Context? {
   Context { ..self, place: @place.after(fitting(tag, frame)), room: view_of(tag, size).size }
 }
 
-fn Tracer.draw(edit self, document: Document, tag: Tag, context: Context) {
-  if tag.name is "text" | "image" { @art.has_more = true }
+fn Walk.visit_shape(edit self, document: Document, tag: Tag, context: Context) {
+  if tag.name is "text" | "image" { @art.has_text_or_pictures = true }
 
   (fill, stroke) = (context.style.fill_sight(@servers), context.style.stroke_sight(@servers))
   may_be_stroked = stroke is not :clear or document.has_unread_rules
@@ -238,12 +238,12 @@ fn Tracer.draw(edit self, document: Document, tag: Tag, context: Context) {
   }
 }
 
-fn Tracer.is_off_page(self, outlines: [Outline], slack: Vector) -> Bool {
+fn Walk.is_off_page(self, outlines: [Outline], slack: Vector) -> Bool {
   @page is some(page) and not outlines.any(outline => meets_page(outline, page, slack))
 }
 
 // A <rect> may have round corners, but any other shape has to fill the page.
-fn Tracer.is_backdrop(self, outline: Outline, is_rect: Bool) -> Bool {
+fn Walk.is_backdrop(self, outline: Outline, is_rect: Bool) -> Bool {
   var low = outline[0], high = outline[0], area = 0.0
   for i in 1..outline.size {
     (low, high) = (low.min(outline[i]), high.max(outline[i]))
@@ -255,7 +255,7 @@ fn Tracer.is_backdrop(self, outline: Outline, is_rect: Bool) -> Bool {
   is_filled and off < @shown.size.length() / 50.0
 }
 
-fn Tracer.spend(edit self, work: Int) {
+fn Walk.spend(edit self, work: Int) {
   @work += work
   if @work > most_work { fail TooDetailed {} }
 }

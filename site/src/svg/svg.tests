@@ -296,7 +296,7 @@ test "each shape that's drawn gives its outline, whatever it's inside" (
 }
 
 test "text is noticed, though it can't be sewn" {
-  expect read_svg("<svg><text>Hello</text></svg>") == LineArt { has_more: true }
+  expect read_svg("<svg><text>Hello</text></svg>") == LineArt { has_text_or_pictures: true }
   expect read_svg("Hello") == LineArt {}
 }
 

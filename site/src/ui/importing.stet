@@ -57,7 +57,7 @@ fn use_svg(source: Str) {
   }
 
   use_outlines(art.outlines)
-  if art.has_more {
+  if art.has_text_or_pictures {
     toasts.show("Its text and embedded pictures were left out.", kind: :warning)
   }
 

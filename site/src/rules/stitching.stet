@@ -1,4 +1,4 @@
-// What it means for a row of needle holes to sew a stroke. These are for the claims, and never run.
+// What it means for needle holes to sew a stroke. These are for the claims, and never run.
 import ../geometry/point { Point, distance, is_on_line, is_part_way, is_within }
 import ../geometry/stroke { Stroke }
 
@@ -23,7 +23,7 @@ pub spec fn follows(holes: [Point], stroke: Stroke, longest: Int) -> Bool {
     })
 }
 
-// Where a stroke doubles back, two places in a row may be one hole.
+// Where a stroke doubles back, two neighboring places may be one hole.
 pub spec fn once_each(places: [Point]) -> [Point] {
   last = places.last() else return []
   before = once_each(places[..places.size - 1])

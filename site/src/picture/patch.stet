@@ -1,4 +1,4 @@
-// Measures a mark in a picture, which is a patch of ink that touches no other. Lengths and places
+// Measures a patch, which is ink in a picture that touches no other ink. Lengths and places
 // are in cells, which are the pixels of the small picture.
 import vectors { vec2 }
 import ../geometry/outline { Outline, turn_of }
@@ -7,11 +7,11 @@ import ./shades { Shades }
 
 const speck_length = 8.0
 
-// A solid mark is taken to be straight if it's no longer than a speck and this many of its widths.
+// A solid patch is taken to be straight if it's no longer than a speck and this many of its widths.
 const bar_widths = 4.0
 
 // Its `lines` are what thinning leaves of it.
-pub data Mark { cells: List<(Int, Int)>, lines: List<Outline> = [] }
+pub data Patch { cells: List<(Int, Int)>, lines: List<Outline> = [] }
 
 // Where a line stops, and the way that it was going. `length` and `width` are the line's.
 pub data End { place: Vector, heading: Vector, length: F64, width: F64 }
@@ -27,16 +27,16 @@ pub fn Bar.ends(self) -> List<End> {
   })
 }
 
-fn Mark.roughly(self) -> Bar { bar_like(@cells.map(cell => (middle_of(cell), 1.0))) }
+fn Patch.roughly(self) -> Bar { bar_like(@cells.map(cell => (middle_of(cell), 1.0))) }
 
 // Whether it's short, or thins to something that is.
-pub fn Mark.is_speck(self) -> Bool {
+pub fn Patch.is_speck(self) -> Bool {
   F64(@lines.sum(line => line.size - 1)) < speck_length or @roughly().length < speck_length
 }
 
-// Thinning leaves too little of a short, straight mark to show its size or its direction, so one is
-// measured in the full picture. It's none for any other mark.
-pub fn Mark.as_bar(self, small: Shades, full: Shades) -> Bar? {
+// Thinning leaves too little of a short, straight patch to show its size or its direction, so one
+// is measured in the full picture. It's none for any other patch.
+pub fn Patch.as_bar(self, small: Shades, full: Shades) -> Bar? {
   rough = @roughly()
   is_solid = F64(@cells.size) >= 0.8 * rough.length * rough.width
   if rough.length > speck_length + if is_solid { bar_widths * rough.width } else { 0.0 } {
@@ -70,9 +70,9 @@ pub fn Mark.as_bar(self, small: Shades, full: Shades) -> Bar? {
   }
 }
 
-// The loose ends of a mark that's long, bent or branched. Thinning has worn half of its width off
+// The loose ends of a patch that's long, bent or branched. Thinning has worn half of its width off
 // each. A branch may be the stub of a dash that crosses it, so it counts as up to `stub` longer.
-pub fn Mark.loose_ends(self, stub: F64) -> List<End> {
+pub fn Patch.loose_ends(self, stub: F64) -> List<End> {
   total = @lines.sum(length_of)
   width = F64(@cells.size) / max(total, 1.0)
 
@@ -94,7 +94,7 @@ pub fn Mark.loose_ends(self, stub: F64) -> List<End> {
 }
 
 // Its center, and how far it reaches from there.
-pub fn Mark.circle_round(self) -> (Vector, F64) {
+pub fn Patch.circle_round(self) -> (Vector, F64) {
   center = @roughly().center
   (center, (@cells.map(cell => (middle_of(cell) - center).length()).max() else 0.0) + 0.5)
 }
