@@ -5,7 +5,7 @@ import ../geometry/outline { Outline }
 import ../geometry/segment { Segment }
 import ../geometry/vector { Vector, nearest_point }
 import ./patch { End, Patch }
-import ./shades { Shades }
+import ./picture { Picture }
 
 // A long patch is at least this share of the picture's longer side, and this many times its width.
 const least_share = 1.0 / 200.0
@@ -26,10 +26,10 @@ data Link { end: Size, other: Size }
 
 // The lines to draw for each patch in place of its own, or none if it keeps those. Dust gets no
 // lines, and a short dash gets one from end to end.
-pub fn redrawn(patches: [Patch], small: Shades, full: Shades) -> List<List<Outline>?> {
-  side = F64(max(small.width, small.height))
-  slack = cell_error + pixel_error * side / F64(max(full.width, full.height))
-  bars = patches.map(patch => patch.as_bar(small, full))
+pub fn redrawn(patches: [Patch], picture: Picture) -> List<List<Outline>?> {
+  side = F64(picture.small.longer_side())
+  slack = cell_error + pixel_error * side / F64(picture.full.longer_side())
+  bars = patches.map(patch => patch.as_bar(picture))
   var ends = Ends { grid: Grid([]) }
   for number, patch in patches {
     for end in bars[number]?.ends() else patch.loose_ends(stub: side / 16.0) {

@@ -2,7 +2,8 @@
 // of which 1/200 is 4.5, and the picture is drawn at `scale` times that size.
 import vectors { vec2 }
 import ../geometry/outline { turn_of }
-import ./picture { trace_picture }
+import ./shades { Shades }
+import ./tracing { trace_picture }
 
 const width = 900
 const height = 80
@@ -20,7 +21,7 @@ fn Bar.distance_to(self, place: Vector) -> F64 {
 }
 
 fn traced(bars: [Bar], scale: Int, ink: Int = 0) -> List<Outline> {
-  var full = List.filled(width * height * scale * scale, u8(255))
+  var levels = List.filled(width * height * scale * scale, u8(255))
   for bar in bars {
     (middle, reach) = (bar.center * F64(scale), (bar.length + bar.width) / 2.0 * F64(scale))
     for y in (middle.y - reach).to_int_clamped(0)..(middle.y + reach).to_int_clamped(
@@ -33,20 +34,20 @@ fn traced(bars: [Bar], scale: Int, ink: Int = 0) -> List<Outline> {
       ) {
         outside = bar.distance_to((vec2(F64(x), F64(y)) + 0.5) / F64(scale)) * F64(scale)
         level = 255.0 - F64(255 - ink) * (0.5 - outside).clamp(0.0, 1.0)
-        edit pixel = full[y * width * scale + x]
+        edit pixel = levels[y * width * scale + x]
         pixel = min(pixel, u8(level.round().to_int_clamped(0, 255)))
       }
     }
   }
 
   var totals = List.filled(width * height, 0)
-  for at, level in full {
+  for at, level in levels {
     totals[at / (width * scale) / scale * width + at % (width * scale) / scale] += level
   }
 
   small = Shades { width, height, levels: totals.map(total => u8(total / (scale * scale))) }
-  lines =
-    trace_picture(small, Shades { width: width * scale, height: height * scale, levels: full })
+  full = Shades { width: width * scale, height: height * scale, levels }
+  lines = trace_picture(Picture { small, full })
 
   // The tracer counts from the middle of a pixel in its border.
   lines.map(line => line.map(point => point - 0.5))

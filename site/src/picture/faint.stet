@@ -1,7 +1,7 @@
 // Finds the thin, faint lines that blend into the paper when a picture is shrunk for tracing. The
-// small picture says how bright the paper is, and the full one says whether a line is on it. A cell
-// is a pixel of the small one, and a spot is two pixels each way of the full one, which is as thin
-// as a line gets.
+// small picture says how bright the paper is, and the full one says whether a line is on it. A spot
+// is two pixels each way of the full one, which is as thin as a line gets.
+import ./picture { Block, Cell, Picture }
 import ./shades { Shades, grain }
 
 // A spot on a line is this many hundredths as bright as its ground, or darker. That's more than a
@@ -11,29 +11,28 @@ const line_brightness = 78
 // Grain is measured apart for each band of this many levels, since it varies with the light.
 const band = 32
 
-// Returns the cells that have a line in them, each as its place in the small picture's levels.
-pub fn faint_cells(small: Shades, full: Shades) -> List<Int> {
+// The cells that have a line in them.
+pub fn faint_cells(picture: Picture) -> List<Cell> {
+  Picture { small, full } = picture
   grounds = grounds_of(small)
-  depths = least_depths(small, full, grounds)
-  var counts = List.filled(grounds.size, 0), cells = List<Int>()
-  for cell, ground in grounds {
+  depths = least_depths(picture, grounds)
+  var counts = List.filled(grounds.size, 0), found = List<Int>()
+  for index, ground in grounds {
     limit = min(4 * ground * line_brightness / 100, 4 * ground - depths[ground / band])
-    (column, row) = (cell % small.width, cell / small.width)
-    (left, right) = (column * full.width / small.width, (column + 1) * full.width / small.width)
-    (top, bottom) = (row * full.height / small.height, (row + 1) * full.height / small.height)
+    Block { left, top, right, bottom } = picture.block_under(small.pixel_at(index))
     for y in max(top, 1)..min(bottom, full.height - 1) {
       for x in max(left, 1)..min(right, full.width - 1) {
         if 4 * full.at(x, y) >= limit { continue }
-        if min(spot_at(full, x, y), spot_at(full, x - 1, y - 1)) < limit { counts[cell] += 1 }
+        if min(spot_at(full, x, y), spot_at(full, x - 1, y - 1)) < limit { counts[index] += 1 }
       }
     }
 
-    if counts[cell] > 0 { cells.push(cell) }
+    if counts[index] > 0 { found.push(index) }
   }
 
   // A line runs on into the next cells, and a speck doesn't.
-  least = 2 * max(full.width, full.height) / max(small.width, small.height)
-  cells.filter(cell => total_round(counts, cell, small.width) >= least)
+  least = 2 * full.longer_side() / small.longer_side()
+  found.filter(it => total_round(counts, it, small.width) >= least).map(it => small.pixel_at(it))
 }
 
 // The total of a spot's four levels.
@@ -66,22 +65,22 @@ fn grounds_of(small: Shades) -> List<Int> {
 
 // How much darker than its ground a spot has to be, in each band, not to be grain. Shrinking hasn't
 // smoothed it here, so it's five times the usual difference between one spot and the next.
-fn least_depths(small: Shades, full: Shades, grounds: [Int]) -> List<Int> {
+fn least_depths(picture: Picture, grounds: [Int]) -> List<Int> {
+  Picture { small, full } = picture
   var differences = List.filled(256 / band, List<Int>())
-  for cell in 0..grounds.size by 7 {
-    x = cell % small.width * full.width / small.width
-    y = cell / small.width * full.height / small.height
+  for index in 0..grounds.size by 7 {
+    Block { left: x, top: y, .. } = picture.block_under(small.pixel_at(index))
     if x + 3 < full.width and y + 1 < full.height {
-      differences[grounds[cell] / band].push((spot_at(full, x, y) - spot_at(full, x + 2, y)).abs())
+      differences[grounds[index] / band].push((spot_at(full, x, y) - spot_at(full, x + 2, y)).abs())
     }
   }
 
   differences.map(all => max(4 * grain, 5 * (all.sorted().get(all.size / 2) else 0)))
 }
 
-fn total_round(counts: [Int], cell: Int, width: Int) -> Int {
+fn total_round(counts: [Int], index: Int, width: Int) -> Int {
   var total = 0
-  for middle in [cell - width, cell, cell + width] {
+  for middle in [index - width, index, index + width] {
     for at in max(middle - 1, 0)..min(middle + 2, counts.size) { total += counts[at] }
   }
 

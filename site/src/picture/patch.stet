@@ -1,8 +1,8 @@
-// Measures a patch, which is ink in a picture that touches no other ink. Lengths and places
-// are in cells, which are the pixels of the small picture.
-import vectors { vec2 }
+// Measures a patch, which is ink in a picture that touches no other ink. Lengths and places are in
+// cells.
 import ../geometry/outline { Outline, turn_of }
 import ../geometry/vector { Vector }
+import ./picture { Block, Cell, Picture, middle_of }
 import ./shades { Shades }
 
 const speck_length = 8.0
@@ -11,7 +11,7 @@ const speck_length = 8.0
 const bar_widths = 4.0
 
 // Its `lines` are what thinning leaves of it.
-pub data Patch { cells: List<(Int, Int)>, lines: List<Outline> = [] }
+pub data Patch { cells: List<Cell>, lines: List<Outline> = [] }
 
 // Where a line stops, and the way that it was going. `length` and `width` are the line's.
 pub data End { place: Vector, heading: Vector, length: F64, width: F64 }
@@ -36,18 +36,19 @@ pub fn Patch.is_speck(self) -> Bool {
 
 // Thinning leaves too little of a short, straight patch to show its size or its direction, so one
 // is measured in the full picture. It's none for any other patch.
-pub fn Patch.as_bar(self, small: Shades, full: Shades) -> Bar? {
+pub fn Patch.as_bar(self, picture: Picture) -> Bar? {
   rough = @roughly()
   is_solid = F64(@cells.size) >= 0.8 * rough.length * rough.width
   if rough.length > speck_length + if is_solid { bar_widths * rough.width } else { 0.0 } {
     return none
   }
 
-  pixels = @cells.flat_map(cell => pixels_in(cell, small, full))
+  Picture { small, full } = picture
+  pixels = @cells.flat_map(cell => pixels_in(picture.block_under(cell)))
   ink = try pixels.map(((x, y)) => full.at(x, y)).min()
   paper = try @cells.map(cell => brightest_round(cell, small)).max()
   if ink >= paper { return none }
-  zoom = vec2(F64(full.width) / F64(small.width), F64(full.height) / F64(small.height))
+  zoom = picture.zoom()
   Bar { center, along, .. } =
     bar_like(pixels.map(((x, y)) => (middle_of((x, y)) / zoom, F64(max(paper - full.at(x, y), 0)))))
 
@@ -78,7 +79,7 @@ pub fn Patch.loose_ends(self, stub: F64) -> List<End> {
 
   // A square end may thin to a fork, whose prongs point at its corners.
   lines = @lines.filter(line => length_of(line) > width)
-  var counts = Map<(Int, Int), Int>(), ends = List<End>()
+  var counts = Map<Cell, Int>(), ends = List<End>()
   for line in lines {
     for tip in [line[0], line[line.size - 1]] { counts.get_or_insert(cell_of(tip), 0) += 1 }
   }
@@ -102,8 +103,6 @@ pub fn Patch.circle_round(self) -> (Vector, F64) {
 fn length_of(line: Outline) -> F64 {
   List.filled_by(line.size - 1, i => (line[i + 1] - line[i]).length()).sum()
 }
-
-fn middle_of(pixel: (Int, Int)) -> Vector { vec2(F64(pixel.0), F64(pixel.1)) + 0.5 }
 
 fn cell_of(place: Vector) -> (Int, Int) {
   (place.x.floor().to_int_clamped(), place.y.floor().to_int_clamped())
@@ -142,20 +141,17 @@ fn spread(offsets: [Vector], way: Vector) -> F64 {
   (12.0 * offsets.sum(it => it.dot(way) * it.dot(way)) + 1.0).sqrt()
 }
 
-fn pixels_in(cell: (Int, Int), small: Shades, full: Shades) -> List<(Int, Int)> {
-  (column, row) = cell
+fn pixels_in(block: Block) -> List<(Int, Int)> {
   var pixels = List<(Int, Int)>()
-  for y in row * full.height / small.height..(row + 1) * full.height / small.height {
-    for x in column * full.width / small.width..(column + 1) * full.width / small.width {
-      pixels.push((x, y))
-    }
+  for y in block.top..block.bottom {
+    for x in block.left..block.right { pixels.push((x, y)) }
   }
 
   pixels
 }
 
 // It looks two cells out, since the next one may be partly inked.
-fn brightest_round(cell: (Int, Int), small: Shades) -> Int {
+fn brightest_round(cell: Cell, small: Shades) -> Int {
   var brightest = 0
   for y in cell.1 - 2..=cell.1 + 2 {
     for x in cell.0 - 2..=cell.0 + 2 { brightest = max(brightest, nearest_level(small, x, y)) }
@@ -165,18 +161,18 @@ fn brightest_round(cell: (Int, Int), small: Shades) -> Int {
 }
 
 // It's blended from the four pixels round the place.
-fn level_at(picture: Shades, place: Vector) -> F64 {
+fn level_at(shades: Shades, place: Vector) -> F64 {
   (x, y) = cell_of(place - 0.5)
   share = place - middle_of((x, y))
-  above = blend(F64(nearest_level(picture, x, y)), F64(nearest_level(picture, x + 1, y)), share.x)
+  above = blend(F64(nearest_level(shades, x, y)), F64(nearest_level(shades, x + 1, y)), share.x)
   below =
-    blend(F64(nearest_level(picture, x, y + 1)), F64(nearest_level(picture, x + 1, y + 1)), share.x)
+    blend(F64(nearest_level(shades, x, y + 1)), F64(nearest_level(shades, x + 1, y + 1)), share.x)
   blend(above, below, share.y)
 }
 
 fn blend(a: F64, b: F64, share: F64) -> F64 { a * (1.0 - share) + b * share }
 
 // Past its border, a picture is taken to go on as it was.
-fn nearest_level(picture: Shades, x: Int, y: Int) -> Int {
-  picture.at(x.clamp(0, picture.width - 1), y.clamp(0, picture.height - 1))
+fn nearest_level(shades: Shades, x: Int, y: Int) -> Int {
+  shades.at(x.clamp(0, shades.width - 1), y.clamp(0, shades.height - 1))
 }

@@ -2,8 +2,9 @@
 import browser
 import widgets/toasts
 import ../geometry/outline { Outline }
-import ../picture/picture { trace_picture }
+import ../picture/picture { Picture }
 import ../picture/shades { Shades }
+import ../picture/tracing { trace_picture }
 import ../sheet/sketch { Sketch, centered_on_sheet, strokes_of }
 import ../svg/svg { read_svg }
 import ./studio
@@ -76,7 +77,8 @@ fn use_svg(source: Str) {
 fn trace(bytes: [u8]) -> List<Outline> {
   bitmap = await window.create_image_bitmap(Blob([Uint8Array(bytes)]))
   full_size = max(bitmap.width, bitmap.height).clamp(tracing_size, searching_size)
-  trace_picture(shades_of(bitmap, tracing_size), shades_of(bitmap, full_size))
+  picture = Picture { small: shades_of(bitmap, tracing_size), full: shades_of(bitmap, full_size) }
+  trace_picture(picture)
 }
 
 fn shades_of(bitmap: ImageBitmap, size: Int) -> Shades {

@@ -15,7 +15,8 @@ fn painted(level_at: fn(Int, Int) -> Int) -> List<u8> {
 }
 
 fn traced(pixels: [u8]) -> List<Outline> {
-  trace_picture(Shades(pixels, size, size), Shades(pixels, size, size))
+  shades = Shades(pixels, size, size)
+  trace_picture(Picture { small: shades, full: shades })
 }
 
 fn is_on_ring(x: Int, y: Int, half_width: F64 = 3.0) -> Bool {
@@ -114,8 +115,9 @@ test "a faint line is found on paper that lies askew on a table, whichever is th
     }
   }
 
-  picture = Shades { width: 480, height: 480, levels }
-  expect has_the_ring(trace_picture(picture, picture).map(line => line.map(it => it - 180.0)))
+  shades = Shades { width: 480, height: 480, levels }
+  lines = trace_picture(Picture { small: shades, full: shades })
+  expect has_the_ring(lines.map(line => line.map(it => it - 180.0)))
 }
 
 test "a heavy line outweighs faint ruling that's on the other side of its ground" {
