@@ -24,9 +24,10 @@ data Ends { all: List<End> = [], owners: List<Size> = [], grid: Grid }
 // One of a patch's ends, and another patch that follows on from it.
 data Link { end: Size, other: Size }
 
-// The lines to draw for each patch in place of its own, or none if it keeps those. Dust gets no
-// lines, and a short dash gets one from end to end.
-pub fn redrawn(patches: [Patch], picture: Picture) -> List<List<Outline>?> {
+// What becomes of a patch's lines. A short dash is redrawn from end to end, and a blot as spokes.
+pub type Fate = kept | dust | redrawn(List<Outline>)
+
+pub fn fates_of(patches: [Patch], picture: Picture) -> List<Fate> {
   side = F64(picture.small.longer_side())
   slack = cell_error + pixel_error * side / F64(picture.full.longer_side())
   bars = patches.map(patch => patch.as_bar(picture))
@@ -44,10 +45,11 @@ pub fn redrawn(patches: [Patch], picture: Picture) -> List<List<Outline>?> {
     List.filled_by(patches.size, i => is_between[i] or links[i].any(it => is_between[it.other]))
   List.filled_by(patches.size, i => {
     if is_dash[i] {
-      return bars[i].map(bar => [bar.ends().map(end => end.place)])
+      bar = bars[i] else return Fate.kept
+      return Fate.redrawn([bar.ends().map(end => end.place)])
     }
 
-    if patches[i].is_speck() { ends.spokes(patches[i], is_dash) } else { none }
+    if patches[i].is_speck() { ends.fate_of_speck(patches[i], is_dash) } else { Fate.kept }
   })
 }
 
@@ -95,9 +97,10 @@ fn faces(a: End, b: End) -> Bool {
 fn are_opposed(a: End, b: End) -> Bool { a.heading.dot(b.heading) <= 0.25 }
 
 // Dashes that cross or turn can run together into a blot that looks like a speck. It's known by the
-// dashes that point at it from different sides, and is drawn as a spoke toward each.
-fn Ends.spokes(self, blot: Patch, is_dash: [Bool]) -> List<Outline> {
-  (center, radius) = blot.circle_round()
+// dashes that point at it from different sides, and is drawn as a spoke toward each. Any other
+// speck is dust.
+fn Ends.fate_of_speck(self, speck: Patch, is_dash: [Bool]) -> Fate {
+  (center, radius) = speck.circle_round()
   pointing = @within(3.0 * radius + 1.0, center)
     .filter(number => is_dash[@owners[number]])
     .map(number => @all[number])
@@ -106,6 +109,9 @@ fn Ends.spokes(self, blot: Patch, is_dash: [Bool]) -> List<Outline> {
       step.dot(end.heading) > 0.0 and step.cross(end.heading).abs() <= radius / 2.0
     })
 
-  if not pointing.any(end => are_opposed(end, pointing[0])) { return [] }
-  pointing.map(end => [center, center + (end.place - center).normalize_or_zero() * radius])
+  if not pointing.any(end => are_opposed(end, pointing[0])) { return :dust }
+  :redrawn(pointing.map(end => [
+    center,
+    center + (end.place - center).normalize_or_zero() * radius,
+  ]))
 }

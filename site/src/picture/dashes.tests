@@ -47,10 +47,7 @@ fn traced(bars: [Bar], scale: Int, ink: Int = 0) -> List<Outline> {
 
   small = Shades { width, height, levels: totals.map(total => u8(total / (scale * scale))) }
   full = Shades { width: width * scale, height: height * scale, levels }
-  lines = trace_picture(Picture { small, full })
-
-  // The tracer counts from the middle of a pixel in its border.
-  lines.map(line => line.map(point => point - 0.5))
+  trace_picture(Picture { small, full })
 }
 
 // Eleven copies of some bars that are given round the origin, each at another angle and offset.

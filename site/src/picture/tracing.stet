@@ -1,16 +1,11 @@
 // Finds the lines in a picture, such as a photograph of a pencil drawing. It gives one line down
 // the middle of each, where most tracers give one along each edge.
-import vectors { vec2 }
-import ../clean/weave { chains }
-import ../geometry/outline { Outline, moved, smoothed }
-import ../geometry/point { Point }
-import ../geometry/segment { Segment }
-import ../geometry/stroke { Stroke }
-import ../geometry/vector
-import ./dashes { redrawn }
+import ../geometry/outline { Outline, smoothed }
+import ./bitmap { Bitmap, Skeleton }
+import ./dashes { fates_of }
 import ./faint { faint_cells }
 import ./patch { Patch }
-import ./picture { Picture }
+import ./picture { Cell, Picture, middle_of }
 import ./shades { Shades, grain }
 
 // Ink is this many hundredths as bright as what's round it, or darker.
@@ -20,29 +15,32 @@ const ink_brightness = 80
 // lets pencil outweigh a table's edge, while a heavy line still outweighs ruling.
 const plain_difference = 128
 
-// Whether each pixel is ink, in rows. The pixels round the edge never are.
-type Bitmap { width: Int, height: Int, is_ink: List<Bool> }
-
 pub fn trace_picture(take picture: Picture) -> List<Outline> {
   if has_light_lines(picture.small) { picture.invert() }
   var bitmap = find_ink(picture.small)
-  for (x, y) in faint_cells(picture) { bitmap.ink(x, y) }
+  for cell in faint_cells(picture) { bitmap.ink(cell) }
   bitmap.fill_pinholes()
-  var (patches, patch_at) = bitmap.patches()
-  bitmap.thin()
-  lines = chains(bitmap.links())
-    .map(line => (patch_at[line.start().y * bitmap.width + line.start().x], outline_of(line)))
+  Skeleton { patches: inked, spines } = bitmap.thin()
 
-  // The bitmap counts from the middle of a pixel in its border, and a patch from the picture's
-  // corner.
-  for (patch, line) in lines { patches[patch].lines.push(line.map(point => point - 0.5)) }
-  others = redrawn(patches, picture)
-  lines.filter(((patch, _)) => others[patch] is none).map(((_, line)) => copy line)
-    + moved(others.flat_map(it => it else []), vec2(0.5, 0.5))
+  lines = spines.map(spine => line_through(spine.cells))
+  var patches = inked.map(cells => Patch { cells })
+  for i, spine in spines { patches[spine.patch].lines.push(lines[i]) }
+  fates = fates_of(patches, picture)
+
+  var traced = List<Outline>()
+  for i, spine in spines {
+    if fates[spine.patch] is :kept { traced.push(lines[i]) }
+  }
+
+  for fate in fates {
+    if fate is :redrawn(others) { traced.extend(others) }
+  }
+
+  traced
 }
 
-fn outline_of(line: Stroke) -> Outline {
-  var outline = line.points.map(vector.of)
+fn line_through(cells: [Cell]) -> Outline {
+  var outline = cells.map(middle_of)
   for _ in 0..6 { outline = smoothed(outline) }
   outline
 }
@@ -103,7 +101,7 @@ fn find_ink(shades: Shades) -> Bitmap {
       count = (right - left) * (bottom - top)
       level = shades.at(x, y)
       if level * count * 100 < total * ink_brightness and (level + grain) * count < total {
-        bitmap.ink(x, y)
+        bitmap.ink((x, y))
       }
     }
   }
@@ -121,118 +119,4 @@ fn running_sums(levels: [u8], width: Int, height: Int) -> List<List<Int>> {
   }
 
   sums
-}
-
-// It has room for a picture of this size, and a border.
-fn Bitmap.new(width: Int, height: Int) -> Bitmap {
-  Bitmap {
-    width: width + 2,
-    height: height + 2,
-    is_ink: List.filled((width + 2) * (height + 2), false),
-  }
-}
-
-fn Bitmap.ink(edit self, x: Int, y: Int) { @is_ink[(y + 1) * @width + x + 1] = true }
-
-fn Bitmap.inked(self) -> List<Int> {
-  var pixels = List<Int>()
-  for pixel, is_ink in @is_ink {
-    if is_ink { pixels.push(pixel) }
-  }
-
-  pixels
-}
-
-// The two kinds of ink can close round a pixel at a line's edge, which would be traced as a loop.
-fn Bitmap.fill_pinholes(edit self) {
-  for pixel in @width..@is_ink.size - @width {
-    if @is_ink[pixel - 1]
-        and @is_ink[pixel + 1]
-        and @is_ink[pixel - @width]
-        and @is_ink[pixel + @width] {
-      @is_ink[pixel] = true
-    }
-  }
-}
-
-// The separate patches of ink, and which of them each pixel is in, or -1.
-fn Bitmap.patches(self) -> (List<Patch>, List<Int>) {
-  var patches = List<Patch>(), patch_at = List.filled(@is_ink.size, -1)
-  for first in @inked() {
-    if patch_at[first] >= 0 { continue }
-    var waiting: List<Int> = [first], cells = List<(Int, Int)>()
-    patch_at[first] = patches.size
-    while waiting.pop() is some(pixel) {
-      cells.push((pixel % @width - 1, pixel / @width - 1))
-      for middle in [pixel - @width, pixel, pixel + @width] {
-        for next in middle - 1..=middle + 1 {
-          if not @is_ink[next] or patch_at[next] >= 0 { continue }
-          patch_at[next] = patches.size
-          waiting.push(next)
-        }
-      }
-    }
-
-    patches.push(Patch { cells })
-  }
-
-  (patches, patch_at)
-}
-
-// Peels ink away from each side in turn until the lines are one pixel wide, by Guo and Hall's
-// method.
-fn Bitmap.thin(edit self) {
-  var left = @inked()
-  loop {
-    before = left.size
-    for side in [1, -1] {
-      for pixel in left.filter(it => @can_peel(it, side)) { @is_ink[pixel] = false }
-      left.retain(pixel => @is_ink[pixel])
-    }
-
-    if left.size == before { return }
-  }
-}
-
-// A pixel can go if that neither breaks a line nor shortens one. With a `side` of -1, the picture
-// is looked at upside down.
-fn Bitmap.can_peel(self, pixel: Int, side: Int) -> Bool {
-  row = @width
-  ring =
-    [-row, 1 - row, 1, row + 1, row, row - 1, -1, -row - 1].map(it => @is_ink[pixel + it * side])
-  var branches = 0, pairs_after = 0, pairs_before = 0
-  for i in 0..8 by 2 {
-    if not ring[i] and (ring[i + 1] or ring[(i + 2) % 8]) { branches += 1 }
-    if ring[i] or ring[i + 1] { pairs_after += 1 }
-    if ring[i] or ring[(i + 7) % 8] { pairs_before += 1 }
-  }
-
-  is_sheltered = (ring[4] or ring[5] or not ring[7]) and ring[6]
-  branches == 1 and 2 <= min(pairs_after, pairs_before) <= 3 and not is_sheltered
-}
-
-// Joins each pixel to its neighbors. A diagonal is left out if there's a way round by a corner.
-fn Bitmap.links(self) -> List<Segment> {
-  var links = List<Segment>()
-  for pixel in @inked() {
-    below = pixel + @width
-    for next in [pixel + 1, below] {
-      if @is_ink[next] { links.push(@link(pixel, next)) }
-    }
-
-    for across in [-1, 1] {
-      if @is_ink[below + across] and not @is_ink[below] and not @is_ink[pixel + across] {
-        links.push(@link(pixel, below + across))
-      }
-    }
-  }
-
-  links
-}
-
-fn Bitmap.link(self, from: Int, to: Int) -> Segment {
-  Segment {
-    from: Point { x: from % @width, y: from / @width },
-    to: Point { x: to % @width, y: to / @width },
-  }
 }

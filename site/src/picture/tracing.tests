@@ -23,10 +23,10 @@ fn is_on_ring(x: Int, y: Int, half_width: F64 = 3.0) -> Bool {
   (F64(x - 60).hypot(F64(y - 60)) - 40.0).abs() <= half_width
 }
 
-// The bitmap has a border, which moves everything by a pixel.
+// Its center is the middle of pixel (60, 60).
 fn is_the_ring(outlines: [Outline]) -> Bool {
   [ring] = outlines else return false
-  ring[0] == ring[ring.size - 1] and ring.all(it => (it - 61.0).length().is_near(40.0, 1.5))
+  ring[0] == ring[ring.size - 1] and ring.all(it => (it - 60.5).length().is_near(40.0, 1.5))
 }
 
 test "a thick ring is one closed line down its middle, in dark ink or light" {
@@ -50,7 +50,7 @@ test "a T is three lines that meet" {
 
   lines = traced(pixels)
   ends = lines.flat_map(line => [line[0], line[line.size - 1]])
-  expect lines.size == 3 and ends.count(end => end.x.is_near(61.0, 2.0) and end.y < 26.0) == 3
+  expect lines.size == 3 and ends.count(end => end.x.is_near(60.5, 2.0) and end.y < 25.5) == 3
 }
 
 test "a blank or transparent picture has no lines" {
@@ -96,7 +96,7 @@ test "a crosshatch is traced along its lines and not between them, however far a
 
   points = traced(pixels).flat_map(line => line)
   is_on_line =
-    points.map(it => [it.x, it.y].any(at => at.floor_mod(F64(spacing)).is_near(4.0, 1.0)))
+    points.map(it => [it.x, it.y].any(at => at.floor_mod(F64(spacing)).is_near(3.5, 1.0)))
   expect points.size > 4 * size and not is_on_line.has(false)
 }
 
