@@ -2,6 +2,7 @@
 import html { Tag }
 import html/css_syntax { cut_outside, name_size, split_outside, strip_comments }
 import html/specificity
+import ./unread { Unread }
 
 // These say whether a shape is seen.
 const followed: List<Text> = [
@@ -37,12 +38,8 @@ type Winners = Map<Text, Declaration>
 // That's what drawing programs write.
 pub type StyleSheet {
   by_selector: Map<Text, Winners> = Map(),
-  // Whether some other rule sets a wanted property, so that any shape may have more than it seems.
-  pub readonly has_unread_rules: Bool = false,
-  // Whether such a rule sets a transform, so that any shape may not be where it seems.
-  pub readonly has_unread_moves: Bool = false,
-  // Whether one sets a color or a variable that a fill or a stroke might refer to.
-  pub readonly has_unread_colors: Bool = false,
+  // What the other rules may do.
+  pub readonly unread: Set<Unread> = Set(),
 }
 
 pub fn StyleSheet.new(source: Str) -> StyleSheet {
@@ -65,12 +62,9 @@ pub fn StyleSheet.new(source: Str) -> StyleSheet {
 
 fn StyleSheet.add(edit self, selector: Str, body: Str, position: Int) {
   key = simple(selector) else {
-    if wanted.any(name => body.contains(name)) { @has_unread_rules = true }
-    if body.contains("transform") { @has_unread_moves = true }
-    if body.contains("--") or indirect.any(name => body.contains(name)) {
-      @has_unread_colors = true
-    }
-
+    if wanted.any(name => body.contains(name)) { @unread.add(:paint) }
+    if body.contains("transform") { @unread.add(:movement) }
+    if body.contains("--") or indirect.any(name => body.contains(name)) { @unread.add(:color) }
     return
   }
 

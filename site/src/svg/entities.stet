@@ -1,5 +1,6 @@
 // Writes out the entities that an SVG file declares, as older drawing programs do for each style.
 import html
+import ./unread { Unread }
 
 // Entities can repeat each other without end, so past these the rest are left as they are.
 const most_added = 5_000_000
@@ -8,8 +9,7 @@ const deepest = 8
 const name_bytes =
   ascii_set_where(c => c is 'a'..='z' | 'A'..='Z' | '0'..='9' | '_' | '-' | '.' | ':' or c >= 128)
 
-// `is_whole` is false if an entity was left unread.
-pub data Expansion { text: Text = "", is_whole: Bool = true, added: Int = 0 }
+pub data Expansion { text: Text = "", unread: Set<Unread> = Set(), added: Int = 0 }
 
 pub fn expanded(source: Str) -> Expansion {
   prolog = source.cut_text("<svg").0
@@ -48,7 +48,7 @@ fn Expansion.add(edit self, text: Str, declared: Map<Text, Text>, depth: Int) {
       @add(value, declared, depth + 1)
       rest = after[1..]
     } else {
-      if is_entity and (declared.has(name) or html.entity(name) is none) { @is_whole = false }
+      if is_entity and (declared.has(name) or html.entity(name) is none) { @unread.add(:entity) }
       @text.add("&")
       rest = reference
     }

@@ -4,8 +4,8 @@ import html { Tag }
 import vectors { vec2 }
 import ../geometry/outline { Outline, without_pauses }
 import ../geometry/vector { Vector }
-import ./cascade { Properties, StyleSheet }
-import ./entities { Expansion, expanded }
+import ./document { Document, Element }
+import ./gradients { servers_in }
 import ./page { meets_page, page_of }
 import ./paint { Servers, Sight, most_seen }
 import ./shapes { figure_of }
@@ -19,9 +19,6 @@ const usual_room: Vector = vec2(300.0, 150.0)
 
 // A small file can ask for a great deal, since <use> elements can repeat each other.
 const most_work = 400_000
-
-// Gradients can link to each other in a ring.
-const most_links = 16
 
 // A step that's only this share of the page comes from rounding, and has no length.
 const rounding = 1e-12
@@ -40,21 +37,6 @@ pub data LineArt {
   is_approximate: Bool = false,
 }
 
-data Element { tag: Tag, parent: Size?, children: List<Size> = [], own: Properties = Map() }
-
-type Document {
-  elements: List<Element> = [],
-  ids: Map<Text, Size> = Map(),
-  // This is the outermost <svg>.
-  root: Size? = none,
-  // Whether a style sheet may paint some shapes, though we can't tell which.
-  has_unread_rules: Bool = false,
-  // Whether it may move some, in the same way.
-  has_unread_moves: Bool = false,
-  // Whether an entity, or a color that some paint may refer to, wasn't read.
-  has_unread_references: Bool = false,
-}
-
 // What an element has from those that it's in. Its percentages are of `room`.
 data Context { place: Transform, room: Vector, style: Style, variables: Variables }
 
@@ -63,7 +45,7 @@ type Walk { shown: Frame, page: Frame?, servers: Servers, art: LineArt, work: In
 
 // The outlines are in the units of the file's own viewBox.
 pub fn read_svg(source: Str) -> LineArt fails TooDetailed {
-  document = parse(source)
+  document = Document(source)
   root = document.root else return LineArt {}
   tag = document.elements[root].tag
   shown = view_of(tag, pair(tag, "width", "height", usual_room, missing: usual_room))
@@ -75,11 +57,11 @@ pub fn read_svg(source: Str) -> LineArt fails TooDetailed {
   var walk = Walk {
     shown,
     page: page_of(tag),
-    servers: document.servers() catch TooDeep { .. } { fail TooDetailed {} },
-    art: LineArt { is_approximate: document.has_unread_rules or document.has_unread_references },
+    servers: servers_in(document) catch TooDeep { .. } { fail TooDetailed {} },
+    art: LineArt { is_approximate: not document.unread.is_empty() },
   }
 
-  style = Style { may_be_moved: document.has_unread_moves }
+  style = Style { may_be_moved: document.unread.has(:movement) }
   context = Context { place: Transform {}, room: shown.size, style, variables: Variables() }
   walk.visit(document, root, context) catch TooDeep { .. } { fail TooDetailed {} }
 
@@ -92,83 +74,6 @@ fn transform_of(tag: Tag) -> Transform { read_transform(tag.get("transform") els
 
 fn placed(outlines: [Outline], place: Transform) -> List<Outline> {
   outlines.map(outline => outline.map(point => place.apply(point)))
-}
-
-fn parse(file: Str) -> Document {
-  Expansion { text: source, is_whole, .. } = expanded(file)
-  var document = Document {}, open = List<Size>(), css = ""
-
-  // The prefix has to go first, since the tokenizer only follows SVG's rules inside a bare <svg>.
-  for token in html.tokens(source.replace("<svg:", "<").replace("</svg:", "</")) {
-    match token {
-      :start(tag) => {
-        number = document.elements.size
-        if open.last() is some(parent) { document.elements[parent].children.push(number) }
-        if tag.get("id") is some(id) and not document.ids.has(id) { document.ids[id] = number }
-        if tag.name == "svg" and document.root is none { document.root = number }
-        document.elements.push(Element { tag, parent: open.last() })
-        if not tag.is_self_closing { open.push(number) }
-      }
-      :end(name) => if open.last() is some(last) and document.elements[last].tag.name == name {
-        _ = open.pop()
-      }
-      :text(text) => if open.last() is some(last) and document.elements[last].tag.name == "style" {
-        css.add(text)
-      }
-      else => {}
-    }
-  }
-
-  style_sheet = StyleSheet(css)
-  for number, edit element in document.elements {
-    element.own = style_sheet.properties_of(element.tag, is_root: number == document.root)
-  }
-
-  document.has_unread_rules = style_sheet.has_unread_rules
-  document.has_unread_moves = style_sheet.has_unread_moves
-  document.has_unread_references =
-    not is_whole or (style_sheet.has_unread_colors and refers_to_colors(source))
-  document
-}
-
-fn refers_to_colors(source: Str) -> Bool {
-  ["currentcolor", "var(", "<stop"].any(word => source.lower_ascii().contains(word))
-}
-
-// A gradient with no stops has those of the one that it links to. Anything else is taken to be
-// seen.
-fn Document.servers(self) -> Servers {
-  with_stops = Map.of(@ids.values(), number => (number, @sight_of_stops(number)))
-  var servers: Servers = Map()
-  for id, number in @ids {
-    var holder = number
-    for _ in 0..most_links {
-      if with_stops.get(holder) is some(some(_)) { break }
-      holder = @used_by(@elements[holder].tag) else break
-    }
-
-    servers[id] = (with_stops.get(holder) else none) else :seen
-  }
-
-  servers
-}
-
-// A stop takes its style from where it's written, and not from the shape that it paints.
-fn Document.sight_of_stops(self, gradient: Size) -> Sight? {
-  stops = @elements[gradient].children.filter(child => @elements[child].tag.name == "stop")
-  if stops.is_empty() { return none }
-  var lineage: List<Size> = [gradient]
-  while @elements[lineage[lineage.size - 1]].parent is some(parent) { lineage.push(parent) }
-  var style = Style {}, variables = Variables()
-  for number in reverse lineage {
-    variables = variables.within(@elements[number].own)
-    style = style.within(variables.applied_to(@elements[number].own))
-  }
-
-  most_seen(stops.map(stop => {
-    own = variables.within(@elements[stop].own).applied_to(@elements[stop].own)
-    style.within(own).stop_sight(own)
-  }))
 }
 
 // `user` is the <use> that's drawing this element, if any.
@@ -193,7 +98,7 @@ fn Walk.visit(edit self, document: Document, number: Size, outer: Context, user:
     "switch" => if children.first_where(it => can_show(document.elements[it].tag)) is some(child) {
       @visit(document, child, inner)
     }
-    "use" => if document.used_by(tag) is some(used) {
+    "use" => if document.linked_from(tag) is some(used) {
       at = pair(tag, "x", "y", inner.room)
       @visit(document, used, Context { ..inner, place: place.after(shift(at.x, at.y)) }, user: tag)
     }
@@ -214,7 +119,7 @@ fn Walk.visit_shape(edit self, document: Document, tag: Tag, context: Context) {
   if tag.name is "text" | "image" { @art.has_text_or_pictures = true }
 
   (fill, stroke) = (context.style.fill_sight(@servers), context.style.stroke_sight(@servers))
-  may_be_stroked = stroke is not :clear or document.has_unread_rules
+  may_be_stroked = stroke is not :clear or document.unread.has(:paint)
   if not may_be_stroked and fill is :clear { return }
   figure = figure_of(tag, context.room)
   @spend(figure.outlines.sum(outline => outline.size))
@@ -258,11 +163,6 @@ fn Walk.is_backdrop(self, outline: Outline, is_rect: Bool) -> Bool {
 fn Walk.spend(edit self, work: Int) {
   @work += work
   if @work > most_work { fail TooDetailed {} }
-}
-
-fn Document.used_by(self, tag: Tag) -> Size? {
-  link = try (tag.get("href") else tag.get("xlink:href"))
-  @ids.get(try link.strip_prefix("#"))
 }
 
 // A <switch> shows the first of its children that asks for nothing special.
