@@ -2,7 +2,6 @@
 import ./document { Document }
 import ./paint { Servers, Sight, most_seen }
 import ./style { Style }
-import ./variables { Variables }
 
 // Gradients can link to each other in a ring.
 const most_links = 16
@@ -27,20 +26,11 @@ pub fn servers_in(document: Document) -> Servers {
 
 // A stop takes its style from where it's written, and not from the shape that it paints.
 fn sight_of_stops(document: Document, gradient: Size) -> Sight? {
-  stops = document.elements[gradient].children.filter(
-    child => document.elements[child].tag.name == "stop"
-  )
+  elements = document.elements
+  stops = elements[gradient].children.filter(child => elements[child].tag.name == "stop")
   if stops.is_empty() { return none }
-  var lineage: List<Size> = [gradient]
-  while document.elements[lineage[lineage.size - 1]].parent is some(parent) { lineage.push(parent) }
-  var style = Style {}, variables = Variables()
-  for number in reverse lineage {
-    variables = variables.within(document.elements[number].own)
-    style = style.within(variables.applied_to(document.elements[number].own))
-  }
-
-  most_seen(stops.map(stop => {
-    own = variables.within(document.elements[stop].own).applied_to(document.elements[stop].own)
-    style.within(own).stop_sight(own)
-  }))
+  var lineage: List<Size> = [gradient], style = Style {}
+  while elements[lineage[lineage.size - 1]].parent is some(parent) { lineage.push(parent) }
+  for number in reverse lineage { style = style.within(elements[number].own) }
+  most_seen(stops.map(stop => style.within(elements[stop].own).stop_sight()))
 }

@@ -2,6 +2,7 @@
 import ./cascade { Properties, unfollowed }
 import ./paint { Servers, Sight, is_zero, sight_of }
 import ./path_data { numbers_in }
+import ./variables { Variables }
 
 // A fill or a stroke. It takes both a color and some opacity to be seen.
 pub data Paint { color: Text, has_opacity: Bool = true }
@@ -13,8 +14,12 @@ fn Paint.within(self, own: Properties, name: Str) -> Paint {
   }
 }
 
-// What an element takes from the one that it's in, or that uses it, unless it says otherwise.
+// An element's style. It takes all but `own` from the element that it's in, or that uses it, unless
+// it says otherwise.
 pub data Style {
+  // Its own properties, with each variable's value in its place.
+  own: Properties = Map(),
+  variables: Variables = Variables(),
   fill: Paint = Paint { color: "black" },
   stroke: Paint = Paint { color: "none" },
   has_stroke_width: Bool = true,
@@ -25,7 +30,10 @@ pub data Style {
   may_be_moved: Bool = false,
 }
 
-pub fn Style.within(self, own: Properties) -> Style {
+// The style of an element that's in this one, and has these properties.
+pub fn Style.within(self, written: Properties) -> Style {
+  variables = @variables.within(written)
+  own = variables.applied_to(written)
   visibility = property(own, "visibility")
   width = numbers_in(property(own, "stroke-width") else "").first()
   Style {
@@ -36,6 +44,8 @@ pub fn Style.within(self, own: Properties) -> Style {
     color: if property(own, "color") is some(it) and it != "currentcolor" { it } else { @color },
     is_visible: visibility.map(it => it != "hidden" and it != "collapse") else @is_visible,
     may_be_moved: @may_be_moved or own.has("transform") or own.has("transform-origin"),
+    own,
+    variables,
   }
 }
 
@@ -45,10 +55,13 @@ pub fn Style.stroke_sight(self, servers: Servers) -> Sight {
   if @has_stroke_width { @sight(@stroke, servers) } else { :clear }
 }
 
-// For one of a gradient's stops, which has this style and these properties of its own.
-pub fn Style.stop_sight(self, own: Properties) -> Sight {
-  has_opacity = not is_zero(property(own, "stop-opacity") else "1")
-  @sight(Paint { color: property(own, "stop-color") else "black", has_opacity }, Map())
+// Whether it was given a stroke, even one that can't be seen.
+pub fn Style.has_stroke(self) -> Bool { @stroke.color.lower_ascii() != "none" }
+
+// For one of a gradient's stops.
+pub fn Style.stop_sight(self) -> Sight {
+  has_opacity = not is_zero(property(@own, "stop-opacity") else "1")
+  @sight(Paint { color: property(@own, "stop-color") else "black", has_opacity }, Map())
 }
 
 fn Style.sight(self, paint: Paint, servers: Servers) -> Sight {
@@ -56,14 +69,14 @@ fn Style.sight(self, paint: Paint, servers: Servers) -> Sight {
 }
 
 // Unlike `visibility`, these can't be undone by anything inside.
-pub fn hides_all(own: Properties) -> Bool {
-  property(own, "display") == "none" or is_zero(property(own, "opacity") else "1")
+pub fn Style.hides_all(self) -> Bool {
+  property(@own, "display") == "none" or is_zero(property(@own, "opacity") else "1")
 }
 
 // An amount isn't followed either, if it would have to be calculated.
-pub fn has_unfollowed(own: Properties) -> Bool {
-  unfollowed.any(name => (property(own, name) else "none") != "none")
-    or own.any(
+pub fn Style.has_unfollowed(self) -> Bool {
+  unfollowed.any(name => (property(@own, name) else "none") != "none")
+    or @own.any(
       (name, value) => (name.ends_with("opacity") or name == "stroke-width") and value.has('(')
     )
 }

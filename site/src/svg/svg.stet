@@ -9,9 +9,8 @@ import ./gradients { servers_in }
 import ./page { meets_page, page_of }
 import ./paint { Servers, Sight, most_seen }
 import ./shapes { figure_of }
-import ./style { Style, has_unfollowed, hides_all }
+import ./style { Style }
 import ./transform { Transform, read_transform, shift }
-import ./variables { Variables }
 import ./viewport { Frame, fitting, pair, view_of }
 
 // A browser gives this much room to a file that doesn't say how large it is.
@@ -38,7 +37,7 @@ pub data LineArt {
 }
 
 // What an element has from those that it's in. Its percentages are of `room`.
-data Context { place: Transform, room: Vector, style: Style, variables: Variables }
+data Context { place: Transform, room: Vector, style: Style }
 
 // A background would fill `shown`. There's no `page` if the file doesn't say how large it is.
 type Walk { shown: Frame, page: Frame?, servers: Servers, art: LineArt, work: Int = 0 }
@@ -62,7 +61,7 @@ pub fn read_svg(source: Str) -> LineArt fails TooDetailed {
   }
 
   style = Style { may_be_moved: document.unread.has(:movement) }
-  context = Context { place: Transform {}, room: shown.size, style, variables: Variables() }
+  context = Context { place: Transform {}, room: shown.size, style }
   walk.visit(document, root, context) catch TooDeep { .. } { fail TooDetailed {} }
 
   // The outermost transform moves the page along with its contents, so it comes last.
@@ -81,14 +80,13 @@ fn Walk.visit(edit self, document: Document, number: Size, outer: Context, user:
     fails TooDetailed | TooDeep {
   max_depth 100
 
-  Element { tag, children, own: written, .. } = document.elements[number]
+  Element { tag, children, own, .. } = document.elements[number]
   @spend(1)
-  variables = outer.variables.within(written)
-  own = variables.applied_to(written)
-  if hides_all(own) or (tag.name == "symbol" and user is none) { return }
-  if has_unfollowed(own) { @art.is_approximate = true }
+  style = outer.style.within(own)
+  if style.hides_all() or (tag.name == "symbol" and user is none) { return }
+  if style.has_unfollowed() { @art.is_approximate = true }
   place = if number == document.root { outer.place } else { outer.place.after(transform_of(tag)) }
-  inner = Context { place, room: outer.room, style: outer.style.within(own), variables }
+  inner = Context { place, room: outer.room, style }
   match tag.name {
     "svg" | "symbol" if number != document.root => {
       inside = inner.inside(tag, user) else return
@@ -128,7 +126,7 @@ fn Walk.visit_shape(edit self, document: Document, tag: Tag, context: Context) {
   if outlines.is_empty() { return }
 
   // Straight lines have no inside to fill, so a stroke that's been made clear hides them.
-  is_given_stroke = context.style.stroke.color.lower_ascii() != "none"
+  is_given_stroke = context.style.has_stroke()
   if is_given_stroke and not may_be_stroked and outlines.all(it => it.size == 2) { return }
   if most_seen([fill, stroke]) is :unknown { @art.is_approximate = true }
 
