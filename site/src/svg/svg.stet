@@ -1,13 +1,13 @@
-// Takes the lines out of an SVG file. Every shape that's painted, and isn't off the page, gives its
-// outline.
+// Takes the lines out of an SVG file, by walking its elements and asking judge.stet about each
+// shape.
 import html { Tag }
 import vectors { vec2 }
 import ../geometry/outline { Outline, without_pauses }
 import ../geometry/vector { Vector }
 import ./document { Document, Element }
 import ./gradients { servers_in }
-import ./page { meets_page, page_of }
-import ./paint { Servers, Sight, most_seen }
+import ./judge { Judge, Shape }
+import ./page { page_of }
 import ./shapes { figure_of }
 import ./style { Style }
 import ./transform { Transform, read_transform, shift }
@@ -39,8 +39,8 @@ pub data LineArt {
 // What an element has from those that it's in. Its percentages are of `room`.
 data Context { place: Transform, room: Vector, style: Style }
 
-// A background would fill `shown`. There's no `page` if the file doesn't say how large it is.
-type Walk { shown: Frame, page: Frame?, servers: Servers, art: LineArt, work: Int = 0 }
+// A walk through the file's elements, and what it has gathered so far.
+type Walk { judge: Judge, art: LineArt, work: Int = 0 }
 
 // The outlines are in the units of the file's own viewBox.
 pub fn read_svg(source: Str) -> LineArt fails TooDetailed {
@@ -53,13 +53,14 @@ pub fn read_svg(source: Str) -> LineArt fails TooDetailed {
   // The art will be scaled and centered anyway, so all that matters of its size is any stretching.
   fit = fitting(tag, Frame { corner: Vector.zero(), size })
   stretch = if fit.down.y > 0.0 and fit.across.x > 0.0 { fit.down.y / fit.across.x } else { 1.0 }
-  var walk = Walk {
+  judge = Judge {
     shown,
     page: page_of(tag),
     servers: servers_in(document) catch TooDeep { .. } { fail TooDetailed {} },
-    art: LineArt { is_approximate: not document.unread.is_empty() },
+    has_unread_paint: document.unread.has(:paint),
   }
 
+  var walk = Walk { judge, art: LineArt { is_approximate: not document.unread.is_empty() } }
   style = Style { may_be_moved: document.unread.has(:movement) }
   context = Context { place: Transform {}, room: shown.size, style }
   walk.visit(document, root, context) catch TooDeep { .. } { fail TooDetailed {} }
@@ -100,7 +101,7 @@ fn Walk.visit(edit self, document: Document, number: Size, outer: Context, user:
       at = pair(tag, "x", "y", inner.room)
       @visit(document, used, Context { ..inner, place: place.after(shift(at.x, at.y)) }, user: tag)
     }
-    else => if inner.style.is_visible { @visit_shape(document, tag, inner) }
+    else => if style.is_visible { @visit_shape(tag, inner) }
   }
 }
 
@@ -113,49 +114,30 @@ fn Context.inside(self, tag: Tag, user: read Tag?) -> Context? {
   Context { ..self, place: @place.after(fitting(tag, frame)), room: view_of(tag, size).size }
 }
 
-fn Walk.visit_shape(edit self, document: Document, tag: Tag, context: Context) {
+fn Walk.visit_shape(edit self, tag: Tag, context: Context) {
   if tag.name is "text" | "image" { @art.has_text_or_pictures = true }
+  painting = @judge.painting_of(context.style) else return
+  shape = @shape_of(tag, context)
+  verdict = @judge.verdict(shape, painting.look)
+  if painting.is_guess and verdict is not :unseen { @art.is_approximate = true }
+  match verdict {
+    :backdrop => @art.has_backdrop = true
+    :off_page => @art.has_scraps = true
+    :sewn => @art.outlines.append(shape.outlines)
+    :unseen => {}
+  }
+}
 
-  (fill, stroke) = (context.style.fill_sight(@servers), context.style.stroke_sight(@servers))
-  may_be_stroked = stroke is not :clear or document.unread.has(:paint)
-  if not may_be_stroked and fill is :clear { return }
+fn Walk.shape_of(edit self, tag: Tag, context: Context) -> Shape {
   figure = figure_of(tag, context.room)
   @spend(figure.outlines.sum(outline => outline.size))
-  hair = @shown.size.length() * rounding
-  outlines = placed(figure.outlines, context.place).filter_map(it => without_pauses(it, hair))
-  if outlines.is_empty() { return }
-
-  // Straight lines have no inside to fill, so a stroke that's been made clear hides them.
-  is_given_stroke = context.style.has_stroke()
-  if is_given_stroke and not may_be_stroked and outlines.all(it => it.size == 2) { return }
-  if most_seen([fill, stroke]) is :unknown { @art.is_approximate = true }
-
-  // Many programs put a rectangle with no outline behind a drawing, to color the page.
-  if not may_be_stroked and outlines is [only] and @is_backdrop(only, is_rect: tag.name == "rect") {
-    @art.has_backdrop = true
-  } else if not context.style.may_be_moved
-      and @is_off_page(outlines, context.place.reach() * figure.bulge) {
-    @art.has_scraps = true
-  } else {
-    @art.outlines.append(outlines)
+  hair = @judge.shown.size.length() * rounding
+  Shape {
+    outlines: placed(figure.outlines, context.place).filter_map(it => without_pauses(it, hair)),
+    slack: context.place.reach() * figure.bulge,
+    is_rect: tag.name == "rect",
+    may_be_moved: context.style.may_be_moved,
   }
-}
-
-fn Walk.is_off_page(self, outlines: [Outline], slack: Vector) -> Bool {
-  @page is some(page) and not outlines.any(outline => meets_page(outline, page, slack))
-}
-
-// A <rect> may have round corners, but any other shape has to fill the page.
-fn Walk.is_backdrop(self, outline: Outline, is_rect: Bool) -> Bool {
-  var low = outline[0], high = outline[0], area = 0.0
-  for i in 1..outline.size {
-    (low, high) = (low.min(outline[i]), high.max(outline[i]))
-    area += (outline[i - 1] - outline[0]).cross(outline[i] - outline[0]) / 2.0
-  }
-
-  off = (low - @shown.corner).length() + (high - @shown.corner - @shown.size).length()
-  is_filled = is_rect or area.abs() >= 0.999 * (high.x - low.x) * (high.y - low.y)
-  is_filled and off < @shown.size.length() / 50.0
 }
 
 fn Walk.spend(edit self, work: Int) {

@@ -256,13 +256,13 @@ test "nor does a pause in the middle of a line" {
 }
 
 // Each goes round the box from (0, 0) to (100, 80), which is the whole page.
-table Shape | markup: Str {
-  rect      | `<rect width="100%" height="60pt"/>`
-  oval      | `<ellipse cx="50" cy="40" rx="50%" ry="40"/>`
-  line      | `<line x2="100" y2="5pc"/>`
-  polygon   | `<polygon points="0,0 100,0 50,80"/>`
-  polyline  | `<polyline points="0,80 50,0 100,80"/>`
-  path      | `<path d="M0 0H100v80"/>`
+table ShapeKind | markup: Str {
+  rect          | `<rect width="100%" height="60pt"/>`
+  oval          | `<ellipse cx="50" cy="40" rx="50%" ry="40"/>`
+  line          | `<line x2="100" y2="5pc"/>`
+  polygon       | `<polygon points="0,0 100,0 50,80"/>`
+  polyline      | `<polyline points="0,80 50,0 100,80"/>`
+  path          | `<path d="M0 0H100v80"/>`
 }
 
 // Each moves what's in it 8 to the right, and leaves its size and its percentages as they are.
@@ -278,7 +278,7 @@ table Wrapper | before: Str                                 | after: Str {
 type Wrappers = List<Wrapper> where it.size <= 5
 
 test "each shape that's drawn gives its outline, whatever it's inside" (
-  drawn: [(Shape, Wrappers)],
+  drawn: [(ShapeKind, Wrappers)],
 ) {
   var body = ""
   for i, (shape, wrappers) in drawn {
