@@ -8,6 +8,8 @@ import widgets/toasts
 import widgets/tooltips
 import ./settings { Settings }
 import ./sheet/tools { Tool }
+import ./state/studio
+import ./state/work
 import ./ui/cleaning { CleaningPanel, Repairs }
 import ./ui/drawing { DrawingPanel }
 import ./ui/exporting { ExportPanel }
@@ -20,7 +22,6 @@ import ./ui/player { Preview }
 import ./ui/printout { PatternPreview, Sheets }
 import ./ui/sewing { SewingPanel }
 import ./ui/sizing { SizingPanel, WorkingArea }
-import ./ui/studio
 import ./units { Units }
 
 const config = site.Config { base: "./" }
@@ -52,8 +53,8 @@ fn drawing_commands() -> List<Command<Shortcut>> {
 fn press(event: KeyEvent) {
   shortcut = @keys.press(event, @commands) else return
   match shortcut {
-    :undo => studio.undo_drawing()
-    :redo => studio.redo_drawing()
+    :undo => work.undo()
+    :redo => work.redo()
     :pick_up(tool) => paper.pick_up(tool)
   }
 }

@@ -72,8 +72,13 @@ pub fn Desk.bring_back(edit self) {
   if @kept is some(kept) { @replace(copy kept) }
 }
 
-// For undo and redo. Going back to before any drawing was kept is no reason to let one go.
-pub fn Desk.return_to(edit self, other: Desk) {
+// This is all that Undo and Redo put back.
+pub fn Desk.return_to(edit self, other: Desk, is_other_drawing: Bool) {
   @sheet = other.sheet
+
+  // Going back to before any drawing was kept is no reason to let one go.
   if other.kept is not none { @kept = other.kept }
+
+  // Moving a mark isn't a step, so the marks only change along with the whole drawing.
+  if is_other_drawing { @move_marks(other.entry, other.exit) }
 }

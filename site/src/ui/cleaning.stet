@@ -5,7 +5,7 @@ import ../geometry/bounds
 import ../output/paths
 import ../settings { Settings, finest, widest_doubling, widest_gap }
 import ../sheet/sketch { sheet_height, sheet_width }
-import ./studio
+import ../state/studio
 
 live repairs = studio.cleaned else Cleaned {}
 

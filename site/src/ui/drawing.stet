@@ -4,9 +4,9 @@ import uploads
 import ../output/paths
 import ../sheet/samples { Sample }
 import ../sheet/sketch { sheet_height, sheet_width }
+import ../state/studio
 import ./fabric { Cloth, Thread, frame_round }
 import ./importing
-import ./studio
 
 pub view DrawingPanel(on.watch) {
   <hgroup>

@@ -3,9 +3,9 @@ import browser
 import icons { Icon }
 import ../output/files { Format }
 import ../output/pattern { most_sheets }
+import ../state/studio
 import ./portion
 import ./printout
-import ./studio
 
 pub view ExportPanel() {
   <hgroup>

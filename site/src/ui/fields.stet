@@ -3,7 +3,7 @@ import icons { Icon }
 import ../geometry/point { farthest, inch }
 import ../rules/holes { longest_stitch, shortest_stitch }
 import ../settings { Settings }
-import ./studio
+import ../state/studio
 
 pub table Field | label: Str             | least: Int      | most: Int {
   size          | "Design's longer side" | inch            | farthest

@@ -1,4 +1,4 @@
-import ./studio
+import ../state/studio
 
 // The numbers that a quilter judges a path by. They stay in sight at every stage.
 pub view Figures() {

@@ -6,8 +6,8 @@ import ../picture/picture { Picture }
 import ../picture/shades { Shades }
 import ../picture/tracing { trace_picture }
 import ../sheet/sketch { Sketch, centered_on_sheet, strokes_of }
+import ../state/studio
 import ../svg/svg { read_svg }
-import ./studio
 
 const largest_svg = 5_000_000
 

@@ -7,8 +7,8 @@ import ../geometry/vector { nearest_point }
 import ../output/paths
 import ../row/marks { on_line }
 import ../row/motif { Mark }
+import ../state/studio
 import ./fabric { Cloth, Reach, Thread, frame_round }
-import ./studio
 
 // In hairs, a mark snaps to a stroke's end from this far along a line.
 const snap = 14

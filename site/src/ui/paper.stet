@@ -9,7 +9,8 @@ import ../output/paths
 import ../sheet/sketch { Sketch, sheet_center, sheet_height, sheet_width, strokes_of }
 import ../sheet/symmetry { Symmetry }
 import ../sheet/tools { Drag, Tool }
-import ./studio
+import ../state/studio
+import ../state/work
 
 const pencil_count = 6
 
@@ -160,10 +161,10 @@ view Toolbar() {
       </select>
     </label>
     <div class="row end">
-      <button class="ghost" disabled={not studio.can_undo} on.click={studio.undo_drawing()}>
+      <button class="ghost" disabled={not work.can_undo} on.click={work.undo()}>
         <Icon name={icons.undo_2}/>"Undo"
       </button>
-      <button class="ghost" disabled={not studio.can_redo} on.click={studio.redo_drawing()}>
+      <button class="ghost" disabled={not work.can_redo} on.click={work.redo()}>
         <Icon name={icons.redo_2}/>"Redo"
       </button>
       <button

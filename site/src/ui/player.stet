@@ -4,8 +4,8 @@ import extra/zoomable { Zoomable }
 import ../geometry/point { Point }
 import ../output/paths
 import ../rules/plan { Plan }
+import ../state/studio
 import ./fabric { Cloth, Thread, frame_round }
-import ./studio
 
 // A large design is played faster than this, so that it takes no more than half a minute.
 const moves_a_second = 120.0

@@ -1,7 +1,7 @@
 // What's exported, which is the whole plan unless one repeat of a row is offered and chosen.
 import ../geometry/bounds
 import ../quilt { summarize }
-import ./studio
+import ../state/studio
 
 var wants_one_repeat = false
 

@@ -7,8 +7,8 @@ import ../output/pattern { Tile, Tiling, most_sheets, overlap, tile_height, tile
 import ../output/sign { arrows }
 import ../output/signage { Signage }
 import ../rules/plan { Plan }
+import ../state/studio
 import ./portion
-import ./studio
 
 // A very long path has its signs further apart, so that there aren't too many to draw.
 const sign_spacing = 4 * inch

@@ -1,6 +1,6 @@
 // The Size stage's controls for a row that's sewn edge to edge.
+import ../state/studio
 import ./fields { LengthField }
-import ./studio
 
 live cut_down = [
   (studio.chosen.row_length, studio.chosen.area.width, "long"),

@@ -4,8 +4,8 @@ import ../geometry/point { inch }
 import ../output/files { threads_of }
 import ../route/order { Order }
 import ../settings { Settings }
+import ../state/studio
 import ./fields { LengthField }
-import ./studio
 
 pub view SewingPanel() {
   <hgroup>

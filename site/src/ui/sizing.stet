@@ -2,10 +2,10 @@
 import ../geometry/bounds { Bounds }
 import ../geometry/point { farthest, inch }
 import ../settings { Arrangement, Settings }
+import ../state/studio
 import ./fabric { Cloth, Reach, Thread, frame_round }
 import ./fields { LengthField }
 import ./repeating { RowFields }
-import ./studio
 
 live area = studio.chosen.area
 

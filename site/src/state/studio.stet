@@ -1,7 +1,5 @@
 // The drawing and the settings, and all that's worked out from them. Each stage is a live value of
 // its own, so that a change only repeats the stages after it.
-import storage
-import extra/undo
 import ../clean/clean { clean }
 import ../geometry/bounds
 import ../geometry/point { Point }
@@ -11,34 +9,16 @@ import ../row/motif { Mark, Motif, settled }
 import ../row/pile_ups { shortest_run }
 import ../rules/plan { Plan }
 import ../settings { Settings }
-import ../sheet/desk { Desk }
-import ../sheet/samples { Sample }
 import ../sheet/sketch { Sketch }
+import ./work
 
-// Versions of one drawing have had the same number of replacements before them.
-data Version { desk: Desk, replacements: Int }
-
-var history = undo.History<Version>.new(max_steps: 100)
-var replacements = 0
-
-// Undo mustn't erase what was drawn in another tab.
-live saved_desk = storage.slot(
-  "onethread.sketch",
-  Desk(Sample.dahlia.sketch()),
-  on.outside_change: @history.clear(),
-)
-
-live saved_settings = storage.slot("onethread.settings", Settings {})
-
-pub live can_undo = @history.can_undo()
-pub live can_redo = @history.can_redo()
-pub live drawing = @saved_desk.value.drawing()
-pub live can_bring_back = @saved_desk.value.can_bring_back()
-pub live chosen = @saved_settings.value
+pub live drawing = work.desk.drawing()
+pub live can_bring_back = work.desk.can_bring_back()
+pub live chosen = work.settings
 pub live units = @chosen.units
 pub live is_row = @chosen.arrangement is :edge_to_edge
 
-live moved = (@saved_desk.value.entry, @saved_desk.value.exit)
+live moved = (work.desk.entry, work.desk.exit)
 live tolerances = (@chosen.gap, @chosen.doubling)
 live fit = (@chosen.area, @chosen.size)
 live row_fit = (@chosen.area, @chosen.row_length, @chosen.row_height)
@@ -104,11 +84,11 @@ pub fn cuts(allowance: Size?) -> Int {
 
 pub fn choose(settings: Settings) {
   if (settings.gap, settings.doubling) != @tolerances { settle_marks() }
-  @saved_settings.set(settings)
+  work.save_settings(settings)
 }
 
 pub fn move_mark(mark: Mark, to: Point) {
-  @saved_desk.change(it => {
+  work.change_desk(it => {
     if mark is :entry { it.move_marks(to, copy it.exit) } else { it.move_marks(copy it.entry, to) }
   })
 }
@@ -119,46 +99,13 @@ fn settle_marks() {
   if @moved.0 is none and @moved.1 is none { return }
   lines = @cleaned?.strokes else []
   (entry, exit) = (settled(lines, @moved.0) else @moved.0, settled(lines, @moved.1) else @moved.1)
-  if (entry, exit) != @moved { @saved_desk.change(it => it.move_marks(entry, exit)) }
+  if (entry, exit) != @moved { work.change_desk(it => it.move_marks(entry, exit)) }
 }
 
 pub fn revise_drawing(changed: Sketch) {
   settle_marks()
-  take_step(it => it.revise(changed))
+  work.take_step(it => it.revise(changed))
 }
 
-pub fn replace_drawing(other: Sketch) { take_step(it => it.replace(other), replaces: true) }
-pub fn bring_back_drawing() { take_step(it => it.bring_back(), replaces: true) }
-
-// It starts from the newest save, which may be another tab's.
-fn take_step(step: pure fn(edit Desk), replaces: Bool = false) {
-  before = @saved_desk.change(it => {
-    found = copy it
-    step(edit it)
-    found
-  })
-
-  if before == @saved_desk.value { return }
-  @history.record(Version { desk: before, replacements: @replacements })
-  if replaces { @replacements += 1 }
-}
-
-pub fn undo_drawing() {
-  var earlier = Version { desk: @saved_desk.value, replacements: @replacements }
-  if @history.undo(edit earlier) { return_to(earlier) }
-}
-
-pub fn redo_drawing() {
-  var later = Version { desk: @saved_desk.value, replacements: @replacements }
-  if @history.redo(edit later) { return_to(later) }
-}
-
-// Moving a mark isn't a step, so the marks only change along with the whole drawing.
-fn return_to(version: Version) {
-  is_other_drawing = version.replacements != @replacements
-  @replacements = version.replacements
-  @saved_desk.change(it => {
-    it.return_to(version.desk)
-    if is_other_drawing { it.move_marks(version.desk.entry, version.desk.exit) }
-  })
-}
+pub fn replace_drawing(other: Sketch) { work.take_step(it => it.replace(other), replaces: true) }
+pub fn bring_back_drawing() { work.take_step(it => it.bring_back(), replaces: true) }
