@@ -4,6 +4,7 @@ import ../geometry/bounds { Bounds }
 import ../geometry/point { Point }
 import ../geometry/stroke { Stroke }
 import ../geometry/vector { apart, nearest_point }
+import ../obstacle { Obstacle }
 import ../quilt { most_stitches }
 import ../route/network { Network }
 import ../route/order { Order }
@@ -28,15 +29,15 @@ pub type RowLayout {
   savings: RowSavings,
 }
 
-// It's none if the marks aren't connected, or are too close.
-pub fn RowLayout.new(motif: Motif, area: Area, length: Side, height: Side) -> RowLayout? {
-  claim if result is some(row) {
+pub fn RowLayout.new(motif: Motif, area: Area, length: Side, height: Side) -> RowLayout {
+  claim if succeeds {
     motif.is_connected
-      and some(row.repeats) == Repeats(motif.strokes, motif.marks, area, length, height)
+      and some(result.repeats) == Repeats(motif.strokes, motif.marks, area, length, height)
   }
 
-  if not motif.is_connected { return none }
-  repeats = try Repeats(motif.strokes, motif.marks, area, length, height)
+  if not motif.is_connected { fail Obstacle.marks_unconnected }
+  repeats =
+    Repeats(motif.strokes, motif.marks, area, length, height) else fail Obstacle.marks_too_close
   network = Network(repeats.first.strokes)
   course = Course {
     entry: network.node_at(repeats.mark(0)),
@@ -100,13 +101,12 @@ pub fn RowLayout.cuts(self, allowance: Size?) -> Int {
   @savings.best(@network, allowance else Int.max_value()).cuts
 }
 
-// Returns none if thread would pile up, or there would be too many stitches.
-pub fn RowLayout.plan(self, allowance: Size?, order: Order, stitch: StitchLength) -> RowPlan? {
-  claim if result is some(plan) {
-    plan.repeats == @repeats and plan.whole.longest == stitch and @pile_ups.is_empty()
+pub fn RowLayout.plan(self, allowance: Size?, order: Order, stitch: StitchLength) -> RowPlan {
+  claim if succeeds {
+    result.repeats == @repeats and result.whole.longest == stitch and @pile_ups.is_empty()
   }
 
-  if not @pile_ups.is_empty() { return none }
+  if not @pile_ups.is_empty() { fail Obstacle.pile_up }
   is_retraced = @savings.best(@network, allowance else Int.max_value()).is_retraced
 
   // A row can have very many short strokes, and each takes a whole stitch.
@@ -115,7 +115,7 @@ pub fn RowLayout.plan(self, allowance: Size?, order: Order, stitch: StitchLength
     stitches += length.ceil_div(stitch) * if is_retraced[stroke] { 2 } else { 1 }
   }
 
-  if stitches * @course.count > most_stitches { return none }
+  if stitches * @course.count > most_stitches { fail Obstacle.too_many_stitches_in_row }
   RowOrder { lead, others } = row_order(@network, @course, is_retraced, order, @repeats.first.area)
   RowPlan(@repeats, lead, others, stitch)
 }

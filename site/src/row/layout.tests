@@ -12,7 +12,6 @@ const area = Area { width: 70 * inch, height: 15 * inch }
 
 fn row_of(motif: Motif?, length: Side = 60 * inch, height: Side = 4 * inch) -> RowLayout {
   RowLayout(motif else panic("there are lines"), area, length, height)
-    else panic("the marks are good")
 }
 
 // Each stitch, by its two holes in order, and how many times it's sewn.
@@ -29,7 +28,7 @@ fn stitches_of(plan: Plan) -> Map<(Point, Point), Int> {
 
 // This reads only the needle's steps.
 fn expect_a_good_row(row: RowLayout, allowance: Size?, order: Order) {
-  plan = row.plan(allowance, order, 3000) else panic("there's a plan")
+  plan = row.plan(allowance, order, 3000)
   (count, pitch) = (row.repeats.fit.count, row.repeats.fit.pitch)
   threads = threads_of(plan.whole)
   first = threads[0]
@@ -66,7 +65,10 @@ test "any row has one thread across it, repeats that are alike, and the cuts tha
     strokes = tangle(edit dice, 1 + dice.below(14), 4)
     moved = if seed % 2 == 0 { some(at(dice.below(4000), dice.below(4000))) } else { none }
     motif = Motif(strokes, exit: moved) else panic("there are lines")
-    row = RowLayout(motif, area, inch + dice.below(9 * inch), inch + dice.below(inch)) else continue
+    row = RowLayout(motif, area, inch + dice.below(9 * inch), inch + dice.below(inch)) catch _ {
+      continue
+    }
+
     if not row.pile_ups.is_empty() { continue }
     planned += 1
     for allowance in [some(0), some(dice.below(3 * inch)), none] {
@@ -95,7 +97,7 @@ test "the stitch limit is for the whole row, where even the shortest stroke take
   rows = [100, 101].map(
     length => RowLayout(comb else panic("there are lines"), wide, length * inch, inch)
   )
-  expect rows.map(row => row?.repeats.fit.count) == [100, 101]
-  expect rows[1]?.plan(none, :nearest_next, inch) is none
-  expect rows[0]?.plan(none, :nearest_next, inch).map(it => summarize(it.whole).cuts) == 99_900
+  expect rows.map(row => row.repeats.fit.count) == [100, 101]
+  expect rows[1].plan(none, :nearest_next, inch) fails Obstacle.too_many_stitches_in_row
+  expect summarize(rows[0].plan(none, :nearest_next, inch).whole).cuts == 99_900
 }

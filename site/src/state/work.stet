@@ -17,6 +17,8 @@ live saved_desk = storage.slot(
 live saved_settings = storage.slot("onethread.settings", Settings {})
 
 pub live desk = @saved_desk.value
+pub live drawing = @desk.drawing()
+pub live can_bring_back = @desk.can_bring_back()
 pub live settings = @saved_settings.value
 pub live can_undo = @history.can_undo()
 pub live can_redo = @history.can_redo()

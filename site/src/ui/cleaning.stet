@@ -1,22 +1,14 @@
 // The Clean stage, which shows each repair and lets the quilter say how bold they may be.
 import extra/zoomable { Zoomable }
 import ../clean/clean { Cleaned }
-import ../geometry/bounds
 import ../output/paths
 import ../settings { Settings, finest, widest_doubling, widest_gap }
 import ../sheet/sketch { sheet_height, sheet_width }
+import ../state/linework
+import ../state/planning
 import ../state/studio
 
-live repairs = studio.cleaned else Cleaned {}
-
-// Cleaning is done on the sheet, but the quilter thinks in lengths on the quilt.
-live enlargement = if @repairs.strokes.is_empty() {
-  1.0
-} else if studio.is_row {
-  studio.row?.enlargement() else 1.0
-} else {
-  F64(studio.extent.longer_side()) / F64(max(bounds.of(@repairs.strokes).longer_side(), 1))
-}
+live repairs = linework.cleaned else Cleaned {}
 
 pub view CleaningPanel() {
   <hgroup>
@@ -46,7 +38,9 @@ pub view CleaningPanel() {
 }
 
 view Tolerance(id: HtmlName, label: Str, length: Int, most: Int, on.set: Int, children: view()) {
-  live wording = "Within {studio.units.show((F64(length) * @enlargement).round().to_int_clamped())}"
+  // Cleaning is done on the sheet, but the quilter thinks in lengths on the quilt.
+  live on_quilt = (F64(length) * planning.enlargement).round().to_int_clamped()
+  live wording = "Within {studio.units.show(@on_quilt)}"
 
   <div class="slider">
     <div><label for={id}>{label}</label><output>{@wording}</output></div>

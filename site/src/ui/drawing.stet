@@ -4,7 +4,9 @@ import uploads
 import ../output/paths
 import ../sheet/samples { Sample }
 import ../sheet/sketch { sheet_height, sheet_width }
+import ../state/planning
 import ../state/studio
+import ../state/work
 import ./fabric { Cloth, Thread, frame_round }
 import ./importing
 
@@ -13,8 +15,8 @@ pub view DrawingPanel(on.watch) {
     <h2>"Draw it in any order"</h2>
     <p>"Onethread joins your strokes into one path that a longarm can sew without stopping."</p>
   </hgroup>
-  if studio.plan is some(plan) {
-    frame = frame_round(studio.extent)
+  if planning.plan is some(plan) {
+    frame = frame_round(planning.extent)
     <button class="plain glimpse" aria-label="Watch it sewn" on.click={on.watch()}>
       <Cloth frame={frame} label="The drawing, quilted">
         <Thread plan={plan} done={plan.steps.size} hair={frame.hair() * 3 / 2} is_marked={false}/>
@@ -43,7 +45,7 @@ view SampleButton(sample: Sample) {
 
   <button
     class="plain"
-    aria-pressed={@drawing == studio.drawing}
+    aria-pressed={@drawing == work.drawing}
     on.click={studio.replace_drawing(@drawing)}
   >
     <svg class="paper" viewBox="0 0 {sheet_width} {sheet_height}" aria-hidden="true">

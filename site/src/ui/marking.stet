@@ -7,6 +7,9 @@ import ../geometry/vector { nearest_point }
 import ../output/paths
 import ../row/marks { on_line }
 import ../row/motif { Mark }
+import ../state/edge_to_edge
+import ../state/linework
+import ../state/planning
 import ../state/studio
 import ./fabric { Cloth, Reach, Thread, frame_round }
 
@@ -20,7 +23,7 @@ pub view MotifAndRow() {
   <div class="board"><RowPicture/></div>
   <p class="muted key">
     "Drag the entry or the exit to any point on a line."
-    if studio.row?.pile_ups.is_empty() == false { " Thread would pile up on the red lines." }
+    if edge_to_edge.row?.pile_ups.is_empty() == false { " Thread would pile up on the red lines." }
   </p>
 }
 
@@ -28,10 +31,10 @@ pub view MotifAndRow() {
 view MotifPicture() {
   var drag: Drag? = none
 
-  live lines = studio.motif?.strokes else []
+  live lines = linework.motif?.strokes else []
   live frame = frame_round(bounds.of(@lines), across: 2, down: 1, eighths: 2)
   live hair = @frame.hair()
-  live piled = (studio.row?.pile_ups else []).flat_map(pile_up => copy pile_up.lines)
+  live piled = (edge_to_edge.row?.pile_ups else []).flat_map(pile_up => copy pile_up.lines)
 
   fn grab(mark: Mark, at: Point, event: PointerEvent) {
     if event.button == 0 and @drag is none { @drag = Drag { mark, pointer: event.id, to: at } }
@@ -41,7 +44,7 @@ view MotifPicture() {
     if @drag is not some(drag) or drag.pointer != event.id { return }
     place = vec2(F64(@frame.x), F64(@frame.y))
       + vec2(event.x, event.y) * (F64(@frame.width) / max(event.width, 1.0))
-    to = on_line(studio.cleaned?.strokes else [], nearest_point(place), snap * @hair) else return
+    to = on_line(linework.strokes, nearest_point(place), snap * @hair) else return
     @drag = Drag { ..drag, to }
   }
 
@@ -49,7 +52,7 @@ view MotifPicture() {
   fn lift(event: PointerEvent) {
     if @drag?.pointer != event.id { return }
     Drag { mark, to, .. } = @drag.take() else return
-    if to != studio.motif?.place_of(mark) { studio.move_mark(mark, to) }
+    if to != linework.motif?.place_of(mark) { linework.move_mark(mark, to) }
   }
 
   task give_up_at_escape {
@@ -74,7 +77,7 @@ view MotifPicture() {
       stroke-width={10 * @hair}
     />
     <path class="lines" d={paths.of_strokes(@lines)} stroke-width={2 * @hair}/>
-    if studio.motif is some(motif) {
+    if linework.motif is some(motif) {
       for mark in Mark.all {
         is_held = @drag?.mark == mark
         at = if is_held and @drag is some(drag) { drag.to } else { motif.place_of(mark) }
@@ -104,13 +107,13 @@ view MotifPicture() {
 
 view RowPicture() {
   live area = studio.chosen.area
-  live frame = frame_round(studio.extent, across: 4, down: 1)
+  live frame = frame_round(planning.extent, across: 4, down: 1)
   live hair = @frame.hair()
 
   <Cloth frame={@frame} label="The whole row">
-    if studio.row is some(row) {
+    if edge_to_edge.row is some(row) {
       <Reach area={@area} hair={@hair}/>
-      if studio.plan is some(plan) {
+      if planning.plan is some(plan) {
         <Thread plan={plan} done={plan.steps.size} hair={@hair} is_marked={false}/>
       } else {
         <path class="lines" d={paths.of_strokes(row.lines())} stroke-width={2 * @hair}/>

@@ -27,7 +27,7 @@ pub view Paper() {
 
   fn press(event: PointerEvent) {
     if event.button != 0 or @drag is not none { return }
-    @drag = Drag(@tool, @repeat, studio.drawing, place_of(event))
+    @drag = Drag(@tool, @repeat, work.drawing, place_of(event))
     @pointer = event.id
   }
 
@@ -60,7 +60,7 @@ pub view Paper() {
 
   // If the drawing changes under a drag, as at an undo, finishing the drag would change it back.
   task give_up_at_change {
-    restart on studio.drawing
+    restart on work.drawing
 
     @drag = none
   }
@@ -77,15 +77,15 @@ pub view Paper() {
       on.pointercancel={if event.id == @pointer { @drag = none }}
     >
       <path class="guides" d={paths.of_strokes(guides(@repeat))}/>
-      <Pencil strokes={@drag?.sketch.strokes else studio.drawing.strokes}/>
+      <Pencil strokes={@drag?.sketch.strokes else work.drawing.strokes}/>
       if @drag is some(drag) { <path class="wet" d={paths.of_strokes(drag.strokes())}/> }
     </svg>
-    if studio.drawing.strokes.is_empty() and @drag is none {
+    if work.drawing.strokes.is_empty() and @drag is none {
       <p class="invitation">"Draw here, or paste a picture"</p>
     }
   </div>
   <Toolbar/>
-  if studio.can_bring_back {
+  if work.can_bring_back {
     <button class="bring-back" on.click={studio.bring_back_drawing()}>
       <Icon name={icons.history}/>"Bring back my last drawing"
     </button>
@@ -168,7 +168,7 @@ view Toolbar() {
         <Icon name={icons.redo_2}/>"Redo"
       </button>
       <button
-        disabled={studio.drawing.strokes.is_empty()}
+        disabled={work.drawing.strokes.is_empty()}
         on.click={studio.replace_drawing(Sketch.blank())}
       >
         <Icon name={icons.file}/>"Blank sheet"

@@ -4,7 +4,7 @@ import extra/zoomable { Zoomable }
 import ../geometry/point { Point }
 import ../output/paths
 import ../rules/plan { Plan }
-import ../state/studio
+import ../state/planning
 import ./fabric { Cloth, Thread, frame_round }
 
 // A large design is played faster than this, so that it takes no more than half a minute.
@@ -15,7 +15,7 @@ const longest_showing = 30.0
 var paused_at: Int? = none
 var is_playing = false
 
-live moves = max((studio.plan?.steps.size else 0) - 1, 0)
+live moves = max((planning.plan?.steps.size else 0) - 1, 0)
 live done = min(@paused_at else @moves, @moves)
 
 pub fn play_from_start() { (@paused_at, @is_playing) = (0, true) }
@@ -30,7 +30,7 @@ fn scrub_to(done: Int) { (@paused_at, @is_playing) = (done, false) }
 
 // A place in one plan means nothing in another.
 task follow_plan {
-  restart on studio.plan
+  restart on planning.plan
 
   show_all()
 }
@@ -52,12 +52,12 @@ task play {
 }
 
 pub view Preview() {
-  live frame = frame_round(studio.extent)
+  live frame = frame_round(planning.extent)
 
   <div class="board">
     <Zoomable label="Stitch preview" most={16.0}>
       <Cloth frame={@frame} label="The stitching">
-        if studio.plan is some(plan) {
+        if planning.plan is some(plan) {
           if @done < @moves { <Unsewn plan={plan} hair={@frame.hair()}/> }
           <Thread plan={plan} done={@done} hair={@frame.hair()}/>
           <Needle at={plan.steps[@done].to} hair={@frame.hair()}/>
@@ -65,7 +65,7 @@ pub view Preview() {
       </Cloth>
     </Zoomable>
   </div>
-  if studio.plan is some(plan) { <Transport plan={plan}/> }
+  if planning.plan is some(plan) { <Transport plan={plan}/> }
 }
 
 view Unsewn(plan: Plan, hair: Int) {
@@ -107,6 +107,6 @@ view Transport(plan: Plan) {
 fn progress(plan: Plan, done: Int) -> Text {
   jumps = plan.steps[..done + 1].count(step => step.move is :jump)
   if done == 0 { return "At the start" }
-  if plan.steps[done].move is :jump { return "Jump {jumps - 1} of {studio.summary.cuts}" }
-  "Stitch {(done + 1 - jumps).with_commas()} of {studio.summary.stitches.with_commas()}"
+  if plan.steps[done].move is :jump { return "Jump {jumps - 1} of {planning.summary.cuts}" }
+  "Stitch {(done + 1 - jumps).with_commas()} of {planning.summary.stitches.with_commas()}"
 }

@@ -1,23 +1,23 @@
 // What's exported, which is the whole plan unless one repeat of a row is offered and chosen.
 import ../geometry/bounds
 import ../quilt { summarize }
-import ../state/studio
+import ../state/planning
 
 var wants_one_repeat = false
 
-pub live is_one_repeat = @wants_one_repeat and studio.one_repeat is not none
-pub live plan = if @is_one_repeat { studio.one_repeat } else { studio.plan }
+pub live is_one_repeat = @wants_one_repeat and planning.one_repeat is not none
+pub live plan = if @is_one_repeat { planning.one_repeat } else { planning.plan }
 
 pub live extent = if @is_one_repeat and @plan is some(plan) {
   bounds.of(plan.design.strokes)
 } else {
-  studio.extent
+  planning.extent
 }
 
 pub live summary = if @is_one_repeat and @plan is some(plan) {
   summarize(plan)
 } else {
-  studio.summary
+  planning.summary
 }
 
 pub fn choose(one_repeat: Bool) { @wants_one_repeat = one_repeat }

@@ -1,4 +1,6 @@
 // The Size stage's controls for a row that's sewn edge to edge.
+import ../state/edge_to_edge
+import ../state/linework
 import ../state/studio
 import ./fields { LengthField }
 
@@ -19,7 +21,7 @@ pub view RowFields() {
       "That doesn't fit, so the row is cut down to {@cut_down.join(" and ")}."
     </p>
   }
-  if studio.row is some(row) and studio.motif is some(motif) {
+  if edge_to_edge.row is some(row) and linework.motif is some(motif) {
     <p class="repeats" role="status">
       <b>{row.repeats.fit.count.with_noun("repeat", "repeats")}</b>
       <small>{turning(motif.turn())}</small>

@@ -4,6 +4,7 @@ import ../geometry/point { inch }
 import ../output/files { threads_of }
 import ../route/order { Order }
 import ../settings { Settings }
+import ../state/planning
 import ../state/studio
 import ./fields { LengthField }
 
@@ -29,7 +30,7 @@ pub view SewingPanel() {
 }
 
 view GoingBack() {
-  live stranded = if studio.chosen.goes_back and studio.plan is some(plan) {
+  live stranded = if studio.chosen.goes_back and planning.plan is some(plan) {
     threads_of(plan).count(thread => thread.first() != thread.last())
   } else {
     0
@@ -55,7 +56,7 @@ view GoingBack() {
 view Allowance() {
   live offered = allowances.offered(studio.units, studio.chosen.allowance)
   live position: Int = @offered.find(studio.chosen.allowance) else 0
-  live cuts = @offered.map(allowance => studio.cuts(allowance))
+  live cuts = @offered.map(allowance => planning.cuts(allowance))
   live wording = match studio.chosen.allowance {
     none => "Any length"
     some(0) => "Never"
@@ -88,9 +89,7 @@ view Allowance() {
       on.input={slide_to(value)}
     />
     <small>"The bars show the cuts that are left."</small>
-    <p class="trade">
-      {trade(@cuts[0], @cuts[@position], studio.cuts(none), studio.row?.repeats.fit.count else 1)}
-    </p>
+    <p class="trade">{trade(@cuts[0], @cuts[@position], planning.cuts(none), planning.repeats)}</p>
   </div>
 }
 

@@ -2,6 +2,8 @@
 import ../geometry/bounds { Bounds }
 import ../geometry/point { farthest, inch }
 import ../settings { Arrangement, Settings }
+import ../state/one_motif
+import ../state/planning
 import ../state/studio
 import ./fabric { Cloth, Reach, Thread, frame_round }
 import ./fields { LengthField }
@@ -9,8 +11,8 @@ import ./repeating { RowFields }
 
 live area = studio.chosen.area
 
-live is_shrunk =
-  not studio.layout.design.strokes.is_empty() and studio.extent.longer_side() < studio.chosen.size
+live is_shrunk = not one_motif.layout.design.strokes.is_empty()
+  and planning.extent.longer_side() < studio.chosen.size
 
 fn set_size(size: Int) { studio.choose(Settings { ..studio.chosen, size }) }
 
@@ -44,7 +46,7 @@ view SizeField() {
   <LengthField field={:size}/>
   if @is_shrunk {
     <p class="alert warning" role="status">
-      "That doesn't fit, so it will be sewn at {studio.units.show(studio.extent.longer_side())}."
+      "That doesn't fit, so it will be sewn at {studio.units.show(planning.extent.longer_side())}."
     </p>
   }
 }
@@ -59,7 +61,7 @@ pub view WorkingArea() {
       <text x={@area.width / 2} y={-12 * @hair} font-size={17 * @hair}>
         "Working area: {studio.units.show(@area.width)} × {studio.units.show(@area.height)}"
       </text>
-      if studio.plan is some(plan) {
+      if planning.plan is some(plan) {
         <Thread plan={plan} done={plan.steps.size} hair={@hair} is_marked={false}/>
       }
     </Cloth>
