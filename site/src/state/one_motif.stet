@@ -15,11 +15,13 @@ live enlargement = if linework.strokes.is_empty() {
   F64(@extent.longer_side()) / F64(max(bounds.of(linework.strokes).longer_side(), 1))
 }
 
-pub live outcome = Outcome { sewing: sew(@layout), extent: @extent, enlargement: @enlargement }
+pub fn outcome() -> Outcome {
+  Outcome { sewing: sew(@layout), extent: @extent, enlargement: @enlargement }
+}
 
 fn sew(layout: Layout) -> Sewing {
   if layout.design.strokes.is_empty() { return :blocked(:blank) }
-  plan = layout.plan(studio.allowance, studio.order, studio.stitch, goes_back: studio.goes_back)
+  whole = layout.plan(studio.allowance, studio.order, studio.stitch, goes_back: studio.goes_back)
     else return :blocked(:too_many_stitches)
-  :planned(whole: plan, one_repeat: none)
+  :planned(whole: whole, one_repeat: none)
 }

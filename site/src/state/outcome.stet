@@ -15,3 +15,11 @@ pub data Outcome {
   enlargement: F64 = 1.0,
   repeats: Int = 1,
 }
+
+pub fn Outcome.plan(self) -> read Plan? {
+  if @sewing is :planned(whole, _) { whole } else { none }
+}
+
+pub fn Outcome.one_repeat(self) -> read Plan? {
+  if @sewing is :planned(_, first) { first } else { none }
+}

@@ -15,7 +15,7 @@ pub view DrawingPanel(on.watch) {
     <h2>"Draw it in any order"</h2>
     <p>"Onethread joins your strokes into one path that a longarm can sew without stopping."</p>
   </hgroup>
-  if planning.plan is some(plan) {
+  if planning.outcome.plan() is some(plan) {
     frame = frame_round(planning.extent)
     <button class="plain glimpse" aria-label="Watch it sewn" on.click={on.watch()}>
       <Cloth frame={frame} label="The drawing, quilted">

@@ -13,14 +13,14 @@ pub view ExportPanel() {
     <h2>"Take it to the frame"</h2>
     <p>"Trace it on your machine with the needle up before you sew it on a quilt."</p>
   </hgroup>
-  if planning.one_repeat is not none { <PortionSwitch/> }
+  if planning.outcome.one_repeat() is not none { <PortionSwitch/> }
   <div class="exports">
     <h3>"Stitch points"</h3>
     for format in Format.all {
       <div class="format">
         <button
           aria-label="Download {format.label}"
-          disabled={planning.plan is none}
+          disabled={planning.outcome.plan() is none}
           on.click={download(format)}
         >
           <Icon name={icons.download}/>{format.label}
@@ -39,7 +39,7 @@ pub view ExportPanel() {
         "It takes {printout.tiling.count().with_noun("sheet", "sheets")} of Letter or A4. "
         "Print at 100%, and check the ruler at the top."
       </small>
-    } else if planning.plan is not none {
+    } else if planning.outcome.plan() is not none {
       <small>
         "It would take over {most_sheets} sheets. Have the SVG printed on a roll instead."
       </small>

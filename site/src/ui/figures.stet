@@ -9,7 +9,7 @@ pub view Figures() {
   live size =
     "{studio.units.show(planning.extent.width())} × {studio.units.show(planning.extent.height())}"
 
-  if planning.sewing is :blocked(obstacle) {
+  if planning.outcome.sewing is :blocked(obstacle) {
     <p class="figures obstacle" role="status">{reason(obstacle)}</p>
   } else {
     <dl class="figures">

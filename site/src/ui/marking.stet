@@ -113,7 +113,7 @@ view RowPicture() {
   <Cloth frame={@frame} label="The whole row">
     if edge_to_edge.row is some(row) {
       <Reach area={@area} hair={@hair}/>
-      if planning.plan is some(plan) {
+      if planning.outcome.plan() is some(plan) {
         <Thread plan={plan} done={plan.steps.size} hair={@hair} is_marked={false}/>
       } else {
         <path class="lines" d={paths.of_strokes(row.lines())} stroke-width={2 * @hair}/>

@@ -15,7 +15,7 @@ const longest_showing = 30.0
 var paused_at: Int? = none
 var is_playing = false
 
-live moves = max((planning.plan?.steps.size else 0) - 1, 0)
+live moves = max((planning.outcome.plan()?.steps.size else 0) - 1, 0)
 live done = min(@paused_at else @moves, @moves)
 
 pub fn play_from_start() { (@paused_at, @is_playing) = (0, true) }
@@ -30,7 +30,7 @@ fn scrub_to(done: Int) { (@paused_at, @is_playing) = (done, false) }
 
 // A place in one plan means nothing in another.
 task follow_plan {
-  restart on planning.plan
+  restart on planning.outcome.plan()
 
   show_all()
 }
@@ -57,7 +57,7 @@ pub view Preview() {
   <div class="board">
     <Zoomable label="Stitch preview" most={16.0}>
       <Cloth frame={@frame} label="The stitching">
-        if planning.plan is some(plan) {
+        if planning.outcome.plan() is some(plan) {
           if @done < @moves { <Unsewn plan={plan} hair={@frame.hair()}/> }
           <Thread plan={plan} done={@done} hair={@frame.hair()}/>
           <Needle at={plan.steps[@done].to} hair={@frame.hair()}/>
@@ -65,7 +65,7 @@ pub view Preview() {
       </Cloth>
     </Zoomable>
   </div>
-  if planning.plan is some(plan) { <Transport plan={plan}/> }
+  if planning.outcome.plan() is some(plan) { <Transport plan={plan}/> }
 }
 
 view Unsewn(plan: Plan, hair: Int) {

@@ -5,8 +5,8 @@ import ../state/planning
 
 var wants_one_repeat = false
 
-pub live is_one_repeat = @wants_one_repeat and planning.one_repeat is not none
-pub live plan = if @is_one_repeat { planning.one_repeat } else { planning.plan }
+pub live is_one_repeat = @wants_one_repeat and planning.outcome.one_repeat() is not none
+pub live plan = if @is_one_repeat { planning.outcome.one_repeat() } else { planning.outcome.plan() }
 
 pub live extent = if @is_one_repeat and @plan is some(plan) {
   bounds.of(plan.design.strokes)

@@ -30,7 +30,7 @@ pub view SewingPanel() {
 }
 
 view GoingBack() {
-  live stranded = if studio.chosen.goes_back and planning.plan is some(plan) {
+  live stranded = if studio.chosen.goes_back and planning.outcome.plan() is some(plan) {
     threads_of(plan).count(thread => thread.first() != thread.last())
   } else {
     0

@@ -61,7 +61,7 @@ pub view WorkingArea() {
       <text x={@area.width / 2} y={-12 * @hair} font-size={17 * @hair}>
         "Working area: {studio.units.show(@area.width)} × {studio.units.show(@area.height)}"
       </text>
-      if planning.plan is some(plan) {
+      if planning.outcome.plan() is some(plan) {
         <Thread plan={plan} done={plan.steps.size} hair={@hair} is_marked={false}/>
       }
     </Cloth>
