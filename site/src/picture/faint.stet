@@ -1,7 +1,7 @@
 // Finds the thin, faint lines that blend into the paper when a picture is shrunk for tracing. The
 // small picture says how bright the paper is, and the full one says whether a line is on it. A spot
 // is two pixels each way of the full one, which is as thin as a line gets.
-import ./picture { Block, Cell, Picture }
+import ./picture { Cell, Picture, Span }
 import ./shades { Shades, grain }
 
 // A spot on a line is this many hundredths as bright as its ground, or darker. That's more than a
@@ -16,23 +16,34 @@ pub fn faint_cells(picture: Picture) -> List<Cell> {
   Picture { small, full } = picture
   grounds = grounds_of(small)
   depths = least_depths(picture, grounds)
-  var counts = List.filled(grounds.size, 0), found = List<Int>()
-  for index, ground in grounds {
-    limit = min(4 * ground * line_brightness / 100, 4 * ground - depths[ground / band])
-    Block { left, top, right, bottom } = picture.block_under(small.pixel_at(index))
-    for y in max(top, 1)..min(bottom, full.height - 1) {
-      for x in max(left, 1)..min(right, full.width - 1) {
-        if 4 * full.at(x, y) >= limit { continue }
-        if min(spot_at(full, x, y), spot_at(full, x - 1, y - 1)) < limit { counts[index] += 1 }
-      }
+  columns = List.filled_by(small.width, column => picture.across(column))
+  var counts = List.filled(grounds.size, 0), cells = List<Cell>()
+  for row in 0..small.height {
+    down = picture.down(row)
+    for column, across in columns {
+      index = row * small.width + column
+      ground = grounds[index]
+      limit = min(4 * ground * line_brightness / 100, 4 * ground - depths[ground / band])
+      counts[index] = spots_darker_than(limit, full, across, down)
+      if counts[index] > 0 { cells.push((column, row)) }
     }
-
-    if counts[index] > 0 { found.push(index) }
   }
 
   // A line runs on into the next cells, and a speck doesn't.
   least = 2 * full.longer_side() / small.longer_side()
-  found.filter(it => total_round(counts, it, small.width) >= least).map(it => small.pixel_at(it))
+  cells.filter(cell => total_round(counts, cell, small.width) >= least)
+}
+
+fn spots_darker_than(limit: Int, full: Shades, across: Span, down: Span) -> Int {
+  var count = 0
+  for y in max(down.start, 1)..min(down.end, full.height - 1) {
+    for x in max(across.start, 1)..min(across.end, full.width - 1) {
+      if 4 * full.at(x, y) >= limit { continue }
+      if min(spot_at(full, x, y), spot_at(full, x - 1, y - 1)) < limit { count += 1 }
+    }
+  }
+
+  count
 }
 
 // The total of a spot's four levels.
@@ -69,7 +80,7 @@ fn least_depths(picture: Picture, grounds: [Int]) -> List<Int> {
   Picture { small, full } = picture
   var differences = List.filled(256 / band, List<Int>())
   for index in 0..grounds.size by 7 {
-    Block { left: x, top: y, .. } = picture.block_under(small.pixel_at(index))
+    (x, y) = (picture.across(index % small.width).start, picture.down(index / small.width).start)
     if x + 3 < full.width and y + 1 < full.height {
       differences[grounds[index] / band].push((spot_at(full, x, y) - spot_at(full, x + 2, y)).abs())
     }
@@ -78,7 +89,8 @@ fn least_depths(picture: Picture, grounds: [Int]) -> List<Int> {
   differences.map(all => max(4 * grain, 5 * (all.sorted().get(all.size / 2) else 0)))
 }
 
-fn total_round(counts: [Int], index: Int, width: Int) -> Int {
+fn total_round(counts: [Int], cell: Cell, width: Int) -> Int {
+  index = cell.1 * width + cell.0
   var total = 0
   for middle in [index - width, index, index + width] {
     for at in max(middle - 1, 0)..min(middle + 2, counts.size) { total += counts[at] }

@@ -2,7 +2,7 @@
 // cells.
 import ../geometry/outline { Outline, turn_of }
 import ../geometry/vector { Vector }
-import ./picture { Block, Cell, Picture, middle_of }
+import ./picture { Cell, Picture, middle_of }
 import ./shades { Shades }
 
 const speck_length = 8.0
@@ -44,7 +44,7 @@ pub fn Patch.as_bar(self, picture: Picture) -> Bar? {
   }
 
   Picture { small, full } = picture
-  pixels = @cells.flat_map(cell => pixels_in(picture.block_under(cell)))
+  pixels = @cells.flat_map(cell => pixels_in(cell, picture))
   ink = try pixels.map(((x, y)) => full.at(x, y)).min()
   paper = try @cells.map(cell => brightest_round(cell, small)).max()
   if ink >= paper { return none }
@@ -141,10 +141,11 @@ fn spread(offsets: [Vector], way: Vector) -> F64 {
   (12.0 * offsets.sum(it => it.dot(way) * it.dot(way)) + 1.0).sqrt()
 }
 
-fn pixels_in(block: Block) -> List<(Int, Int)> {
+fn pixels_in(cell: Cell, picture: Picture) -> List<(Int, Int)> {
+  (across, down) = (picture.across(cell.0), picture.down(cell.1))
   var pixels = List<(Int, Int)>()
-  for y in block.top..block.bottom {
-    for x in block.left..block.right { pixels.push((x, y)) }
+  for y in down.start..down.end {
+    for x in across.start..across.end { pixels.push((x, y)) }
   }
 
   pixels

@@ -12,17 +12,15 @@ pub data Picture { small: Shades, full: Shades }
 // A column and a row of the small picture.
 pub type Cell = (Int, Int)
 
-// Pixels of the full picture, up to but not including `right` and `bottom`.
-pub data Block { left: Int, top: Int, right: Int, bottom: Int }
+// Some of the full picture's columns or rows, up to but not including `end`.
+pub data Span { start: Int, end: Int }
 
-pub fn Picture.block_under(self, cell: Cell) -> Block {
-  (column, row) = cell
-  Block {
-    left: column * @full.width / @small.width,
-    top: row * @full.height / @small.height,
-    right: (column + 1) * @full.width / @small.width,
-    bottom: (row + 1) * @full.height / @small.height,
-  }
+// The pixels that a cell covers, across and down.
+pub fn Picture.across(self, column: Int) -> Span { span_of(column, @small.width, @full.width) }
+pub fn Picture.down(self, row: Int) -> Span { span_of(row, @small.height, @full.height) }
+
+fn span_of(cell: Int, cells: Int, pixels: Int) -> Span {
+  Span { start: cell * pixels / cells, end: (cell + 1) * pixels / cells }
 }
 
 // How many of the full picture's pixels there are to a cell, across and down.

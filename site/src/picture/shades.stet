@@ -23,9 +23,6 @@ pub fn Shades.at(self, x: Int, y: Int) -> Int { @levels[y * @width + x] }
 
 pub fn Shades.longer_side(self) -> Int { max(@width, @height) }
 
-// The column and the row of the pixel that has this place in the levels.
-pub fn Shades.pixel_at(self, index: Int) -> (Int, Int) { (index % @width, index / @width) }
-
 pub fn Shades.invert(edit self) {
   for edit level in @levels { level = 255 - level }
 }
