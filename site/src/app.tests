@@ -1,11 +1,28 @@
 import test_tabs { css, open_tab }
-import ./helpers/pages { bring_back, figures, for_tee, open_with, tee }
+import ./helpers/pages { allow, bring_back, figures, for_tee, open_with, tee }
 import ./settings { Settings }
 
 with test_tabs
 
 test "a first visit shows the dahlia, which needs no cuts" {
   expect figures(open_tab("/")).cuts == "0"
+}
+
+test "README.md's example gives the figures and the file that it shows" {
+  tab = open_tab("/")
+  tab.paste(css(".app"), `<svg><path d="M0 0H60M30 0V20" fill="none" stroke="black"/></svg>`)
+  expect tab.is_visible("Found 2 strokes. Undo brings your last drawing back.")
+  expect figures(tab).in_words() == "0 cuts, 304 stitches, 30 in sewn, 6 in retraced, 18 in × 6 in"
+  for stage in ["Clean", "Size", "Sew"] { tab.click("Next: {stage}") }
+  allow(tab, 0.0)
+  expect figures(tab).in_words() == "1 cut, 243 stitches, 24 in sewn, 0 in retraced, 18 in × 6 in"
+  tab.type("Retrace to save a cut", "15")
+  tab.click("Next: Export")
+  tab.click("Download CSV")
+  file = tab.downloads()[0]
+  csv = file.text()
+  expect file.name == "onethread-in.csv" and csv.lines().size == 2 + 304
+  expect csv.lines()[..3] == ["x_in,y_in,move", "1.0000,10.5001,jump", "1.0989,10.5001,stitch"]
 }
 
 test "each sample is sewn as it always has been" {
