@@ -3,7 +3,7 @@ import ../geometry/point { distance, inch }
 import ../geometry/segment { Segment }
 import ../rules/plan { Plan, Step }
 import ./files { threads_of }
-import ./ink { Blot, Ink, Spot, are_apart }
+import ./ink { Blot, Ink, Spot }
 import ./pattern { Tiling, is_whole }
 import ./sign { Place, Side, Sign, follows_stitch, is_numbered, is_off, sign_at }
 import ./starts { Label, are_legible, labels_for, marks_of }
